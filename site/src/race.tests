@@ -1,0 +1,57 @@
+import ./helpers { field_of, race_of }
+
+test "the first pattern to match the latest flips takes the pot" {
+  expect race_of("HTH THH", "TTH").winners() == []
+  race = race_of("HTH THH", "TTHH")
+  expect race.winners() == [1] and race.payouts() == [0, 48]
+}
+
+test "a pattern doesn't win backward, or with flips in between" {
+  expect not race_of("HHT TTT", "THH").is_over
+  expect not race_of("HHH TTT", "HHTH").is_over
+}
+
+test "patterns that finish together share the pot" {
+  expect race_of("THHT HHT TTT", "THHT").payouts() == [24, 24, 0]
+  expect race_of("HHT HHT HHT", "HHHHT").payouts() == [20, 20, 20]
+  expect race_of("HHT HHT THHT TTHHT", "TTHHT").payouts() == [15, 15, 15, 15]
+}
+
+test "a card that makes a pattern match the flips wins nothing until it appears anew" {
+  var race = race_of("HTT TTT", "HTH")
+  expect race.play(Play { by: 0, target: 0, how: :change(2) })
+  expect race.field == field_of("HTH TTT") and race.winners() == []
+  race.toss(:tails)
+  expect race.winners() == []
+  race.toss(:heads)
+  expect race.winners() == [0]
+}
+
+test "a changed pattern counts the flips that were made before the change" {
+  var race = race_of("HHH TTT", "HT")
+  expect race.play(Play { by: 0, target: 0, how: :change(1) })
+  race.toss(:heads)
+  expect race.winners() == [0]
+}
+
+test "a card waits for the first flip, and a second card for the next" {
+  card = Play { by: 0, target: 1, how: :lengthen(:heads) }
+  var race = race_of("HHH TTT", "")
+  expect not race.play(card)
+  race.toss(:heads)
+  expect race.play(card)
+  expect not race.play(card)
+  race.toss(:tails)
+  expect race.play(card)
+  expect race.field == field_of("HHH TTTHH")
+}
+
+test "a card that makes no sense is refused" {
+  var race = race_of("HHH TTTHH", "H")
+  expect not race.play(Play { by: 0, target: 0, how: :lengthen(:heads) })
+  expect not race.play(Play { by: 0, target: 1, how: :lengthen(:heads) })
+  expect not race.play(Play { by: 0, target: 0, how: :change(3) })
+  expect not race.play(Play { by: 0, target: 0, how: :change(-1) })
+  expect not race.play(Play { by: 0, target: 2, how: :change(0) })
+  expect not race.play(Play { by: 2, target: 0, how: :change(0) })
+}
