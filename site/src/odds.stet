@@ -1,0 +1,134 @@
+// Everyone's exact chances, supposing that no more cards are played. A chance is the share of the
+// pot that a player can expect, so a dead heat between two counts as half a win for each.
+import ./chance { Chance }
+import ./pattern { Side, is_hit }
+import ./progress { is_opening, progress, progress_is_enough, spec_progress }
+import ./race { Field, Race, hit_count, pence_per_flip }
+import ./solver { Solution, solve }
+
+// The odds for one set of patterns, after any flips at all.
+pub type Odds { pub readonly field: Field, solution: Solution }
+  claim is_solved(@field, @solution)
+
+pub fn Odds.new(field: Field) -> Odds {
+  claim result.field == field
+
+  solution = solve(field)
+  if not is_solved(field, solution) { panic("the odds don't satisfy their equations") }
+  Odds { field, solution }
+}
+
+// A seat's chance while the penny is yet to be tossed again. Nobody has won then, even if a card
+// has just made their pattern match these flips.
+pub fn Odds.before_toss(self, seat: Int, flips: [Side]) -> Chance {
+  require 0 <= seat < @field.size
+
+  Chance { part: weight(@field, @solution, seat, flips), whole: @solution.whole }
+}
+
+// A seat's chance when the last of these flips has just landed, which may have ended the race.
+pub fn Odds.after_toss(self, seat: Int, flips: [Side]) -> Chance {
+  require 0 <= seat < @field.size
+
+  Chance { part: landed_weight(@field, @solution, seat, flips), whole: @solution.whole }
+}
+
+// Every seat's chance in a race as it stands, or its share of the pot once the race is over.
+pub fn chances(race: Race) -> List<Chance> {
+  odds = Odds(race.field)
+  race.seats().map(seat => {
+    if race.is_over {
+      odds.after_toss(seat, race.flips)
+    } else {
+      odds.before_toss(seat, race.flips)
+    }
+  })
+}
+
+fn weight(field: Field, solution: Solution, seat: Int, flips: [Side]) -> Int {
+  weights = solution.weights.get(progress(field, flips)) else panic("an opening has no odds")
+  weights[seat]
+}
+
+fn landed_weight(field: Field, solution: Solution, seat: Int, flips: [Side]) -> Int {
+  winner_count = hit_count(field, flips)
+  if winner_count == 0 { return weight(field, solution, seat, flips) }
+  if is_hit(field[seat], flips) { solution.whole / winner_count } else { 0 }
+}
+
+fn is_solved(field: Field, solution: Solution) -> Bool {
+  solution.whole > 0
+    and solution.whole % pence_per_flip == 0
+    and field.all(pattern => has_openings_of(pattern, solution))
+    and solution.weights.all((opening, weights) => {
+      weights.size == field.size
+        and weights.sum() == solution.whole
+        and is_balanced(field, solution, opening, weights)
+    })
+}
+
+fn has_openings_of(pattern: [Side], solution: Solution) -> Bool {
+  for size in 0..pattern.size {
+    if not solution.weights.has(pattern[..size]) { return false }
+  }
+
+  true
+}
+
+fn is_balanced(field: Field, solution: Solution, opening: List<Side>, weights: [Int]) -> Bool {
+  (then_heads, then_tails) = (opening + [Side.heads], opening + [Side.tails])
+  for seat, part in weights {
+    on_heads = landed_weight(field, solution, seat, then_heads)
+    on_tails = landed_weight(field, solution, seat, then_tails)
+    if 2 * part != on_heads + on_tails { return false }
+  }
+
+  true
+}
+
+// After any flips at all, a chance is the average of what it will be after heads and after tails.
+// A race always ends sooner or later, so only the true odds have this property.
+pub proof fn odds_are_fair(odds: Odds, seat: Int, flips: [Side]) {
+  require 0 <= seat < odds.field.size and flips.size < Size.max_items()
+
+  claim if odds.before_toss(seat, flips) returns now
+      and odds.after_toss(seat, flips + [Side.heads]) returns on_heads
+      and odds.after_toss(seat, flips + [Side.tails]) returns on_tails {
+    2 * now.part == on_heads.part + on_tails.part
+      and now.whole == on_heads.whole
+      and now.whole == on_tails.whole
+  }
+
+  (field, solution) = (odds.field, odds.solution)
+  opening = progress(field, flips)
+  same_landing(field, solution, seat, flips, :heads)
+  same_landing(field, solution, seat, flips, :tails)
+  has_weights(field, solution, opening)
+  if solution.weights.get(opening) is some(weights) {
+    prove is_balanced(field, solution, opening, weights)
+    prove weight(field, solution, seat, flips) == weights[seat]
+  }
+}
+
+proof fn has_weights(field: Field, solution: Solution, opening: [Side]) {
+  require field.all(pattern => has_openings_of(pattern, solution))
+  require opening.is_empty() or is_opening(field, opening)
+  claim solution.weights.has(opening)
+
+  prove has_openings_of(field[0], solution)
+  prove solution.weights.has(field[0][..0])
+  prove every pattern in field {
+    if opening.size < pattern.size { solution.weights.has(pattern[..opening.size]) }
+  }
+}
+
+proof fn same_landing(field: Field, solution: Solution, seat: Int, flips: [Side], side: Side) {
+  require 0 <= seat < field.size and flips.size < Size.max_items()
+
+  spec kept = spec_progress(field, flips) + [side]
+  claim landed_weight(field, solution, seat, flips + [side])
+    == landed_weight(field, solution, seat, kept)
+
+  progress_is_enough(field, flips, side)
+  prove hit_count(field, flips + [side]) == hit_count(field, kept)
+}
