@@ -1,4 +1,5 @@
 // Shorthand for writing positions in tests.
+import ./game { Game, Move }
 import ./pattern { Pattern, Side }
 import ./race { Field, Race }
 
@@ -17,4 +18,19 @@ pub fn race_of(patterns: Str, flips: Str) -> Race {
   var race = Race(field_of(patterns))
   for side in sides(flips) { race.toss(side) }
   race
+}
+
+// Adds a draft of these patterns, which are in seat order, and then these flips.
+pub fn run_round(edit game: Game, patterns: Str, flips: Str) -> List<Move> {
+  var moves = List<Move>()
+  if game.make(:next_round) { moves.push(:next_round) }
+  :drafting(draft) = copy game.stage else panic("the last race isn't over")
+  field = field_of(patterns)
+  round = draft.order.map(seat => Move.pick(seat, field[seat]))
+    + sides(flips).map(side => Move.toss(side))
+  for move in round {
+    if not game.make(move) { panic("a move was refused") }
+  }
+
+  moves + round
 }

@@ -1,0 +1,56 @@
+// The draft that opens a round, in which each player takes a pattern that nobody else has.
+import ./pattern { Pattern, Side, drafted_size }
+import ./race { Field }
+
+pub const choices: List<Pattern> = every_pattern()
+
+fn every_pattern() -> List<Pattern> {
+  var patterns = List<Pattern>()
+  for first in Side.all {
+    for second in Side.all {
+      for third in Side.all { patterns.push([first, second, third]) }
+    }
+  }
+
+  patterns
+}
+
+// `picks` are in the order that they were made, and `order` has the seat that makes each.
+pub type Draft { pub readonly order: List<Int>, pub readonly picks: List<Pattern> = [] }
+  claim every pick in @picks { pick.size == drafted_size }
+  claim every later in 0..@picks.size {
+    every earlier in 0..later { @picks[earlier] != @picks[later] }
+  }
+
+// Picking late is an advantage, so the richest goes first. Among equals the first seat goes last,
+// which lets a newcomer see what they're up against.
+pub fn Draft.new(purses: [Int]) -> Draft {
+  seats = List.filled_by(purses.size, seat => seat)
+  Draft { order: seats.sorted_by(seat => (-purses[seat], -seat)) }
+}
+
+// Whose turn it is, or none once everyone has picked.
+pub fn Draft.turn(self) -> Int? { @order.get(@picks.size) }
+
+pub fn Draft.pattern_of(self, seat: Int) -> Pattern? { @picks.get(try @order.find(seat)) }
+
+pub fn Draft.owner_of(self, pattern: Pattern) -> Int? { @order.get(try @picks.find(pattern)) }
+
+// Returns false if it isn't this seat's turn, or the pattern isn't on offer.
+pub fn Draft.pick(edit self, seat: Int, pattern: Pattern) -> Bool {
+  spec is_on_offer = pattern.size == drafted_size and not old @picks.has(pattern)
+  claim result == (old @turn() == seat and is_on_offer)
+  claim if result { @picks == old @picks + [pattern] } else { identical(self, old self) }
+
+  if @turn() != seat or pattern.size != drafted_size or @picks.has(pattern) { return false }
+  @picks.push(pattern)
+  true
+}
+
+// The seats that have a pattern, in seat order.
+pub fn Draft.seats_filled(self) -> List<Int> { @order[..@picks.size].sorted() }
+
+// Those seats' patterns, or none before the first pick.
+pub fn Draft.field(self) -> Field? {
+  Field.of(@seats_filled().filter_map(seat => @pattern_of(seat)))
+}

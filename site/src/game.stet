@@ -1,0 +1,139 @@
+// A match of several rounds, each of which is a draft and then a race.
+import ./draft { Draft }
+import ./hand { Card, Hand, card_for }
+import ./pattern { Pattern, Side }
+import ./players { Players }
+import ./race { Play, Race }
+
+pub const round_count = 5
+
+pub type Stage = drafting(Draft) | racing(Race) | settled
+
+pub type Move = pick(seat: Int, pattern: Pattern) | toss(Side) | card(Play) | next_round
+
+pub type Game {
+  pub readonly players: Players,
+  pub readonly stage: Stage,
+  pub readonly hands: List<Hand>,
+  pub readonly purses: List<Int>,
+  pub readonly finished: List<Race> = [],
+}
+  claim @hands.size == @players.size and @purses.size == @players.size
+  // Every penny that went into a finished race's pot is in somebody's purse, and no other is.
+  claim @purses.sum() == @finished.sum(race => race.pot())
+
+pub fn Game.new(players: Players) -> Game {
+  purses = List.filled(players.size, 0)
+  var hands = List.filled(players.size, Hand {})
+  for edit hand in hands { hand.deal() }
+  Game { players, stage: :drafting(Draft(purses)), hands, purses }
+}
+
+// Returns false if the move isn't allowed now.
+pub fn Game.make(edit self, move: Move) -> Bool {
+  claim if not result { identical(self, old self) }
+
+  match move {
+    :pick(seat, pattern) => @pick(seat, pattern)
+    :toss(side) => @toss(side)
+    :card(play) => @play(play)
+    :next_round => @start_next_round()
+  }
+}
+
+fn Game.pick(edit self, seat: Int, pattern: Pattern) -> Bool {
+  :drafting(before) = @stage else return false
+  var draft = before
+  if not draft.pick(seat, pattern) { return false }
+  @stage = if draft.turn() is none and draft.field() is some(field) {
+    :racing(Race(field))
+  } else {
+    :drafting(draft)
+  }
+
+  true
+}
+
+fn Game.toss(edit self, side: Side) -> Bool {
+  :racing(before) = @stage else return false
+  var race = before
+  race.toss(side)
+  if race.is_over {
+    @purses = add_up(@purses, race.payouts())
+    @finished.push(race)
+    @stage = :settled
+  } else {
+    @stage = :racing(race)
+  }
+
+  true
+}
+
+fn add_up(purses: [Int], payouts: [Int]) -> List<Int> {
+  require purses.size == payouts.size
+  claim result.size == purses.size and result.sum() == purses.sum() + payouts.sum()
+  claim every seat, pence in result { pence == purses[seat] + payouts[seat] }
+
+  var sums = List<Int>()
+  for seat, pence in purses {
+    invariant sums.sum() == purses[..seat].sum() + payouts[..seat].sum()
+
+    sums.push(pence + payouts[seat])
+  }
+
+  sums
+}
+
+fn Game.play(edit self, play: Play) -> Bool {
+  // A card has to be held, and playing it spends that card and no other.
+  claim if result {
+    every seat, hand in old @hands {
+      every card: Card {
+        spec spent = if seat == play.by and card == card_for(play.how) { 1 } else { 0 }
+        @hands[seat].count(card) == hand.count(card) - spent
+      }
+    }
+  }
+
+  claim if not result { identical(self, old self) }
+
+  :racing(before) = @stage else return false
+  var race = before
+  if not @can_play(play.by, card_for(play.how)) or not race.play(play) { return false }
+  @hands[play.by].spend(card_for(play.how))
+  @stage = :racing(race)
+  true
+}
+
+fn Game.start_next_round(edit self) -> Bool {
+  if @stage is not :settled or @is_over() { return false }
+  for edit hand in @hands { hand.deal() }
+  @stage = :drafting(Draft(@purses))
+  true
+}
+
+// Whether this seat holds such a card, and may play one now.
+pub fn Game.can_play(self, seat: Int, card: Card) -> Bool {
+  @stage is :racing(race) and race.is_open_to(seat) and @hands[seat].count(card) > 0
+}
+
+// The race that's being run, or the one that has just ended.
+pub fn Game.race(self) -> Race? {
+  match @stage {
+    :drafting(_) => none
+    :racing(race) => race
+    :settled => @finished.last()
+  }
+}
+
+pub fn Game.round(self) -> Int {
+  @finished.size + if @stage is :settled { 0 } else { 1 }
+}
+
+pub fn Game.is_over(self) -> Bool { @finished.size >= round_count }
+
+// The seats with the fullest purse.
+pub fn Game.leaders(self) -> List<Int> {
+  seats = List.filled_by(@players.size, seat => seat)
+  seats.filter(seat => @purses.all(pence => pence <= @purses[seat]))
+}

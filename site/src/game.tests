@@ -1,0 +1,57 @@
+import ./helpers { field_of, pattern_of, run_round }
+import ./players { usual_players }
+
+fn draft_order(game: Game) -> List<Int> {
+  :drafting(draft) = game.stage else return []
+  draft.order
+}
+
+test "each player picks in turn, and a pattern can be taken only once" {
+  var game = Game(usual_players)
+  expect not game.make(:pick(0, pattern_of("HHH")))
+  expect not game.make(:toss(:heads))
+  expect game.make(:pick(2, pattern_of("HHH")))
+  expect not game.make(:pick(1, pattern_of("HHH")))
+  expect not game.make(:pick(1, pattern_of("HHHT")))
+  expect game.make(:pick(1, pattern_of("TTT")))
+  expect game.make(:pick(0, pattern_of("THH")))
+  expect game.race()?.field == field_of("THH TTT HHH")
+}
+
+test "the richest drafts first" {
+  var game = Game(usual_players)
+  _ = run_round(edit game, "THH TTT HHH", "HTTT")
+  _ = run_round(edit game, "THH TTT HHH", "THH")
+  expect game.purses == [36, 48, 0] and game.round() == 2
+  expect game.make(:next_round)
+  expect draft_order(game) == [1, 0, 2] and game.round() == 3
+}
+
+test "a card is spent once, and one that's kept is there next round" {
+  var game = Game(usual_players)
+  _ = run_round(edit game, "THH TTT HHH", "T")
+  expect game.make(:card(Play { by: 0, target: 1, how: :change(0) }))
+  expect game.make(:toss(:heads))
+  expect not game.make(:card(Play { by: 0, target: 1, how: :change(0) }))
+  expect game.make(:toss(:heads)) and game.make(:next_round)
+  expect game.hands[..2] == [Hand { changes: 1, lengthens: 2 }, Hand { changes: 2, lengthens: 2 }]
+}
+
+test "the match ends after five rounds, and may be tied" {
+  var game = Game(usual_players)
+  for flips in ["THH", "THH", "TTT", "TTT", "HHH"] {
+    expect not game.is_over()
+    _ = run_round(edit game, "THH TTT HHH", flips)
+  }
+
+  expect game.is_over() and game.leaders() == [0, 1]
+  expect not game.make(:next_round) and not game.make(:toss(:heads))
+}
+
+test "no move, however wrong, breaks a match" (players: Players, moves: List<Move>) {
+  var game = Game(players)
+  patterns = ["HHT", "THH", "TTT", "HTH"][..players.size].map(letters => Text(letters)).join(" ")
+  _ = run_round(edit game, patterns, "H")
+  for move in moves { _ = game.make(move) }
+  expect game.purses.all(pence => pence >= 0) and 1 <= game.round() <= round_count
+}
