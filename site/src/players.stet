@@ -3,9 +3,9 @@ import ./race { most_players }
 
 // A rival's price is the gain, in pence, that it takes to make them part with a card.
 pub table Rival | title: Str    | price: Int | drafts_by_odds: Bool | habit: Str {
-  mabel         | "Mabel"       | 4          | false                | "Drafts on a hunch and spends cards freely."
-  colonel       | "The Colonel" | 20         | true                 | "Saves his cards for a fat pot."
-  wren          | "Wren"        | 10         | true                 | "Does the sums, and rarely wastes a card."
+  mabel         | "Mabel"       | 6          | false                | "Drafts on a hunch and spends cards freely."
+  colonel       | "The Colonel" | 24         | true                 | "Saves his cards for a fat pot."
+  wren          | "Wren"        | 12         | true                 | "Does the sums, and rarely wastes a card."
 }
 
 pub type Player = person(name: Text) | rival(Rival)

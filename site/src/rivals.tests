@@ -1,0 +1,52 @@
+import random
+import ./helpers { pattern_of, run_round }
+import ./players { Players }
+
+fn duel(rival: Rival, patterns: Str, flips: Str) -> Game {
+  var game = Game([:person("Ann"), :rival(rival)])
+  _ = run_round(edit game, patterns, flips)
+  game
+}
+
+test "a rival who drafts by the odds makes Penney's reply" (whim: u8) {
+  var draft = Draft([10, 0])
+  expect draft.pick(0, pattern_of("HHT"))
+  expect choose_pattern(draft, :wren, whim) == pattern_of("THH")
+  expect choose_pattern(draft, :mabel, whim) != pattern_of("HHT")
+}
+
+test "a rival plays the card that helps most" {
+  // Changing TTT to HTT or TTH gives 4 in 5 here, and lengthening HHH gives at most 8 in 11.
+  game = duel(:mabel, "HHH TTT", "HHT")
+  play = choose_card(game, 1, :mabel) else panic("no card was chosen")
+  expect game.race() is some(race) and chance_after(race, play) == 800_000
+}
+
+test "the Colonel waits for a pot that Mabel doesn't" {
+  expect next_move(duel(:mabel, "THH HHH", "T"), 0) is some(:card(_))
+  expect next_move(duel(:colonel, "THH HHH", "T"), 0) is none
+  expect next_move(duel(:colonel, "THH HHH", "TTTT"), 0) is some(:card(_))
+}
+
+test "a rival who is certain to win keeps their cards" {
+  expect next_move(duel(:mabel, "HHH THH", "TTTTTTTT"), 0) is none
+}
+
+// Plays a match among rivals, and returns it with the number of cards that were played.
+fn play_out(players: Players, seed: Int) -> (Game, Int) {
+  var game = Game(players), rng = random.new(seed), cards = 0
+  while not game.is_over() {
+    toss = Move.toss(Side.all[rng.below(2)])
+    move = next_move(game, rng.below(840))
+      else if game.stage is :settled { :next_round } else { toss }
+    if move is :card(_) { cards += 1 }
+    if not game.make(move) { panic("a rival's move was refused") }
+  }
+
+  (game, cards)
+}
+
+test "rivals make only legal moves, through a whole match" {
+  (game, cards) = play_out([:rival(:mabel), :rival(:colonel), :rival(:wren)], each(0..4))
+  expect game.finished.size == round_count and cards > 0
+}
