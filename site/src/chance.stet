@@ -11,6 +11,8 @@ pub fn Chance.millionths(self) -> Millionths { @part * certain / @whole }
 
 // The fraction in its lowest terms, as in "3 in 4".
 pub fn Chance.in_words(self) -> Text {
+  if @part == 0 { return "no chance" }
+  if @part == @whole { return "certain" }
   divisor = common_divisor(@part, @whole)
   "{@part / divisor} in {@whole / divisor}"
 }

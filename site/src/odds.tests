@@ -17,13 +17,13 @@ test odds_after {
 
 test "the flips already made count" {
   expect odds_after("HHH THH", "HH") == "1 in 2, 1 in 2"
-  expect odds_after("HHH THH", "HHT") == "0 in 1, 1 in 1"
+  expect odds_after("HHH THH", "HHT") == "no chance, certain"
 }
 
 test "a dead heat counts as a share" {
   expect odds_after("HHT HHT", "H") == "1 in 2, 1 in 2"
   expect odds_after("HHH THHH", "") == "9 in 16, 7 in 16"
-  expect odds_after("HHH THHH TTT", "THHH") == "1 in 2, 1 in 2, 0 in 1"
+  expect odds_after("HHH THHH TTT", "THHH") == "1 in 2, 1 in 2, no chance"
 }
 
 test "a pattern that a card has matched to the flips still has to appear" {

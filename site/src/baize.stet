@@ -1,0 +1,94 @@
+// The middle of the table: the penny, the pot, the main button, and the draft or the flips so far.
+import ./chance { percent }
+import ./draft { Draft, choices }
+import ./intent
+import ./pattern { Pattern, Side, spell }
+import ./penny { Penny, Symbol, Symbols }
+import ./race { Race }
+import ./rivals { chance_of_pick }
+import ./session
+import ./words
+
+pub view Baize() {
+  live race = session.game.race()
+
+  <section class="baize" aria-label="The table">
+    <div class="toss" on.click={if session.game.stage is :racing(_) { intent.proceed() }}>
+      <Penny shown={@race?.flips.last() else Side.heads} falling={session.falling}/>
+    </div>
+    <div class="call" role="status">
+      <h2>{words.headline(session.game)}</h2>
+      <p>{words.advice(session.game, session.is_busy)}</p>
+    </div>
+    <div class="action">
+      <MainButton/>
+      if @race is some(race) {
+        <p class="pot">"Pot " <b key={race.pot()}>{words.pence(race.pot())}</b></p>
+      }
+    </div>
+    if session.game.stage is :drafting(draft) {
+      <Choices draft={draft}/>
+    } else if @race is some(race) {
+      <Flips race={race}/>
+    }
+  </section>
+}
+
+// One button serves every stage, and is never really disabled, so that it keeps the focus.
+view MainButton() {
+  <button id="main" class="primary" aria-disabled={session.is_busy} on.click={intent.proceed()}>
+    match session.game.stage {
+      :drafting(_) => if intent.choice is some(pattern) {
+        "Draft {spell(pattern)}"
+      } else {
+        "Draft"
+      }
+      :racing(_) => "Flip the penny"
+      :settled => "Next round"
+    }
+  </button>
+}
+
+view Choices(draft: Draft) {
+  <div class="choices" role="group" aria-label="Patterns to draft">
+    for i, pattern in choices key i { <Choice draft={draft} pattern={pattern}/> }
+  </div>
+}
+
+view Choice(draft: Draft, pattern: Pattern) {
+  live owner = draft.owner_of(pattern)
+  live note = if @owner is some(seat) {
+    session.game.players[seat].title()
+  } else if draft.picks.is_empty() {
+    "free"
+  } else {
+    chance_of_pick(draft, pattern).map(chance => percent(chance)) else ""
+  }
+
+  <button
+    class="plain choice seat-{@owner else draft.turn() else 0}"
+    class.taken={@owner is not none}
+    aria-label="{spell(pattern)}, {@note}"
+    aria-pressed={intent.choice == pattern}
+    disabled={@owner is not none or session.is_busy}
+    on.click={intent.mark(pattern)}
+  >
+    <Symbols sides={pattern}/>
+    <span class="note">{@note}</span>
+  </button>
+}
+
+view Flips(race: Race) {
+  // The longest winning pattern covers any others, since they all end with the same flips.
+  live winner = race.winners().max_by(seat => race.field[seat].size)
+  live first_lit = race.flips.size - (@winner.map(seat => race.field[seat].size) else 0)
+
+  <div class="flips seat-{@winner else 0}">
+    if race.flips.is_empty() { <p>"The flips will line up here."</p> }
+    <ol aria-label="Flips so far">
+      for at, side in race.flips key at {
+        <li><Symbol side={side} is_lit={at >= @first_lit}/></li>
+      }
+    </ol>
+  </div>
+}

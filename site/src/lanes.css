@@ -1,0 +1,45 @@
+.lanes { display: grid; gap: 0.5rem; margin: 0; padding: 0; list-style: none; }
+
+.lane {
+  --symbol: 2.25rem;
+  position: relative;
+  display: grid;
+  grid-template: "who pattern cards odds" / 7.25rem 1fr auto 4.5rem;
+  align-items: center;
+  gap: 0 0.6rem;
+  min-height: 5.25rem;
+  margin: 0;
+  padding: 0.4rem 0.9rem;
+  overflow: hidden;
+  border-radius: var(--radius);
+  background: var(--panel);
+  transition: background 400ms;
+}
+
+.won { background: color-mix(in srgb, var(--seat) 20%, var(--panel)); box-shadow: inset 0 0 0 2px var(--seat); }
+
+.who { grid-area: who; display: grid; }
+.name { overflow: hidden; color: var(--seat); font: 700 1.1rem / 1.3 var(--font-heading); text-overflow: ellipsis; white-space: nowrap; }
+.purse, .fraction { color: var(--muted-foreground); font-size: 0.85rem; }
+
+.pattern { grid-area: pattern; display: flex; gap: 0.55rem; }
+.blank { width: var(--symbol); height: var(--symbol); border: 2px dashed var(--line); border-radius: 50%; }
+
+.odds { grid-area: odds; display: grid; justify-items: end; white-space: nowrap; }
+.percent { color: var(--seat); font: 700 1.7rem / 1.1 var(--font-heading); }
+.fraction { font-size: 0.75rem; }
+.bar { position: absolute; bottom: 0; left: 0; height: 4px; background: var(--seat); transition: width 450ms ease; }
+
+@media (max-width: 600px) {
+  .lane {
+    --symbol: 1.9rem;
+    grid-template: "who odds" "pattern cards" / 1fr auto;
+    gap: 0.35rem 0.5rem;
+    padding: 0.5rem 0.75rem 0.7rem;
+  }
+
+  .who, .odds { display: flex; align-items: baseline; gap: 0.5rem; min-width: 0; }
+  .odds { flex-direction: row-reverse; }
+  .percent { font-size: 1.3rem; }
+  .pattern { gap: 0.45rem; }
+}

@@ -1,0 +1,56 @@
+// A lane for each player, with their purse, their pattern and their chance.
+import ./chance { Chance, percent }
+import ./intent
+import ./odds { chances }
+import ./pattern { Pattern, drafted_size, spell }
+import ./penny { Symbol }
+import ./progress { progress }
+import ./race { Race }
+import ./session
+import ./words { pence }
+
+// `lit` is how many of the pattern's first symbols are matched by the latest flips.
+data Runner { pattern: Pattern, lit: Int, chance: Chance, has_won: Bool }
+
+fn runners(race: Race) -> List<Runner> {
+  odds = chances(race)
+  race.seats().map(seat => {
+    (pattern, has_won) = (race.field[seat], race.has_won(seat))
+    lit = if has_won { pattern.size } else { progress([pattern], race.flips).size }
+    Runner { pattern, lit, chance: odds[seat], has_won }
+  })
+}
+
+pub view Lanes() {
+  live entered = intent.scene.map(scene => runners(scene.race)) else []
+
+  <ul class="lanes" aria-label="Players">
+    for seat in 0..session.game.players.size {
+      position = intent.scene?.seats.find(seat)
+      <Lane seat={seat} runner={@entered.get(position else -1)}/>
+    }
+  </ul>
+}
+
+view Lane(seat: Int, runner: Runner?) {
+  <li class="lane seat-{seat}" class.won={runner?.has_won == true}>
+    <div class="who">
+      <b class="name">{session.game.players[seat].title()}</b>
+      <span class="purse">{pence(session.game.purses[seat])}</span>
+    </div>
+    if runner is some(entry) {
+      <div class="pattern" role="img" aria-label={spell(entry.pattern)}>
+        for at, side in entry.pattern key at { <Symbol side={side} is_lit={at < entry.lit}/> }
+      </div>
+      <div class="odds">
+        <b class="percent">{percent(entry.chance.millionths())}</b>
+        <span class="fraction">{entry.chance.in_words()}</span>
+      </div>
+      <div class="bar" style.width="{F64(entry.chance.millionths()) / 10_000.0}%"></div>
+    } else {
+      <div class="pattern" role="img" aria-label="No pattern yet">
+        for _ in 0..drafted_size { <span class="blank"></span> }
+      </div>
+    }
+  </li>
+}

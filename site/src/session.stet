@@ -1,0 +1,44 @@
+// The match that's on the table, and the pace at which it's played.
+import ./coin { Coin }
+import ./game { Game, Move }
+import ./pattern { Side }
+import ./players { usual_players }
+import ./rivals
+
+const spin_time = 800ms
+const thinking_time = 900ms
+
+// After a win the table pauses, so that a run of presses can't skip the result.
+const applause_time = 900ms
+
+pub var game = Game(usual_players)
+
+// While the penny is in the air, the side that it will land on.
+pub var falling: Side? = none
+
+live is_rivals_move = rivals.next_move(@game, 0) is not none
+
+// Rivals act first, so the odds that a person sees when they flip are the odds that they get.
+pub live is_busy = flip.running or @is_rivals_move
+
+pub fn make(move: Move) { _ = @game.make(move) }
+
+pub action flip() {
+  skip if running
+
+  side = Coin.toss()
+  @falling = side
+  await sleep(spin_time)
+  @falling = none
+  make(:toss(side))
+  if @game.stage is :settled { await sleep(applause_time) }
+}
+
+task let_rivals_move {
+  restart on @game
+
+  if rivals.next_move(@game, Random.below(1_000_000)) is some(move) {
+    await sleep(thinking_time)
+    make(move)
+  }
+}

@@ -1,0 +1,57 @@
+// The page's sentences. They're in the past tense or have no verb, so that they suit both "You"
+// and a name.
+import ./game { Game }
+import ./pattern { spell }
+import ./players { Player }
+import ./race { Race }
+
+// Old pence were written with a d.
+pub fn pence(amount: Int) -> Text { "{amount.with_commas()}d" }
+
+// Joins words as in "Ann, Bo and Cy".
+pub fn listed(words: [Text]) -> Text {
+  if words.size < 2 { return words.join("") }
+  "{words[..words.size - 1].join(", ")} and {words[words.size - 1]}"
+}
+
+pub fn names(players: [Player], seats: [Int]) -> Text {
+  listed(seats.map(seat => players[seat].title()))
+}
+
+pub fn outcome(players: [Player], race: Race) -> Text {
+  winners = race.winners()
+  who = names(players, winners)
+  if winners.size == 1 {
+    return "{who} won {pence(race.pot())} with {spell(race.field[winners[0]])}."
+  }
+
+  "A dead heat! {who} took {pence(race.payouts()[winners[0]])} each."
+}
+
+// What has just happened, or what to do next.
+pub fn headline(game: Game) -> Text {
+  match game.stage {
+    :drafting(draft) => match draft.turn().map(seat => game.players[seat]) {
+      some(:person("You")) => "Draft your pattern."
+      some(:person(name)) => "{name}, draft your pattern."
+      some(:rival(rival)) => "{rival.title} is choosing…"
+      none => ""
+    }
+    :racing(race) => match race.flips.last() {
+      some(:heads) => "Heads."
+      some(:tails) => "Tails."
+      none => "They're ready to run."
+    }
+    :settled => game.race().map(race => outcome(game.players, race)) else ""
+  }
+}
+
+pub fn advice(game: Game, is_busy: Bool) -> Text {
+  match game.stage {
+    :drafting(_) => "The first pattern to turn up takes the pot. They look alike, but they aren't."
+    :racing(race) if race.flips.is_empty() => "Every flip adds 12d to the pot."
+    :racing(_) if is_busy => "Wait for it…"
+    :racing(_) => "Flip again."
+    :settled => "The richest drafts first, so the poorest gets the last word."
+  }
+}
