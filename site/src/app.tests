@@ -1,5 +1,5 @@
 import test_tabs { css, open_tab, wait }
-import ./page_helpers { RiggedCoin, flip, read, settle }
+import ./page_helpers { RiggedCoin, flip, open_match, read, settle, two_friends }
 
 test "the rivals draft first, and then it's your turn" with test_tabs {
   tab = open_tab("/")
@@ -17,4 +17,64 @@ test "a second press while the penny is in the air tosses nothing"
   tab.double_click("Flip the penny")
   settle()
   expect read(tab, ".flips li") == "H" and read(tab, ".pot") == "Pot 12d"
+}
+
+test "two friends draft, race and are paid" with test_tabs, Coin = RiggedCoin("HTHH") {
+  tab = open_match(two_friends, [])
+  expect read(tab, ".call h2") == "Bo, draft your pattern."
+  tab.click("HHT, free")
+  tab.click("Draft HHT")
+
+  // These are the published chances of each pattern against HHT.
+  expect read(tab, ".choice .note") == "50% | Bo | 33% | 33% | 75% | 38% | 50% | 30%"
+  tab.click("THH, 75%")
+  expect read(tab, ".lane .percent") == "75% | 25%"
+  tab.click("Draft THH")
+  flip(tab)
+  expect read(tab, ".lane .fraction") == "1 in 2 | 1 in 2"
+  expect read(tab, ".seat-1 .pattern .lit") == "H" and read(tab, ".seat-0 .pattern .lit") == ""
+  flip(tab, times: 3)
+  expect read(tab, ".call h2") == "Ann won 48d with THH."
+  expect read(tab, ".flips li") == "H | T | H | H" and read(tab, ".flips .lit") == "T | H | H"
+  expect read(tab, ".purse") == "48d | 0d"
+  tab.click("Next round")
+  expect read(tab, ".call h2") == "Ann, draft your pattern." and tab.is_visible("Round 2 of 5")
+}
+
+test "a hurried press doesn't skip the result" with test_tabs, Coin = RiggedCoin("H") {
+  tab = open_match(two_friends, [("HHH TTT", "HH")])
+  tab.click("Flip the penny")
+  wait(1s)
+  tab.press("enter")
+  settle()
+  expect read(tab, ".call h2") == "Ann won 36d with HHH."
+}
+
+test "a match goes on after a reload" with test_tabs, Coin = RiggedCoin("T") {
+  tab = open_match(two_friends, [("HHH TTT", "HHH"), ("HHT THH", "H")])
+  flip(tab)
+  tab.reload()
+  expect read(tab, ".flips li") == "H | T" and read(tab, ".purse") == "36d | 0d"
+}
+
+test "two tabs share a match, and each rival picks once" with test_tabs {
+  first = open_tab("/")
+  second = open_tab("/")
+  settle()
+  expect second.count(css(".choice.taken")) == 2
+  expect read(first, ".pattern .symbol") == read(second, ".pattern .symbol")
+}
+
+test "a save that can't be read gives a new match" with test_tabs {
+  tab = open_match(two_friends, [("HHH TTT", "HHH")])
+  tab.store(:local, "match", `{"players": [], "moves": 3}`)
+  tab.reload()
+  expect read(tab, ".name") == "You | Mabel | The Colonel"
+}
+
+test "a match can be played when nothing can be saved" with test_tabs, Coin = RiggedCoin("H") {
+  tab = open_match(two_friends, [("HHH TTT", "")])
+  tab.set_storage_full(true)
+  flip(tab, times: 3)
+  expect read(tab, ".call h2") == "Ann won 36d with HHH."
 }

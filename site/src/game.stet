@@ -1,4 +1,5 @@
 // A match of several rounds, each of which is a draft and then a race.
+import json { Json }
 import ./draft { Draft }
 import ./hand { Card, Hand, card_for }
 import ./pattern { Pattern, Side }
@@ -10,6 +11,7 @@ pub const round_count = 5
 pub type Stage = drafting(Draft) | racing(Race) | settled
 
 pub type Move = pick(seat: Int, pattern: Pattern) | toss(Side) | card(Play) | next_round
+pub Move is Json
 
 pub type Game {
   pub readonly players: Players,

@@ -1,7 +1,11 @@
 // Ways for a page test to rig the penny and to play.
-import test_tabs { BrowserTab, css, wait }
+import json
+import test_tabs { BrowserTab, css, open_blank_tab, wait }
 import ./coin { Coin }
-import ./helpers { sides }
+import ./game { Game, Move }
+import ./helpers { run_round, sides }
+import ./players { Players }
+import ./score { Score }
 import ./pattern { Side }
 
 // A penny that falls as these letters say, and then starts them again.
@@ -27,3 +31,15 @@ pub fn flip(tab: BrowserTab, times: Int = 1) {
 }
 
 pub fn read(tab: BrowserTab, selector: Str) -> Text { tab.texts(css(selector)).join(" | ") }
+
+pub const two_friends: Players = [:person("Ann"), :person("Bo")]
+
+// Opens a saved match. Each round has its patterns, in seat order, and then its flips.
+pub fn open_match(players: Players, rounds: [(Str, Str)]) -> BrowserTab {
+  var game = Game(players), moves = List<Move>()
+  for (patterns, flips) in rounds { moves += run_round(edit game, patterns, flips) }
+  tab = open_blank_tab()
+  tab.store(:local, "match", json.encode(Score { players, moves }))
+  tab.visit("/")
+  tab
+}

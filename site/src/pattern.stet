@@ -1,9 +1,12 @@
 // The two sides of the penny, the patterns that are made of them, and how a card alters one.
+import json { Json }
 
 pub table Side | letter: Str {
   heads        | "H"
   tails        | "T"
 }
+
+pub Side is Json
 
 pub const drafted_size = 3
 pub const longest = 5
@@ -12,6 +15,7 @@ pub type Pattern = List<Side> where drafted_size <= it.size <= longest
 
 // A card either changes the symbol at a position, or adds a symbol to the end.
 pub type Edit = change(at: Int) | lengthen(side: Side)
+pub Edit is Json
 
 pub fn Side.opposite(self) -> Side {
   if self == :heads { :tails } else { :heads }

@@ -1,4 +1,5 @@
 // Who is at the table.
+import json { Json }
 import ./race { most_players }
 
 // A rival's price is the gain, in pence, that it takes to make them part with a card.
@@ -8,7 +9,10 @@ pub table Rival | title: Str    | price: Int | drafts_by_odds: Bool | habit: Str
   wren          | "Wren"        | 12         | true                 | "Does the sums, and rarely wastes a card."
 }
 
+pub Rival is Json
+
 pub type Player = person(name: Text) | rival(Rival)
+pub Player is Json
 
 pub type Players = List<Player> where 2 <= it.size <= most_players
 

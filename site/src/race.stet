@@ -1,4 +1,5 @@
 // One race: the penny is flipped until somebody's pattern appears, and cards are played in between.
+import json { Json }
 import ./pattern { Edit, Pattern, Side, edited, is_hit }
 
 // A dozen pence go in at each flip, so a pot divides exactly among two, three or four winners.
@@ -10,6 +11,7 @@ pub type Field = List<Pattern> where 1 <= it.size <= most_players
 
 // A card that the player in seat `by` plays on the pattern in seat `target`.
 pub data Play { by: Int, target: Int, how: Edit }
+pub Play is Json
 
 pub type Event = toss(Side) | card(Play)
 

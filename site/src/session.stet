@@ -1,9 +1,10 @@
 // The match that's on the table, and the pace at which it's played.
+import storage
 import ./coin { Coin }
 import ./game { Game, Move }
 import ./pattern { Side }
-import ./players { usual_players }
 import ./rivals
+import ./score { Score }
 
 const spin_time = 800ms
 const thinking_time = 900ms
@@ -11,7 +12,8 @@ const thinking_time = 900ms
 // After a win the table pauses, so that a run of presses can't skip the result.
 const applause_time = 900ms
 
-pub var game = Game(usual_players)
+live score = storage.slot("match", Score {})
+pub live game = @score.value.replay()
 
 // While the penny is in the air, the side that it will land on.
 pub var falling: Side? = none
@@ -21,7 +23,7 @@ live is_rivals_move = rivals.next_move(@game, 0) is not none
 // Rivals act first, so the odds that a person sees when they flip are the odds that they get.
 pub live is_busy = flip.running or @is_rivals_move
 
-pub fn make(move: Move) { _ = @game.make(move) }
+pub fn make(move: Move) { @score.change(it => it.add(move)) }
 
 pub action flip() {
   skip if running
