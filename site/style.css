@@ -46,6 +46,7 @@ h1 { margin: 0; color: var(--heads); font-size: 1.7rem; font-style: italic; }
 
 .board { display: grid; grid-template-columns: minmax(36.5rem, 5fr) minmax(0, 6fr); align-items: start; gap: 1.5rem; }
 .side { display: grid; grid-template-columns: minmax(0, 1fr); gap: 0.9rem; }
+.panel { margin: 0; padding: 0.75rem 1rem 1rem; border-radius: var(--radius); background: var(--panel); }
 
 @media (max-width: 1100px) {
   .app { max-width: 46rem; }

@@ -1,5 +1,7 @@
+import widgets/tooltips
 import ./baize { Baize }
 import ./coin { Coin, FairCoin }
+import ./diagram { Diagram }
 import ./game { round_count }
 import ./lanes { Lanes }
 import ./session
@@ -17,6 +19,10 @@ view Page() {
         <Baize/>
         <Lanes/>
       </div>
+      <div class="side">
+        <Diagram/>
+      </div>
     </main>
+    <tooltips.Tooltips/>
   </div>
 }

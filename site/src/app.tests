@@ -78,3 +78,44 @@ test "a match can be played when nothing can be saved" with test_tabs, Coin = Ri
   flip(tab, times: 3)
   expect read(tab, ".call h2") == "Ann won 36d with HHH."
 }
+
+test "the diagram gives the chances along each branch" with test_tabs {
+  tab = open_match(two_friends, [("HTH HHT", "H")])
+  expect read(tab, "[data-path=''] .share") == "33% | 67%"
+  expect read(tab, "[data-path=H] .share") == "100%"
+    and read(tab, "[data-path=H] .seat-1 .share") == "100%"
+  expect read(tab, "[data-path=T] .share") == "67% | 33%"
+  expect read(tab, "[data-path=HT] .ending") == "★ Bo"
+  expect read(tab, "[data-path=TH] .ending") == "★ Ann"
+  expect read(tab, "[data-path=TTHT] .ending") == "Ann 67%"
+  expect tab.count(css("[data-path=THH]")) == 0
+}
+
+test "a branch can be followed, until the penny is really flipped"
+    with test_tabs, Coin = RiggedCoin("H") {
+  tab = open_match(two_friends, [("HTH HHT", "H")])
+  for _ in 0..2 {
+    tab.click("After T: Ann 67%, Bo 33%")
+    expect read(tab, "[data-path=H] .ending") == "★ Ann"
+      and read(tab, ".lane .percent") == "33% | 67%"
+    tab.click("Back to now")
+  }
+
+  tab.click("After T: Ann 67%, Bo 33%")
+  flip(tab)
+  expect not tab.is_visible("Back to now") and read(tab, "[data-path=T] .ending") == "★ Bo"
+}
+
+test "a finished race shows the branch that its last flip took" with test_tabs {
+  tab = open_match(two_friends, [("HTH HHT", "HTH")])
+  expect read(tab, "[data-path=''] .share") == "67% | 33%"
+  expect read(tab, ".fork:not(.missed) .ending") == "★ Ann"
+}
+
+test "in a draft, the diagram has just the seats with a pattern" with test_tabs {
+  tab = open_match([:person("Ann"), :person("Bo"), :person("Cy")], [])
+  tab.click("Draft HHH")
+  tab.click("THH, 88%")
+  expect read(tab, "[data-path=''] .seat-1 text") == "Bo | 88%"
+  expect read(tab, "[data-path=HHH] .ending") == "★ Cy"
+}

@@ -1,5 +1,7 @@
 // The page's sentences. They're in the past tense or have no verb, so that they suit both "You"
 // and a name.
+import ./branches { Branch }
+import ./chance { percent }
 import ./game { Game }
 import ./pattern { spell }
 import ./players { Player }
@@ -53,5 +55,19 @@ pub fn advice(game: Game, is_busy: Bool) -> Text {
     :racing(_) if is_busy => "Wait for it…"
     :racing(_) => "Flip again."
     :settled => "The richest drafts first, so the poorest gets the last word."
+  }
+}
+
+// `titles` has a name for each of the branch's chances.
+pub fn branch_summary(branch: Branch, titles: [Text]) -> Text {
+  when = if branch.path.is_empty() { "From here" } else { "After {spell(branch.path)}" }
+  winners = listed(branch.winners.map(seat => titles[seat]))
+  match branch.winners.size {
+    0 => {
+      shares = List.filled_by(titles.size, i => "{titles[i]} {percent(branch.chances[i])}")
+      "{when}: {shares.join(", ")}"
+    }
+    1 => "{when}: a win for {winners}"
+    else => "{when}: a dead heat for {winners}"
   }
 }
