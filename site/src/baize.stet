@@ -18,7 +18,11 @@ pub view Baize() {
     </div>
     <div class="call" role="status">
       <h2>{words.headline(session.game)}</h2>
-      <p>{words.advice(session.game, session.is_busy)}</p>
+      if intent.held is some(held) {
+        <p>{words.card_advice(session.game.players[held.seat], held.card)}</p>
+      } else {
+        <p>{words.advice(session.game, session.is_busy)}</p>
+      }
     </div>
     <div class="action">
       <MainButton/>

@@ -4,6 +4,7 @@ import ./chance { percent }
 import ./intent { Scene }
 import ./pattern { Side, spell }
 import ./penny { Symbols }
+import ./race { Field }
 import ./ribbons { Band, Frame, Node, lay_out }
 import ./screen
 import ./session
@@ -12,7 +13,7 @@ import ./words
 pub view Diagram() {
   <section class="diagram panel" aria-label="Everyone's chances">
     if intent.scene is some(scene) {
-      <Future key={(session.game.round(), scene.race.flips, scene.race.field)} scene={scene}/>
+      <Future key={(session.game.round(), scene.race.flips)} scene={scene}/>
     } else {
       <p class="waiting">"Everyone's chances will branch out here, once a pattern is drafted."</p>
     }
@@ -20,8 +21,9 @@ pub view Diagram() {
 }
 
 view Future(scene: Scene) {
-  // The flips that the person is supposing, by having clicked on branches.
-  var ahead: List<Side> = []
+  // The branches that the person has followed lead nowhere once the patterns are different.
+  var followed: (Field, List<Side>) = (scene.race.field, [])
+  live ahead: List<Side> = if @followed.0 == scene.race.field { @followed.1 } else { [] }
 
   // A race that's over is shown as it stood before its last flip.
   live flips = scene.race.flips
@@ -30,8 +32,8 @@ view Future(scene: Scene) {
   live frame = if screen.is_narrow { ribbons.narrow } else { ribbons.wide }
   live nodes = lay_out(grow(scene.race.field, @root, @frame.depth), @frame)
 
-  fn follow(path: [Side]) {
-    @ahead += path
+  fn go_to(path: [Side]) {
+    @followed = (scene.race.field, path)
     Window.focus("diagram-title")
   }
 
@@ -39,6 +41,8 @@ view Future(scene: Scene) {
     <h2 id="diagram-title" tabindex="-1">
       if scene.race.is_over {
         "The last flip"
+      } else if @ahead.is_empty() and intent.trial is not none {
+        "With that card"
       } else if @ahead.is_empty() {
         "The next {@frame.depth} flips"
       } else {
@@ -46,7 +50,7 @@ view Future(scene: Scene) {
       }
     </h2>
     if not @ahead.is_empty() {
-      <button class="small" on.click={@ahead = []}>"Back to now"</button>
+      <button class="small" on.click={go_to([])}>"Back to now"</button>
     } else if not scene.race.is_over {
       <p>"Thicker is likelier. Pick a branch to look further."</p>
     }
@@ -64,7 +68,7 @@ view Future(scene: Scene) {
               and not node.branch.path.is_empty()
               and node.branch.winners.is_empty()
           }
-          on.follow={follow(node.branch.path)}
+          on.follow={go_to(@ahead + node.branch.path)}
         />
       }
     </g>

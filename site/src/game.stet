@@ -2,7 +2,7 @@
 import json { Json }
 import ./draft { Draft }
 import ./hand { Card, Hand, card_for }
-import ./pattern { Pattern, Side }
+import ./pattern { Pattern, Side, longest }
 import ./players { Players }
 import ./race { Play, Race }
 
@@ -116,7 +116,15 @@ fn Game.start_next_round(edit self) -> Bool {
 
 // Whether this seat holds such a card, and may play one now.
 pub fn Game.can_play(self, seat: Int, card: Card) -> Bool {
-  @stage is :racing(race) and race.is_open_to(seat) and @hands[seat].count(card) > 0
+  :racing(race) = @stage else return false
+  if not race.is_open_to(seat) or @hands[seat].count(card) == 0 { return false }
+
+  // A pattern can only grow so long, so there may be nothing left to lengthen.
+  card == :change or race.seats().any(other => other != seat and race.field[other].size < longest)
+}
+
+pub fn Game.can_a_person_play(self) -> Bool {
+  @seats().any(seat => @players[seat] is :person(_) and Card.all.any(card => @can_play(seat, card)))
 }
 
 // The race that's being run, or the one that has just ended.
@@ -128,6 +136,8 @@ pub fn Game.race(self) -> Race? {
   }
 }
 
+pub fn Game.seats(self) -> List<Int> { List.filled_by(@players.size, seat => seat) }
+
 pub fn Game.round(self) -> Int {
   @finished.size + if @stage is :settled { 0 } else { 1 }
 }
@@ -136,6 +146,5 @@ pub fn Game.is_over(self) -> Bool { @finished.size >= round_count }
 
 // The seats with the fullest purse.
 pub fn Game.leaders(self) -> List<Int> {
-  seats = List.filled_by(@players.size, seat => seat)
-  seats.filter(seat => @purses.all(pence => pence <= @purses[seat]))
+  @seats().filter(seat => @purses.all(pence => pence <= @purses[seat]))
 }

@@ -1,10 +1,33 @@
 // What a person has in mind but hasn't done yet, and the race as it would be if they did.
 import ./draft { choices }
+import ./hand { Card }
 import ./pattern { Pattern }
-import ./race { Race }
+import ./race { Play, Race }
 import ./session
 
+pub data Held { seat: Int, card: Card }
+
 var marked: Pattern? = none
+var taken_up: Held? = none
+var pointed: Play? = none
+
+// Any move, even one in another tab, makes a half-made plan stale.
+task forget_plans {
+  restart on session.game
+
+  @marked = none
+  put_down()
+}
+
+// The card that a person has taken up, and is finding a place for.
+pub live held = if @taken_up is some(it) and can_take_up(it.seat, it.card) {
+  @taken_up
+} else {
+  none
+}
+
+// The play that they're considering, which the odds on show take for granted.
+pub live trial = if @held is none { none } else { @pointed }
 
 // The pattern that the person whose turn it is would draft. It starts as the first that's free.
 pub live choice: Pattern? = if not session.is_busy and session.game.stage is :drafting(draft) {
@@ -24,10 +47,35 @@ pub live scene: Scene? = match session.game.stage {
     if @choice is some(pattern) and draft.turn() is some(seat) { _ = draft.pick(seat, pattern) }
     draft.field().map(field => Scene { race: Race(field), seats: draft.seats_filled() })
   }
-  else => session.game.race().map(race => Scene { race, seats: race.seats() })
+  else => session.game.race().map(before => {
+    var race = copy before
+    if @trial is some(play) { _ = race.play(play) }
+    Scene { race, seats: race.seats() }
+  })
 }
 
 pub fn mark(pattern: Pattern) { @marked = pattern }
+
+pub fn can_take_up(seat: Int, card: Card) -> Bool {
+  not session.is_busy and session.game.can_play(seat, card)
+}
+
+pub fn toggle(card: Held) {
+  @taken_up = if @taken_up == card { none } else { card }
+  @pointed = none
+}
+
+pub fn put_down() {
+  @taken_up = none
+  @pointed = none
+}
+
+pub fn point_at(play: Play?) { @pointed = play }
+
+pub fn play(chosen: Play) {
+  session.make(:card(chosen))
+  Window.focus("main")
+}
 
 // Does whatever the main button offers.
 pub fn proceed() {
@@ -35,7 +83,6 @@ pub fn proceed() {
   match session.game.stage {
     :drafting(draft) => if draft.turn() is some(seat) and @choice is some(pattern) {
       session.make(:pick(seat, pattern))
-      @marked = none
     }
     :racing(_) => session.flip()
     :settled => session.make(:next_round)

@@ -1,10 +1,10 @@
 .lanes { display: grid; gap: 0.5rem; margin: 0; padding: 0; list-style: none; }
 
 .lane {
-  --symbol: 2.25rem;
+  --symbol: 2.1rem;
   position: relative;
   display: grid;
-  grid-template: "who pattern cards odds" / 7.25rem 1fr auto 4.5rem;
+  grid-template: "who pattern cards odds" / 6.5rem 1fr auto 4.25rem;
   align-items: center;
   gap: 0 0.6rem;
   min-height: 5.25rem;
@@ -17,12 +17,17 @@
 }
 
 .won { background: color-mix(in srgb, var(--seat) 20%, var(--panel)); box-shadow: inset 0 0 0 2px var(--seat); }
+.struck { animation: struck 1200ms; }
+
+@keyframes struck {
+  from { background: color-mix(in srgb, var(--seat) 45%, var(--panel)); }
+}
 
 .who { grid-area: who; display: grid; }
 .name { overflow: hidden; color: var(--seat); font: 700 1.1rem / 1.3 var(--font-heading); text-overflow: ellipsis; white-space: nowrap; }
 .purse, .fraction { color: var(--muted-foreground); font-size: 0.85rem; }
 
-.pattern { grid-area: pattern; display: flex; gap: 0.55rem; }
+.pattern { grid-area: pattern; display: flex; gap: 0.5rem; }
 .blank { width: var(--symbol); height: var(--symbol); border: 2px dashed var(--line); border-radius: 50%; }
 
 .odds { grid-area: odds; display: grid; justify-items: end; white-space: nowrap; }
@@ -41,5 +46,5 @@
   .who, .odds { display: flex; align-items: baseline; gap: 0.5rem; min-width: 0; }
   .odds { flex-direction: row-reverse; }
   .percent { font-size: 1.3rem; }
-  .pattern { gap: 0.45rem; }
+  .pattern { align-self: start; gap: 0.4rem; }
 }

@@ -1,4 +1,5 @@
 // A lane for each player, with their purse, their pattern and their chance.
+import ./cards { Cards, Targets }
 import ./chance { Chance, percent }
 import ./intent
 import ./odds { chances }
@@ -33,24 +34,31 @@ pub view Lanes() {
 }
 
 view Lane(seat: Int, runner: Runner?) {
-  <li class="lane seat-{seat}" class.won={runner?.has_won == true}>
+  live is_struck = session.game.race()?.events.last() is some(:card(play)) and play.target == seat
+
+  <li class="lane seat-{seat}" class.won={runner?.has_won == true} class.struck={@is_struck}>
     <div class="who">
       <b class="name">{session.game.players[seat].title()}</b>
       <span class="purse">{pence(session.game.purses[seat])}</span>
     </div>
-    if runner is some(entry) {
+    if intent.held is some(held) and session.game.race() is some(race) {
+      <div class="pattern"><Targets race={race} held={held} target={seat}/></div>
+    } else if runner is some(entry) {
       <div class="pattern" role="img" aria-label={spell(entry.pattern)}>
         for at, side in entry.pattern key at { <Symbol side={side} is_lit={at < entry.lit}/> }
       </div>
-      <div class="odds">
-        <b class="percent">{percent(entry.chance.millionths())}</b>
-        <span class="fraction">{entry.chance.in_words()}</span>
-      </div>
-      <div class="bar" style.width="{F64(entry.chance.millionths()) / 10_000.0}%"></div>
     } else {
       <div class="pattern" role="img" aria-label="No pattern yet">
         for _ in 0..drafted_size { <span class="blank"></span> }
       </div>
+    }
+    <Cards seat={seat}/>
+    if runner?.chance is some(chance) {
+      <div class="odds">
+        <b class="percent">{percent(chance.millionths())}</b>
+        <span class="fraction">{chance.in_words()}</span>
+      </div>
+      <div class="bar" style.width="{F64(chance.millionths()) / 10_000.0}%"></div>
     }
   </li>
 }

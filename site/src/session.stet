@@ -7,7 +7,7 @@ import ./rivals
 import ./score { Score }
 
 const spin_time = 800ms
-const thinking_time = 900ms
+const thinking_time = 1100ms
 
 // After a win the table pauses, so that a run of presses can't skip the result.
 const applause_time = 900ms

@@ -5,7 +5,8 @@ import ./chance { percent }
 import ./game { Game }
 import ./pattern { spell }
 import ./players { Player }
-import ./race { Race }
+import ./hand { Card }
+import ./race { Field, Play, Race }
 
 // Old pence were written with a d.
 pub fn pence(amount: Int) -> Text { "{amount.with_commas()}d" }
@@ -39,9 +40,10 @@ pub fn headline(game: Game) -> Text {
       some(:rival(rival)) => "{rival.title} is choosing…"
       none => ""
     }
-    :racing(race) => match race.flips.last() {
-      some(:heads) => "Heads."
-      some(:tails) => "Tails."
+    :racing(race) => match race.events.last() {
+      some(:toss(:heads)) => "Heads."
+      some(:toss(:tails)) => "Tails."
+      some(:card(play)) => "{deed(game.players, play, race.field)}."
       none => "They're ready to run."
     }
     :settled => game.race().map(race => outcome(game.players, race)) else ""
@@ -50,12 +52,48 @@ pub fn headline(game: Game) -> Text {
 
 pub fn advice(game: Game, is_busy: Bool) -> Text {
   match game.stage {
-    :drafting(_) => "The first pattern to turn up takes the pot. They look alike, but they aren't."
-    :racing(race) if race.flips.is_empty() => "Every flip adds 12d to the pot."
+    :drafting(_) =>
+      "The first pattern to turn up takes the pot. They look equally likely, but look again."
+    :racing(race) if race.flips.is_empty() =>
+      "Every flip adds 12d to the pot. Cards can be played after the first."
     :racing(_) if is_busy => "Wait for it…"
+    :racing(_) if game.can_a_person_play() => "Flip again, or play a card first."
     :racing(_) => "Flip again."
-    :settled => "The richest drafts first, so the poorest gets the last word."
+    :settled => "Next round, the richest drafts first and everyone gets two more cards."
   }
+}
+
+pub fn card_advice(player: Player, card: Card) -> Text {
+  place = if card == :change { "a symbol to change" } else { "a symbol to add" }
+  "Pick {place}. Under each is what {possessive(player)} chance would become."
+}
+
+fn possessive(player: Player) -> Text {
+  if player == :person("You") { "your" } else { "{player.title()}'s" }
+}
+
+// What a card did, as in "Mabel changed your pattern to HTT". `field` is what it left.
+pub fn deed(players: [Player], play: Play, field: Field) -> Text {
+  verb = if play.how is :change(_) { "changed" } else { "lengthened" }
+  whose = if play.by == play.target {
+    own(players[play.by])
+  } else {
+    possessive(players[play.target])
+  }
+
+  "{players[play.by].title()} {verb} {whose} pattern to {spell(field[play.target])}"
+}
+
+table own(player: Player) -> Text {
+  :person("You")   => "your own"
+  :rival(:mabel)   => "her own"
+  :rival(:colonel) => "his own"
+  _                => "their own"
+}
+
+// What a card would do, as in "Make Mabel's pattern HTT".
+pub fn offer(players: [Player], play: Play, field: Field) -> Text {
+  "Make {possessive(players[play.target])} pattern {spell(field[play.target])}"
 }
 
 // `titles` has a name for each of the branch's chances.

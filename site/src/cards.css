@@ -1,0 +1,38 @@
+.hand { grid-area: cards; display: flex; justify-content: end; gap: 0.4rem; }
+
+.pile {
+  display: grid;
+  place-content: center;
+  justify-items: center;
+  gap: 1px;
+  width: 3.4rem;
+  height: 4.1rem;
+  padding: 0;
+  border-radius: 6px;
+  background: var(--foreground);
+  color: var(--tails);
+  font-size: 1.1rem;
+  line-height: 1.1;
+  box-shadow: 0 2px 6px #0007;
+  transition: transform 150ms, opacity 200ms;
+}
+
+.count { font-size: 0.8rem; font-weight: 700; }
+.title { font-size: 0.66rem; font-weight: 700; }
+.pile:disabled { opacity: 0.5; }
+.pile:enabled:hover { transform: translateY(-3px); }
+.pile[aria-pressed="true"]:enabled { background: var(--seat); transform: translateY(-3px) rotate(-5deg); }
+.theirs, .pile.spent { background: none; color: var(--muted-foreground); box-shadow: inset 0 0 0 1px var(--line); }
+.pile.spent { opacity: 0.4; }
+
+.target { position: relative; display: flex; flex: none; padding: 0; border-radius: 50%; }
+.target:hover :global(.symbol) { outline-color: var(--seat); }
+.extra :global(.symbol) { outline: 2px dashed var(--muted-foreground); opacity: 0.8; }
+.gain { position: absolute; top: calc(100% + 4px); left: 50%; translate: -50%; padding: 0 3px; border-radius: 4px; color: var(--muted-foreground); font-size: 0.75rem; line-height: 1.2; white-space: nowrap; }
+.better .gain { background: var(--seat); color: var(--panel); font-weight: 700; }
+
+@media (max-width: 600px) {
+  .hand { gap: 0.3rem; }
+  .pile { grid-template-columns: auto auto; gap: 2px 3px; align-items: center; width: 3.3rem; height: 2.75rem; font-size: 0.9rem; }
+  .title { grid-column: 1 / -1; }
+}

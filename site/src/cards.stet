@@ -1,0 +1,88 @@
+// A player's cards, and the symbols that a card can be played on.
+import icons { Icon }
+import ./chance { percent }
+import ./hand { Card }
+import ./intent { Held }
+import ./odds
+import ./pattern { Side }
+import ./penny { Symbol }
+import ./race { Play, Race }
+import ./rivals { chance_after }
+import ./session
+import ./words
+
+pub view Cards(seat: Int) {
+  <div class="hand">
+    for card in Card.all { <Pile seat={seat} card={card}/> }
+  </div>
+}
+
+view Pile(seat: Int, card: Card) {
+  live player = session.game.players[seat]
+  live count = session.game.hands[seat].count(card)
+  live label = "{card.title}, {@count} left for {@player.title()}"
+
+  if @player is :person(_) {
+    <button
+      class="plain pile"
+      class.spent={@count == 0}
+      aria-label={@label}
+      aria-pressed={intent.held == Held { seat, card }}
+      data-tip={card.effect}
+      disabled={not intent.can_take_up(seat, card)}
+      on.click={intent.toggle(Held { seat, card })}
+    >
+      <CardFace card={card} count={@count}/>
+    </button>
+  } else {
+    <div class="pile theirs" class.spent={@count == 0} role="img" aria-label={@label}>
+      <CardFace card={card} count={@count}/>
+    </div>
+  }
+}
+
+view CardFace(card: Card, count: Int) {
+  <span class="count">"×{count}"</span>
+  <Icon name={if card == :change { icons.refresh_cw } else { icons.circle_plus }}/>
+  <span class="title">{card.title}</span>
+}
+
+// The pattern in seat `target`, with a button wherever the held card could go.
+pub view Targets(race: Race, held: Held, target: Int) {
+  live pattern = race.field[target]
+
+  for at, side in @pattern key at {
+    if held.card == :change {
+      <Target race={race} play={Play { by: held.seat, target, how: :change(at) }} side={side}/>
+    } else {
+      <Symbol side={side}/>
+    }
+  }
+
+  if held.card == :lengthen {
+    for side in Side.all {
+      <Target race={race} play={Play { by: held.seat, target, how: :lengthen(side) }} side={side}/>
+    }
+  }
+}
+
+view Target(race: Race, play: Play, side: Side) {
+  live now = odds.chances(race)[play.by].millionths()
+
+  if chance_after(race, play) is some(chance) and race.field_after(play) is some(field) {
+    <button
+      class="plain target seat-{play.by}"
+      class.extra={play.how is :lengthen(_)}
+      class.better={chance > @now}
+      aria-label="{words.offer(session.game.players, play, field)}, for {percent(chance)}"
+      on.click={intent.play(play)}
+      on.pointerenter={intent.point_at(play)}
+      on.pointerleave={intent.point_at(none)}
+      on.focus={intent.point_at(play)}
+      on.blur={intent.point_at(none)}
+    >
+      <Symbol side={side}/>
+      <span class="gain">{percent(chance)}</span>
+    </button>
+  }
+}

@@ -1,0 +1,81 @@
+import test_tabs { css, role }
+import ./coin { Coin }
+import ./page_helpers { RiggedCoin, flip, open_match, read, settle, two_friends }
+
+with test_tabs
+
+const anns_change = "Change, 1 left for Ann"
+const anns_lengthen = "Lengthen, 1 left for Ann"
+
+test "a card shows the chance that each play would give, and gives it" {
+  tab = open_match(two_friends, [("HHH TTT", "HT")])
+  expect read(tab, ".percent") == "43% | 57%"
+  tab.click(anns_change)
+
+  // These were worked out by hand. HTH does best, since the flips have already begun it.
+  expect read(tab, ".gain") == "60% | 67% | 60% | 20% | 33% | 20%"
+  tab.click("Make Ann's pattern HTH, for 67%")
+  expect read(tab, ".call h2") == "Ann changed their own pattern to HTH."
+  expect read(tab, ".fraction") == "2 in 3 | 1 in 3"
+  expect tab.is_disabled("Change, 0 left for Ann") and tab.is_disabled(anns_lengthen)
+  expect tab.is_enabled("Change, 1 left for Bo")
+}
+
+test "pointing at a play tries it out, and spends nothing" {
+  tab = open_match(two_friends, [("HHH TTT", "HT")])
+  tab.click(anns_change)
+  tab.hover("Make Bo's pattern HTT, for 20%")
+  expect read(tab, ".percent") == "20% | 80%" and read(tab, "[data-path=T] .ending") == "★ Bo"
+  tab.click(anns_change)
+  expect read(tab, ".percent") == "43% | 57%" and tab.count(css(".target")) == 0
+}
+
+test "only a rival's pattern can be lengthened, and only to five" with Coin = RiggedCoin("HT") {
+  tab = open_match(two_friends, [("HHH TTT", "HHH"), ("HHH TTT", "HHH"), ("HHH TTT", "T")])
+  for left in [3, 2] {
+    tab.click("Lengthen, {left} left for Ann")
+    expect tab.count(css(".lane.seat-0 .target")) == 0 and tab.count(css(".target")) == 2
+    tab.click(css(".target:last-child"))
+    flip(tab)
+  }
+
+  expect read(tab, ".lane.seat-1 .symbol") == "T | T | T | T | T"
+  expect tab.is_disabled(anns_lengthen) and tab.is_enabled("Change, 3 left for Ann")
+}
+
+test "a card can't be played before the first flip, or with the penny in the air"
+    with Coin = RiggedCoin("H") {
+  tab = open_match(two_friends, [("HHH TTT", "")])
+  expect tab.is_disabled(anns_change)
+  flip(tab)
+  tab.click(anns_change)
+  expect tab.count(css(".target")) == 6
+  tab.click("Flip the penny")
+  expect tab.count(css(".target")) == 0 and tab.is_disabled(anns_change)
+  settle()
+  expect tab.count(css(".target")) == 0 and tab.is_enabled(anns_change)
+}
+
+test "matching the flips by a card wins nothing, and a dead heat is shared"
+    with Coin = RiggedCoin("H") {
+  tab = open_match(two_friends, [("HHT THT", "THH")])
+  tab.click("Change, 1 left for Bo")
+  tab.click(css("[aria-label^=\"Make Bo's pattern THH\"]"))
+  expect read(tab, ".purse") == "0d | 0d" and tab.is_visible("Flip the penny")
+
+  again = open_match(two_friends, [("HHH THH", "T")])
+  again.click(anns_change)
+  again.click("Make Ann's pattern THH, for 50%")
+  flip(again, times: 2)
+  expect read(again, ".call h2") == "A dead heat! Ann and Bo took 18d each."
+  expect read(again, ".purse") == "18d | 18d"
+}
+
+test "a rival plays before the penny can be flipped again" with Coin = RiggedCoin("T") {
+  tab = open_match([:person("You"), :rival(:mabel)], [("THH HHH", "T")])
+  tab.press_in("Flip the penny", "enter")
+  settle()
+  expect read(tab, ".flips li") == "T" and read(tab, ".percent") == "50% | 50%"
+  expect read(tab, ".call h2") == "Mabel changed your pattern to HHH."
+  expect tab.is_visible(role(:img, "Change, 0 left for Mabel"))
+}
