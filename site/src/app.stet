@@ -5,6 +5,7 @@ import ./diagram { Diagram }
 import ./game { round_count }
 import ./lanes { Lanes }
 import ./session
+import ./story { Story }
 
 with Coin = FairCoin {}
 
@@ -21,6 +22,7 @@ view Page() {
       </div>
       <div class="side">
         <Diagram/>
+        if session.game.race() is some(race) { <Story race={race}/> }
       </div>
     </main>
     <tooltips.Tooltips/>

@@ -5,7 +5,7 @@
 }
 
 .toss { grid-area: toss; align-self: center; }
-.call { grid-area: call; min-height: 6.5rem; align-content: center; }
+.call { grid-area: call; min-height: 7.25rem; align-content: center; }
 h2 { margin: 0 0 0.2rem; font-size: 1.65rem; line-height: 1.15; overflow-wrap: anywhere; }
 p { margin: 0; color: var(--muted-foreground); }
 

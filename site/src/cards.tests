@@ -79,3 +79,17 @@ test "a rival plays before the penny can be flipped again" with Coin = RiggedCoi
   expect read(tab, ".call h2") == "Mabel changed your pattern to HHH."
   expect tab.is_visible(role(:img, "Change, 0 left for Mabel"))
 }
+
+test "the story charts each toss and card, and says what the card gained"
+    with Coin = RiggedCoin("H") {
+  tab = open_match(two_friends, [("HHH THH", "T")])
+  tab.click(anns_change)
+  tab.click("Make Ann's pattern THH, for 50%")
+  flip(tab)
+  expect read(tab, ".story li span") == "Ann changed their own pattern to THH"
+  expect read(tab, ".story li b") == "0% → 50%" and read(tab, ".chart .toss") == "T | H"
+
+  // Ann went from 1 in 8 to nothing, and then to a half. Nothing is at 120, and certain is at 10.
+  line = tab.attribute(css(".line.seat-0 polyline"), "points")
+  expect line == "40.0,106.3 108.3,120.0 176.5,65.0 244.8,65.0"
+}

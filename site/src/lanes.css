@@ -7,7 +7,7 @@
   grid-template: "who pattern cards odds" / 6.5rem 1fr auto 4.25rem;
   align-items: center;
   gap: 0 0.6rem;
-  min-height: 5.25rem;
+  min-height: 5.75rem;
   margin: 0;
   padding: 0.4rem 0.9rem;
   overflow: hidden;
