@@ -1,0 +1,43 @@
+import ./helpers { race_of }
+import ./race { Play }
+
+fn reversal_of(race: Race) -> Reversal { biggest_reversals([race])[0] }
+
+test "the biggest swing is from the winner's lowest point" {
+  // HTH starts at 1 in 3, and is there again after H T T H.
+  reversal = reversal_of(race_of("HTH HHT", "HTTHTH"))
+  expect reversal.swing == Swing { seat: 0, at: 4, from: 333_333, to: 1_000_000 }
+}
+
+test "a card can be the turning point" {
+  var race = race_of("HHH THH", "T")
+  expect race.play(Play { by: 0, target: 0, how: :change(0) })
+  race.toss(:heads)
+  race.toss(:heads)
+  reversal = reversal_of(race)
+  expect reversal.swing == Swing { seat: 0, at: 1, from: 0, to: 500_000 }
+  expect reversal.turning_point() == 2
+}
+
+test "when the pot is shared, a collapse can be the biggest swing" {
+  var race = race_of("HHH HHT THH", "T")
+  expect race.play(Play { by: 0, target: 2, how: :lengthen(:tails) })
+  race.toss(:heads)
+  expect race.play(Play { by: 0, target: 1, how: :change(2) })
+  race.toss(:heads)
+  race.toss(:heads)
+  expect reversal_of(race).swing == Swing { seat: 2, at: 1, from: 1_000_000, to: 0 }
+}
+
+test "the three biggest are kept, and a fatter pot breaks a tie" {
+  races = [
+    race_of("HHH THH", "THH"),
+    race_of("HHT THH", "HHT"),
+    race_of("HHH THH", "HHH"),
+    race_of("HHT THH", "HHHHT"),
+    race_of("HTH HHT", "HTH"),
+  ]
+
+  expect biggest_reversals(races).map(reversal => reversal.round) == [3, 4, 2]
+  expect biggest_reversals([]).is_empty()
+}
