@@ -13,7 +13,12 @@ pub view Baize() {
   live race = session.game.race()
 
   <section class="baize" aria-label="The table">
-    <div class="toss" on.click={if session.game.stage is :racing(_) { intent.proceed() }}>
+    // Clicking the penny is a second way to do what the main button does.
+    <div
+      class="toss"
+      role="presentation"
+      on.click={if session.game.stage is :racing(_) { intent.proceed() }}
+    >
       <Penny shown={@race?.flips.last() else Side.heads} falling={session.falling}/>
     </div>
     <div class="call" role="status">
@@ -48,7 +53,7 @@ view MainButton() {
         "Draft"
       }
       :racing(_) => "Flip the penny"
-      :settled => "Next round"
+      :settled => if session.game.is_over() { "See how it went" } else { "Next round" }
     }
   </button>
 }

@@ -10,14 +10,19 @@ pub data Held { seat: Int, card: Card }
 var marked: Pattern? = none
 var taken_up: Held? = none
 var pointed: Play? = none
+var wants_review = false
 
 // Any move, even one in another tab, makes a half-made plan stale.
 task forget_plans {
   restart on session.game
 
   @marked = none
+  @wants_review = false
   put_down()
 }
+
+// The last race stays on the table until somebody asks to see how the match went.
+pub live is_reviewing = @wants_review and session.game.is_over()
 
 // The card that a person has taken up, and is finding a place for.
 pub live held = if @taken_up is some(it) and can_take_up(it.seat, it.card) {
@@ -85,6 +90,7 @@ pub fn proceed() {
       session.make(:pick(seat, pattern))
     }
     :racing(_) => session.flip()
+    :settled if session.game.is_over() => @wants_review = true
     :settled => session.make(:next_round)
   }
 }

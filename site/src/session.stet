@@ -3,6 +3,7 @@ import storage
 import ./coin { Coin }
 import ./game { Game, Move }
 import ./pattern { Side }
+import ./players { Players }
 import ./rivals
 import ./score { Score }
 
@@ -24,6 +25,13 @@ live is_rivals_move = rivals.next_move(@game, 0) is not none
 pub live is_busy = flip.running or @is_rivals_move
 
 pub fn make(move: Move) { @score.change(it => it.add(move)) }
+
+// A penny that's still in the air belongs to the old match, so it never lands.
+pub fn start(players: Players) {
+  flip.stop()
+  @falling = none
+  @score.set(Score { players })
+}
 
 pub action flip() {
   skip if running

@@ -59,6 +59,7 @@ pub fn advice(game: Game, is_busy: Bool) -> Text {
     :racing(_) if is_busy => "Wait for it…"
     :racing(_) if game.can_a_person_play() => "Flip again, or play a card first."
     :racing(_) => "Flip again."
+    :settled if game.is_over() => "That was the last race of the match."
     :settled => "Next round, the richest drafts first and everyone gets two more cards."
   }
 }

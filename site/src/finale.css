@@ -1,0 +1,27 @@
+.finale { display: grid; grid-template-columns: minmax(0, 1fr) minmax(0, 1fr); align-items: center; gap: 1.5rem; padding-top: 0.5rem; }
+.verdict { display: grid; grid-template-columns: 10rem 1fr; align-items: center; gap: 1.5rem; }
+.verdict h2 { margin: 0 0 1rem; font-size: 2.3rem; line-height: 1.1; outline: none; overflow-wrap: anywhere; }
+.verdict button { min-width: 11rem; min-height: 3rem; font-size: 1.1rem; font-weight: 700; }
+
+.reversals { grid-column: 1 / -1; }
+.reversals h2 { margin: 0 0 0.75rem; font-size: 1.6rem; }
+ol { display: grid; grid-template-columns: repeat(3, minmax(0, 1fr)); gap: 1rem; margin: 0; padding: 0; list-style: none; }
+li { display: grid; align-content: start; gap: 0.5rem; border-top: 4px solid var(--seat); animation: rise 600ms backwards; }
+li:nth-child(2) { animation-delay: 200ms; }
+li:nth-child(3) { animation-delay: 400ms; }
+h3 { display: flex; flex-wrap: wrap; justify-content: space-between; gap: 0 1rem; margin: 0; color: var(--seat); font-size: 1.6rem; line-height: 1.1; }
+p { margin: 0; }
+.when, .turn { color: var(--muted-foreground); font-size: 0.9rem; }
+.turn::before { content: "The turning point"; display: block; color: var(--seat); font-weight: 700; }
+
+@keyframes rise { from { opacity: 0; translate: 0 1rem; } }
+
+@media (max-width: 1100px) {
+  .finale, ol { grid-template-columns: minmax(0, 1fr); }
+}
+
+@media (max-width: 600px) {
+  .verdict { grid-template-columns: 6rem 1fr; gap: 1rem; }
+  .verdict h2 { font-size: 1.5rem; }
+  .reversals h2, h3 { font-size: 1.35rem; }
+}

@@ -1,0 +1,52 @@
+// The end of a match: who won, and the biggest reversals of fortune on the way.
+import ./chance { percent }
+import ./chart { Chart }
+import ./game { Game }
+import ./pattern { Side }
+import ./penny { Penny }
+import ./reversals { Reversal, biggest_reversals }
+import ./session
+import ./standings { Standings }
+import ./tale
+import ./words
+
+pub view Finale(game: Game) {
+  live reversals = biggest_reversals(game.finished)
+
+  <main class="finale">
+    <section class="verdict">
+      <div class="trophy"><Penny shown={Side.heads} falling={none}/></div>
+      <div>
+        <h2 tabindex="-1" autofocus>{tale.verdict(game)}</h2>
+        <button class="primary" on.click={session.start(game.players)}>"Play again"</button>
+      </div>
+    </section>
+    <Standings game={game}/>
+    <section class="reversals">
+      <h2>"The biggest reversals of fortune"</h2>
+      <ol>
+        for reversal in @reversals key reversal.round { <Account game={game} reversal={reversal}/> }
+      </ol>
+    </section>
+  </main>
+}
+
+view Account(game: Game, reversal: Reversal) {
+  live swing = reversal.swing
+  live name = game.players[@swing.seat].title()
+
+  <li class="panel seat-{@swing.seat}">
+    <p class="when">"Round {reversal.round}, for a pot of {words.pence(reversal.race.pot())}"</p>
+    <h3><span>{@name}</span> " " <span>"{percent(@swing.from)} → {percent(@swing.to)}"</span></h3>
+    <Chart
+      beats={reversal.beats}
+      width={360.0}
+      label="The chances through round {reversal.round}"
+      featured={(@swing.seat, @swing.at)}
+    />
+    <p class="tale">{tale.account(game.players, reversal)}</p>
+    if tale.turning_point(game.players, reversal) is some(turn) {
+      <p class="turn">{turn}</p>
+    }
+  </li>
+}

@@ -1,0 +1,55 @@
+import test_tabs { css }
+import ./coin { Coin }
+import ./page_helpers { RiggedCoin, flip, open_match, read, two_friends }
+
+with test_tabs
+
+const four_rounds = [
+  ("HHH THH", "THH"),
+  ("THH HHT", "HHHHT"),
+  ("HHH THH", "HHH"),
+  ("HTH HHT", "HTH"),
+]
+
+test "the match ends with the purses and the biggest reversals" with Coin = RiggedCoin("H") {
+  tab = open_match(two_friends, four_rounds + [("HHH THH", "TT")])
+  tab.click("Change, 5 left for Ann")
+  tab.click("Make Bo's pattern HHH, for 50%")
+  flip(tab)
+  tab.click("Lengthen, 5 left for Ann")
+  tab.click(css("[aria-label^=\"Make Bo's pattern HHHT\"]"))
+  flip(tab, times: 2)
+  tab.click("See how it went")
+
+  expect read(tab, ".verdict h2") == "Ann won the match with 132d."
+  expect read(tab, ".standings td")
+    == "Ann | – | – | 36d | 36d | 60d | 132d | Bo | 36d | 60d | – | – | – | 96d"
+  expect read(tab, ".reversals h3") == "Ann 0% → 100% | Ann 13% → 100% | Bo 25% → 100%"
+  expect tab.texts(css(".when"))
+    == ["Round 5, for a pot of 60d", "Round 3, for a pot of 36d", "Round 2, for a pot of 60d"]
+  expect tab.texts(css(".tale")) == [
+    "Ann had no chance at all after flip 2, and came away with 60d.",
+    "Ann had a chance of 13% at the draft, and came away with 36d.",
+    "Bo had a chance of 25% at the draft, and came away with 60d.",
+  ]
+  expect tab.texts(css(".turn")) == [
+    "Ann changed Bo's pattern to HHH: 0% became 50%.",
+    "Flip 3 came up heads: 50% became 100%.",
+    "Flip 2 came up heads: 50% became 100%.",
+  ]
+  expect tab.attribute(css("li:nth-child(2) .featured polyline"), "points")
+    == "40.0,106.3 142.0,92.5 244.0,65.0 346.0,10.0"
+}
+
+test "a match can be tied, and then played again" {
+  rounds = four_rounds[..3] + [("HHH THH", "THH"), ("HHH THH", "TTTTTTTHH")]
+  tab = open_match(two_friends, rounds)
+  tab.click("See how it went")
+  expect read(tab, ".standings b") == "Bo | 240d | Ann | 36d"
+
+  tied = open_match(two_friends, four_rounds[..3] + [("HHH THH", "THH"), ("THH HHH", "TTTTTTHH")])
+  tied.click("See how it went")
+  expect read(tied, ".verdict h2") == "Ann and Bo tied with 132d each."
+  tied.click("Play again")
+  expect read(tied, ".purse") == "0d | 0d" and tied.is_visible("Round 1 of 5")
+}

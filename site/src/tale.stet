@@ -1,0 +1,37 @@
+// The sentences that tell how a match went.
+import ./chance { percent }
+import ./game { Game }
+import ./players { Player }
+import ./reversals { Reversal }
+import ./words { deed, names, pence }
+
+pub fn verdict(game: Game) -> Text {
+  leaders = game.leaders()
+  (who, purse) = (names(game.players, leaders), pence(game.purses[leaders[0]]))
+  if leaders.size == 1 {
+    "{who} won the match with {purse}."
+  } else {
+    "{who} tied with {purse} each."
+  }
+}
+
+pub fn account(players: [Player], reversal: Reversal) -> Text {
+  swing = reversal.swing
+  beat = reversal.beats[swing.at]
+  when = if beat.event is none { "at the draft" } else { "after flip {beat.flip_count}" }
+  had = if swing.from == 0 { "no chance at all" } else { "a chance of {percent(swing.from)}" }
+  taken = reversal.race.payouts()[swing.seat]
+  ending = if taken == 0 { "nothing" } else { pence(taken) }
+  "{players[swing.seat].title()} had {had} {when}, and came away with {ending}."
+}
+
+pub fn turning_point(players: [Player], reversal: Reversal) -> Text? {
+  at = try reversal.turning_point()
+  beat = reversal.beats[at]
+  cause = match try beat.event {
+    :toss(side) => "Flip {beat.flip_count} came up {side.name}"
+    :card(play) => deed(players, play, beat.field)
+  }
+
+  "{cause}: {percent(reversal.chance_at(at - 1))} became {percent(reversal.chance_at(at))}."
+}
