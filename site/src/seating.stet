@@ -1,0 +1,34 @@
+// Turns what was typed and ticked into a table of players, or says what's wrong with it.
+import unicode
+import ./players { Player, Players, Rival }
+import ./race { most_players }
+
+// A name has to fit beside a branch of the diagram.
+pub const longest_name = 12
+
+pub table Problem | text: Str {
+  too_few         | "A race needs at least two players."
+  too_many        | "There are only four seats."
+  blank_name      | "Everyone needs a name."
+  long_name       | "A name can have up to 12 letters."
+  same_name       | "Two players have the same name."
+}
+
+pub fn seat(typed: [Text], rivals: [Rival]) -> Players {
+  names = typed.map(name => Text(unicode.trim(name)))
+  players = names.map(name => Player.person(name)) + rivals.map(rival => Player.rival(rival))
+  if players.size > most_players { fail Problem.too_many }
+  if names.any(name => name.is_empty()) { fail Problem.blank_name }
+  if names.any(name => name.char_count() > longest_name) { fail Problem.long_name }
+
+  keys = Set.of(players.map(player => unicode.name_key(player.title())))
+  if keys.size < players.size { fail Problem.same_name }
+  Players.of(players) else fail Problem.too_few
+}
+
+expect seat([" Ann "], [:wren]) == [Player.person("Ann"), :rival(:wren)]
+expect seat(["Ann"], []) fails :too_few
+expect seat(["Ann", "Bo"], [:mabel, :colonel, :wren]) fails :too_many
+expect seat(["Ann", " "], []) fails :blank_name
+expect seat(["Ann", "Bartholomew X"], []) fails :long_name
+expect seat(["MABEL"], [:mabel]) fails :same_name
