@@ -39,9 +39,9 @@ body { background: radial-gradient(ellipse 80% 38rem at 22% 6rem, #1e5243, trans
 .seat-2 { --seat: #6cc5ee; }
 .seat-3 { --seat: #c6a4f7; }
 
-.app > header { display: flex; flex-wrap: wrap; align-items: center; gap: 0 1.25rem; padding: 0.9rem 0; }
+.app > header { display: flex; flex-wrap: wrap; align-items: center; gap: 0 0.25rem; padding: 0.9rem 0; }
 h2, h3 { font-family: var(--font-heading); letter-spacing: 0; }
-h1 { margin: 0; color: var(--heads); font-size: 1.7rem; font-style: italic; }
+h1 { margin: 0 1rem 0 0; color: var(--heads); font-size: 1.7rem; font-style: italic; }
 .round { margin: 0 auto 0 0; color: var(--muted-foreground); }
 
 .board { display: grid; grid-template-columns: minmax(36.5rem, 5fr) minmax(0, 6fr); align-items: start; gap: 1.5rem; }

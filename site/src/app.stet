@@ -1,10 +1,13 @@
+import widgets/shortcuts
 import widgets/tooltips
 import ./baize { Baize }
 import ./coin { Coin, FairCoin }
 import ./diagram { Diagram }
 import ./finale { Finale }
-import ./intent
 import ./game { round_count }
+import ./help { Help }
+import ./intent
+import ./keys
 import ./lanes { Lanes }
 import ./session
 import ./setup { Setup }
@@ -12,19 +15,41 @@ import ./story { Story }
 
 with Coin = FairCoin {}
 
-view Page() {
-  var is_setting_up = false
+type Overlay = help | setup
 
-  <div class="app dark">
-    <header>
-      <h1>"The Old Penny Race"</h1>
-      <p class="round">"Round {session.game.round()} of {round_count}"</p>
-      <button class="small" on.click={@is_setting_up = true}>"New match"</button>
-    </header>
+var overlay: Overlay? = none
+var listener = shortcuts.Listener()
+
+fn press(event: KeyEvent) {
+  shortcut = @listener.press(event, keys.commands) else return
+  match shortcut {
+    :proceed => intent.proceed()
+    :take_up(held) => if intent.can_take_up(held.seat, held.card) { intent.toggle(held) }
+    :put_down => intent.put_down()
+    :help => @overlay = :help
+  }
+}
+
+view Page() {
+  <div class="app dark" on.keydown={press(event)}>
+    <Masthead/>
     if intent.is_reviewing { <Finale game={session.game}/> } else { <Board/> }
-    if @is_setting_up { <Setup on.close={@is_setting_up = false}/> }
+    match @overlay {
+      some(:help) => <Help on.close={@overlay = none}/>
+      some(:setup) => <Setup on.close={@overlay = none}/>
+      none => {}
+    }
     <tooltips.Tooltips/>
   </div>
+}
+
+view Masthead() {
+  <header>
+    <h1>"The Old Penny Race"</h1>
+    <p class="round">"Round {session.game.round()} of {round_count}"</p>
+    <button class="ghost small" on.click={@overlay = :help}>"How to play"</button>
+    <button class="ghost small" on.click={@overlay = :setup}>"New match"</button>
+  </header>
 }
 
 view Board() {

@@ -119,3 +119,23 @@ test "in a draft, the diagram has just the seats with a pattern" with test_tabs 
   expect read(tab, "[data-path=''] .seat-1 text") == "Bo | 88%"
   expect read(tab, "[data-path=HHH] .ending") == "★ Cy"
 }
+
+test "the keys flip, take up a card and put it back, but not behind a dialog"
+    with test_tabs, Coin = RiggedCoin("H") {
+  tab = open_match([:person("You"), :rival(:colonel)], [("HHH TTT", "")])
+  tab.press("c")
+  tab.press("f")
+  settle()
+  expect read(tab, ".flips li") == "H" and tab.count(css(".target")) == 0
+  tab.press("c")
+  expect tab.count(css(".target")) == 6
+  tab.press("l")
+  expect tab.count(css(".target")) == 2
+  tab.press("escape")
+  expect tab.count(css(".target")) == 0
+  tab.press("?")
+  tab.press("f")
+  settle()
+  tab.click("Back to the table")
+  expect read(tab, ".flips li") == "H"
+}

@@ -13,12 +13,17 @@ import ./words
 pub view Finale(game: Game) {
   live reversals = biggest_reversals(game.finished)
 
+  fn play_again() {
+    session.start(game.players)
+    Window.focus("main")
+  }
+
   <main class="finale">
     <section class="verdict">
       <div class="trophy"><Penny shown={Side.heads} falling={none}/></div>
       <div>
         <h2 tabindex="-1" autofocus>{tale.verdict(game)}</h2>
-        <button class="primary" on.click={session.start(game.players)}>"Play again"</button>
+        <button class="primary" on.click={play_again()}>"Play again"</button>
       </div>
     </section>
     <Standings game={game}/>

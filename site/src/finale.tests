@@ -52,4 +52,5 @@ test "a match can be tied, and then played again" {
   expect read(tied, ".verdict h2") == "Ann and Bo tied with 132d each."
   tied.click("Play again")
   expect read(tied, ".purse") == "0d | 0d" and tied.is_visible("Round 1 of 5")
+  expect tied.is_focused("Draft HHH")
 }
