@@ -21,6 +21,7 @@ var overlay: Overlay? = none
 var listener = shortcuts.Listener()
 
 fn press(event: KeyEvent) {
+  if event.repeat { return }
   shortcut = @listener.press(event, keys.commands) else return
   match shortcut {
     :proceed => intent.proceed()

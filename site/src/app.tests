@@ -139,3 +139,11 @@ test "the keys flip, take up a card and put it back, but not behind a dialog"
   tab.click("Back to the table")
   expect read(tab, ".flips li") == "H"
 }
+
+test "a double click doesn't draft for the next person" with test_tabs {
+  tab = open_match(two_friends, [("HHH TTT", "HHH")])
+  tab.double_click("Next round")
+  expect read(tab, ".call h2") == "Ann, draft your pattern."
+  tab.double_click("Draft HHH")
+  expect read(tab, ".call h2") == "Bo, draft your pattern."
+}

@@ -45,7 +45,12 @@ pub view Baize() {
 
 // One button serves every stage, and is never really disabled, so that it keeps the focus.
 view MainButton() {
-  <button id="main" class="primary" aria-disabled={session.is_busy} on.click={intent.proceed()}>
+  // The second half of a double click would draft a pattern that nobody had looked at.
+  fn press(event: PointerEvent) {
+    if event.click_count < 2 or session.game.stage is :racing(_) { intent.proceed() }
+  }
+
+  <button id="main" class="primary" aria-disabled={session.is_busy} on.click={press(event)}>
     match session.game.stage {
       :drafting(_) => if intent.choice is some(pattern) {
         "Draft {spell(pattern)}"

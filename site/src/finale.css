@@ -1,7 +1,8 @@
-.finale { display: grid; grid-template-columns: minmax(0, 1fr) minmax(0, 1fr); align-items: center; gap: 1.5rem; padding-top: 0.5rem; }
+.finale { display: grid; grid-template-columns: minmax(0, 1fr) minmax(0, 1fr); align-items: center; gap: 1.1rem 1.5rem; }
 .verdict { display: grid; grid-template-columns: 10rem 1fr; align-items: center; gap: 1.5rem; }
-.verdict h2 { margin: 0 0 1rem; font-size: 2.3rem; line-height: 1.1; outline: none; overflow-wrap: anywhere; }
-.verdict button { min-width: 11rem; min-height: 3rem; font-size: 1.1rem; font-weight: 700; }
+.verdict h2 { margin: 0 0 0.4rem; font-size: 2.3rem; line-height: 1.1; outline: none; overflow-wrap: anywhere; }
+.tally { color: var(--muted-foreground); font-size: 1.1rem; }
+.again { grid-column: 1 / -1; justify-self: center; min-width: 11rem; min-height: 3rem; font-size: 1.1rem; font-weight: 700; }
 
 .reversals { grid-column: 1 / -1; }
 .reversals h2 { margin: 0 0 0.75rem; font-size: 1.6rem; }

@@ -23,7 +23,7 @@ pub view Finale(game: Game) {
       <div class="trophy"><Penny shown={Side.heads} falling={none}/></div>
       <div>
         <h2 tabindex="-1" autofocus>{tale.verdict(game)}</h2>
-        <button class="primary" on.click={play_again()}>"Play again"</button>
+        <p class="tally">{tale.tally(game)}</p>
       </div>
     </section>
     <Standings game={game}/>
@@ -33,6 +33,7 @@ pub view Finale(game: Game) {
         for reversal in @reversals key reversal.round { <Account game={game} reversal={reversal}/> }
       </ol>
     </section>
+    <button class="primary again" on.click={play_again()}>"Play again"</button>
   </main>
 }
 

@@ -22,6 +22,7 @@ test "the match ends with the purses and the biggest reversals" with Coin = Rigg
   tab.click("See how it went")
 
   expect read(tab, ".verdict h2") == "Ann won the match with 132d."
+  expect read(tab, ".tally") == "It took 19 flips and 2 cards."
   expect read(tab, ".standings td")
     == "Ann | – | – | 36d | 36d | 60d | 132d | Bo | 36d | 60d | – | – | – | 96d"
   expect read(tab, ".reversals h3") == "Ann 0% → 100% | Ann 13% → 100% | Bo 25% → 100%"
@@ -44,7 +45,7 @@ test "the match ends with the purses and the biggest reversals" with Coin = Rigg
 test "a match can be tied, and then played again" {
   rounds = four_rounds[..3] + [("HHH THH", "THH"), ("HHH THH", "TTTTTTTHH")]
   tab = open_match(two_friends, rounds)
-  tab.click("See how it went")
+  tab.double_click("See how it went")
   expect read(tab, ".standings b") == "Bo | 240d | Ann | 36d"
 
   tied = open_match(two_friends, four_rounds[..3] + [("HHH THH", "THH"), ("THH HHH", "TTTTTTHH")])

@@ -15,6 +15,12 @@ pub fn verdict(game: Game) -> Text {
   }
 }
 
+pub fn tally(game: Game) -> Text {
+  flips = game.finished.sum(race => race.flips.size)
+  cards = game.finished.sum(race => race.events.count(event => event is :card(_)))
+  "It took {flips.with_noun("flip", "flips")} and {cards.with_noun("card", "cards")}."
+}
+
 pub fn account(players: [Player], reversal: Reversal) -> Text {
   swing = reversal.swing
   beat = reversal.beats[swing.at]
