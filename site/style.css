@@ -23,6 +23,9 @@ body { background: radial-gradient(ellipse 80% 38rem at 22% 6rem, #1e5243, trans
   --popover: #081b16;
   --foreground: #f4eddd;
   --muted-foreground: #b0c6ba;
+  --muted: #143229;
+  --secondary: #1f4a3e;
+  --accent: #2a5a4c;
   --border: var(--line);
   --primary: var(--heads);
   --primary-foreground: var(--tails);

@@ -36,7 +36,7 @@ test "two friends draft, race and are paid" with test_tabs, Coin = RiggedCoin("H
   flip(tab, times: 3)
   expect read(tab, ".call h2") == "Ann won 48d with THH."
   expect read(tab, ".flips li") == "H | T | H | H" and read(tab, ".flips .lit") == "T | H | H"
-  expect read(tab, ".purse") == "48d | 0d"
+  expect read(tab, ".purse") == "48d | 0d" and read(tab, ".fraction") == "won 48d | lost"
   tab.click("Next round")
   expect read(tab, ".call h2") == "Ann, draft your pattern." and tab.is_visible("Round 2 of 5")
 }

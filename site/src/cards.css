@@ -5,7 +5,7 @@
   place-content: center;
   justify-items: center;
   gap: 1px;
-  width: 3.4rem;
+  width: 3.55rem;
   height: 4.1rem;
   padding: 0;
   border-radius: 6px;
@@ -25,8 +25,8 @@
 .theirs, .pile.spent { background: none; color: var(--muted-foreground); box-shadow: inset 0 0 0 1px var(--line); }
 .pile.spent { opacity: 0.4; }
 
-.target { position: relative; display: flex; flex: none; padding: 0; border-radius: 50%; }
-.target:hover :global(.symbol) { outline-color: var(--seat); }
+.target { position: relative; display: flex; flex: none; padding: 0; border-radius: 50%; transition: scale 120ms; }
+.target:hover { scale: 1.12; }
 .extra :global(.symbol) { outline: 2px dashed var(--muted-foreground); opacity: 0.8; }
 .gain { position: absolute; top: calc(100% + 4px); left: 50%; translate: -50%; padding: 0 3px; border-radius: 4px; color: var(--muted-foreground); font-size: 0.75rem; line-height: 1.2; white-space: nowrap; }
 .better .gain { background: var(--seat); color: var(--panel); font-weight: 700; }

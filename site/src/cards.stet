@@ -6,6 +6,7 @@ import ./intent { Held }
 import ./odds
 import ./pattern { Side }
 import ./penny { Symbol }
+import ./progress { progress }
 import ./race { Play, Race }
 import ./rivals { chance_after }
 import ./session
@@ -50,28 +51,33 @@ view CardFace(card: Card, count: Int) {
 // The pattern in seat `target`, with a button wherever the held card could go.
 pub view Targets(race: Race, held: Held, target: Int) {
   live pattern = race.field[target]
+  live lit = progress([@pattern], race.flips).size
 
   for at, side in @pattern key at {
     if held.card == :change {
-      <Target race={race} play={Play { by: held.seat, target, how: :change(at) }} side={side}/>
+      <Target race={race} play={Play { by: held.seat, target, how: :change(at) }}>
+        <Symbol side={side} is_lit={at < @lit}/>
+      </Target>
     } else {
-      <Symbol side={side}/>
+      <Symbol side={side} is_lit={at < @lit}/>
     }
   }
 
   if held.card == :lengthen {
     for side in Side.all {
-      <Target race={race} play={Play { by: held.seat, target, how: :lengthen(side) }} side={side}/>
+      <Target race={race} play={Play { by: held.seat, target, how: :lengthen(side) }}>
+        <Symbol side={side}/>
+      </Target>
     }
   }
 }
 
-view Target(race: Race, play: Play, side: Side) {
+view Target(race: Race, play: Play, children: view()) {
   live now = odds.chances(race)[play.by].millionths()
 
   if chance_after(race, play) is some(chance) and race.field_after(play) is some(field) {
     <button
-      class="plain target seat-{play.by}"
+      class="plain target"
       class.extra={play.how is :lengthen(_)}
       class.better={chance > @now}
       aria-label="{words.offer(session.game.players, play, field)}, for {percent(chance)}"
@@ -81,8 +87,8 @@ view Target(race: Race, play: Play, side: Side) {
       on.focus={intent.point_at(play)}
       on.blur={intent.point_at(none)}
     >
-      <Symbol side={side}/>
-      <span class="gain">{percent(chance)}</span>
+      children()
+      <span class="gain seat-{play.by}">{percent(chance)}</span>
     </button>
   }
 }

@@ -55,3 +55,14 @@ test "a match can be tied, and then played again" {
   expect read(tied, ".purse") == "0d | 0d" and tied.is_visible("Round 1 of 5")
   expect tied.is_focused("Draft HHH")
 }
+
+test "the whole table of purses fits a phone" {
+  tab = open_match(
+    [:person("Bartholomews"), :rival(:colonel)],
+    four_rounds + [("HHH THH", "TTTTTTTHH")],
+  )
+  tab.resize(360, 740)
+  tab.click("See how it went")
+  purse = tab.bounding_box(css("td:last-child .seat-0"))
+  expect purse.x + purse.width < 345.0 and not tab.overflows_horizontally(css("html"))
+}

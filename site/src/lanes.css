@@ -4,7 +4,7 @@
   --symbol: 2.1rem;
   position: relative;
   display: grid;
-  grid-template: "who pattern cards odds" / 6.5rem 1fr auto 4.25rem;
+  grid-template: "who pattern cards odds" / 6.5rem 1fr auto 4.5rem;
   align-items: center;
   gap: 0 0.6rem;
   min-height: 5.75rem;
@@ -31,7 +31,7 @@
 .blank { width: var(--symbol); height: var(--symbol); border: 2px dashed var(--line); border-radius: 50%; }
 
 .odds { grid-area: odds; display: grid; justify-items: end; white-space: nowrap; }
-.percent { color: var(--seat); font: 700 1.7rem / 1.1 var(--font-heading); }
+.percent { color: var(--seat); font: 700 1.6rem / 1.1 var(--font-heading); }
 .fraction { font-size: 0.75rem; }
 .bar { position: absolute; bottom: 0; left: 0; height: 4px; background: var(--seat); transition: width 450ms ease; }
 

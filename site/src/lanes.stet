@@ -34,6 +34,12 @@ pub view Lanes() {
 }
 
 view Lane(seat: Int, runner: Runner?) {
+  live result: Text? = if session.game.race() is some(race) and race.is_over {
+    if race.has_won(seat) { "won {pence(race.payouts()[seat])}" } else { "lost" }
+  } else {
+    none
+  }
+
   live is_struck = session.game.race()?.events.last() is some(:card(play)) and play.target == seat
 
   <li class="lane seat-{seat}" class.won={runner?.has_won == true} class.struck={@is_struck}>
@@ -56,7 +62,7 @@ view Lane(seat: Int, runner: Runner?) {
     if runner?.chance is some(chance) {
       <div class="odds">
         <b class="percent">{percent(chance.millionths())}</b>
-        <span class="fraction">{chance.in_words()}</span>
+        <span class="fraction">{@result else chance.in_words()}</span>
       </div>
       <div class="bar" style.width="{F64(chance.millionths()) / 10_000.0}%"></div>
     }

@@ -60,11 +60,14 @@ fn rank(reversals: [Reversal]) -> List<Reversal> {
   ranked
 }
 
-// The beat that did the most to bring the reversal about, or the first of several.
+// The beat that did the most to bring the reversal about. Of several, it's the first card, or else
+// the first toss.
 pub fn Reversal.turning_point(self) -> Int? {
   direction = if @swing.is_rise() { 1 } else { -1 }
   later = List.filled_by(@beats.size - @swing.at - 1, i => @swing.at + 1 + i)
-  later.max_by(at => (direction * (@chance_at(at) - @chance_at(at - 1)), -at))
+  later.max_by(at => {
+    (direction * (@chance_at(at) - @chance_at(at - 1)), @beats[at].event is some(:card(_)), -at)
+  })
 }
 
 pub fn Reversal.chance_at(self, beat: Int) -> Millionths { @beats[beat].chances[@swing.seat] }
