@@ -3,6 +3,7 @@ import widgets/tooltips
 import ./baize { Baize }
 import ./coin { Coin, FairCoin }
 import ./diagram { Diagram }
+import ./duels { Duels }
 import ./finale { Finale }
 import ./game { round_count }
 import ./help { Help }
@@ -61,7 +62,11 @@ view Board() {
     </div>
     <div class="side">
       <Diagram/>
-      if session.game.race() is some(race) { <Story race={race}/> }
+      if session.game.race() is some(race) {
+        <Story race={race}/>
+      } else if intent.choice is some(pattern) and session.game.stage is :drafting(draft) {
+        <Duels pattern={pattern} seat={draft.turn() else 0}/>
+      }
     </div>
   </main>
 }

@@ -147,3 +147,13 @@ test "a double click doesn't draft for the next person" with test_tabs {
   tab.double_click("Draft HHH")
   expect read(tab, ".call h2") == "Bo, draft your pattern."
 }
+
+test "every pattern has another that beats it, as the draft says" with test_tabs {
+  tab = open_match(two_friends, [])
+  tab.click("HHT, free")
+  expect read(tab, ".duels b") == "50% | 67% | 67% | 25% | 63% | 50% | 70%"
+  for letters in ["HHH", "HHT", "HTH", "HTT", "THH", "THT", "TTH", "TTT"] {
+    tab.click("{letters}, free")
+    expect tab.count(css(".duels .losing")) > 0
+  }
+}
