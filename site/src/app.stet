@@ -1,3 +1,4 @@
+import icons { Icon }
 import widgets/shortcuts
 import widgets/tooltips
 import ./baize { Baize }
@@ -12,6 +13,7 @@ import ./keys
 import ./lanes { Lanes }
 import ./session
 import ./setup { Setup }
+import ./sound
 import ./story { Story }
 
 with Coin = FairCoin {}
@@ -51,6 +53,13 @@ view Masthead() {
     <p class="round">"Round {session.game.round()} of {round_count}"</p>
     <button class="ghost small" on.click={@overlay = :help}>"How to play"</button>
     <button class="ghost small" on.click={@overlay = :setup}>"New match"</button>
+    <button
+      class="ghost small icon"
+      aria-label={if sound.is_muted { "Turn sound on" } else { "Turn sound off" }}
+      on.click={sound.toggle()}
+    >
+      <Icon name={if sound.is_muted { icons.volume_x } else { icons.volume_2 }}/>
+    </button>
   </header>
 }
 

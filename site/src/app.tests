@@ -157,3 +157,10 @@ test "every pattern has another that beats it, as the draft says" with test_tabs
     expect tab.count(css(".duels .losing")) > 0
   }
 }
+
+test "sound stays off after a reload" with test_tabs {
+  tab = open_tab("/")
+  tab.click("Turn sound off")
+  tab.reload()
+  expect tab.is_visible("Turn sound on")
+}

@@ -40,6 +40,9 @@ pub fn open_match(players: Players, rounds: [(Str, Str)]) -> BrowserTab {
   for (patterns, flips) in rounds { moves += run_round(edit game, patterns, flips) }
   tab = open_blank_tab()
   tab.store(:local, "match", json.encode(Score { players, moves }))
+
+  // Sound would need Chromium, which is much slower than the simulated browser.
+  tab.store(:local, "muted", "true")
   tab.visit("/")
   tab
 }

@@ -6,6 +6,7 @@ import ./pattern { Side }
 import ./players { Players }
 import ./rivals
 import ./score { Score }
+import ./sound
 
 const spin_time = 800ms
 const thinking_time = 1100ms
@@ -24,7 +25,10 @@ live is_rivals_move = rivals.next_move(@game, 0) is not none
 // Rivals act first, so the odds that a person sees when they flip are the odds that they get.
 pub live is_busy = flip.running or @is_rivals_move
 
-pub fn make(move: Move) { @score.change(it => it.add(move)) }
+pub fn make(move: Move) {
+  @score.change(it => it.add(move))
+  if move is :toss(_) { sound.land() } else { sound.snap() }
+}
 
 // A penny that's still in the air belongs to the old match, so it never lands.
 pub fn start(players: Players) {
@@ -38,10 +42,14 @@ pub action flip() {
 
   side = Coin.toss()
   @falling = side
+  sound.ring()
   await sleep(spin_time)
   @falling = none
   make(:toss(side))
-  if @game.stage is :settled { await sleep(applause_time) }
+  if @game.stage is :settled {
+    sound.fanfare()
+    await sleep(applause_time)
+  }
 }
 
 task let_rivals_move {
