@@ -1,5 +1,6 @@
 import test_tabs { css, open_tab, wait }
 import ./page_helpers { RiggedCoin, flip, open_match, read, settle, two_friends }
+import ./players { Players }
 
 test "the rivals draft first, and then it's your turn" with test_tabs {
   tab = open_tab("/")
@@ -163,4 +164,43 @@ test "sound stays off after a reload" with test_tabs {
   tab.click("Turn sound off")
   tab.reload()
   expect tab.is_visible("Turn sound on")
+}
+
+test "a whole match against three rivals pays out every pot" with test_tabs {
+  set_time_limit(120s)
+  tab = open_match([:person("You"), :rival(:mabel), :rival(:colonel), :rival(:wren)], [])
+  var flips = 0
+  while not tab.is_visible("See how it went") {
+    settle()
+    if tab.is_visible("Flip the penny") { flips += 1 }
+    if not tab.is_visible("See how it went") { tab.click(css("#main")) }
+  }
+
+  purses = tab.texts(css(".purse")).filter_map(purse => purse.replace("d", "").to_int())
+  expect purses.size == 4 and purses.sum() == 12 * flips
+  tab.click("See how it went")
+  expect tab.count(css(".reversals li")) == 3
+}
+
+test "the fullest lanes fit, from a small phone up" with test_tabs {
+  set_time_limit(120s)
+  players: Players = [:person("Bartholomews"), :person("Bo"), :person("Cy"), :person("Di")]
+  tab = open_match(players, [("HHH TTT HHT TTH", "HTHTHTHTHTHTHTHTHT")])
+  tab.click("Lengthen, 1 left for Cy")
+  tab.click(css(".lane.seat-1 .target:last-child"))
+  tab.click("Lengthen, 1 left for Di")
+  for width in [340, 620, 1110] {
+    tab.resize(width, 800)
+    last_target = tab.bounding_box(css(".lane.seat-1 .target:last-child"))
+    cards = tab.bounding_box("Change, 1 left for Bo")
+    expect last_target.x + last_target.width < cards.x
+    expect not tab.overflows_horizontally(css("html"))
+  }
+}
+
+test "nothing that's done at random breaks the page" with test_tabs {
+  set_time_limit(120s)
+  tab = open_match([:person("Ann"), :person("Bo"), :rival(:wren)], [("HHH TTT HTT", "HTHT")])
+  tab.run_random_steps(80)
+  expect tab.is_visible("The Old Penny Race")
 }
