@@ -57,6 +57,16 @@ fn Game.pick(edit self, seat: Int, pattern: Pattern) -> Bool {
 }
 
 fn Game.toss(edit self, side: Side) -> Bool {
+  claim if not result { identical(self, old self) }
+
+  // The toss that ends a race adds each seat's payout to that seat's purse.
+  claim if result and @stage is :settled {
+    @finished.last() is some(race)
+      and every seat, pence in race.payouts() { @purses[seat] == old @purses[seat] + pence }
+  } else {
+    @purses == old @purses
+  }
+
   :racing(before) = @stage else return false
   var race = before
   race.toss(side)

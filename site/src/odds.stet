@@ -29,6 +29,12 @@ pub fn Odds.before_toss(self, seat: Int, flips: [Side]) -> Chance {
 // A seat's chance when the last of these flips has just landed, which may have ended the race.
 pub fn Odds.after_toss(self, seat: Int, flips: [Side]) -> Chance {
   require 0 <= seat < @field.size
+  spec winner_count = hit_count(@field, flips)
+  claim if winner_count == 0 {
+    result == @before_toss(seat, flips)
+  } else {
+    result.part * winner_count == if is_hit(@field[seat], flips) { result.whole } else { 0 }
+  }
 
   Chance { part: landed_weight(@field, @solution, seat, flips), whole: @solution.whole }
 }

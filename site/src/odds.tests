@@ -70,3 +70,21 @@ test "the largest table of equations is solved" {
   odds = Odds(field_of("HHHHH HTHTH THTHT TTTTT"))
   expect odds.before_toss(0, sides("")) == odds.before_toss(3, sides(""))
 }
+
+// The check in Odds.new panics at a wrong answer, so this tests that the solver never gives one.
+test "every pair of patterns is solved, and the two chances make a certainty" {
+  var patterns = List<Pattern>()
+  for size in 3..=5 {
+    for bits in 0..2.pow(size) {
+      patterns.push(List.filled_by(size, at => Side.all[(bits >> at) & 1]))
+    }
+  }
+
+  for first in patterns {
+    for second in patterns {
+      odds = Odds([first, second])
+      (a, b) = (odds.before_toss(0, []), odds.before_toss(1, []))
+      expect a.part + b.part == a.whole
+    }
+  }
+}

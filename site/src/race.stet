@@ -1,6 +1,6 @@
 // One race: the penny is flipped until somebody's pattern appears, and cards are played in between.
 import json { Json }
-import ./pattern { Edit, Pattern, Side, edited, is_hit }
+import ./pattern { Edit, Pattern, Side, edited, is_hit, longest }
 
 // A dozen pence go in at each flip, so a pot divides exactly among two, three or four winners.
 pub const pence_per_flip = 12
@@ -81,7 +81,12 @@ pub fn Race.field_after(self, play: Play) -> Field? {
 
 // Returns false if the card can't be played.
 pub fn Race.play(edit self, play: Play) -> Bool {
-  claim result == (old @field_after(play) is not none)
+  claim result
+    == (old @is_open_to(play.by) and 0 <= play.target < @field.size and match play.how {
+      :change(at) => 0 <= at < old @field[play.target].size
+      :lengthen(_) => play.target != play.by and old @field[play.target].size < longest
+    })
+
   claim if not result { identical(self, old self) }
   claim if result {
     @field[play.target] == edited(old @field[play.target], play.how)
@@ -94,8 +99,6 @@ pub fn Race.play(edit self, play: Play) -> Bool {
   claim if result {
     not old @flips.is_empty() and not @is_over and not @is_open_to(play.by)
   }
-
-  claim if result and play.how is :lengthen(_) { play.target != play.by }
 
   @field = @field_after(play) else return false
   @events.push(:card(play))

@@ -50,3 +50,32 @@ test "rivals make only legal moves, through a whole match" {
   (game, cards) = play_out([:rival(:mabel), :rival(:colonel), :rival(:wren)], each(0..4))
   expect game.finished.size == round_count and cards > 0
 }
+
+// Tries every play that could be written down, and lets the match itself say which are allowed.
+fn best_chance(game: Game, seat: Int) -> Int {
+  var best = 0
+  for target in 0..4 {
+    for how in List.filled_by(5, at => Edit.change(at))
+        + [Edit.lengthen(:heads), :lengthen(:tails)] {
+      var after = copy game
+      if after.make(:card(Play { by: seat, target, how })) and after.race() is some(race) {
+        best = max(best, chances(race)[seat].millionths())
+      }
+    }
+  }
+
+  best
+}
+
+test "no allowed play beats the one that a rival chooses" (seed: u16) {
+  var game = Game([:rival(:mabel), :rival(:colonel), :rival(:wren)]), rng = random.new(seed)
+  _ = run_round(edit game, "HHH TTT HTT", "HTHTHTHT")
+  while game.stage is :racing(_) {
+    move = next_move(game, 0) else :toss(Side.all[rng.below(2)])
+    if move is :card(play) and game.race() is some(race) {
+      expect chance_after(race, play) == best_chance(game, play.by)
+    }
+
+    _ = game.make(move)
+  }
+}
