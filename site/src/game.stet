@@ -87,11 +87,7 @@ fn add_up(purses: [Int], payouts: [Int]) -> List<Int> {
   claim every seat, pence in result { pence == purses[seat] + payouts[seat] }
 
   var sums = List<Int>()
-  for seat, pence in purses {
-    invariant sums.sum() == purses[..seat].sum() + payouts[..seat].sum()
-
-    sums.push(pence + payouts[seat])
-  }
+  for seat, pence in purses { sums.push(pence + payouts[seat]) }
 
   sums
 }

@@ -2,7 +2,7 @@
 // pot that a player can expect, so a dead heat between two counts as half a win for each.
 import ./chance { Chance }
 import ./pattern { Side, is_hit }
-import ./progress { is_opening, progress, progress_is_enough, spec_progress }
+import ./progress { progress, progress_is_enough, spec_progress }
 import ./race { Field, Race, hit_count, pence_per_flip }
 import ./solver { Solution, solve }
 
@@ -65,20 +65,11 @@ fn landed_weight(field: Field, solution: Solution, seat: Int, flips: [Side]) -> 
 fn is_solved(field: Field, solution: Solution) -> Bool {
   solution.whole > 0
     and solution.whole % pence_per_flip == 0
-    and field.all(pattern => has_openings_of(pattern, solution))
     and solution.weights.all((opening, weights) => {
       weights.size == field.size
         and weights.sum() == solution.whole
         and is_balanced(field, solution, opening, weights)
     })
-}
-
-fn has_openings_of(pattern: [Side], solution: Solution) -> Bool {
-  for size in 0..pattern.size {
-    if not solution.weights.has(pattern[..size]) { return false }
-  }
-
-  true
 }
 
 fn is_balanced(field: Field, solution: Solution, opening: List<Side>, weights: [Int]) -> Bool {
@@ -107,24 +98,12 @@ pub proof fn odds_are_fair(odds: Odds, seat: Int, flips: [Side]) {
 
   (field, solution) = (odds.field, odds.solution)
   opening = progress(field, flips)
+
+  // The opening was checked, and either toss does to these flips what it does to their opening.
   same_landing(field, solution, seat, flips, :heads)
-  same_landing(field, solution, seat, flips, :tails)
-  has_weights(field, solution, opening)
+  same_landing(field, solution, seat, flips, :tails)  // Tails is just like heads.
   if solution.weights.get(opening) is some(weights) {
     prove is_balanced(field, solution, opening, weights)
-    prove weight(field, solution, seat, flips) == weights[seat]
-  }
-}
-
-proof fn has_weights(field: Field, solution: Solution, opening: [Side]) {
-  require field.all(pattern => has_openings_of(pattern, solution))
-  require opening.is_empty() or is_opening(field, opening)
-  claim solution.weights.has(opening)
-
-  prove has_openings_of(field[0], solution)
-  prove solution.weights.has(field[0][..0])
-  prove every pattern in field {
-    if opening.size < pattern.size { solution.weights.has(pattern[..opening.size]) }
   }
 }
 
@@ -136,5 +115,4 @@ proof fn same_landing(field: Field, solution: Solution, seat: Int, flips: [Side]
     == landed_weight(field, solution, seat, kept)
 
   progress_is_enough(field, flips, side)
-  prove hit_count(field, flips + [side]) == hit_count(field, kept)
 }

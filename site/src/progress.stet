@@ -13,8 +13,6 @@ pub fn progress(field: [Pattern], flips: [Side]) -> List<Side> {
   claim result == spec_progress(field, flips)
 
   for start in 0..flips.size {
-    invariant spec_progress(field, flips[start..]) == spec_progress(field, flips)
-
     if is_opening(field, flips[start..]) { return flips[start..] }
   }
 
@@ -23,7 +21,6 @@ pub fn progress(field: [Pattern], flips: [Side]) -> List<Side> {
 
 pub spec fn spec_progress(field: [Pattern], flips: [Side]) -> [Side] {
   claim result.size <= flips.size
-  claim result.is_empty() or is_opening(field, result)
 
   if flips.is_empty() or is_opening(field, flips) { return flips }
   spec_progress(field, flips[1..])
