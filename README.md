@@ -52,7 +52,7 @@ These hold for every input, for calls that return.
 - That rivals' moves are legal, and that no allowed play beats theirs.
 - Everything that's drawn or written. Page tests play with a rigged penny, and read back the chances, purses, diagram, charts and finale. They also try double clicks, reloads, two tabs, a damaged or full store, narrow screens and random use.
 
-Nothing tests how the sounds and the animations come out, or that the browser's random numbers are fair.
+Nothing tests how the sounds and the animations come out. The toss is as fair as the browser's random numbers.
 
 ## The code
 

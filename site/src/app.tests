@@ -119,6 +119,12 @@ test "in a draft, the diagram has just the seats with a pattern" with test_tabs 
   tab.click("THH, 88%")
   expect read(tab, "[data-path=''] .seat-1 text") == "Bo | 88%"
   expect read(tab, "[data-path=HHH] .ending") == "★ Cy"
+  expect tab.count(css(".ribbon.seat-0")) == 0
+    and tab.count(css("[data-path=H] .ribbon.seat-2")) == 1
+
+  // The root is 285 high, and Bo has seven eighths of it.
+  height = tab.attribute(css("[data-path=''] .seat-1 rect"), "height")?.to_float()
+  expect height.map(it => it.round()) == 249.0
 }
 
 test "the keys flip, take up a card and put it back, but not behind a dialog"

@@ -93,3 +93,11 @@ test "the story charts each toss and card, and says what the card gained"
   line = tab.attribute(css(".line.seat-0 polyline"), "points")
   expect line == "40.0,106.3 108.3,120.0 176.5,65.0 244.8,65.0"
 }
+
+test "the story and the bars follow a card that backfires" {
+  tab = open_match(two_friends, [("HHH TTT", "HT")])
+  tab.click(anns_change)
+  tab.click("Make Bo's pattern HTT, for 20%")
+  expect read(tab, ".story li b") == "43% → 20%"
+  expect tab.attribute(css(".lane.seat-1 .bar"), "style") is some(style) and style.contains("80%")
+}

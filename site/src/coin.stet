@@ -10,3 +10,8 @@ pub data FairCoin {}
 pub FairCoin is Coin {
   fn toss(self) -> Side { Side.all[Random.below(2)] }
 }
+
+test "the penny falls each way about half the time" with Coin = FairCoin {} {
+  heads = List.filled_by(2000, _ => Coin.toss()).count(side => side == :heads)
+  expect 850 < heads < 1150
+}

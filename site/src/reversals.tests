@@ -19,6 +19,15 @@ test "a card can be the turning point" {
   expect reversal.turning_point() == 2
 }
 
+test "a card is the turning point, if a toss did only as much" {
+  // HHT goes from a half to certain by the second head, and again by the second card.
+  var race = race_of("HHT THH", "HH")
+  expect race.play(Play { by: 1, target: 1, how: :change(0) })
+  expect race.play(Play { by: 0, target: 1, how: :change(0) })
+  race.toss(:tails)
+  expect reversal_of(race).turning_point() == 4
+}
+
 test "when the pot is shared, a collapse can be the biggest swing" {
   var race = race_of("HHH HHT THH", "T")
   expect race.play(Play { by: 0, target: 2, how: :lengthen(:tails) })

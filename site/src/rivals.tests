@@ -28,6 +28,13 @@ test "the Colonel waits for a pot that Mabel doesn't" {
   expect next_move(duel(:colonel, "THH HHH", "TTTT"), 0) is some(:card(_))
 }
 
+test "the Colonel stops saving in the last round" {
+  var game = duel(:colonel, "THH HHH", "THH")
+  for _ in 0..3 { _ = run_round(edit game, "THH HHH", "THH") }
+  _ = run_round(edit game, "THH HHH", "T")
+  expect next_move(game, 0) is some(:card(_))
+}
+
 test "a rival who is certain to win keeps their cards" {
   expect next_move(duel(:mabel, "HHH THH", "TTTTTTTT"), 0) is none
 }
