@@ -80,6 +80,15 @@ test "a rival plays before the penny can be flipped again" with Coin = RiggedCoi
   expect tab.is_visible(role(:img, "Change, 0 left for Mabel"))
 }
 
+test "a rival strikes at the flip that makes a card worth their price" with Coin = RiggedCoin("H") {
+  tab = open_match([:person("You"), :rival(:colonel)], [("HHT HTH", "")])
+  flip(tab, times: 2)
+  expect read(tab, ".fraction") == "certain | no chance"
+  flip(tab)
+  expect read(tab, ".call h2") == "The Colonel changed your pattern to THT."
+  expect read(tab, ".pot") == "Pot 36d" and read(tab, ".fraction") == "1 in 3 | 2 in 3"
+}
+
 test "the story charts each toss and card, and says what the card gained"
     with Coin = RiggedCoin("H") {
   tab = open_match(two_friends, [("HHH THH", "T")])

@@ -1,5 +1,6 @@
 import random
 import ./helpers { pattern_of, run_round }
+import ./pattern { spell }
 import ./players { Players }
 
 fn duel(rival: Rival, patterns: Str, flips: Str) -> Game {
@@ -37,6 +38,42 @@ test "the Colonel stops saving in the last round" {
 
 test "a rival who is certain to win keeps their cards" {
   expect next_move(duel(:mabel, "HHH THH", "TTTTTTTT"), 0) is none
+}
+
+// The patterns that the rival's card leaves, and what it does to their chance.
+fn reply(game: Game) -> Text {
+  some(:card(play)) = next_move(game, 0) else return "no card"
+  var race = game.race() else panic("there's no race")
+  before = chances(race)[1].in_words()
+  if not race.play(play) { panic("the card was refused") }
+  "{spell(race.field[0])} {spell(race.field[1])}: {before} to {chances(race)[1].in_words()}"
+}
+
+const evens_to_two_thirds: List<Text> = ["HTHH TTH: 1 in 2 to 2 in 3", "HTHT TTH: 1 in 2 to 2 in 3"]
+
+test "the Colonel plays a card that's worth exactly 24d" {
+  expect reply(duel(:colonel, "HHT HTH", "HHH")) == "THT HTH: no chance to 2 in 3"
+}
+
+test "Wren plays a card that's worth exactly 12d" {
+  expect reply(duel(:wren, "HTH HHT", "THT")) == "HTHT HHT: 1 in 3 to 2 in 3"
+}
+
+test "Mabel plays a card that's worth exactly 6d" {
+  expect evens_to_two_thirds.has(reply(duel(:mabel, "HTH TTH", "HHH")))
+}
+
+test "the Colonel plays a card that's worth exactly 6d in the last round" {
+  var game = duel(:colonel, "HHH TTT", "TTT")
+  for _ in 0..3 { _ = run_round(edit game, "HHH TTT", "TTT") }
+  _ = run_round(edit game, "HTH TTH", "HHH")
+  expect evens_to_two_thirds.has(reply(game))
+}
+
+test "a card that's worth less than the price is kept" {
+  // These are worth 16d and 6d.
+  expect reply(duel(:colonel, "HHT HTH", "HH")) == "no card"
+  expect reply(duel(:wren, "HTH TTH", "HHH")) == "no card"
 }
 
 // Plays a match among rivals, and returns it with the number of cards that were played.
