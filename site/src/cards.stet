@@ -79,8 +79,8 @@ view Target(race: Race, play: Play, children: view()) {
     <button
       class="plain target"
       class.extra={play.how is :lengthen(_)}
-      class.better={chance > @now}
-      aria-label="{words.offer(session.game.players, play, field)}, for {percent(chance)}"
+      class.better={chance.millionths() > @now}
+      aria-label="{words.offer(session.game.players, play, field)}, for {percent(chance.millionths())}"
       on.click={intent.play(play)}
       on.pointerenter={intent.point_at(play)}
       on.pointerleave={intent.point_at(none)}
@@ -88,7 +88,7 @@ view Target(race: Race, play: Play, children: view()) {
       on.blur={intent.point_at(none)}
     >
       children()
-      <span class="gain seat-{play.by}">{percent(chance)}</span>
+      <span class="gain seat-{play.by}">{percent(chance.millionths())}</span>
     </button>
   }
 }

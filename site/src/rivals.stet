@@ -1,6 +1,6 @@
 // How the computer's players decide. They get their odds from the same function as the page does,
 // and know nothing of the tosses to come.
-import ./chance { Millionths, certain }
+import ./chance { Chance, Millionths, certain }
 import ./draft { Draft, choices }
 import ./game { Game, Move, round_count }
 import ./hand { card_for }
@@ -10,10 +10,10 @@ import ./players { Rival }
 import ./race { Play, Race }
 
 // The chance that a card would leave its player with.
-pub fn chance_after(race: Race, play: Play) -> Millionths? {
+pub fn chance_after(race: Race, play: Play) -> Chance? {
   var after = race
   if not after.play(play) { return none }
-  chances(after)[play.by].millionths()
+  chances(after)[play.by]
 }
 
 // The chance that a pick would have against the patterns that have been drafted so far.
@@ -34,7 +34,7 @@ fn options(game: Game, race: Race, seat: Int) -> List<Option> {
     for how in changes + Side.all.map(side => Edit.lengthen(side)) {
       play = Play { by: seat, target, how }
       if game.can_play(seat, card_for(how)) and chance_after(race, play) is some(chance) {
-        found.push(Option { play, chance })
+        found.push(Option { play, chance: chance.millionths() })
       }
     }
   }
@@ -60,7 +60,52 @@ fn worthwhile(options: [Option], now: Millionths, pot: Size, price: Size) -> Opt
   best
 }
 
+// The chance that a play would give this seat, or none if it isn't theirs to make now.
+spec fn outcome(game: Game, race: Race, seat: Int, play: Play) -> Chance? {
+  if play.by != seat or not game.can_play(seat, card_for(play.how)) { return none }
+  chance_after(race, play)
+}
+
+// The prices, as the rules give them.
+spec fn listed_price(rival: Rival, round: Int) -> Int {
+  match rival {
+    :mabel => if round == 5 { 1 } else { 6 }
+    :wren => if round == 5 { 3 } else { 12 }
+    :colonel => if round == 5 { 6 } else { 24 }
+  }
+}
+
+// (after - now) * pot >= price, multiplied through by both denominators.
+spec fn pays(now: Chance, after: Chance, pot: Int, price: Int) -> Bool {
+  (after.part * now.whole - now.part * after.whole) * pot >= price * now.whole * after.whole
+}
+
 pub fn choose_card(game: Game, seat: Int, rival: Rival) -> Play? {
+  // A card is kept only if no play is worth the price. One that's played is allowed, is worth the
+  // price, leaves its player better off, and is beaten by no other.
+  claim if game.stage is :racing(race) {
+    spec now = chances(race)[seat]
+    spec price = listed_price(rival, game.round())
+    if result is some(chosen) {
+      outcome(game, race, seat, chosen) is some(best)
+        and pays(now, best, race.pot(), price)
+        and best.part * now.whole > now.part * best.whole
+        and every play: Play {
+          if outcome(game, race, seat, play) is some(other) {
+            other.part * best.whole <= best.part * other.whole
+          }
+        }
+    } else {
+      every play: Play {
+        if outcome(game, race, seat, play) is some(after) {
+          not pays(now, after, race.pot(), price)
+        }
+      }
+    }
+  } else {
+    result is none
+  }
+
   :racing(race) = game.stage else return none
 
   // There's nothing to save a card for after the last round.
@@ -82,6 +127,19 @@ pub fn choose_pattern(draft: Draft, rival: Rival, whim: Size) -> Pattern {
 
 // The next move that a rival wants to make, or none if the table is waiting for a person.
 pub fn next_move(game: Game, whim: Size) -> Move? {
+  // In a race, nobody is told to flip while a rival has a card to play.
+  claim if game.stage is :racing(_) {
+    if result is some(move) {
+      move is :card(play)
+        and game.players[play.by] is :rival(rival)
+        and choose_card(game, play.by, rival) == play
+    } else {
+      every seat, player in game.players {
+        if player is :rival(rival) { choose_card(game, seat, rival) is none }
+      }
+    }
+  }
+
   if game.stage is :drafting(draft) {
     seat = try draft.turn()
     :rival(rival) = game.players[seat] else return none

@@ -1,7 +1,7 @@
 import random
 import ./helpers { pattern_of, run_round }
 import ./pattern { spell }
-import ./players { Players }
+import ./players { Player, Players }
 
 fn duel(rival: Rival, patterns: Str, flips: Str) -> Game {
   var game = Game([:person("Ann"), :rival(rival)])
@@ -20,7 +20,7 @@ test "a rival plays the card that helps most" {
   // Changing TTT to HTT or TTH gives 4 in 5 here, and lengthening HHH gives at most 8 in 11.
   game = duel(:mabel, "HHH TTT", "HHT")
   play = choose_card(game, 1, :mabel) else panic("no card was chosen")
-  expect game.race() is some(race) and chance_after(race, play) == 800_000
+  expect game.race() is some(race) and chance_after(race, play)?.in_words() == "4 in 5"
 }
 
 test "the Colonel waits for a pot that Mabel doesn't" {
@@ -96,19 +96,45 @@ test "rivals make only legal moves, through a whole match" {
 }
 
 // Tries every play that could be written down, and lets the match itself say which are allowed.
-fn best_chance(game: Game, seat: Int) -> Int {
-  var best = 0
+fn allowed_plays(game: Game, seat: Int) -> List<(Play, Chance)> {
+  var allowed = List<(Play, Chance)>()
   for target in 0..4 {
     for how in List.filled_by(5, at => Edit.change(at))
         + [Edit.lengthen(:heads), :lengthen(:tails)] {
       var after = copy game
-      if after.make(:card(Play { by: seat, target, how })) and after.race() is some(race) {
-        best = max(best, chances(race)[seat].millionths())
+      play = Play { by: seat, target, how }
+      if after.make(:card(play)) and after.race() is some(race) {
+        allowed.push((play, chances(race)[seat]))
       }
     }
   }
 
-  best
+  allowed
+}
+
+// The plays that no other beats, if they're worth the price. It's the sum that a player would do
+// from the fractions on the page.
+fn plays_due(game: Game, seat: Int, rival: Rival) -> List<Play> {
+  :racing(race) = game.stage else return []
+  (usual, last) = match rival {
+    :mabel => (6, 1)
+    :wren => (12, 3)
+    :colonel => (24, 6)
+  }
+
+  price = if game.finished.size == 4 { last } else { usual }
+  (now, pot) = (chances(race)[seat], 12 * race.flips.size)
+  allowed = allowed_plays(game, seat)
+  var due = List<Play>()
+  for (play, after) in allowed {
+    is_best = allowed.all(((_, other)) => other.part * after.whole <= after.part * other.whole)
+    if is_best
+        and after.part * pot * now.whole >= (now.part * pot + price * now.whole) * after.whole {
+      due.push(play)
+    }
+  }
+
+  due
 }
 
 test "no allowed play beats the one that a rival chooses" (seed: u16) {
@@ -116,10 +142,37 @@ test "no allowed play beats the one that a rival chooses" (seed: u16) {
   _ = run_round(edit game, "HHH TTT HTT", "HTHTHTHT")
   while game.stage is :racing(_) {
     move = next_move(game, 0) else :toss(Side.all[rng.below(2)])
-    if move is :card(play) and game.race() is some(race) {
-      expect chance_after(race, play) == best_chance(game, play.by)
+    if move is :card(play) and game.players[play.by] is :rival(rival) {
+      expect plays_due(game, play.by, rival).has(play)
     }
 
     _ = game.make(move)
+  }
+}
+
+// The rivals are only asked, and a seat plays a card at random now and then, so that hands last
+// and all sorts of patterns come up.
+test "a rival plays just when their best card is worth their price, all through a match" (
+  seed: u16,
+) {
+  var rng = random.new(seed), rivals: List<Rival> = Rival.all
+  rng.shuffle(edit rivals)
+  rivals.truncate(1 + rng.below(3))
+  var game = Game([Player.person("Ann")] + rivals.map(rival => Player.rival(rival)))
+  while not game.is_over() {
+    for i, rival in rivals {
+      due = plays_due(game, i + 1, rival)
+      chosen = choose_card(game, i + 1, rival)
+      if chosen is some(play) { expect due.has(play) } else { expect due == [] }
+    }
+
+    plays = allowed_plays(game, rng.below(game.players.size))
+    _ = game.make(match game.stage {
+      :drafting(draft) => :pick(draft.turn() else panic("the draft is over"), choices[rng.below(8)])
+      :racing(_) if not plays.is_empty() and rng.below(3) == 0 =>
+        :card(plays[rng.below(plays.size)].0)
+      :racing(_) => :toss(Side.all[rng.below(2)])
+      :settled => :next_round
+    })
   }
 }
