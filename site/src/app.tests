@@ -58,6 +58,22 @@ test "a match goes on after a reload" with test_tabs, Coin = RiggedCoin("T") {
   expect read(tab, ".flips li") == "H | T" and read(tab, ".purse") == "36d | 0d"
 }
 
+test "a saved match keeps its moves, even where a rival would have chosen others" with test_tabs {
+  // The Colonel's card was worth his price after the third head, and he played it after the fourth.
+  saved = """
+    \{"players":[\{"person":"You"},\{"rival":"colonel"}],"moves":[
+    \{"pick":[1,["heads","tails","heads"]]},\{"pick":[0,["heads","heads","tails"]]},
+    \{"toss":"heads"},\{"toss":"heads"},\{"toss":"heads"},\{"toss":"heads"},
+    \{"card":\{"by":1,"target":0,"how":\{"change":0}}}]}
+    """
+  tab = open_match(two_friends, [])
+  tab.store(:local, "match", saved)
+  tab.reload()
+  settle()
+  expect read(tab, ".call h2") == "The Colonel changed your pattern to THT."
+  expect read(tab, ".flips li") == "H | H | H | H" and read(tab, ".fraction") == "1 in 3 | 2 in 3"
+}
+
 test "two tabs share a match, and each rival picks once" with test_tabs {
   first = open_tab("/")
   second = open_tab("/")

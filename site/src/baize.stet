@@ -76,7 +76,7 @@ view Choice(draft: Draft, pattern: Pattern) {
   } else if draft.picks.is_empty() {
     "free"
   } else {
-    chance_of_pick(draft, pattern).map(chance => percent(chance)) else ""
+    chance_of_pick(draft, pattern).map(chance => percent(chance.millionths())) else ""
   }
 
   <button

@@ -73,13 +73,13 @@ pub view Targets(race: Race, held: Held, target: Int) {
 }
 
 view Target(race: Race, play: Play, children: view()) {
-  live now = odds.chances(race)[play.by].millionths()
+  live now = odds.chances(race)[play.by]
 
   if chance_after(race, play) is some(chance) and race.field_after(play) is some(field) {
     <button
       class="plain target"
       class.extra={play.how is :lengthen(_)}
-      class.better={chance.millionths() > @now}
+      class.better={chance.exceeds(@now)}
       aria-label="{words.offer(session.game.players, play, field)}, for {percent(chance.millionths())}"
       on.click={intent.play(play)}
       on.pointerenter={intent.point_at(play)}

@@ -2,12 +2,22 @@
 
 pub const certain = 1_000_000
 
-// Chances from different races have different denominators, so they're compared in millionths.
+// A chance that's been rounded down, for drawing and for percentages. Decide nothing by these,
+// since the steps from 1 in 3 to 2 in 3 and from there to certainty come out unequal.
 pub type Millionths = Int where 0 <= it <= certain
 
 pub data Chance { part: Int, whole: Int } where 0 <= part <= whole and whole > 0
 
 pub fn Chance.millionths(self) -> Millionths { @part * certain / @whole }
+
+pub fn Chance.exceeds(self, other: Chance) -> Bool {
+  i128(@part) * other.whole > i128(other.part) * @whole
+}
+
+// How far apart two chances are.
+pub fn Chance.distance(self, other: Chance) -> Chance {
+  Chance { part: (@part * other.whole - other.part * @whole).abs(), whole: @whole * other.whole }
+}
 
 // The fraction in its lowest terms, as in "3 in 4".
 pub fn Chance.in_words(self) -> Text {
@@ -39,3 +49,14 @@ test percent {
 }
 
 expect Chance { part: 36, whole: 96 }.in_words() == "3 in 8"
+
+test "chances are compared by their value, however they're written" {
+  (third, two_thirds) = (Chance { part: 4, whole: 12 }, Chance { part: 2, whole: 3 })
+  expect two_thirds.exceeds(third) and not third.exceeds(two_thirds)
+
+  gap = third.distance(two_thirds)
+  expect gap.in_words() == "1 in 3" and not gap.exceeds(third) and not third.exceeds(gap)
+
+  // These differ by less than a millionth.
+  expect Chance { part: 5000, whole: 10_001 }.exceeds(Chance { part: 4999, whole: 9999 })
+}

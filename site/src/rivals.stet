@@ -1,6 +1,6 @@
 // How the computer's players decide. They get their odds from the same function as the page does,
 // and know nothing of the tosses to come.
-import ./chance { Chance, Millionths, certain }
+import ./chance { Chance }
 import ./draft { Draft, choices }
 import ./game { Game, Move, round_count }
 import ./hand { card_for }
@@ -17,24 +17,51 @@ pub fn chance_after(race: Race, play: Play) -> Chance? {
 }
 
 // The chance that a pick would have against the patterns that have been drafted so far.
-pub fn chance_of_pick(draft: Draft, pattern: Pattern) -> Millionths? {
+pub fn chance_of_pick(draft: Draft, pattern: Pattern) -> Chance? {
   seat = try draft.turn()
   var after = draft
   if not after.pick(seat, pattern) { return none }
-  chances(Race(try after.field()))[try after.seats_filled().find(seat)].millionths()
+  chances(Race(try after.field()))[try after.seats_filled().find(seat)]
 }
 
-data Option { play: Play, chance: Millionths }
+data Option { play: Play, chance: Chance }
 
 // Every card that this seat can play now, in every way that it can be played.
 fn options(game: Game, race: Race, seat: Int) -> List<Option> {
+  claim every option in result { outcome(game, race, seat, option.play) == option.chance }
+  claim every play: Play {
+    if outcome(game, race, seat, play) is some(chance) { result.has(Option { play, chance }) }
+  }
+
   var found = List<Option>()
   for target, pattern in race.field {
+    invariant every play: Play {
+      if play.target < target and outcome(game, race, seat, play) is some(chance) {
+        found.has(Option { play, chance })
+      }
+    }
+
     changes = List.filled_by(pattern.size, at => Edit.change(at))
-    for how in changes + Side.all.map(side => Edit.lengthen(side)) {
+    edits = changes + Side.all.map(side => Edit.lengthen(side))
+    prove every how: Edit {
+      if how is :change(at) {
+        if 0 <= at < pattern.size { edits[at] == how }
+      } else {
+        edits[pattern.size] == how or edits[pattern.size + 1] == how
+      }
+    }
+
+    for i, how in edits {
+      invariant every play: Play {
+        if (play.target < target or (play.target == target and edits[..i].has(play.how)))
+            and outcome(game, race, seat, play) is some(chance) {
+          found.has(Option { play, chance })
+        }
+      }
+
       play = Play { by: seat, target, how }
       if game.can_play(seat, card_for(how)) and chance_after(race, play) is some(chance) {
-        found.push(Option { play, chance: chance.millionths() })
+        found.push(Option { play, chance })
       }
     }
   }
@@ -43,20 +70,25 @@ fn options(game: Game, race: Race, seat: Int) -> List<Option> {
 }
 
 // The option with the best chance, if what it adds to `now` is worth `price` pence of this pot.
-fn worthwhile(options: [Option], now: Millionths, pot: Size, price: Size) -> Option? {
+fn worthwhile(options: [Option], now: Chance, pot: Size, price: Size) -> Option? {
   claim if result is some(best) {
-    options.has(best) and every other in options { other.chance <= best.chance }
+    options.has(best) and every other in options { not other.chance.exceeds(best.chance) }
   }
 
   claim (result is none) == every other in options {
-    other.chance <= now or (other.chance - now) * pot < price * certain
+    not other.chance.exceeds(now) or not pays(now, other.chance, pot, price)
   }
 
   // A rival never spends a card that leaves them no better off.
-  claim if result is some(best) { best.chance > now }
+  claim if result is some(best) { best.chance.exceeds(now) }
 
-  best = try options.max_by(option => option.chance)
-  if best.chance <= now or (best.chance - now) * pot < price * certain { return none }
+  var best = try options.first()
+  for option in options {
+    if option.chance.exceeds(best.chance) { best = option }
+  }
+
+  gain = best.chance.distance(now)
+  if not best.chance.exceeds(now) or gain.part * pot < price * gain.whole { return none }
   best
 }
 
@@ -110,7 +142,7 @@ pub fn choose_card(game: Game, seat: Int, rival: Rival) -> Play? {
 
   // There's nothing to save a card for after the last round.
   price = if game.round() == round_count { rival.price / 4 } else { rival.price }
-  now = chances(race)[seat].millionths()
+  now = chances(race)[seat]
   worthwhile(options(game, race, seat), now, race.pot(), price)?.play
 }
 
@@ -118,8 +150,10 @@ pub fn choose_card(game: Game, seat: Int, rival: Rival) -> Play? {
 pub fn choose_pattern(draft: Draft, rival: Rival, whim: Size) -> Pattern {
   var liked = choices.filter(pattern => draft.owner_of(pattern) is none)
   if rival.drafts_by_odds {
-    best = liked.filter_map(pattern => chance_of_pick(draft, pattern)).max()
-    liked.retain(pattern => chance_of_pick(draft, pattern) == best)
+    on_offer = liked.filter_map(pattern => chance_of_pick(draft, pattern))
+    liked.retain(pattern => {
+      chance_of_pick(draft, pattern) is some(chance) and not on_offer.any(it => it.exceeds(chance))
+    })
   }
 
   liked[whim % liked.size]
