@@ -1,4 +1,4 @@
-import ./helpers { race_of }
+import ./helpers { race_of, sides }
 import ./race { Play }
 
 fn reversal_of(race: Race) -> Reversal { biggest_reversals([race])[0] }
@@ -28,6 +28,11 @@ test "a card is the turning point, if a toss did only as much" {
   expect reversal_of(race).turning_point() == 4
 }
 
+test "of two tosses that did as much, the first is the turning point" {
+  // HTH goes from 1 in 3 to 2 in 3 at the second flip, and on to win at the third.
+  expect reversal_of(race_of("HTH HHT", "HTH")).turning_point() == 2
+}
+
 test "when the pot is shared, a collapse can be the biggest swing" {
   var race = race_of("HHH HHT THH", "T")
   expect race.play(Play { by: 0, target: 2, how: :lengthen(:tails) })
@@ -49,4 +54,13 @@ test "the three biggest are kept, and a fatter pot breaks a tie" {
 
   expect biggest_reversals(races).map(reversal => reversal.round) == [3, 4, 2]
   expect biggest_reversals([]).is_empty()
+}
+
+test "a fall from 2 in 3 is as big as a rise from 1 in 3, so the fatter pot comes first" {
+  // TTH has 2 in 3 after the first flip, and then the others share 48d.
+  var fall = race_of("HHH HHT TTH", "T")
+  expect fall.play(Play { by: 0, target: 0, how: :change(2) })
+  for side in sides("HHT") { fall.toss(side) }
+  rise = race_of("HTH HHT", "HTH")
+  expect biggest_reversals([rise, fall]).map(reversal => reversal.race.pot()) == [48, 36]
 }
