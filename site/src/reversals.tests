@@ -1,4 +1,9 @@
+import random
+import ./chance { Chance }
+import ./draft { choices }
 import ./helpers { race_of, sides }
+import ./odds { chances }
+import ./pattern { Edit, Pattern, Side }
 import ./race { Play }
 
 fn reversal_of(race: Race) -> Reversal { biggest_reversals([race])[0] }
@@ -63,4 +68,62 @@ test "a fall from 2 in 3 is as big as a rise from 1 in 3, so the fatter pot come
   for side in sides("HHT") { fall.toss(side) }
   rise = race_of("HTH HHT", "HTH")
   expect biggest_reversals([rise, fall]).map(reversal => reversal.race.pot()) == [48, 36]
+}
+
+// A rise in parts of 10^24. It's rounded only after the subtraction, so equal rises stay equal, and
+// too finely for unequal ones to meet.
+fn fine_rise(from: Chance, to: Chance) -> i128 {
+  i128(to.part * from.whole - from.part * to.whole) * 1_000_000_000_000 * 1_000_000_000_000
+    / (from.whole * to.whole)
+}
+
+// A race, and everyone's chances at its start and after each event, as the lanes showed them.
+data Watched { race: Race, seen: List<List<Chance>> }
+
+fn watch_race(edit rng: random.Rng) -> Watched {
+  var patterns: List<Pattern> = choices
+  rng.shuffle(edit patterns)
+  var race = Race(patterns[..2 + rng.below(3)])
+  var seen: List<List<Chance>> = [chances(race)]
+  while not race.is_over {
+    (by, target) = (rng.below(race.field.size), rng.below(race.field.size))
+    side = Side.all[rng.below(2)]
+    how = if rng.below(4) == 0 { Edit.lengthen(side) } else { :change(rng.below(3)) }
+    if rng.below(3) > 0 or not race.play(Play { by, target, how }) { race.toss(side) }
+    seen.push(chances(race))
+  }
+
+  Watched { race, seen }
+}
+
+// How a swing ranks in its own race: by its size, and then with a comeback first.
+fn Watched.standing(self, seat: Int, at: Int) -> (i128, Bool) {
+  change = fine_rise(@seen[at][seat], @seen[@seen.size - 1][seat])
+  (change.abs(), change > 0)
+}
+
+test "swings, turning points and their order go by the exact chances" (seed: u16) {
+  var rng = random.new(seed), races = List<Race>(), ranks = List<(i128, Int, Int)>()
+  for round in 1..=5 {
+    watched = watch_race(edit rng)
+    reversal = reversal_of(watched.race)
+    (seat, seen) = (reversal.swing.seat, watched.seen)
+    (size, is_rise) = watched.standing(seat, reversal.swing.at)
+    for at in 0..seen.size {
+      for other in watched.race.seats() { expect watched.standing(other, at) <= (size, is_rise) }
+    }
+
+    var steps = List<(i128, Bool, Int)>()
+    for at in reversal.swing.at + 1..seen.size {
+      step = fine_rise(seen[at - 1][seat], seen[at][seat])
+      steps.push((if is_rise { -step } else { step }, watched.race.events[at - 1] is :toss(_), at))
+    }
+
+    expect reversal.turning_point() == steps.sorted().first().map(step => step.2)
+    races.push(watched.race)
+    ranks.push((-size, -watched.race.pot(), round))
+  }
+
+  expect biggest_reversals(races).map(reversal => reversal.round)
+    == ranks.sorted()[..3].map(rank => rank.2)
 }
