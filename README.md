@@ -31,7 +31,7 @@ Where the brief is silent, the page decides:
 - Each player may play one card between two flips, and none before the first. Rivals act first, and may answer your card if they haven't played. The penny waits for them.
 - A chance is the share of the pot that a player can expect if no more cards are played, so a dead heat between two counts as half. The fractions are exact. Percentages are rounded, so they may not add up to 100.
 - A rival plays their best card just when it leaves them better off, and the exact chance that it adds, times the pot, is at least their price. That's 6d for Mabel, 12d for Wren and 24d for the Colonel, and in the last round 1d for Mabel, 3d for Wren and 6d for the Colonel. A card that's worth exactly the price is played, and one that's worth any less is kept. Mabel drafts at random, and the others by the odds.
-- A reversal is the distance from a player's chance at some point in a race to the share that they ended with. Each race's biggest is found, and the top three are shown, with the fatter pot first among equals.
+- A reversal is the distance from a player's chance at some point in a race to the share that they ended with. Each race's biggest is found, and the top three are shown, with the fatter pot first among equals. They're measured in exact fractions. A reversal's turning point is the card or flip that did the most to bring it about, and of several it's the first card, or else the first flip.
 
 ## What's proved
 
@@ -43,7 +43,7 @@ These hold for every input, for calls that return.
 - **The draft** (draft.stet). A pick is accepted just when it's that seat's turn and the pattern is a free one of three flips.
 - **The odds** (odds.stet, progress.stet). After any flips at all, a chance is exactly the average of what it will be after heads and after tails, where a toss that ends the race gives its winners equal shares. The solver isn't proved. Its answer for a handful of states is checked on every call, and the proof carries that to every possible history. That only the true odds can have this property is a textbook fact, which isn't proved here.
 - **Rivals** (rivals.stet). A rival chooses a card just when some play that they're allowed is worth their price, by the exact fractions and the figures above. It leaves them better off, and no other allowed play gives them a better chance. In a race, the rivals have no move to make only when none of them has such a card. That the match allows just the plays that they weigh is only tested, as is the page's waiting for them.
-- **Reversals** (reversals.stet). No swing in a race's timeline is bigger than the one that's picked, and no race that's left out has a bigger one than those that are shown. Building the timeline is only tested.
+- **Reversals** (reversals.stet). No swing in a race's timeline is bigger than the one that's picked, and no race that's left out has a bigger one than those that are shown. Building the timeline, breaking ties and finding the turning point are only tested.
 
 ## What's only tested
 

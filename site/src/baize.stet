@@ -1,5 +1,4 @@
 // The middle of the table: the penny, the pot, the main button, and the draft or the flips so far.
-import ./chance { percent }
 import ./draft { Draft, choices }
 import ./intent
 import ./pattern { Pattern, Side, spell }
@@ -76,7 +75,7 @@ view Choice(draft: Draft, pattern: Pattern) {
   } else if draft.picks.is_empty() {
     "free"
   } else {
-    chance_of_pick(draft, pattern).map(chance => percent(chance.millionths())) else ""
+    chance_of_pick(draft, pattern).map(chance => chance.percent()) else ""
   }
 
   <button

@@ -1,6 +1,5 @@
 // A player's cards, and the symbols that a card can be played on.
 import icons { Icon }
-import ./chance { percent }
 import ./hand { Card }
 import ./intent { Held }
 import ./odds
@@ -80,7 +79,7 @@ view Target(race: Race, play: Play, children: view()) {
       class="plain target"
       class.extra={play.how is :lengthen(_)}
       class.better={chance.exceeds(@now)}
-      aria-label="{words.offer(session.game.players, play, field)}, for {percent(chance.millionths())}"
+      aria-label="{words.offer(session.game.players, play, field)}, for {chance.percent()}"
       on.click={intent.play(play)}
       on.pointerenter={intent.point_at(play)}
       on.pointerleave={intent.point_at(none)}
@@ -88,7 +87,7 @@ view Target(race: Race, play: Play, children: view()) {
       on.blur={intent.point_at(none)}
     >
       children()
-      <span class="gain seat-{play.by}">{percent(chance.millionths())}</span>
+      <span class="gain seat-{play.by}">{chance.percent()}</span>
     </button>
   }
 }

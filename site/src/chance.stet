@@ -10,6 +10,8 @@ pub data Chance { part: Int, whole: Int } where 0 <= part <= whole and whole > 0
 
 pub fn Chance.millionths(self) -> Millionths { @part * certain / @whole }
 
+pub fn Chance.percent(self) -> Text { percent(@millionths()) }
+
 pub fn Chance.exceeds(self, other: Chance) -> Bool {
   i128(@part) * other.whole > i128(other.part) * @whole
 }

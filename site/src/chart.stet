@@ -31,14 +31,18 @@ pub view Chart(beats: [Beat], width: F64, label: Str, featured: (Int, Int)? = no
     for seat, chance in beats[beats.size - 1].chances key seat {
       <g class="line seat-{seat}" class.faint={featured is not none}>
         <polyline points={points(beats, seat, 0, @step)}/>
-        <circle cx={x_of(beats.size - 1, @step)} cy={y_of(chance)} r={5.5 - F64(seat) * 0.9}/>
+        <circle
+          cx={x_of(beats.size - 1, @step)}
+          cy={y_of(chance.millionths())}
+          r={5.5 - F64(seat) * 0.9}
+        />
       </g>
     }
     if featured is some((seat, from)) {
       <g class="featured seat-{seat}">
         <polyline points={points(beats, seat, from, @step)}/>
         for i in [from, beats.size - 1] {
-          <circle cx={x_of(i, @step)} cy={y_of(beats[i].chances[seat])} r="5.5"/>
+          <circle cx={x_of(i, @step)} cy={y_of(beats[i].chances[seat].millionths())} r="5.5"/>
         }
       </g>
     }
@@ -72,7 +76,8 @@ fn y_of(chance: Millionths) -> F64 { bottom - (bottom - top) * F64(chance) / F64
 fn points(beats: [Beat], seat: Int, from: Int, step: F64) -> Text {
   List
     .filled_by(beats.size - from, i => {
-      "{x_of(from + i, step).to_fixed(1)},{y_of(beats[from + i].chances[seat]).to_fixed(1)}"
+      y = y_of(beats[from + i].chances[seat].millionths())
+      "{x_of(from + i, step).to_fixed(1)},{y.to_fixed(1)}"
     })
     .join(" ")
 }

@@ -1,5 +1,4 @@
 // The end of a match: who won, and the biggest reversals of fortune on the way.
-import ./chance { percent }
 import ./chart { Chart }
 import ./game { Game }
 import ./pattern { Side }
@@ -43,7 +42,7 @@ view Account(game: Game, reversal: Reversal) {
 
   <li class="panel seat-{@swing.seat}">
     <p class="when">"Round {reversal.round}, for a pot of {words.pence(reversal.race.pot())}"</p>
-    <h3><span>{@name}</span> " " <span>"{percent(@swing.from)} → {percent(@swing.to)}"</span></h3>
+    <h3><span>{@name}</span> " " <span>"{@swing.from.percent()} → {@swing.to.percent()}"</span></h3>
     <Chart
       beats={reversal.beats}
       width={360.0}

@@ -56,6 +56,14 @@ test "a match can be tied, and then played again" {
   expect tied.is_focused("Draft HHH")
 }
 
+test "a reversal in thirds is told by its exact chances" {
+  round = ("HHH THH", "THH")
+  tab = open_match(two_friends, [round, round, ("HTH HHT", "HTH"), round, round])
+  tab.click("See how it went")
+  expect tab.texts(css(".reversals h3"))[0] == "Ann 33% → 100%"
+  expect tab.texts(css(".turn"))[0] == "Flip 2 came up tails: 33% became 67%."
+}
+
 test "the whole table of purses fits a phone" {
   tab = open_match(
     [:person("Bartholomews"), :rival(:colonel)],

@@ -1,10 +1,10 @@
 // How everyone's chances rose and fell in a race.
-import ./chance { Millionths }
+import ./chance { Chance }
 import ./odds { chances }
 import ./race { Event, Field, Race }
 
 // The race just after an event. The first beat is the start, and has none.
-pub data Beat { event: Event?, field: Field, flip_count: Int, chances: List<Millionths> }
+pub data Beat { event: Event?, field: Field, flip_count: Int, chances: List<Chance> }
 
 pub fn timeline(race: Race) -> List<Beat> {
   var replay = Race(race.drafted)
@@ -26,6 +26,6 @@ fn beat_of(race: Race) -> Beat {
     event: race.events.last(),
     field: race.field,
     flip_count: race.flips.size,
-    chances: chances(race).map(chance => chance.millionths()),
+    chances: chances(race),
   }
 }

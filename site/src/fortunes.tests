@@ -7,6 +7,7 @@ test "a timeline has the chances after every toss and every card" {
   race.toss(:heads)
   race.toss(:heads)
   beats = timeline(race)
-  expect beats.map(beat => Int(beat.chances[0])) == [125_000, 0, 500_000, 500_000, 500_000]
+  expect beats.map(beat => Int(beat.chances[0].millionths()))
+    == [125_000, 0, 500_000, 500_000, 500_000]
   expect beats.map(beat => beat.flip_count) == [0, 1, 1, 2, 3]
 }

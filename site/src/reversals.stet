@@ -1,34 +1,70 @@
 // A reversal of fortune is the distance from a player's chance at some point in a race to the share
 // of the pot that they ended with.
-import ./chance { Millionths }
+import ./chance { Chance }
 import ./fortunes { Beat, timeline }
 import ./race { Race }
 
 pub const reversals_shown = 3
 
 // `at` is the beat at which the seat's chance was `from`.
-pub data Swing { seat: Int, at: Int, from: Millionths, to: Millionths }
+pub type Swing {
+  pub readonly seat: Int,
+  pub readonly at: Int,
+  pub readonly from: Chance,
+  pub readonly to: Chance,
+  size: Chance,
+}
+  claim @size.part == @gap().span() and @size.whole == @gap().scale()
 
-pub fn Swing.size(self) -> Int { (@to - @from).abs() }
+fn Swing.new(seat: Int, at: Int, from: Chance, to: Chance) -> Swing {
+  Swing { seat, at, from, to, size: from.distance(to) }
+}
 
-pub fn Swing.is_rise(self) -> Bool { @to > @from }
+fn Swing.exceeds(self, other: Swing) -> Bool {
+  claim result == is_wider(@gap(), other.gap())
+
+  @size.exceeds(other.size)
+}
+
+pub fn Swing.is_rise(self) -> Bool { @to.exceeds(@from) }
+
+// The distance between two chances is their span divided by their scale.
+spec data Gap { from: Chance, to: Chance }
+
+spec fn Gap.span(self) -> Int { (@to.part * @from.whole - @from.part * @to.whole).abs() }
+
+spec fn Gap.scale(self) -> Int { @from.whole * @to.whole }
+
+spec fn Swing.gap(self) -> Gap { Gap { from: @from, to: @to } }
+
+spec fn is_wider(a: Gap, b: Gap) -> Bool {
+  opaque
+  a.span() * b.scale() > b.span() * a.scale()
+}
+
+// Gaps can be put in order, whatever their denominators.
+proof fn gaps_are_ordered(a: Gap, b: Gap, c: Gap) {
+  about is_wider(a, c), is_wider(a, b)
+  claim not (is_wider(a, b) and is_wider(b, a))
+  claim if is_wider(a, c) { is_wider(a, b) or is_wider(b, c) }
+}
 
 // Of equal swings, a comeback is a better story than a collapse, and a late one than an early one.
-pub fn biggest_swing(beats: [Beat], shares: [Millionths]) -> Swing {
+pub fn biggest_swing(beats: [Beat], shares: [Chance]) -> Swing {
   require not beats.is_empty() and not shares.is_empty()
   require beats.all(beat => beat.chances.size == shares.size)
   claim result.from == beats[result.at].chances[result.seat] and result.to == shares[result.seat]
   claim every beat in beats {
-    every seat, share in shares { (share - beat.chances[seat]).abs() <= result.size() }
+    every seat, share in shares {
+      not is_wider(Gap { from: beat.chances[seat], to: share }, result.gap())
+    }
   }
 
-  var best = Swing { seat: 0, at: 0, from: beats[0].chances[0], to: shares[0] }
+  var best = Swing(0, 0, beats[0].chances[0], shares[0])
   for at, beat in beats {
     for seat, to in shares {
-      swing = Swing { seat, at, from: beat.chances[seat], to }
-      if swing.size() > best.size() or (swing.size() == best.size() and swing.is_rise()) {
-        best = swing
-      }
+      swing = Swing(seat, at, beat.chances[seat], to)
+      if swing.exceeds(best) or (swing.is_rise() and not best.exceeds(swing)) { best = swing }
     }
   }
 
@@ -49,13 +85,14 @@ pub fn biggest_reversals(races: [Race]) -> List<Reversal> {
 // Of equal reversals, the one with more at stake comes first.
 fn rank(reversals: [Reversal]) -> List<Reversal> {
   claim result.size == min(reversals.size, reversals_shown)
-  claim every i in 1..result.size { result[i - 1].swing.size() >= result[i].swing.size() }
+  claim every i in 1..result.size { not result[i].swing.exceeds(result[i - 1].swing) }
   claim every shown in result { reversals.has(shown) }
   claim every reversal in reversals {
-    result.has(reversal) or every shown in result { shown.swing.size() >= reversal.swing.size() }
+    result.has(reversal) or every shown in result { not reversal.swing.exceeds(shown.swing) }
   }
 
-  var ranked = reversals.sorted_by(reversal => (-reversal.swing.size(), -reversal.race.pot()))
+  var ranked = reversals.sorted_by(reversal => -reversal.race.pot())
+  ranked.sort_with((a, b) => a.swing.exceeds(b.swing))
   ranked.truncate(reversals_shown)
   ranked
 }
@@ -63,11 +100,15 @@ fn rank(reversals: [Reversal]) -> List<Reversal> {
 // The beat that did the most to bring the reversal about. Of several, it's the first card, or else
 // the first toss.
 pub fn Reversal.turning_point(self) -> Int? {
-  direction = if @swing.is_rise() { 1 } else { -1 }
   later = List.filled_by(@beats.size - @swing.at - 1, i => @swing.at + 1 + i)
-  later.max_by(at => {
-    (direction * (@chance_at(at) - @chance_at(at - 1)), @beats[at].event is some(:card(_)), -at)
-  })
+  var helpful = later.filter(at => @step_to(at).is_rise() == @swing.is_rise())
+  helpful.sort_by(at => @beats[at].event is some(:toss(_)))
+  helpful.sort_with((a, b) => @step_to(a).exceeds(@step_to(b)))
+  helpful.first()
 }
 
-pub fn Reversal.chance_at(self, beat: Int) -> Millionths { @beats[beat].chances[@swing.seat] }
+// What one beat did to the chance of the seat whose reversal this is.
+pub fn Reversal.step_to(self, beat: Int) -> Swing {
+  (seat, at) = (@swing.seat, beat - 1)
+  Swing(seat, at, @beats[at].chances[seat], @beats[beat].chances[seat])
+}

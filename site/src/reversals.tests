@@ -1,5 +1,4 @@
 import random
-import ./chance { Chance }
 import ./draft { choices }
 import ./helpers { race_of, sides }
 import ./odds { chances }
@@ -8,10 +7,14 @@ import ./race { Play }
 
 fn reversal_of(race: Race) -> Reversal { biggest_reversals([race])[0] }
 
+fn described(swing: Swing) -> Text {
+  "seat {swing.seat} at {swing.at}: {swing.from.in_words()} to {swing.to.in_words()}"
+}
+
 test "the biggest swing is from the winner's lowest point" {
   // HTH starts at 1 in 3, and is there again after H T T H.
   reversal = reversal_of(race_of("HTH HHT", "HTTHTH"))
-  expect reversal.swing == Swing { seat: 0, at: 4, from: 333_333, to: 1_000_000 }
+  expect described(reversal.swing) == "seat 0 at 4: 1 in 3 to certain"
 }
 
 test "a card can be the turning point" {
@@ -20,7 +23,7 @@ test "a card can be the turning point" {
   race.toss(:heads)
   race.toss(:heads)
   reversal = reversal_of(race)
-  expect reversal.swing == Swing { seat: 0, at: 1, from: 0, to: 500_000 }
+  expect described(reversal.swing) == "seat 0 at 1: no chance to 1 in 2"
   expect reversal.turning_point() == 2
 }
 
@@ -45,7 +48,7 @@ test "when the pot is shared, a collapse can be the biggest swing" {
   expect race.play(Play { by: 0, target: 1, how: :change(2) })
   race.toss(:heads)
   race.toss(:heads)
-  expect reversal_of(race).swing == Swing { seat: 2, at: 1, from: 1_000_000, to: 0 }
+  expect described(reversal_of(race).swing) == "seat 2 at 1: certain to no chance"
 }
 
 test "the three biggest are kept, and a fatter pot breaks a tie" {

@@ -1,5 +1,4 @@
 // The race so far: a chart of everyone's chances, and what each card did.
-import ./chance { percent }
 import ./chart { Chart }
 import ./fortunes { timeline }
 import ./race { Race }
@@ -23,7 +22,7 @@ pub view Story(race: Race) {
         if beat.event is some(:card(play)) {
           <li class="seat-{play.by}">
             <span>{words.deed(session.game.players, play, beat.field)}</span>
-            <b>"{percent(@beats[i - 1].chances[play.by])} → {percent(beat.chances[play.by])}"</b>
+            <b>"{@beats[i - 1].chances[play.by].percent()} → {beat.chances[play.by].percent()}"</b>
           </li>
         }
       }

@@ -1,5 +1,4 @@
 // The sentences that tell how a match went.
-import ./chance { percent }
 import ./game { Game }
 import ./players { Player }
 import ./reversals { Reversal }
@@ -25,7 +24,7 @@ pub fn account(players: [Player], reversal: Reversal) -> Text {
   swing = reversal.swing
   beat = reversal.beats[swing.at]
   when = if beat.event is none { "at the draft" } else { "after flip {beat.flip_count}" }
-  had = if swing.from == 0 { "no chance at all" } else { "a chance of {percent(swing.from)}" }
+  had = if swing.from.part == 0 { "no chance at all" } else { "a chance of {swing.from.percent()}" }
   taken = reversal.race.payouts()[swing.seat]
   ending = if taken == 0 { "nothing" } else { pence(taken) }
   "{players[swing.seat].title()} had {had} {when}, and came away with {ending}."
@@ -39,5 +38,6 @@ pub fn turning_point(players: [Player], reversal: Reversal) -> Text? {
     :card(play) => deed(players, play, beat.field)
   }
 
-  "{cause}: {percent(reversal.chance_at(at - 1))} became {percent(reversal.chance_at(at))}."
+  step = reversal.step_to(at)
+  "{cause}: {step.from.percent()} became {step.to.percent()}."
 }
