@@ -42,7 +42,7 @@ These hold for every input, for calls that return.
 - **Cards** (pattern.stet, race.stet, game.stet). A card alters just the symbol that it names, or adds just one, in just one pattern. It never ends a race or touches the flips. It isn't played before the first flip or after the last, and Lengthen isn't played on its own player. Playing a card spends that card and no other, and a refused move changes nothing.
 - **The draft** (draft.stet). A pick is accepted just when it's that seat's turn and the pattern is a free one of three flips.
 - **The odds** (odds.stet, progress.stet). After any flips at all, a chance is exactly the average of what it will be after heads and after tails, where a toss that ends the race gives its winners equal shares. The solver isn't proved. Its answer for a handful of states is checked on every call, and the proof carries that to every possible history. That only the true odds can have this property is a textbook fact, which isn't proved here.
-- **Rivals** (rivals.stet). A rival chooses a card just when some play that they're allowed is worth their price, by the exact fractions and the figures above. It leaves them better off, and no other allowed play gives them a better chance. In a race, the rivals have no move to make only when none of them has such a card. That the match allows just the plays that they weigh is only tested, as is the page's waiting for them.
+- **Rivals** (rivals.stet). A rival chooses a card just when some play that they're allowed is worth their price, by the exact fractions and the figures above. It leaves them better off, and no other allowed play gives them a better chance. In a race, the rivals have no move to make only when none of them has such a card. It's only tested that the match allows just the plays that they weigh, that it gives them the chance that they expected, and that the page waits for them.
 - **Reversals** (reversals.stet). No swing in a race's timeline is bigger than the one that's picked, and no race that's left out has a bigger one than those that are shown. Building the timeline, breaking ties and finding the turning point are only tested.
 
 ## What's only tested

@@ -89,6 +89,15 @@ test "a rival strikes at the flip that makes a card worth their price" with Coin
   expect read(tab, ".pot") == "Pot 36d" and read(tab, ".fraction") == "1 in 3 | 2 in 3"
 }
 
+test "a play is marked as better only if it adds to the chance" {
+  // The Colonel's card leaves you 1 in 3, and so does every change but the one that undoes it.
+  tab = open_match([:person("You"), :rival(:colonel)], [("HHT HTH", "HHH")])
+  settle()
+  tab.click("Change, 1 left for You")
+  expect read(tab, ".gain") == "100% | 33% | 33% | 33% | 33% | 33%"
+  expect read(tab, ".better .gain") == "100%"
+}
+
 test "the story charts each toss and card, and says what the card gained"
     with Coin = RiggedCoin("H") {
   tab = open_match(two_friends, [("HHH THH", "T")])

@@ -43,6 +43,8 @@ fn options(game: Game, race: Race, seat: Int) -> List<Option> {
 
     changes = List.filled_by(pattern.size, at => Edit.change(at))
     edits = changes + Side.all.map(side => Edit.lengthen(side))
+
+    // No edit that this pattern allows is missing.
     prove every how: Edit {
       if how is :change(at) {
         if 0 <= at < pattern.size { edits[at] == how }
