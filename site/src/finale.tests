@@ -56,6 +56,13 @@ test "a match can be tied, and then played again" {
   expect tied.is_focused("Draft HHH")
 }
 
+test "a match can be won by a single flip's pence" {
+  tab = open_match(two_friends, four_rounds[..3] + [("HHH THH", "THH"), ("THH HHH", "TTTTTHH")])
+  tab.click("See how it went")
+  expect read(tab, ".verdict h2") == "Bo won the match with 132d."
+  expect read(tab, ".standings b") == "Bo | 132d | Ann | 120d"
+}
+
 test "a reversal in thirds is told by its exact chances" {
   round = ("HHH THH", "THH")
   tab = open_match(two_friends, [round, round, ("HTH HHT", "HTH"), round, round])

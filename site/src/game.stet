@@ -152,5 +152,16 @@ pub fn Game.is_over(self) -> Bool { @finished.size >= round_count }
 
 // The seats with the fullest purse.
 pub fn Game.leaders(self) -> List<Int> {
+  claim every seat: Int {
+    result.has(seat)
+      == (0 <= seat < @purses.size and every pence in @purses { pence <= @purses[seat] })
+  }
+
+  // Somebody always wins, nobody is named twice, and the purses of those who tie are the same.
+  claim not result.is_empty()
+  claim every i in 1..result.size {
+    result[i - 1] < result[i] and @purses[result[i - 1]] == @purses[result[i]]
+  }
+
   @seats().filter(seat => @purses.all(pence => pence <= @purses[seat]))
 }

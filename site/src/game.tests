@@ -48,6 +48,16 @@ test "the match ends after five rounds, and may be tied" {
   expect not game.make(:next_round) and not game.make(:toss(:heads))
 }
 
+test "a purse that's only a few pence short doesn't lead" {
+  // The first two share 84d, and then the third takes 36d.
+  var game = Game(usual_players)
+  _ = run_round(edit game, "HHH THH TTT", "THTHT")
+  expect game.make(:card(Play { by: 0, target: 0, how: :change(0) }))
+  expect game.make(:toss(:heads)) and game.make(:toss(:heads))
+  _ = run_round(edit game, "HHH THH TTT", "TTT")
+  expect game.purses == [42, 42, 36] and game.leaders() == [0, 1]
+}
+
 test "no move, however wrong, breaks a match" (players: Players, moves: List<Move>) {
   var game = Game(players)
   patterns = ["HHT", "THH", "TTT", "HTH"][..players.size].map(letters => Text(letters)).join(" ")
