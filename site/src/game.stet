@@ -1,6 +1,6 @@
 // A match of several rounds, each of which is a draft and then a race.
 import json { Json }
-import ./draft { Draft }
+import ./draft { Draft, is_richest_first }
 import ./hand { Card, Hand, card_for }
 import ./pattern { Pattern, Side, longest }
 import ./players { Players }
@@ -23,6 +23,19 @@ pub type Game {
   claim @hands.size == @players.size and @purses.size == @players.size
   // Every penny that went into a finished race's pot is in somebody's purse, and no other is.
   claim @purses.sum() == @finished.sum(race => race.pot())
+  // A draft goes by the purses as they stand, and always has somebody to wait for.
+  claim if @stage is :drafting(draft) {
+    is_richest_first(draft.order, @purses) and draft.turn() is not none
+  }
+  claim if @stage is :racing(race) { is_fairly_drafted(race, @players.size) and not race.is_over }
+  claim every race in @finished { is_fairly_drafted(race, @players.size) and race.is_over }
+
+// Everyone set out with three flips, and no two with the same.
+spec fn is_fairly_drafted(race: Race, player_count: Int) -> Bool {
+  race.drafted.size == player_count and every seat, pattern in race.drafted {
+    pattern.size == 3 and every other in 0..seat { race.drafted[other] != pattern }
+  }
+}
 
 pub fn Game.new(players: Players) -> Game {
   purses = List.filled(players.size, 0)
@@ -34,6 +47,25 @@ pub fn Game.new(players: Players) -> Game {
 // Returns false if the move isn't allowed now.
 pub fn Game.make(edit self, move: Move) -> Bool {
   claim if not result { identical(self, old self) }
+
+  // The last pick starts a race in which each seat has the pattern that it took.
+  claim if move is :pick(seat, pattern) {
+    if old @stage is :drafting(draft) {
+      spec picks = draft.picks + [pattern]
+      result == (draft.turn() == seat and pattern.size == 3 and not draft.picks.has(pattern))
+        and if result {
+          match @stage {
+            :drafting(next) => next.picks == picks
+            :racing(race) => picks.size == @players.size
+              and race.events.is_empty()
+              and every i, picker in draft.order { race.field[picker] == picks[i] }
+            :settled => false
+          }
+        }
+    } else {
+      not result
+    }
+  }
 
   match move {
     :pick(seat, pattern) => @pick(seat, pattern)

@@ -27,6 +27,20 @@ test "the richest drafts first" {
   expect draft_order(game) == [1, 0, 2] and game.round() == 3
 }
 
+test "a flip's pence settle who drafts first, however full the purses are" {
+  var game = Game(usual_players)
+  _ = run_round(edit game, "THH TTT HHH", "{"HT".repeat(50)}HH")
+  _ = run_round(edit game, "TTT HHH THH", "T{"HT".repeat(49)}HH")
+  _ = run_round(edit game, "TTT THH HHH", "{"HT".repeat(49)}HH")
+  expect game.purses == [1224, 1200, 1212] and game.make(:next_round)
+  expect draft_order(game) == [0, 2, 1]
+}
+
+test "among equal purses the first seat drafts last" {
+  expect Draft([0, 0, 0, 0]).order == [3, 2, 1, 0]
+  expect Draft([120, 36, 120, 36]).order == [2, 0, 3, 1]
+}
+
 test "a card is spent once, and one that's kept is there next round" {
   var game = Game(usual_players)
   _ = run_round(edit game, "THH TTT HHH", "T")
