@@ -25,6 +25,19 @@ pub type Race {
 }
   claim @field.size == @drafted.size
   claim if @is_over { hit_count(@field, @flips) > 0 }
+  claim every seat: Int {
+    @played_since_toss.has(seat) == has_played_since_toss(@events, seat)
+  }
+  // Nobody ever plays two cards without a toss between them.
+  claim every at, event in @events {
+    if event is :card(play) { not has_played_since_toss(@events[..at], play.by) }
+  }
+
+// Whether any of the cards since the last toss is this seat's.
+spec fn has_played_since_toss(events: [Event], seat: Int) -> Bool {
+  some(:card(play)) = events.last() else return false
+  play.by == seat or has_played_since_toss(events[..events.size - 1], seat)
+}
 
 // How many patterns the latest flips match.
 pub fn hit_count(field: Field, flips: [Side]) -> Int {
@@ -33,6 +46,7 @@ pub fn hit_count(field: Field, flips: [Side]) -> Int {
 
 pub fn Race.new(field: Field) -> Race {
   claim result.field == field and result.flips.is_empty() and not result.is_over
+  claim result.drafted == field and result.events.is_empty()
 
   Race { drafted: field, field }
 }
@@ -49,6 +63,10 @@ pub fn Race.toss(edit self, side: Side) {
   require not @is_over
   claim @flips == old @flips + [side] and @field == old @field
   claim @pot() == old @pot() + pence_per_flip
+  claim @events == old @events + [Event.toss(side)] and @drafted == old @drafted
+
+  // Unless it ends the race, a toss lets everyone play again.
+  claim every seat in 0..@field.size { @is_open_to(seat) == not @is_over }
 
   // The winners are just those whose whole pattern is the latest flips, symbol for symbol.
   claim every seat, pattern in @field {
@@ -64,6 +82,12 @@ pub fn Race.toss(edit self, side: Side) {
 
 // Cards are played between flips, and each player may play one before the next.
 pub fn Race.is_open_to(self, seat: Int) -> Bool {
+  claim result
+    == (@flips.size > 0
+      and not @is_over
+      and 0 <= seat < @field.size
+      and not has_played_since_toss(@events, seat))
+
   is_between_flips = not @flips.is_empty() and not @is_over
   is_between_flips and 0 <= seat < @field.size and not @played_since_toss.has(seat)
 }
@@ -98,6 +122,13 @@ pub fn Race.play(edit self, play: Play) -> Bool {
   claim @is_over == old @is_over and @flips == old @flips
   claim if result {
     not old @flips.is_empty() and not @is_over and not @is_open_to(play.by)
+  }
+
+  // A card shuts out its own player, and lets nobody back in.
+  claim if result {
+    @events == old @events + [Event.card(play)] and @drafted == old @drafted and every seat: Int {
+      @is_open_to(seat) == (old @is_open_to(seat) and seat != play.by)
+    }
   }
 
   @field = @field_after(play) else return false

@@ -46,6 +46,19 @@ test "a card waits for the first flip, and a second card for the next" {
   expect race.field == field_of("HHH TTTHH")
 }
 
+test "a player who has played stays shut out until the next flip, whoever else plays" {
+  var race = race_of("HHH TTT HTH", "H")
+  for by in 0..3 {
+    expect race.play(Play { by, target: 0, how: :change(0) })
+    for earlier in 0..=by {
+      expect not race.play(Play { by: earlier, target: 1, how: :change(0) })
+    }
+  }
+
+  race.toss(:tails)
+  for by in 0..3 { expect race.play(Play { by, target: 1, how: :change(0) }) }
+}
+
 test "a card that makes no sense is refused" {
   var race = race_of("HHH TTTHH", "H")
   expect not race.play(Play { by: 0, target: 0, how: :lengthen(:heads) })
