@@ -29,6 +29,27 @@ pub type Game {
   }
   claim if @stage is :racing(race) { is_fairly_drafted(race, @players.size) and not race.is_over }
   claim every race in @finished { is_fairly_drafted(race, @players.size) and race.is_over }
+  // There are five rounds, and nothing comes after the fifth.
+  claim 1 <= round_of(@stage, @finished) <= 5
+  // Each round has brought everyone one card of each kind, which they either hold or have played.
+  claim every seat, hand in @hands {
+    every card: Card {
+      spec earlier = @finished.sum(race => times_played(race, seat, card))
+      spec now = if @stage is :racing(race) { times_played(race, seat, card) } else { 0 }
+      hand.count(card) + earlier + now == round_of(@stage, @finished)
+    }
+  }
+
+// The round whose draft, race or result is on the table.
+spec fn round_of(stage: Stage, finished: [Race]) -> Int {
+  if stage is :settled { finished.size } else { finished.size + 1 }
+}
+
+spec fn times_played(race: Race, seat: Int, card: Card) -> Int {
+  race.events.count(
+    event => event is :card(play) and play.by == seat and card_for(play.how) == card
+  )
+}
 
 // Everyone set out with three flips, and no two with the same.
 spec fn is_fairly_drafted(race: Race, player_count: Int) -> Bool {
@@ -38,6 +59,9 @@ spec fn is_fairly_drafted(race: Race, player_count: Int) -> Bool {
 }
 
 pub fn Game.new(players: Players) -> Game {
+  claim result.players == players and result.purses.all(pence => pence == 0)
+  claim result.finished.is_empty() and result.stage is :drafting(draft) and draft.picks.is_empty()
+
   purses = List.filled(players.size, 0)
   var hands = List.filled(players.size, Hand {})
   for edit hand in hands { hand.deal() }
@@ -65,6 +89,11 @@ pub fn Game.make(edit self, move: Move) -> Bool {
     } else {
       not result
     }
+  }
+
+  claim if move is :next_round {
+    result == (old @stage is :settled and old @finished.size < 5)
+      and if result { @stage is :drafting(draft) and draft.picks.is_empty() }
   }
 
   match move {
@@ -177,10 +206,17 @@ pub fn Game.race(self) -> Race? {
 pub fn Game.seats(self) -> List<Int> { List.filled_by(@players.size, seat => seat) }
 
 pub fn Game.round(self) -> Int {
+  claim result == round_of(@stage, @finished)
+
   @finished.size + if @stage is :settled { 0 } else { 1 }
 }
 
-pub fn Game.is_over(self) -> Bool { @finished.size >= round_count }
+pub fn Game.is_over(self) -> Bool {
+  claim result == (@finished.size == 5)
+  claim if result { @stage is :settled }
+
+  @finished.size >= round_count
+}
 
 // The seats with the fullest purse.
 pub fn Game.leaders(self) -> List<Int> {

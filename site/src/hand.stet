@@ -11,6 +11,8 @@ pub type Count = Int where it >= 0
 pub data Hand { changes: Count = 0, lengthens: Count = 0 }
 
 pub fn card_for(how: Edit) -> Card {
+  claim (result == :lengthen) == (how is :lengthen(_))
+
   if how is :change(_) { :change } else { :lengthen }
 }
 
