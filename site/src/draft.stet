@@ -49,7 +49,9 @@ pub spec fn is_richest_first(order: [Int], purses: [Int]) -> Bool {
 pub fn Draft.turn(self) -> Int? { @order.get(@picks.size) }
 
 pub fn Draft.pattern_of(self, seat: Int) -> Pattern? {
-  claim every i, pick in @picks { if @order[i] == seat { result == pick } }
+  claim every i, pick in @picks {
+    if @order[i] == seat { result == pick }
+  }
 
   @picks.get(try @order.find(seat))
 }
@@ -87,5 +89,6 @@ pub fn Draft.field(self) -> Field? {
   prove if @turn() is none {
     every seat in 0..@order.size { @pattern_of(seat) is not none }
   }
+
   Field.of(@seats_filled().filter_map(seat => @pattern_of(seat)))
 }

@@ -4,7 +4,7 @@ import ./draft { Draft, is_richest_first }
 import ./hand { Card, Hand, card_for }
 import ./pattern { Pattern, Side, longest }
 import ./players { Players }
-import ./race { Play, Race }
+import ./race { Play, Race, hit_count }
 
 pub const round_count = 5
 
@@ -70,37 +70,60 @@ pub fn Game.new(players: Players) -> Game {
 
 // Returns false if the move isn't allowed now.
 pub fn Game.make(edit self, move: Move) -> Bool {
-  claim if not result { identical(self, old self) }
+  claim result == (old self).allows(move)
+  claim if result { is_carried_out(old self, move, self) } else { identical(self, old self) }
 
-  // The last pick starts a race in which each seat has the pattern that it took.
-  claim if move is :pick(seat, pattern) {
-    if old @stage is :drafting(draft) {
-      spec picks = draft.picks + [pattern]
-      result == (draft.turn() == seat and pattern.size == 3 and not draft.picks.has(pattern))
-        and if result {
-          match @stage {
-            :drafting(next) => next.picks == picks
-            :racing(race) => picks.size == @players.size
-              and race.events.is_empty()
-              and every i, picker in draft.order { race.field[picker] == picks[i] }
-            :settled => false
-          }
-        }
-    } else {
-      not result
-    }
-  }
-
-  claim if move is :next_round {
-    result == (old @stage is :settled and old @finished.size < 5)
-      and if result { @stage is :drafting(draft) and draft.picks.is_empty() }
-  }
+  // Only a toss moves money or finishes a race, and nobody ever leaves the table.
+  claim if move is not :toss(_) { @purses == old @purses and @finished == old @finished }
+  claim @players == old @players
 
   match move {
     :pick(seat, pattern) => @pick(seat, pattern)
     :toss(side) => @toss(side)
     :card(play) => @play(play)
     :next_round => @start_next_round()
+  }
+}
+
+pub spec fn Game.allows(self, move: Move) -> Bool {
+  match move {
+    :pick(seat, pattern) => @stage is :drafting(draft)
+      and draft.turn() == seat
+      and pattern.size == 3
+      and not draft.picks.has(pattern)
+    :toss(_) => @stage is :racing(_)
+    :card(play) => @stage is :racing(race)
+      and race.field_after(play) is not none
+      and @hands[play.by].count(card_for(play.how)) > 0
+    :next_round => @stage is :settled and @finished.size < 5
+  }
+}
+
+pub spec fn is_carried_out(before: Game, move: Move, after: Game) -> Bool {
+  match move {
+    // The last pick starts a race in which each seat has the pattern that it took.
+    :pick(_, pattern) => before.stage is :drafting(draft) and match after.stage {
+      :drafting(next) => next.picks == draft.picks + [pattern]
+      :racing(race) => draft.picks.size + 1 == before.players.size
+        and race.events.is_empty()
+        and every i, pick in draft.picks + [pattern] { race.field[draft.order[i]] == pick }
+      :settled => false
+    }
+    // The toss that ends a race adds each seat's payout to that seat's purse.
+    :toss(side) => before.stage is :racing(race)
+      and after.race() is some(next)
+      and next.follows(race, :toss(side))
+      and next.flips == race.flips + [side]
+      and next.field == race.field
+      and next.is_over == (hit_count(next.field, next.flips) > 0)
+      and after.finished == (if next.is_over { before.finished + [next] } else { before.finished })
+      and every seat, pence in next.payouts() { after.purses[seat] == before.purses[seat] + pence }
+    :card(play) => before.stage is :racing(race)
+      and after.stage is :racing(next)
+      and next.follows(race, :card(play))
+      and next.flips == race.flips
+      and next.field == race.field_after(play)
+    :next_round => after.stage is :drafting(draft) and draft.picks.is_empty()
   }
 }
 
@@ -183,8 +206,22 @@ fn Game.start_next_round(edit self) -> Bool {
 
 // Whether this seat holds such a card, and may play one now.
 pub fn Game.can_play(self, seat: Int, card: Card) -> Bool {
+  claim result == any play: Play {
+    play.by == seat and card_for(play.how) == card and @allows(:card(play))
+  }
+
   :racing(race) = @stage else return false
   if not race.is_open_to(seat) or @hands[seat].count(card) == 0 { return false }
+
+  prove if card == :change {
+    @allows(:card(Play { by: seat, target: seat, how: :change(0) }))
+  }
+
+  prove every target, pattern in race.field {
+    if card == :lengthen and target != seat and pattern.size < longest {
+      @allows(:card(Play { by: seat, target, how: :lengthen(:heads) }))
+    }
+  }
 
   // A pattern can only grow so long, so there may be nothing left to lengthen.
   card == :change or race.seats().any(other => other != seat and race.field[other].size < longest)

@@ -51,6 +51,11 @@ pub fn Race.new(field: Field) -> Race {
   Race { drafted: field, field }
 }
 
+// Whether this is that race, one event later.
+pub spec fn Race.follows(self, before: Race, event: Event) -> Bool {
+  @drafted == before.drafted and @events == before.events + [event]
+}
+
 pub fn Race.seats(self) -> List<Int> { List.filled_by(@field.size, seat => seat) }
 
 pub fn Race.has_won(self, seat: Int) -> Bool {
@@ -63,7 +68,7 @@ pub fn Race.toss(edit self, side: Side) {
   require not @is_over
   claim @flips == old @flips + [side] and @field == old @field
   claim @pot() == old @pot() + pence_per_flip
-  claim @events == old @events + [Event.toss(side)] and @drafted == old @drafted
+  claim @follows(old self, :toss(side))
 
   // Unless it ends the race, a toss lets everyone play again.
   claim every seat in 0..@field.size { @is_open_to(seat) == not @is_over }
@@ -126,7 +131,7 @@ pub fn Race.play(edit self, play: Play) -> Bool {
 
   // A card shuts out its own player, and lets nobody back in.
   claim if result {
-    @events == old @events + [Event.card(play)] and @drafted == old @drafted and every seat: Int {
+    @follows(old self, :card(play)) and every seat: Int {
       @is_open_to(seat) == (old @is_open_to(seat) and seat != play.by)
     }
   }
