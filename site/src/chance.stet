@@ -8,7 +8,11 @@ pub type Millionths = Int where 0 <= it <= certain
 
 pub data Chance { part: Int, whole: Int } where 0 <= part <= whole and whole > 0
 
-pub fn Chance.millionths(self) -> Millionths { @part * certain / @whole }
+pub fn Chance.millionths(self) -> Millionths {
+  claim result * @whole <= @part * 1_000_000 < (result + 1) * @whole
+
+  @part * certain / @whole
+}
 
 pub fn Chance.percent(self) -> Text { percent(@millionths()) }
 

@@ -4,7 +4,7 @@ import ./draft { Draft, is_richest_first }
 import ./hand { Card, Hand, card_for }
 import ./pattern { Pattern, Side, longest }
 import ./players { Players }
-import ./race { Play, Race, hit_count }
+import ./race { Play, Race }
 
 pub const round_count = 5
 
@@ -112,10 +112,7 @@ pub spec fn is_carried_out(before: Game, move: Move, after: Game) -> Bool {
     // The toss that ends a race adds each seat's payout to that seat's purse.
     :toss(side) => before.stage is :racing(race)
       and after.race() is some(next)
-      and next.follows(race, :toss(side))
-      and next.flips == race.flips + [side]
-      and next.field == race.field
-      and next.is_over == (hit_count(next.field, next.flips) > 0)
+      and next.is_after_toss(race, side)
       and after.finished == (if next.is_over { before.finished + [next] } else { before.finished })
       and every seat, pence in next.payouts() { after.purses[seat] == before.purses[seat] + pence }
     :card(play) => before.stage is :racing(race)

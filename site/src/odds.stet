@@ -3,7 +3,7 @@
 import ./chance { Chance }
 import ./pattern { Side, is_hit }
 import ./progress { progress, progress_is_enough, spec_progress }
-import ./race { Field, Race, hit_count, pence_per_flip }
+import ./race { Field, Race, divide, hit_count, pence_per_flip }
 import ./solver { Solution, solve }
 
 // The odds for one set of patterns, after any flips at all.
@@ -41,6 +41,25 @@ pub fn Odds.after_toss(self, seat: Int, flips: [Side]) -> Chance {
 
 // Every seat's chance in a race as it stands, or its share of the pot once the race is over.
 pub fn chances(race: Race) -> List<Chance> {
+  claim result.size == race.field.size
+  claim if Odds(race.field) returns odds {
+    every seat, chance in result {
+      chance
+        == if race.is_over {
+          odds.after_toss(seat, race.flips)
+        } else {
+          odds.before_toss(seat, race.flips)
+        }
+    }
+  }
+
+  // What's shown for a finished race is the part of the pot that was really paid.
+  claim if race.is_over {
+    every seat, pence in race.payouts() {
+      result[seat].part * race.pot() == pence * result[seat].whole
+    }
+  }
+
   odds = Odds(race.field)
   race.seats().map(seat => {
     if race.is_over {
@@ -105,6 +124,39 @@ pub proof fn odds_are_fair(odds: Odds, seat: Int, flips: [Side]) {
   if solution.weights.get(opening) is some(weights) {
     prove is_balanced(field, solution, opening, weights)
   }
+}
+
+// The same goes for the chances that the lanes show and the rivals weigh, from one toss to the
+// next.
+pub proof fn chances_are_fair(race: Race, on_heads: Race, on_tails: Race, seat: Int) {
+  require not race.is_over and 0 <= seat < race.field.size and race.flips.size < Size.max_items()
+  require on_heads.is_after_toss(race, :heads) and on_tails.is_after_toss(race, :tails)
+
+  claim if chances(race) returns now
+      and chances(on_heads) returns heads
+      and chances(on_tails) returns tails {
+    2 * now[seat].part == heads[seat].part + tails[seat].part
+      and now[seat].whole == heads[seat].whole
+      and now[seat].whole == tails[seat].whole
+  }
+
+  odds_are_fair(Odds(race.field), seat, race.flips)
+}
+
+// Between them, the players can expect the whole pot and no more.
+pub proof fn chances_add_up(race: Race, shown: [Chance]) {
+  require chances(race) returns _ and chances(race) == shown
+  claim every chance in shown { chance.whole == shown.map(other => other.part).sum() }
+
+  (solution, parts) = (Odds(race.field).solution, shown.map(chance => chance.part))
+  if race.is_over {
+    prove parts == divide(solution.whole, race.field, race.flips)
+  } else {
+    prove solution.weights.get(progress(race.field, race.flips)) is some(weights)
+      and parts == weights
+  }
+
+  prove parts.sum() == solution.whole
 }
 
 proof fn same_landing(field: Field, solution: Solution, seat: Int, flips: [Side], side: Side) {

@@ -56,6 +56,14 @@ pub spec fn Race.follows(self, before: Race, event: Event) -> Bool {
   @drafted == before.drafted and @events == before.events + [event]
 }
 
+// Whether this is what a toss makes of that race.
+pub spec fn Race.is_after_toss(self, before: Race, side: Side) -> Bool {
+  @follows(before, :toss(side))
+    and @flips == before.flips + [side]
+    and @field == before.field
+    and @is_over == (hit_count(@field, @flips) > 0)
+}
+
 pub fn Race.seats(self) -> List<Int> { List.filled_by(@field.size, seat => seat) }
 
 pub fn Race.has_won(self, seat: Int) -> Bool {
@@ -68,7 +76,7 @@ pub fn Race.toss(edit self, side: Side) {
   require not @is_over
   claim @flips == old @flips + [side] and @field == old @field
   claim @pot() == old @pot() + pence_per_flip
-  claim @follows(old self, :toss(side))
+  claim @is_after_toss(old self, side)
 
   // Unless it ends the race, a toss lets everyone play again.
   claim every seat in 0..@field.size { @is_open_to(seat) == not @is_over }
@@ -156,6 +164,10 @@ pub fn Race.payouts(self) -> List<Int> {
     every b in 0..@field.size {
       if @has_won(a) and @has_won(b) { result[a] == result[b] }
     }
+  }
+
+  claim every seat, pence in result {
+    if @has_won(seat) { pence * hit_count(@field, @flips) == @pot() }
   }
 
   if not @is_over { return List.filled(@field.size, 0) }
