@@ -2,7 +2,7 @@
 // and know nothing of the tosses to come.
 import ./chance { Chance }
 import ./draft { Draft, choices }
-import ./game { Game, Move, round_count }
+import ./game { Game, Move, is_carried_out, round_count }
 import ./hand { card_for }
 import ./odds { chances }
 import ./pattern { Edit, Pattern, Side }
@@ -11,6 +11,8 @@ import ./race { Play, Race }
 
 // The chance that a card would leave its player with.
 pub fn chance_after(race: Race, play: Play) -> Chance? {
+  claim (result is none) == (race.field_after(play) is none)
+
   var after = race
   if not after.play(play) { return none }
   chances(after)[play.by]
@@ -100,6 +102,24 @@ spec fn outcome(game: Game, race: Race, seat: Int, play: Play) -> Chance? {
   chance_after(race, play)
 }
 
+// Rivals weigh just the plays that the match accepts from them.
+pub proof fn rivals_weigh_what_is_allowed(game: Game, race: Race, play: Play) {
+  require game.stage == :racing(race)
+  claim if chance_after(race, play) returns _ {
+    (outcome(game, race, play.by, play) is not none) == game.allows(:card(play))
+  }
+}
+
+// A card gives the chance that was expected of it, whether by a rival or by a person who read it.
+pub proof fn cards_do_as_expected(before: Game, play: Play, after: Game) {
+  require is_carried_out(before, :card(play), after)
+  claim if before.stage is :racing(race) and after.stage is :racing(next) {
+    if chance_after(race, play) returns expected and chances(next) returns given {
+      expected == given[play.by]
+    }
+  }
+}
+
 // The prices, as the rules give them.
 spec fn listed_price(rival: Rival, round: Int) -> Int {
   match rival {
@@ -140,6 +160,9 @@ pub fn choose_card(game: Game, seat: Int, rival: Rival) -> Play? {
     result is none
   }
 
+  // The penny waits for this card, so the match would hang if it were refused.
+  claim if result is some(chosen) { chosen.by == seat and game.allows(:card(chosen)) }
+
   :racing(race) = game.stage else return none
 
   // There's nothing to save a card for after the last round.
@@ -172,6 +195,16 @@ pub fn next_move(game: Game, whim: Size) -> Move? {
     } else {
       every seat, player in game.players {
         if player is :rival(rival) { choose_card(game, seat, rival) is none }
+      }
+    }
+  }
+
+  // The rivals are asked in seat order, going round from one seat further on at each flip.
+  claim if game.stage is :racing(race) and result is some(:card(play)) {
+    every seat, player in game.players {
+      if player is :rival(rival) and choose_card(game, seat, rival) is not none {
+        spec (first, count) = (race.flips.size, game.players.size)
+        (play.by - first).floor_mod(count) <= (seat - first).floor_mod(count)
       }
     }
   }

@@ -76,6 +76,25 @@ test "a card that's worth less than the price is kept" {
   expect reply(duel(:wren, "HTH TTH", "HHH")) == "no card"
 }
 
+// HHH can't beat THH once a tail has fallen, and nor can HHT, so both rivals want to play.
+fn first_to_play(flips: Str) -> Int? {
+  var game = Game([:person("Ann"), :rival(:mabel), :rival(:wren)])
+  _ = run_round(edit game, "THH HHH HHT", flips)
+  if choose_card(game, 1, :mabel) is none or choose_card(game, 2, :wren) is none { return none }
+  some(:card(play)) = next_move(game, 0) else return none
+  play.by
+}
+
+// The asking starts from the second seat, then the third, and then from Ann's, which is passed
+// over.
+test first_to_play {
+  "TTTT"     => 1
+  "TTTTT"    => 2
+  "TTTTTT"   => 1
+  "TTTTTTT"  => 1
+  "TTTTTTTT" => 2
+}
+
 // Plays a match among rivals, and returns it with the number of cards that were played.
 fn play_out(players: Players, seed: Int) -> (Game, Int) {
   var game = Game(players), rng = random.new(seed), cards = 0
