@@ -1,6 +1,9 @@
+import json
 import test_tabs { css, open_tab, wait }
+import ./helpers { pattern_of }
 import ./page_helpers { RiggedCoin, flip, open_match, read, settle, two_friends }
 import ./players { Players }
+import ./score { Score }
 
 test "the rivals draft first, and then it's your turn" with test_tabs {
   tab = open_tab("/")
@@ -8,6 +11,23 @@ test "the rivals draft first, and then it's your turn" with test_tabs {
   settle()
   expect read(tab, ".call h2") == "Draft your pattern."
   expect tab.count(css(".choice.taken")) == 2
+}
+
+// The draft is the same each time, so only her whim can make her picks differ. A fair whim would
+// miss a pattern in a hundred tries about once in a million.
+test "Mabel drafts every free pattern sooner or later" with test_tabs {
+  players: Players = [:rival(:mabel), :person("Ann")]
+  her_turn = json.encode(Score { players, moves: [:pick(1, pattern_of("HHT"))] })
+  tab = open_match(players, [])
+  var taken = Set<Text>()
+  for _ in 0..100 {
+    tab.store(:local, "match", her_turn)
+    settle()
+    taken.add(tab.texts(css(".lane.seat-0 .symbol")).join(""))
+    if taken.size == 7 { break }
+  }
+
+  expect taken.keys().sorted() == ["HHH", "HTH", "HTT", "THH", "THT", "TTH", "TTT"]
 }
 
 test "a second press while the penny is in the air tosses nothing"

@@ -4,6 +4,10 @@ import ./race { Field, most_players }
 
 pub const choices: List<Pattern> = every_pattern()
 
+// There are eight patterns of three flips, and each is on offer once.
+claim choices.size == 8
+  and every at, pattern in choices { pattern.size == 3 and not choices[..at].has(pattern) }
+
 fn every_pattern() -> List<Pattern> {
   var patterns = List<Pattern>()
   for first in Side.all {
@@ -56,7 +60,11 @@ pub fn Draft.pattern_of(self, seat: Int) -> Pattern? {
   @picks.get(try @order.find(seat))
 }
 
-pub fn Draft.owner_of(self, pattern: Pattern) -> Int? { @order.get(try @picks.find(pattern)) }
+pub fn Draft.owner_of(self, pattern: Pattern) -> Int? {
+  claim (result is none) == not @picks.has(pattern)
+
+  @order.get(try @picks.find(pattern))
+}
 
 // Returns false if it isn't this seat's turn, or the pattern isn't on offer.
 pub fn Draft.pick(edit self, seat: Int, pattern: Pattern) -> Bool {

@@ -173,9 +173,24 @@ pub fn choose_card(game: Game, seat: Int, rival: Rival) -> Play? {
 
 // `whim` is any number, and settles the choice among patterns that a rival likes equally.
 pub fn choose_pattern(draft: Draft, rival: Rival, whim: Size) -> Pattern {
+  claim result.size == 3 and not draft.picks.has(result)
+
+  // Mabel's whim alone picks among all the free patterns, and the others take one that none beats.
+  spec free = choices.filter(pattern => not draft.picks.has(pattern))
+  claim if rival == :mabel { result == free[whim % free.size] }
+  claim if rival != :mabel {
+    chance_of_pick(draft, result) is some(best) and every pattern in free {
+      if chance_of_pick(draft, pattern) is some(other) { not other.exceeds(best) }
+    }
+  }
+
   var liked = choices.filter(pattern => draft.owner_of(pattern) is none)
   if rival.drafts_by_odds {
     on_offer = liked.filter_map(pattern => chance_of_pick(draft, pattern))
+    prove every pattern in liked {
+      if chance_of_pick(draft, pattern) is some(chance) { on_offer.has(chance) }
+    }
+
     liked.retain(pattern => {
       chance_of_pick(draft, pattern) is some(chance) and not on_offer.any(it => it.exceeds(chance))
     })
@@ -186,6 +201,19 @@ pub fn choose_pattern(draft: Draft, rival: Rival, whim: Size) -> Pattern {
 
 // The next move that a rival wants to make, or none if the table is waiting for a person.
 pub fn next_move(game: Game, whim: Size) -> Move? {
+  claim if result is some(move) { game.allows(move) }
+
+  // In a draft, a rival picks just when it's their turn.
+  claim if game.stage is :drafting(draft) and draft.turn() is some(seat) {
+    if game.players[seat] is :rival(rival) {
+      result == Move.pick(seat, choose_pattern(draft, rival, whim))
+    } else {
+      result is none
+    }
+  }
+
+  claim if game.stage is :settled { result is none }
+
   // In a race, nobody is told to flip while a rival has a card to play.
   claim if game.stage is :racing(_) {
     if result is some(move) {

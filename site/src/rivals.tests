@@ -16,6 +16,33 @@ test "a rival who drafts by the odds makes Penney's reply" (whim: u8) {
   expect choose_pattern(draft, :mabel, whim) != pattern_of("HHT")
 }
 
+test "Mabel's whim gives each free pattern equally often, good or bad" {
+  var draft = Draft([10, 0])
+  expect draft.pick(0, pattern_of("HHT"))
+  taken = List.filled_by(70, whim => choose_pattern(draft, :mabel, whim))
+  expect choices.map(pattern => taken.count(it => it == pattern)) == [10, 0, 10, 10, 10, 10, 10, 10]
+}
+
+// The plain sum leaves the seats out of it, and races the patterns in the order they were picked.
+test "a pick's chance is its own against those before it, whatever the seats" (seed: u16) {
+  var rng = random.new(seed)
+  var draft = Draft(List.filled_by(4, _ => rng.below(3)))
+  while draft.turn() is some(seat) {
+    free = choices.filter(pattern => not draft.picks.has(pattern))
+    plain = free.map(pattern => chances(Race(copy draft.picks + [pattern]))[draft.picks.size])
+    for i, pattern in free {
+      expect chance_of_pick(draft, pattern)?.in_words() == plain[i].in_words()
+    }
+
+    for rival in [Rival.wren, :colonel] {
+      at = free.find(choose_pattern(draft, rival, rng.below(840))) else panic("it wasn't free")
+      expect not plain.any(other => other.exceeds(plain[at]))
+    }
+
+    expect draft.pick(seat, free[rng.below(free.size)])
+  }
+}
+
 test "a rival plays the card that helps most" {
   // Changing TTT to HTT or TTH gives 4 in 5 here, and lengthening HHH gives at most 8 in 11.
   game = duel(:mabel, "HHH TTT", "HHT")
