@@ -18,6 +18,11 @@ import ./story { Story }
 
 with Coin = FairCoin {}
 
+// No part of the page makes a toss of its own. Each is a side that the coin has just given.
+claim before session.make(move) {
+  if move is :toss(side) { FairCoin.toss returned side }
+}
+
 type Overlay = help | setup
 
 var overlay: Overlay? = none

@@ -1,5 +1,5 @@
 import json
-import test_tabs { css, open_tab, wait }
+import test_tabs { css, open_tab, role, wait }
 import ./helpers { pattern_of }
 import ./page_helpers { RiggedCoin, flip, open_match, read, settle, two_friends }
 import ./players { Players }
@@ -38,6 +38,38 @@ test "a second press while the penny is in the air tosses nothing"
   tab.double_click("Flip the penny")
   settle()
   expect read(tab, ".flips li") == "H" and read(tab, ".pot") == "Pot 12d"
+}
+
+test "the penny spins toward the side that counts, and stays on it"
+    with test_tabs, Coin = RiggedCoin("THHT") {
+  tab = open_match(two_friends, [("HHH TTT", "")])
+  for side in ["tails", "heads", "heads", "tails"] {
+    tab.click("Flip the penny")
+    wait(700ms)
+    expect tab.is_visible(role(:img, "The penny is in the air"))
+    expect tab.count(css(".penny.to-{side}")) == 1 and tab.count(css(".to-heads, .to-tails")) == 1
+    settle()
+    expect tab.is_visible(role(:img, "The penny shows {side}"))
+    expect tab.count(css(".penny.shows-tails")) == if side == "tails" { 1 } else { 0 }
+    expect tab.count(css(".to-heads, .to-tails")) == 0
+    expect tab.count(css(".flips li:last-child .symbol-{side}")) == 1
+  }
+}
+
+// A test sees an animation's last frame. The legend is an open arc, so it moves if it's turned
+// over.
+test "the spin ends the same way up as the penny then lies"
+    with test_tabs, Coin = RiggedCoin("TH") {
+  tab = open_match(two_friends, [("HHH TTT", "")])
+  legend = css("#legend-heads")
+  for _ in 0..2 {
+    before = tab.bounding_box(legend).y.round()
+    tab.click("Flip the penny")
+    wait(700ms)
+    spun = tab.bounding_box(legend).y.round()
+    settle()
+    expect spun != before and tab.bounding_box(legend).y.round() == spun
+  }
 }
 
 test "two friends draft, race and are paid" with test_tabs, Coin = RiggedCoin("HTHH") {
