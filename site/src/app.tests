@@ -1,6 +1,7 @@
 import json
 import test_tabs { css, open_tab, role, wait }
-import ./helpers { pattern_of }
+import ./game { Game }
+import ./helpers { pattern_of, run_round }
 import ./page_helpers { RiggedCoin, flip, open_match, read, settle, two_friends }
 import ./players { Players }
 import ./score { Score }
@@ -132,6 +133,34 @@ test "two tabs share a match, and each rival picks once" with test_tabs {
   settle()
   expect second.count(css(".choice.taken")) == 2
   expect read(first, ".pattern .symbol") == read(second, ".pattern .symbol")
+}
+
+test "a penny that's flipped in two tabs at once still waits for a rival's card"
+    with test_tabs, Coin = RiggedCoin("H") {
+  // The third head makes the Colonel's card worth his price, and the fourth is already in the air.
+  first = open_match([:person("You"), :rival(:colonel)], [("HHT HTH", "HH")])
+  second = open_tab("/")
+  first.click("Flip the penny")
+  wait(300ms)
+  second.click("Flip the penny")
+  settle()
+  for tab in [first, second] {
+    expect read(tab, ".flips li") == "H | H | H"
+    expect read(tab, ".call h2") == "The Colonel changed your pattern to THT."
+  }
+}
+
+test "a tab that's behind can't play a card ahead of a rival's" with test_tabs {
+  players: Players = [:person("You"), :rival(:colonel)]
+  var game = Game(players)
+  moves = run_round(edit game, "HHT HTH", "HHH")
+  tab = open_match(players, [("HHT HTH", "HH")])
+  tab.click("Change, 1 left for You")
+  tab.store(:local, "match", json.encode(Score { players, moves }), is_heard: false)
+  tab.click(css(".lane.seat-1 .target:last-child"))
+  settle()
+  expect read(tab, ".story li span") == "The Colonel changed your pattern to THT"
+  expect tab.is_enabled("Change, 1 left for You")
 }
 
 test "a save that can't be read gives a new match" with test_tabs {

@@ -3,6 +3,7 @@
 import json { Json }
 import ./game { Game, Move }
 import ./players { Players, usual_players }
+import ./rivals { choose_card, next_move }
 
 pub data Score { players: Players = usual_players, moves: List<Move> = [] }
 pub Score is Json
@@ -13,8 +14,23 @@ pub fn Score.replay(self) -> Game {
   game
 }
 
-// A move that isn't allowed, as when another tab got there first, is left out.
+// A move that isn't allowed, as when another tab got there first, is left out. So is one that would
+// go ahead of a rival's card, as a penny can that was already in the air when the card fell due.
 pub fn Score.add(edit self, move: Move) {
+  claim @players == old @players
+  claim if (old self).replay() returns game and next_move(game, 0) returns due {
+    spec is_in_turn = game.stage is not :racing(_) or due is none or due == move
+    @moves == if game.allows(move) and is_in_turn { old @moves + [move] } else { old @moves }
+  }
+
+  // No toss costs a rival a card that they wanted to play.
+  claim if (old self).replay() returns game and move is :toss(_) and @moves != old @moves {
+    every seat, player in game.players {
+      if player is :rival(rival) { choose_card(game, seat, rival) is none }
+    }
+  }
+
   var game = @replay()
+  if game.stage is :racing(_) and next_move(game, 0) is some(due) and move != due { return }
   if game.make(move) { @moves.push(move) }
 }
