@@ -25,6 +25,9 @@ pub type Race {
 }
   claim @field.size == @drafted.size
   claim if @is_over { hit_count(@field, @flips) > 0 }
+  // The events tell the whole story, so a race can be replayed from them.
+  claim @flips == flips_in(@events) and @field == patterns_after(@drafted, @events)
+  claim @is_over == (@events.last() is some(:toss(_)) and hit_count(@field, @flips) > 0)
   claim every seat: Int {
     @played_since_toss.has(seat) == has_played_since_toss(@events, seat)
   }
@@ -32,6 +35,20 @@ pub type Race {
   claim every at, event in @events {
     if event is :card(play) { not has_played_since_toss(@events[..at], play.by) }
   }
+
+spec fn flips_in(events: [Event]) -> [Side] {
+  last = events.last() else return []
+  earlier = flips_in(events[..events.size - 1])
+  if last is :toss(side) { earlier + [side] } else { earlier }
+}
+
+spec fn patterns_after(drafted: [Pattern], events: [Event]) -> [Pattern] {
+  last = events.last() else return drafted
+  earlier = patterns_after(drafted, events[..events.size - 1])
+  :card(play) = last else return earlier
+  target = earlier.get(play.target) else return earlier
+  earlier.with_item_at(play.target, edited(target, play.how) else target)
+}
 
 // Whether any of the cards since the last toss is this seat's.
 spec fn has_played_since_toss(events: [Event], seat: Int) -> Bool {
@@ -54,6 +71,13 @@ pub fn Race.new(field: Field) -> Race {
 // Whether this is that race, one event later.
 pub spec fn Race.follows(self, before: Race, event: Event) -> Bool {
   @drafted == before.drafted and @events == before.events + [event]
+}
+
+// Whether that race has been through this one, or is it.
+pub spec fn Race.is_moment_of(self, race: Race) -> Bool {
+  @drafted == race.drafted
+    and @events.size <= race.events.size
+    and @events == race.events[..@events.size]
 }
 
 // Whether this is what a toss makes of that race.
