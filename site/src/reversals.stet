@@ -1,7 +1,7 @@
 // A reversal of fortune is the distance from a player's chance at some point in a race to the share
 // of the pot that they ended with.
 import ./chance { Chance }
-import ./fortunes { Beat, timeline }
+import ./fortunes { Beat, is_beat_of, timeline }
 import ./race { Race }
 
 pub const reversals_shown = 3
@@ -49,16 +49,22 @@ proof fn gaps_are_ordered(a: Gap, b: Gap, c: Gap) {
   claim if is_wider(a, c) { is_wider(a, b) or is_wider(b, c) }
 }
 
+// Whether this swing runs from one of the beats to its seat's share, and no other is bigger.
+spec fn is_biggest(swing: Swing, beats: [Beat], shares: [Chance]) -> Bool {
+  beats.get(swing.at)?.chances.get(swing.seat) == swing.from
+    and shares.get(swing.seat) == swing.to
+    and every beat in beats {
+      every seat, share in shares {
+        beat.chances.get(seat) is some(from) and not is_wider(Gap { from, to: share }, swing.gap())
+      }
+    }
+}
+
 // Of equal swings, a comeback is a better story than a collapse, and a late one than an early one.
 pub fn biggest_swing(beats: [Beat], shares: [Chance]) -> Swing {
   require not beats.is_empty() and not shares.is_empty()
   require beats.all(beat => beat.chances.size == shares.size)
-  claim result.from == beats[result.at].chances[result.seat] and result.to == shares[result.seat]
-  claim every beat in beats {
-    every seat, share in shares {
-      not is_wider(Gap { from: beat.chances[seat], to: share }, result.gap())
-    }
-  }
+  claim is_biggest(result, beats, shares)
 
   var best = Swing(0, 0, beats[0].chances[0], shares[0])
   for at, beat in beats {
@@ -73,26 +79,83 @@ pub fn biggest_swing(beats: [Beat], shares: [Chance]) -> Swing {
 
 pub data Reversal { round: Int, race: Race, beats: List<Beat>, swing: Swing }
 
+fn Reversal.new(round: Int, race: Race) -> Reversal {
+  claim result.round == round and result.race == race and result.is_true()
+
+  beats = timeline(race)
+  swing = biggest_swing(beats, beats[beats.size - 1].chances)
+  Reversal { round, race, beats, swing }
+}
+
+// Its beats are the race's, its swing runs from one of them to the last, and no other is bigger.
+spec fn Reversal.is_true(self) -> Bool {
+  opaque
+  @beats.size == @race.events.size + 1
+    and (every beat in @beats { beat.chances.size == @race.field.size })
+    and (every moment: Race {
+      if moment.is_moment_of(@race) { is_beat_of(@beats[moment.events.size], moment) }
+    })
+    and is_biggest(@swing, @beats, @beats[@beats.size - 1].chances)
+}
+
+// The bigger swing comes first, then the fatter pot, and then the earlier round.
+spec fn outranks(a: Reversal, b: Reversal) -> Bool {
+  (a_pot, b_pot) = (a.race.flips.size, b.race.flips.size)
+  is_wider(a.swing.gap(), b.swing.gap())
+    or (not is_wider(b.swing.gap(), a.swing.gap())
+      and (a_pot > b_pot or (a_pot == b_pot and a.round < b.round)))
+}
+
 // Each race has one entry, since the winner's comeback and a loser's collapse are the same story.
 pub fn biggest_reversals(races: [Race]) -> List<Reversal> {
-  rank(List.filled_by(races.size, i => {
-    beats = timeline(races[i])
-    swing = biggest_swing(beats, beats[beats.size - 1].chances)
-    Reversal { round: i + 1, race: races[i], beats, swing }
-  }))
+  claim result.size == min(races.size, 3)
+  claim every shown in result {
+    1 <= shown.round <= races.size and shown.race == races[shown.round - 1] and shown.is_true()
+  }
+
+  claim every later in 0..result.size {
+    every earlier in 0..later {
+      outranks(result[earlier], result[later]) and result[earlier].round != result[later].round
+    }
+  }
+
+  // A race is left out only if each of those that are shown outranks it.
+  claim every i, race in races {
+    if Reversal(i + 1, race) returns entry {
+      result.has(entry) or every shown in result { outranks(shown, entry) }
+    }
+  }
+
+  rank(List.filled_by(races.size, i => Reversal(i + 1, races[i])))
 }
 
 // Of equal reversals, the one with more at stake comes first.
 fn rank(reversals: [Reversal]) -> List<Reversal> {
+  proved require every i, reversal in reversals { reversal.round == i + 1 }
   claim result.size == min(reversals.size, reversals_shown)
-  claim every i in 1..result.size { not result[i].swing.exceeds(result[i - 1].swing) }
+  claim every later in 0..result.size {
+    every earlier in 0..later { outranks(result[earlier], result[later]) }
+  }
+
   claim every shown in result { reversals.has(shown) }
   claim every reversal in reversals {
-    result.has(reversal) or every shown in result { not reversal.swing.exceeds(shown.swing) }
+    result.has(reversal) or every shown in result { outranks(shown, reversal) }
   }
 
   var ranked = reversals.sorted_by(reversal => -reversal.race.pot())
+  prove every later in 0..ranked.size {
+    every earlier in 0..later {
+      ranked[earlier].race.flips.size > ranked[later].race.flips.size
+        or (ranked[earlier].race.flips.size == ranked[later].race.flips.size
+          and ranked[earlier].round < ranked[later].round)
+    }
+  }
+
   ranked.sort_with((a, b) => a.swing.exceeds(b.swing))
+  prove every later in 0..ranked.size {
+    every earlier in 0..later { outranks(ranked[earlier], ranked[later]) }
+  }
+
   ranked.truncate(reversals_shown)
   ranked
 }
