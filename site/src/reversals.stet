@@ -26,7 +26,11 @@ fn Swing.exceeds(self, other: Swing) -> Bool {
   @size.exceeds(other.size)
 }
 
-pub fn Swing.is_rise(self) -> Bool { @to.exceeds(@from) }
+pub fn Swing.is_rise(self) -> Bool {
+  claim result == @gap().is_rise()
+
+  @to.exceeds(@from)
+}
 
 // The distance between two chances is their span divided by their scale.
 spec data Gap { from: Chance, to: Chance }
@@ -34,6 +38,8 @@ spec data Gap { from: Chance, to: Chance }
 spec fn Gap.span(self) -> Int { (@to.part * @from.whole - @from.part * @to.whole).abs() }
 
 spec fn Gap.scale(self) -> Int { @from.whole * @to.whole }
+
+spec fn Gap.is_rise(self) -> Bool { @to.part * @from.whole > @from.part * @to.whole }
 
 spec fn Swing.gap(self) -> Gap { Gap { from: @from, to: @to } }
 
@@ -65,6 +71,12 @@ pub fn biggest_swing(beats: [Beat], shares: [Chance]) -> Swing {
   require not beats.is_empty() and not shares.is_empty()
   require beats.all(beat => beat.chances.size == shares.size)
   claim is_biggest(result, beats, shares)
+  claim every at, beat in beats {
+    every seat, to in shares {
+      spec gap = Gap { from: beat.chances[seat], to }
+      if gap.is_rise() and not is_wider(result.gap(), gap) { result.is_rise() and at <= result.at }
+    }
+  }
 
   var best = Swing(0, 0, beats[0].chances[0], shares[0])
   for at, beat in beats {
@@ -163,15 +175,66 @@ fn rank(reversals: [Reversal]) -> List<Reversal> {
 // The beat that did the most to bring the reversal about. Of several, it's the first card, or else
 // the first toss.
 pub fn Reversal.turning_point(self) -> Int? {
-  later = List.filled_by(@beats.size - @swing.at - 1, i => @swing.at + 1 + i)
-  var helpful = later.filter(at => @step_to(at).is_rise() == @swing.is_rise())
-  helpful.sort_by(at => @beats[at].event is some(:toss(_)))
-  helpful.sort_with((a, b) => @step_to(a).exceeds(@step_to(b)))
-  helpful.first()
+  claim if result is some(turn) { @helps(turn) }
+  claim every at: Int {
+    if @helps(at) { result is some(turn) and (turn == at or @did_more(turn, at)) }
+  }
+
+  steps = List.filled_by(@beats.size - @swing.at - 1, i => @step_to(@swing.at + 1 + i))
+  prove every at in @swing.at + 1..@beats.size { steps[at - @swing.at - 1].at == at - 1 }
+  var helpful = steps.filter(step => step.is_rise() == @swing.is_rise())
+  prove every j in 0..helpful.size {
+    every i in 0..j { helpful[i].at < helpful[j].at }
+  }
+
+  prove every step in helpful { @helps(step.at + 1) and @gap_at(step.at + 1) == step.gap() }
+  prove every at in @swing.at + 1..@beats.size {
+    if @helps(at) { helpful.has(steps[at - @swing.at - 1]) }
+  }
+
+  helpful.sort_by(step => @beats[step.at + 1].event is some(:toss(_)))
+  prove every j in 0..helpful.size {
+    every i in 0..j { @wins_tie(helpful[i].at + 1, helpful[j].at + 1) }
+  }
+
+  helpful.sort_with((a, b) => a.exceeds(b))
+  prove every j in 1..helpful.size { @did_more(helpful[0].at + 1, helpful[j].at + 1) }
+  prove every at in @swing.at + 1..@beats.size {
+    if @helps(at) {
+      any step in helpful { step.at + 1 == at }
+    }
+  }
+
+  helpful.first().map(step => step.at + 1)
+}
+
+// Whether this beat came after the swing began, and is a rise just if the swing is.
+spec fn Reversal.helps(self, at: Int) -> Bool {
+  @swing.at < at < @beats.size
+    and @gap_at(at) is some(gap)
+    and gap.is_rise() == @swing.gap().is_rise()
+}
+
+spec fn Reversal.did_more(self, at: Int, other: Int) -> Bool {
+  (some(gap), some(other_gap)) = (@gap_at(at), @gap_at(other)) else return false
+  is_wider(gap, other_gap) or (not is_wider(other_gap, gap) and @wins_tie(at, other))
+}
+
+spec fn Reversal.wins_tie(self, at: Int, other: Int) -> Bool {
+  is_toss = @beats.get(at)?.event is some(:toss(_))
+  is_other_toss = @beats.get(other)?.event is some(:toss(_))
+  if is_toss == is_other_toss { at < other } else { is_other_toss }
+}
+
+spec fn Reversal.gap_at(self, at: Int) -> Gap? {
+  (before, after) = (try @beats.get(at - 1), try @beats.get(at))
+  Gap { from: try before.chances.get(@swing.seat), to: try after.chances.get(@swing.seat) }
 }
 
 // What one beat did to the chance of the seat whose reversal this is.
 pub fn Reversal.step_to(self, beat: Int) -> Swing {
+  claim @gap_at(beat) == result.gap() and result.at == beat - 1
+
   (seat, at) = (@swing.seat, beat - 1)
   Swing(seat, at, @beats[at].chances[seat], @beats[beat].chances[seat])
 }
