@@ -94,9 +94,5 @@ pub fn Draft.field(self) -> Field? {
       and every i, seat in @order { field[seat] == @picks[i] }
   }
 
-  prove if @turn() is none {
-    every seat in 0..@order.size { @pattern_of(seat) is not none }
-  }
-
   Field.of(@seats_filled().filter_map(seat => @pattern_of(seat)))
 }

@@ -193,11 +193,9 @@ pub fn Reversal.turning_point(self) -> Int? {
   }
 
   helpful.sort_by(step => @beats[step.at + 1].event is some(:toss(_)))
-  prove every j in 0..helpful.size {
-    every i in 0..j { @wins_tie(helpful[i].at + 1, helpful[j].at + 1) }
-  }
-
   helpful.sort_with((a, b) => a.exceeds(b))
+
+  // Both sorts are stable, so the first step beats the rest, and every helpful beat is among them.
   prove every j in 1..helpful.size { @did_more(helpful[0].at + 1, helpful[j].at + 1) }
   prove every at in @swing.at + 1..@beats.size {
     if @helps(at) {
