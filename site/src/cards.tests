@@ -80,6 +80,39 @@ test "a rival plays before the penny can be flipped again" with Coin = RiggedCoi
   expect tab.is_visible(role(:img, "Change, 0 left for Mabel"))
 }
 
+test "neither the penny nor your cards can be picked up while a rival is about to play"
+    with Coin = RiggedCoin("T") {
+  tab = open_match([:person("You"), :rival(:mabel)], [("THH HHH", "T")])
+  tab.press("f")
+  tab.press("c")
+  tab.click(css(".toss .stage"))
+  expect tab.is_visible(role(:img, "The penny shows tails")) and tab.count(css(".target")) == 0
+  expect tab.is_disabled("Change, 1 left for You") and read(tab, ".call p") == "Wait for it…"
+  settle()
+  expect tab.is_enabled("Change, 1 left for You")
+  tab.click(css(".toss .stage"))
+  expect tab.is_visible(role(:img, "The penny is in the air"))
+}
+
+test "a rival who hasn't played may answer your card, and one who has may not" {
+  // Mabel is certain to win, until your card takes half of that.
+  tab = open_match([:person("You"), :rival(:mabel)], [("HHH THH", "TTTT")])
+  tab.click("Change, 1 left for You")
+  tab.click("Make your pattern THH, for 50%")
+  settle()
+  expect tab.count(css(".story li")) == 2 and read(tab, ".call h2").starts_with("Mabel ")
+
+  // Here she plays first, and has to put up with your undoing it, though she has another card.
+  again = open_match([:person("You"), :rival(:mabel)], [("THH HHH", "THH"), ("THH HHH", "T")])
+  settle()
+  again.click("Change, 2 left for You")
+  again.click("Make your pattern THH, for 100%")
+  settle()
+  expect read(again, ".call h2") == "You changed your own pattern to THH."
+  expect read(again, ".call p") == "Flip again."
+  expect again.is_visible(role(:img, "Change, 1 left for Mabel"))
+}
+
 test "a rival strikes at the flip that makes a card worth their price" with Coin = RiggedCoin("H") {
   tab = open_match([:person("You"), :rival(:colonel)], [("HHT HTH", "")])
   flip(tab, times: 2)
