@@ -66,7 +66,10 @@ test "matching the flips by a card wins nothing, and a dead heat is shared"
   again = open_match(two_friends, [("HHH THH", "T")])
   again.click(anns_change)
   again.click("Make Ann's pattern THH, for 50%")
+  expect read(again, "[data-path=HH] .ending") == "★ Dead heat"
+  expect read(again, "[data-path=TTTT] .ending") == "Level at 50%"
   flip(again, times: 2)
+  expect read(again, ".fraction") == "won 18d | won 18d"
   expect read(again, ".call h2") == "A dead heat! Ann and Bo took 18d each."
   expect read(again, ".purse") == "18d | 18d"
 }

@@ -53,6 +53,7 @@ test "a match can be tied, and then played again" {
   expect read(tied, ".verdict h2") == "Ann and Bo tied with 132d each."
   tied.click("Play again")
   expect read(tied, ".purse") == "0d | 0d" and tied.is_visible("Round 1 of 5")
+  expect read(tied, ".name") == "Ann | Bo"
   expect tied.is_focused("Draft HHH")
 }
 
@@ -61,6 +62,23 @@ test "a match can be won by a single flip's pence" {
   tab.click("See how it went")
   expect read(tab, ".verdict h2") == "Bo won the match with 132d."
   expect read(tab, ".standings b") == "Bo | 132d | Ann | 120d"
+}
+
+test "a shared pot is told as each winner's share" with Coin = RiggedCoin("H") {
+  round = ("THH HHH", "THH")
+  tab = open_match(two_friends, [round, round, round, round, ("HHH THH", "T")])
+  tab.click("Change, 5 left for Ann")
+  tab.click("Make Ann's pattern THH, for 50%")
+  flip(tab, times: 2)
+  tab.click("See how it went")
+  expect read(tab, ".standings td")
+    == "Ann | 36d | 36d | 36d | 36d | 18d | 162d | Bo | – | – | – | – | 18d | 18d"
+
+  // Four reversals of 1 in 8 are equal in every way, so the earliest rounds are told.
+  expect read(tab, ".when")
+    == "Round 5, for a pot of 36d | Round 1, for a pot of 36d | Round 2, for a pot of 36d"
+  expect tab.texts(css(".tale"))[0]
+    == "Ann had no chance at all after flip 1, and came away with 18d."
 }
 
 test "a reversal in thirds is told by its exact chances" {

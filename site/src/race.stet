@@ -94,7 +94,12 @@ pub fn Race.has_won(self, seat: Int) -> Bool {
   @is_over and 0 <= seat < @field.size and is_hit(@field[seat], @flips)
 }
 
-pub fn Race.winners(self) -> List<Int> { @seats().filter(seat => @has_won(seat)) }
+pub fn Race.winners(self) -> List<Int> {
+  claim every seat: Int { result.has(seat) == @has_won(seat) }
+  claim every i in 1..result.size { result[i - 1] < result[i] }
+
+  @seats().filter(seat => @has_won(seat))
+}
 
 pub fn Race.toss(edit self, side: Side) {
   require not @is_over

@@ -1,0 +1,77 @@
+import json
+import random
+import test_tabs { BrowserTab, css }
+import ./draft { choices }
+import ./game { Game, Move }
+import ./page_helpers { open_match, read }
+import ./pattern { Edit, Side }
+import ./players { Player, Players }
+import ./race { Play }
+import ./score { Score }
+
+const names = ["Ann", "Bo", "Cy", "Di"]
+
+// Half of the moves in a race are cards, so patterns grow long and come to be alike.
+fn drawn_move(game: Game, edit rng: random.Rng) -> Move {
+  (by, target) = (rng.below(game.players.size), rng.below(game.players.size))
+  side = Side.all[rng.below(2)]
+  how = if rng.below(2) == 0 { Edit.lengthen(side) } else { :change(rng.below(3)) }
+  match game.stage {
+    :drafting(_) => :pick(by, choices[rng.below(8)])
+    :racing(_) if rng.below(2) == 0 => :card(Play { by, target, how })
+    :racing(_) => :toss(side)
+    :settled => :next_round
+  }
+}
+
+// What the diagram should say of the branch that has become this race.
+fn summary(race: Race) -> Text {
+  winners = race.winners().map(seat => Text(names[seat]))
+  if winners.size == 1 { return "a win for {winners[0]}" }
+  if winners.size > 1 {
+    return "a dead heat for {winners[..winners.size - 1].join(", ")} and {winners[winners.size - 1]}"
+  }
+
+  race.seats().map(seat => "{names[seat]} {chances(race)[seat].percent()}").join(", ")
+}
+
+fn label_at(tab: BrowserTab, path: Str) -> Text? {
+  tab.attribute(css("[data-path='{path}'] .node"), "aria-label")
+}
+
+test "each lane and the next flip's branches show the race as it is, all through a match"
+    with test_tabs {
+  set_time_limit(120s)
+  seat_count = each(2..=4)
+  players: Players = names[..seat_count].map(name => Player.person(name))
+  tab = open_match(players, [])
+  var rng = random.new(seat_count), game = Game(players), moves = List<Move>()
+  while not game.is_over() {
+    move = drawn_move(game, edit rng)
+    if not game.make(move) { continue }
+    moves.push(move)
+    race = game.race() else continue
+    tab.store(:local, "match", json.encode(Score { players, moves }))
+
+    expect read(tab, ".purse") == game.purses.map(purse => "{purse.with_commas()}d").join(" | ")
+    expect tab.texts(css(".percent")) == chances(race).map(it => it.percent())
+    for seat, pattern in race.field {
+      expect tab.texts(css(".lane.seat-{seat} .symbol")).join("") == spell(pattern)
+    }
+
+    if race.is_over {
+      results =
+        race.payouts().map(share => if share > 0 { "won {share.with_commas()}d" } else { "lost" })
+      expect tab.texts(css(".fraction")) == results
+      continue
+    }
+
+    expect tab.texts(css(".fraction")) == chances(race).map(it => it.in_words())
+    expect label_at(tab, "") == "From here: {summary(race)}"
+    for side in Side.all {
+      var next = copy race
+      next.toss(side)
+      expect label_at(tab, side.letter) == "After {side.letter}: {summary(next)}"
+    }
+  }
+}
