@@ -17,6 +17,8 @@ pub fn Chance.millionths(self) -> Millionths {
 pub fn Chance.percent(self) -> Text { percent(@millionths()) }
 
 pub fn Chance.exceeds(self, other: Chance) -> Bool {
+  claim result == (@part * other.whole > other.part * @whole)
+
   i128(@part) * other.whole > i128(other.part) * @whole
 }
 
@@ -55,6 +57,15 @@ test percent {
 }
 
 expect Chance { part: 36, whole: 96 }.in_words() == "3 in 8"
+
+test "a fraction is written exactly, and in its lowest terms" (won: u16, lost: u16, factor: u8) {
+  (part, whole) = (Int(won) + 1, Int(won) + lost + 2)
+  written = Chance { part: part * (Int(factor) + 1), whole: whole * (Int(factor) + 1) }.in_words()
+  [top, bottom] =
+    written.split_text(" in ").list().filter_map(it => it.to_int()) else panic("no fraction")
+  expect top * whole == part * bottom
+  for divisor in 2..=top { expect top % divisor != 0 or bottom % divisor != 0 }
+}
 
 test "chances are compared by their value, however they're written" {
   (third, two_thirds) = (Chance { part: 4, whole: 12 }, Chance { part: 2, whole: 3 })
