@@ -11,6 +11,7 @@ import ./help { Help }
 import ./intent
 import ./keys
 import ./lanes { Lanes }
+import ./score { Score }
 import ./session
 import ./setup { Setup }
 import ./sound
@@ -18,10 +19,13 @@ import ./story { Story }
 
 with Coin = FairCoin {}
 
-// No part of the page makes a toss of its own. Each is a side that the coin has just given.
+// No part of the page makes a toss of its own. Each is a side that the coin gave.
 claim before session.make(move) {
   if move is :toss(side) { FairCoin.toss returned side }
 }
+
+// Nor does it go around `make` to add a move.
+claim never uses Score.add except [session.make]
 
 type Overlay = help | setup
 

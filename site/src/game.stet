@@ -85,10 +85,11 @@ pub fn Game.make(edit self, move: Move) -> Bool {
   }
 }
 
+// When each move may be made. `Race.play` has the claims on which cards a race can take.
 pub spec fn Game.allows(self, move: Move) -> Bool {
   match move {
     :pick(seat, pattern) => @stage is :drafting(draft)
-      and draft.turn() == seat
+      and draft.order.get(draft.picks.size) == seat
       and pattern.size == 3
       and not draft.picks.has(pattern)
     :toss(_) => @stage is :racing(_)
@@ -99,6 +100,7 @@ pub spec fn Game.allows(self, move: Move) -> Bool {
   }
 }
 
+// What each move does, once it's allowed.
 pub spec fn is_carried_out(before: Game, move: Move, after: Game) -> Bool {
   match move {
     // The last pick starts a race in which each seat has the pattern that it took.

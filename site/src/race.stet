@@ -1,6 +1,6 @@
 // One race: the penny is flipped until somebody's pattern appears, and cards are played in between.
 import json { Json }
-import ./pattern { Edit, Pattern, Side, edited, is_hit, longest }
+import ./pattern { Edit, Pattern, Side, edited, is_hit }
 
 // A dozen pence go in at each flip, so a pot divides exactly among two, three or four winners.
 pub const pence_per_flip = 12
@@ -63,7 +63,7 @@ pub fn hit_count(field: Field, flips: [Side]) -> Int {
 
 pub fn Race.new(field: Field) -> Race {
   claim result.field == field and result.flips.is_empty() and not result.is_over
-  claim result.drafted == field and result.events.is_empty()
+  claim result.drafted == field and result.events.is_empty() and result.pot() == 0
 
   Race { drafted: field, field }
 }
@@ -104,7 +104,7 @@ pub fn Race.winners(self) -> List<Int> {
 pub fn Race.toss(edit self, side: Side) {
   require not @is_over
   claim @flips == old @flips + [side] and @field == old @field
-  claim @pot() == old @pot() + pence_per_flip
+  claim @pot() == old @pot() + 12
   claim @is_after_toss(old self, side)
 
   // Unless it ends the race, a toss lets everyone play again.
@@ -150,7 +150,7 @@ pub fn Race.play(edit self, play: Play) -> Bool {
   claim result
     == (old @is_open_to(play.by) and 0 <= play.target < @field.size and match play.how {
       :change(at) => 0 <= at < old @field[play.target].size
-      :lengthen(_) => play.target != play.by and old @field[play.target].size < longest
+      :lengthen(_) => play.target != play.by and old @field[play.target].size < 5
     })
 
   claim if not result { identical(self, old self) }
