@@ -36,24 +36,32 @@ Where the brief is silent, the page decides:
 
 ## What's proved
 
-These hold for every input, for calls that return.
+These hold for every input, for calls that return. None says that a call can't panic, or what a view draws.
 
-- **Winning** (race.stet). After a toss, the winners are just those whose whole pattern is the latest flips, and the pot is 12d larger.
+- **Winning** (race.stet). The pot starts empty. After a toss, the winners are just those whose whole pattern is the latest flips, and the pot is 12d larger.
 - **Paying** (race.stet, game.stet). Winners get equal shares that add up to the pot, and nobody else gets anything. Each share goes to its own purse, and the purses always add up to the pots of the finished races.
-- **Cards** (pattern.stet, race.stet, game.stet). A card alters just the symbol that it names, or adds just one, in just one pattern. It never ends a race or touches the flips. It isn't played before the first flip or after the last, and Lengthen isn't played on its own player. Playing a card spends that card and no other, and a refused move changes nothing.
-- **The draft** (draft.stet). A pick is accepted just when it's that seat's turn and the pattern is a free one of three flips.
-- **The odds** (odds.stet, progress.stet). After any flips at all, a chance is exactly the average of what it will be after heads and after tails, where a toss that ends the race gives its winners equal shares. The solver isn't proved. Its answer for a handful of states is checked on every call, and the proof carries that to every possible history. That only the true odds can have this property is a textbook fact, which isn't proved here.
-- **Rivals** (rivals.stet). A rival chooses a card just when some play that they're allowed is worth their price, by the exact fractions and the figures above. It leaves them better off, and no other allowed play gives them a better chance. In a race, the rivals have no move to make only when none of them has such a card. It's only tested that the match allows just the plays that they weigh, that it gives them the chance that they expected, and that the page waits for them.
-- **Reversals** (reversals.stet). No swing in a race's timeline is bigger than the one that's picked, and no race that's left out has a bigger one than those that are shown. Building the timeline, breaking ties and finding the turning point are only tested.
+- **The match** (game.stet). A move is accepted just when the rules allow it, and a refused one changes nothing. The match is over just when five races have been run, and the leaders are then just those with the fullest purse.
+- **The draft** (draft.stet, game.stet). The richest drafts first, and among equals the first seat drafts last. A pick is accepted just when it's that seat's turn and the pattern is a free one of three flips. Each seat starts the race with the pattern that it took, and no two with the same.
+- **Cards** (pattern.stet, race.stet, game.stet). A card alters just the symbol that it names, or adds just one, up to five, in just one pattern. It never ends a race or touches the flips. It isn't played before the first flip or after the last, and Lengthen isn't played on its own player. A player who has played is shut out until the next flip, whoever else plays, and nobody else is.
+- **Dealing** (game.stet). Everyone has had one card of each kind for each round so far, and holds all that they haven't played. Playing a card spends that card and no other.
+- **The odds** (odds.stet, progress.stet). After any flips at all, a chance is exactly the average of what it will be after heads and after tails, where a toss that ends the race gives its winners equal shares. That goes for the chances that the lanes and the rivals are given, which add up to a certainty, and end as the shares that were paid. The solver isn't proved. Its answer for a handful of states is checked on every call, and the proof carries that to every possible history. That only the true odds can have this property is a textbook fact, which isn't proved here.
+- **The diagram's branches** (branches.stet). Each has those same chances after its flips, rounded down to millionths, and names just its winners. It forks into heads and tails just when nobody has won on it and there's room. Laying them out is only tested.
+- **Rivals' cards** (rivals.stet). A rival chooses a card just when some play that the match allows them is worth their price, by the exact fractions and the figures above. It leaves them better off, and no other allowed play gives them a better chance. The match accepts it, and it gives the chance that they expected. Rivals are asked in the order above, and in a race they have no move to make only when none of them has such a card.
+- **The penny waits** (score.stet). While a rival has a card to play, that card is the only move that can be added to the match. Otherwise any move that the rules allow is added. That the page holds its controls meanwhile, and goes on to play the card, is only tested.
+- **Rivals' drafting** (rivals.stet). A rival picks just on their turn, and the match accepts the pick. Wren and the Colonel take a pattern that no free one beats, and Mabel takes whichever free one a given number points to. It's only tested that a pick's chance is worked out from the right patterns, and that the page gives her a random number.
+- **The toss** (app.stet). Every toss that the page adds to a match is a side that the coin gave. This rests on Stet's experimental model of a page. That the penny is seen to land on that side is only tested.
+- **Reversals** (fortunes.stet, reversals.stet). A race's timeline has the patterns and chances of each of its moments. No swing in it is bigger than the one that's picked, and of equals that's the latest comeback, if there is one. The three that are shown are from different races, in order of size, then pot, then round, and each outranks every race that's left out. The turning point is the step that did the most in the reversal's direction, and of several the first card, or else the first flip.
 
 ## What's only tested
 
 - That the solver always passes its check. It's tried on every pair of patterns and on generated tables of up to four, and compared with Penney's published odds and with a plain model that follows every future.
-- The order of the draft, dealing, one card between flips, and the number of rounds.
-- That rivals' moves are legal, and how they draft. Their cards are also compared with a player's own sum, at every point of generated matches.
-- Everything that's drawn or written. Page tests play with a rigged penny, and read back the chances, purses, diagram, charts and finale. They also try double clicks, reloads, two tabs, a damaged or full store, narrow screens and random use.
+- That rivals always come to a move without a panic. Their cards are also compared with a player's own sum, at every point of generated matches, and so are their picks.
+- Writing a chance as a fraction or a percentage, and who may be seated.
+- Saving a match, and replaying it from its moves.
+- That the coin gives each run of three about equally often. It's as fair as the browser's random numbers.
+- Everything that's drawn or written. Page tests play with a rigged penny, and read back the chances, purses, diagram, charts and finale, and the side that the penny spins to. The lanes and the next flip's branches are compared with the race after each move of three drawn matches. They also try double clicks, reloads, two tabs that flip at once, a damaged or full store, narrow screens and random use.
 
-Nothing tests how the sounds and the animations come out. The toss is as fair as the browser's random numbers.
+Nothing tests how the sounds come out, or the animations, apart from the way up that the penny's spin ends.
 
 ## The code
 
