@@ -47,9 +47,9 @@ These hold for every input, for calls that return. None says that a call can't p
 - **The odds** (odds.stet, progress.stet). After any flips at all, a chance is exactly the average of what it will be after heads and after tails, where a toss that ends the race gives its winners equal shares. That goes for the chances that the lanes and the rivals are given, which add up to a certainty, and end as the shares that were paid. The solver isn't proved. Its answer for a handful of states is checked on every call, and the proof carries that to every possible history. That only the true odds can have this property is a textbook fact, which isn't proved here.
 - **The diagram's branches** (branches.stet). Each has those same chances after its flips, rounded down to millionths, and names just its winners. It forks into heads and tails just when nobody has won on it and there's room. Laying them out is only tested.
 - **Rivals' cards** (rivals.stet). A rival chooses a card just when some play that the match allows them is worth their price, by the exact fractions and the figures above. It leaves them better off, and no other allowed play gives them a better chance. The match accepts it, and it gives the chance that they expected. Rivals are asked in the order above, and in a race they have no move to make only when none of them has such a card.
-- **The penny waits** (score.stet). While a rival has a card to play, that card is the only move that can be added to the match. Otherwise any move that the rules allow is added. That the page holds its controls meanwhile, and goes on to play the card, is only tested.
+- **The penny waits** (score.stet). While a rival has a card to play, that card is the only move that `Score.add` takes. Otherwise it takes just the moves that the rules allow. A save that's written some other way is replayed without this check. That the page holds its controls meanwhile, and goes on to play the card, is only tested.
 - **Rivals' drafting** (rivals.stet). A rival picks just on their turn, and the match accepts the pick. Wren and the Colonel take a pattern that no free one beats, and Mabel takes whichever free one a given number points to. It's only tested that a pick's chance is worked out from the right patterns, and that the page gives her a random number.
-- **The toss** (app.stet). Every toss that the page adds to a match is a side that the coin gave. This rests on Stet's experimental model of a page. That the penny is seen to land on that side is only tested.
+- **The toss** (app.stet). Every toss that the page gives to `Score.add` is a side that the coin gave. This rests on Stet's experimental model of a page. That the penny is seen to land on that side is only tested.
 - **Reversals** (fortunes.stet, reversals.stet). A race's timeline has the patterns and chances of each of its moments. No swing in it is bigger than the one that's picked, and of equals that's the latest comeback, if there is one. The three that are shown are from different races, in order of size, then pot, then round, and each outranks every race that's left out. The turning point is the step that did the most in the reversal's direction, and of several the first card, or else the first flip.
 
 ## What's only tested
