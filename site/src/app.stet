@@ -20,7 +20,7 @@ import ./story { Story }
 with Coin = FairCoin {}
 
 // No part of the page makes a toss of its own. Each is a side that the coin gave.
-claim before session.make(move) {
+claim before session.make(move, _) {
   if move is :toss(side) { FairCoin.toss returned side }
 }
 

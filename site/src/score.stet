@@ -16,9 +16,13 @@ pub fn Score.replay(self) -> Game {
 
 // A move that isn't allowed, as when another tab got there first, is left out. So is one that would
 // go ahead of a rival's card, as a penny can that was already in the air when the card fell due.
-pub fn Score.add(edit self, move: Move) {
+pub fn Score.add(edit self, move: Move, seen: Game) {
   claim @players == old @players
-  claim if (old self).replay() returns game and next_move(game, 0) returns due {
+
+  // Nobody's move is made in a match, or at odds, other than those that they were looking at.
+  claim if (old self).replay() returns game and game != seen { @moves == old @moves }
+
+  claim if (old self).replay() returns game and game == seen and next_move(game, 0) returns due {
     spec is_in_turn = game.stage is not :racing(_) or due is none or due == move
     @moves == if game.allows(move) and is_in_turn { old @moves + [move] } else { old @moves }
   }

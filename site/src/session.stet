@@ -25,8 +25,9 @@ live is_rivals_move = rivals.next_move(@game, 0) is not none
 // Rivals act first, so the odds that a person sees when they flip are the odds that they get.
 pub live is_busy = flip.running or @is_rivals_move
 
-pub fn make(move: Move) {
-  @score.change(it => it.add(move))
+// `seen` is the match as it stood when the move was chosen, so take it before any wait.
+pub fn make(move: Move, seen: Game) {
+  @score.change(it => it.add(move, seen))
   if move is :toss(_) { sound.land() } else { sound.snap() }
 }
 
@@ -40,12 +41,12 @@ pub fn start(players: Players) {
 pub action flip() {
   skip if running
 
-  side = Coin.toss()
+  (side, seen) = (Coin.toss(), copy @game)
   @falling = side
   sound.ring()
   await sleep(spin_time)
   @falling = none
-  make(:toss(side))
+  make(:toss(side), seen)
   if @game.stage is :settled {
     sound.fanfare()
     await sleep(applause_time)
@@ -55,8 +56,9 @@ pub action flip() {
 task let_rivals_move {
   restart on @game
 
-  if rivals.next_move(@game, Random.below(1_000_000)) is some(move) {
+  seen = copy @game
+  if rivals.next_move(seen, Random.below(1_000_000)) is some(move) {
     await sleep(thinking_time)
-    make(move)
+    make(move, seen)
   }
 }

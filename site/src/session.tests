@@ -1,4 +1,6 @@
+import json
 import test_tabs { css, open_tab }
+import ./helpers { run_round }
 import ./page_helpers { RiggedCoin, open_match, read, settle, two_friends }
 
 with test_tabs
@@ -26,5 +28,52 @@ test "a penny in the air doesn't settle a race that another tab's card has chang
   for tab in [first, second] {
     expect read(tab, ".call h2") == "Bo changed their own pattern to HHH."
     expect read(tab, ".flips li") == "T | H | H" and read(tab, ".purse") == "0d | 0d"
+  }
+}
+
+// Every way in which the page comes to make a move.
+type Way = pick | rivals_pick | toss | card | rivals_card | next_round
+
+// A match in which that move is next.
+fn ready_for(way: Way) -> Score {
+  is_rivals = way is :rivals_pick | :rivals_card
+  players: Players = if is_rivals { [:person("Ann"), :rival(:colonel)] } else { two_friends }
+  var played = Game(players)
+  moves = match way {
+    :pick | :rivals_pick => []
+    :toss | :card | :rivals_card => run_round(edit played, "HHT HTH", "HHH")
+    :next_round => run_round(edit played, "HHT HTH", "HHT")
+  }
+
+  Score { players, moves }
+}
+
+// The other tab's match is at the same point, so the move would be legal there. It's between
+// friends, so it has no move of its own to make.
+test "a move of any kind counts just in the match that it was chosen in"
+    with Coin = RiggedCoin("H") {
+  set_time_limit(120s)
+  (way, is_replaced) = (each(Way.all), each(false, true))
+  mine = ready_for(way)
+  theirs = Score { players: [:person("Cy"), :person("Di")], moves: mine.moves }
+  tab = open_match(two_friends, [])
+  tab.store(:local, "match", json.encode(mine))
+  if way == :card { tab.click("Change, 1 left for Ann") }
+  if is_replaced {
+    tab.store(:local, "match", json.encode(theirs), is_heard: false)
+  }
+
+  match way {
+    :pick | :toss | :next_round => tab.click(css("#main"))
+    :card => tab.click(css(".lane.seat-0 .target:last-child"))
+    :rivals_pick | :rivals_card => {}
+  }
+
+  settle()
+  saved = json.decode<Score>(tab.stored(:local, "match") else panic("nothing is saved"))
+  if is_replaced {
+    expect saved == theirs and read(tab, ".name") == "Cy | Di"
+  } else {
+    expect saved.moves.size == mine.moves.size + 1
   }
 }
