@@ -28,7 +28,8 @@ Where the brief is silent, the page decides:
 - No two players draft the same pattern, though cards can make two alike. The richest drafts first, and among equals the first seat drafts last.
 - The pot starts empty, and each flip adds 12d, so it always divides exactly.
 - Each round deals everyone a **Change** and a **Lengthen**, and unused cards are kept. Change turns over one symbol of anyone's pattern, including your own. Lengthen adds a symbol to the end of somebody else's, up to five.
-- Each player may play one card between two flips, and none before the first. Rivals act first, and may answer your card if they haven't played. The penny waits for them. With the match open in two tabs, a toss or a card that would go ahead of a rival's card doesn't count.
+- Each player may play one card between two flips, and none before the first. Rivals act first, and may answer your card if they haven't played. The penny waits for them.
+- With the match open in two tabs, a move counts only if the other tab hasn't changed the match since it was chosen. So a penny that's in the air then spins, and doesn't count.
 - Playing last is an advantage, so the first rival to be asked for a card changes with each flip. The asking goes round the table in seat order, from the second seat after the first flip, from the next seat after the next flip, and so on. People's seats are passed over.
 - A chance is the share of the pot that a player can expect if no more cards are played, so a dead heat between two counts as half. The fractions are exact. Percentages are rounded, so they may not add up to 100.
 - A rival plays their best card just when it leaves them better off, and the exact chance that it adds, times the pot, is at least their price. That's 6d for Mabel, 12d for Wren and 24d for the Colonel, and in the last round 1d for Mabel, 3d for Wren and 6d for the Colonel. A card that's worth exactly the price is played, and one that's worth any less is kept. Mabel drafts at random, and the others by the odds.

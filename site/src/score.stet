@@ -14,8 +14,8 @@ pub fn Score.replay(self) -> Game {
   game
 }
 
-// A move that isn't allowed, as when another tab got there first, is left out. So is one that would
-// go ahead of a rival's card, as a penny can that was already in the air when the card fell due.
+// `seen` is the match in which the move was chosen. The move is left out if another tab has since
+// changed that, if it isn't allowed, or if it would go ahead of a rival's card.
 pub fn Score.add(edit self, move: Move, seen: Game) {
   claim @players == old @players
 
@@ -35,6 +35,7 @@ pub fn Score.add(edit self, move: Move, seen: Game) {
   }
 
   var game = @replay()
+  if game != seen { return }
   if game.stage is :racing(_) and next_move(game, 0) is some(due) and move != due { return }
   if game.make(move) { @moves.push(move) }
 }
