@@ -214,7 +214,7 @@ test "in a draft, the diagram has just the seats with a pattern" with test_tabs 
   tab = open_match([:person("Ann"), :person("Bo"), :person("Cy")], [])
   tab.click("Draft HHH")
   tab.click("THH, 88%")
-  expect read(tab, "[data-path=''] .seat-1 text") == "Bo | 88%"
+  expect read(tab, "[data-path=''] .seat-1 :is(.owner, .share)") == "Bo | 88%"
   expect read(tab, "[data-path=HHH] .ending") == "★ Cy"
   expect tab.count(css(".ribbon.seat-0")) == 0
     and tab.count(css("[data-path=H] .ribbon.seat-2")) == 1

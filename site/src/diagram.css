@@ -15,14 +15,17 @@ svg { display: block; width: 100%; }
 
 text { dominant-baseline: central; text-anchor: middle; }
 .owner, .share { fill: #10201b; font-size: 11.5px; font-weight: 700; }
+.owner { color: #10201b; text-align: center; }
+.owner, .ending { line-height: 18px; white-space: pre; }
+.shrinks { overflow: hidden; text-overflow: ellipsis; }
 .large { font: 700 18px var(--font-heading); }
 .coin text { font: 700 12px var(--font-heading); }
 .coin circle { stroke: #96582d; stroke-width: 1.5; }
 .coin-heads circle, .coin-tails text { fill: var(--heads); }
 .coin-tails circle, .coin-heads text { fill: var(--tails); }
-.ending { fill: var(--muted-foreground); font-size: 12px; text-anchor: start; }
-.ending.won { fill: var(--seat); font-size: 13px; font-weight: 700; }
-.ending.won.level { fill: var(--foreground); }
+.ending { display: flex; padding-left: 6px; color: var(--muted-foreground); font-size: 12px; }
+.ending.won { color: var(--seat); font-size: 13px; font-weight: 700; }
+.ending.won.level { color: var(--foreground); }
 
 @keyframes grow {
   from { clip-path: inset(0 86% 0 0); }

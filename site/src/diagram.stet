@@ -104,7 +104,7 @@ view Fork(node: Node, seats: [Int], frame: Frame, is_missed: Bool, can_follow: B
         </g>
       }
       if not node.branch.winners.is_empty() or node.branch.path.size == frame.depth {
-        <Ending node={node} seats={seats} names={@names}/>
+        <Ending node={node} seats={seats} names={@names} width={frame.label_width}/>
       }
     </g>
   </g>
@@ -119,7 +119,9 @@ view Stripe(node: Node, band: Band, seat: Int, name: Str) {
   <g class="stripe seat-{seat}">
     <rect x={node.left} y={band.top} width={node.width} height={band.height}/>
     if @has_name {
-      <text class="owner" x={@center} y={@middle - 9.0}>{name}</text>
+      <Label left={node.left} middle={@middle - 9.0} width={node.width}>
+        <div class="owner shrinks">{name}</div>
+      </Label>
       <text class="share large" x={@center} y={@middle + 8.0}>{percent(band.chance)}</text>
     } else if node.width > 30.0 and band.height > 11.0 {
       <text class="share" x={@center} y={@middle}>{percent(band.chance)}</text>
@@ -128,24 +130,28 @@ view Stripe(node: Node, band: Band, seat: Int, name: Str) {
 }
 
 // Where a branch ends, this names its winner, or else its favorite.
-view Ending(node: Node, seats: [Int], names: [Text]) {
+view Ending(node: Node, seats: [Int], names: [Text], width: F64) {
   live best = node.branch.chances.max() else 0
   live leader = node.branch.chances.find(@best) else 0
   live is_level = node.branch.chances.count(chance => chance == @best) > 1
   live is_won = not node.branch.winners.is_empty()
 
-  <text
-    class="ending seat-{seats[@leader]}"
-    class.won={@is_won}
-    class.level={@is_level}
-    x={node.left + node.width + 6.0}
-    y={node.middle}
-  >
-    match (@is_won, @is_level) {
-      (true, true) => "★ Dead heat"
-      (true, false) => "★ {names[@leader]}"
-      (false, true) => "Level at {percent(@best)}"
-      (false, false) => "{names[@leader]} {percent(@best)}"
-    }
-  </text>
+  <Label left={node.left + node.width} middle={node.middle} width={width}>
+    <div class="ending seat-{seats[@leader]}" class.won={@is_won} class.level={@is_level}>
+      match (@is_won, @is_level) {
+        (true, true) => "★ Dead heat"
+        (true, false) => <span class="shrinks">"★ {names[@leader]}"</span>
+        (false, true) => "Level at {percent(@best)}"
+        (false, false) => {
+          <span class="shrinks">{names[@leader]}</span>
+          " {percent(@best)}"
+        }
+      }
+    </div>
+  </Label>
+}
+
+// A name goes in HTML, which can shorten it to fit. SVG's text would run off the drawing.
+view Label(left: F64, middle: F64, width: F64, children: view()) {
+  <foreignObject x={left} y={middle - 9.0} width={width} height="18">children()</foreignObject>
 }

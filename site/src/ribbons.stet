@@ -20,7 +20,7 @@ pub const narrow = Frame {
   height: 320.0,
   depth: 3,
   root_width: 42.0,
-  label_width: 102.0,
+  label_width: 108.0,
 }
 
 // The part of its row that a branch fills. The rest is the gap to its neighbors.

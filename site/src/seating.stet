@@ -3,7 +3,7 @@ import unicode
 import ./players { Player, Players, Rival }
 import ./race { most_players }
 
-// A name has to fit beside a branch of the diagram.
+// Most names of this length fit beside a branch of the diagram, which shortens any that don't.
 pub const longest_name = 12
 
 pub table Problem | text: Str {
