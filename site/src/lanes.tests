@@ -3,7 +3,7 @@ import random
 import test_tabs { BrowserTab, css }
 import ./draft { choices }
 import ./game { Game, Move }
-import ./page_helpers { open_match, read }
+import ./page_helpers { open_match, read, two_friends }
 import ./pattern { Edit, Side }
 import ./players { Player, Players }
 import ./race { Play }
@@ -74,4 +74,11 @@ test "each lane and the next flip's branches show the race as it is, all through
       expect label_at(tab, side.letter) == "After {side.letter}: {summary(next)}"
     }
   }
+}
+
+// HHH has at most an even chance, whatever Ann goes on to take.
+test "the first to draft isn't told that they're certain to win" with test_tabs {
+  tab = open_match(two_friends, [])
+  expect read(tab, ".lane.seat-1 .symbol") == "H | H | H"
+  expect read(tab, ".lane .odds") == "" and not tab.has_text(css(".diagram"), "100%")
 }
