@@ -4,7 +4,7 @@ import test_tabs { BrowserTab, css }
 import ./draft { choices }
 import ./game { Game, Move }
 import ./page_helpers { open_match, read, two_friends }
-import ./pattern { Edit, Side }
+import ./pattern { Edit, Pattern, Side }
 import ./players { Player, Players }
 import ./race { Play }
 import ./score { Score }
@@ -81,4 +81,26 @@ test "the first to draft isn't told that they're certain to win" with test_tabs 
   tab = open_match(two_friends, [])
   expect read(tab, ".lane.seat-1 .symbol") == "H | H | H"
   expect read(tab, ".lane .odds") == "" and not tab.has_text(css(".diagram"), "100%")
+}
+
+// A person's marked pattern counts as drafted. The chances are worked out in the order of picking,
+// which in the first round is from the last seat to the first.
+test "all through a draft, a chance is against somebody, and says if it leaves anybody out"
+    with test_tabs {
+  seat_count = each(2..=4)
+  tab = open_match(names[..seat_count].map(name => Player.person(name)), [])
+  var rng = random.new(seat_count), picks: List<Pattern> = choices
+  rng.shuffle(edit picks)
+  for count in 1..=seat_count {
+    letters = spell(picks[count - 1])
+    tab.click(css(".choice[aria-label^={letters}]"))
+    shown = if count == 1 { [] } else { chances(Race(picks[..count].list())).reversed() }
+    is_partial = 1 < count < seat_count
+    expect tab.texts(css(".percent")) == shown.map(it => it.percent())
+    expect tab.texts(css(".fraction"))
+      == shown.map(it => if is_partial { "so far" } else { it.in_words() })
+    expect (tab.count(css(".node")) > 0) == (count > 1)
+    expect tab.has_text(css(".diagram"), "Among the patterns drafted so far") == is_partial
+    tab.click("Draft {letters}")
+  }
 }
