@@ -32,6 +32,7 @@ Where the brief is silent, the page decides:
 - With the match open in two tabs, a move counts only if the other tab hasn't changed the match since it was chosen. So a penny that's in the air then spins, and doesn't count.
 - Playing last is an advantage, so the first rival to be asked for a card changes with each flip. The asking goes round the table in seat order, from the second seat after the first flip, from the next seat after the next flip, and so on. People's seats are passed over.
 - A chance is the share of the pot that a player can expect if no more cards are played, so a dead heat between two counts as half. The fractions are exact. Percentages are rounded, so they may not add up to 100.
+- In a draft, the chances leave out anyone who has yet to pick, and are marked "so far". None is shown until there are two patterns.
 - A rival plays their best card just when it leaves them better off, and the exact chance that it adds, times the pot, is at least their price. That's 6d for Mabel, 12d for Wren and 24d for the Colonel, and in the last round 1d for Mabel, 3d for Wren and 6d for the Colonel. A card that's worth exactly the price is played, and one that's worth any less is kept. Mabel drafts at random, and the others by the odds.
 - A reversal is the distance from a player's chance at some point in a race to the share that they ended with. Each race's biggest is found, and the top three are shown, with the fatter pot first among equals, and then the earlier round. They're measured in exact fractions. Of equal swings in one race, the latest comeback is told, if there is one. A reversal's turning point is the card or flip that did the most to bring it about, and of several it's the first card, or else the first flip.
 

@@ -12,10 +12,10 @@ import ./words
 
 pub view Diagram() {
   <section class="diagram panel" aria-label="Everyone's chances">
-    if intent.scene is some(scene) {
+    if intent.scene is some(scene) and scene.has_odds() {
       <Future key={(session.game.round(), scene.race.flips)} scene={scene}/>
     } else {
-      <p class="waiting">"Everyone's chances will branch out here, once a pattern is drafted."</p>
+      <p class="waiting">"Everyone's chances will branch out here, once there are two patterns."</p>
     }
   </section>
 }
@@ -51,6 +51,8 @@ view Future(scene: Scene) {
     </h2>
     if not @ahead.is_empty() {
       <button class="small" on.click={go_to([])}>"Back to now"</button>
+    } else if intent.is_provisional {
+      <p>"Among the patterns drafted so far."</p>
     } else if not scene.race.is_over {
       <p>"Thicker is likelier. Pick a branch to look further."</p>
     }

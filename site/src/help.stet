@@ -37,7 +37,8 @@ pub view Help(on.close) {
     </p>
     <p>
       "The chances on show are exact, supposing that no more cards are played, and a shared pot "
-      "counts as that share of a win. Your rivals see the same ones."
+      "counts as that share of a win. In a draft, they leave out anyone who has yet to pick. Your "
+      "rivals see the same ones."
     </p>
     <div class="wide-only"><shortcuts.Sheet commands={keys.commands}/></div>
     <footer><button class="primary" on.click={on.close()}>"Back to the table"</button></footer>

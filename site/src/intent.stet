@@ -46,6 +46,9 @@ pub live choice: Pattern? = if not session.is_busy and session.game.stage is :dr
 // when some seats have no pattern yet.
 pub data Scene { race: Race, seats: List<Int> }
 
+// A pattern that ran alone would be certain to win, but it never does run alone.
+pub fn Scene.has_odds(self) -> Bool { @seats.size > 1 }
+
 pub live scene: Scene? = match session.game.stage {
   :drafting(before) => {
     var draft = copy before
@@ -58,6 +61,9 @@ pub live scene: Scene? = match session.game.stage {
     Scene { race, seats: race.seats() }
   })
 }
+
+// Whether the chances on show leave out somebody who has yet to draft.
+pub live is_provisional = @scene is some(it) and it.seats.size < session.game.players.size
 
 pub fn mark(pattern: Pattern) { @marked = pattern }
 

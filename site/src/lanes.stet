@@ -59,10 +59,12 @@ view Lane(seat: Int, runner: Runner?) {
       </div>
     }
     <Cards seat={seat}/>
-    if runner?.chance is some(chance) {
+    if runner?.chance is some(chance) and intent.scene is some(scene) and scene.has_odds() {
       <div class="odds">
         <b class="percent">{percent(chance.millionths())}</b>
-        <span class="fraction">{@result else chance.in_words()}</span>
+        <span class="fraction">
+          if intent.is_provisional { "so far" } else { {@result else chance.in_words()} }
+        </span>
       </div>
       <div class="bar" style.width="{F64(chance.millionths()) / 10_000.0}%"></div>
     }
