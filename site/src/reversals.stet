@@ -67,16 +67,20 @@ spec fn is_biggest(swing: Swing, beats: [Beat], shares: [Chance]) -> Bool {
 }
 
 // Of equal swings, a comeback is a better story than a collapse, and a late one than an early one.
+spec fn is_best_of_equals(swing: Swing, beats: [Beat], shares: [Chance]) -> Bool {
+  every at, beat in beats {
+    every seat, to in shares {
+      spec gap = Gap { from: beat.chances[seat], to }
+      if gap.is_rise() and not is_wider(swing.gap(), gap) { swing.is_rise() and at <= swing.at }
+    }
+  }
+}
+
 pub fn biggest_swing(beats: [Beat], shares: [Chance]) -> Swing {
   require not beats.is_empty() and not shares.is_empty()
   require beats.all(beat => beat.chances.size == shares.size)
   claim is_biggest(result, beats, shares)
-  claim every at, beat in beats {
-    every seat, to in shares {
-      spec gap = Gap { from: beat.chances[seat], to }
-      if gap.is_rise() and not is_wider(result.gap(), gap) { result.is_rise() and at <= result.at }
-    }
-  }
+  claim is_best_of_equals(result, beats, shares)
 
   var best = Swing(0, 0, beats[0].chances[0], shares[0])
   for at, beat in beats {
@@ -99,7 +103,7 @@ fn Reversal.new(round: Int, race: Race) -> Reversal {
   Reversal { round, race, beats, swing }
 }
 
-// Its beats are the race's, its swing runs from one of them to the last, and no other is bigger.
+// Its beats are the race's, and its swing is the biggest and best from one of them to the last.
 spec fn Reversal.is_true(self) -> Bool {
   opaque
   @beats.size == @race.events.size + 1
@@ -108,6 +112,7 @@ spec fn Reversal.is_true(self) -> Bool {
       if moment.is_moment_of(@race) { is_beat_of(@beats[moment.events.size], moment) }
     })
     and is_biggest(@swing, @beats, @beats[@beats.size - 1].chances)
+    and is_best_of_equals(@swing, @beats, @beats[@beats.size - 1].chances)
 }
 
 // The bigger swing comes first, then the fatter pot, and then the earlier round.
