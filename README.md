@@ -9,6 +9,16 @@ It's a web page of HTML and SVG, written in Stet. Stet's pages are experimental,
     stet prove          # proves the claims
     stet release        # writes the site to site/dist
 
+## Open questions for the owner
+
+The brief is silent on these. Each says what the page does now, and then the alternative.
+
+- **Should a rival who drafts first look ahead?** Wren and the Colonel weigh only the patterns already taken, so their first pick is as random as Mabel's. The Colonel opens the usual match, and one time in four takes HHH or TTT, which the best reply holds to 1 in 8. He could take a pattern that keeps 1 in 3 against any one reply, which would make the game harder.
+- **Should a replaced match be recoverable?** New match warns in one line, and can't be undone, and pressing Enter on it twice is enough. A save that can't be read gives a new match without a word. The page could offer the last match back, and say when a save was damaged.
+- **Should a toss that doesn't count be explained?** If the page is reloaded with the penny in the air, or another tab moves first, that toss is dropped without a word, whichever side it was. The page could say so.
+- **Is a reversal of nothing worth showing?** The finale always shows three. If three races stay level from the draft to a dead heat, one of them reads "50% → 50%". It could show fewer.
+- **Should every branch take the keyboard's focus?** Only those that can be followed do. So the tooltip with all of a branch's chances needs a mouse on a winning branch, and once a race is over. Reaching them all would add up to 31 stops for Tab.
+
 ## Playing
 
 The page opens on a match against two rivals. Pick a pattern, draft it, and flip. To play a card, click it and then a symbol: under each is the chance that you'd have, and pointing at one redraws the diagram. Click a branch of the diagram to look further ahead. **New match** seats two to four players, who may be friends at one screen or the computer's three rivals. The match is kept in the browser, so it outlasts a reload.
@@ -33,12 +43,12 @@ Where the brief is silent, the page decides:
 - Playing last is an advantage, so the first rival to be asked for a card changes with each flip. The asking goes round the table in seat order, from the second seat after the first flip, from the next seat after the next flip, and so on. People's seats are passed over.
 - A chance is the share of the pot that a player can expect if no more cards are played, so a dead heat between two counts as half. The fractions are exact. Percentages are rounded, so they may not add up to 100.
 - In a draft, the chances leave out anyone who has yet to pick, and are marked "so far". None is shown until there are two patterns.
-- A rival plays their best card just when it leaves them better off, and the exact chance that it adds, times the pot, is at least their price. That's 6d for Mabel, 12d for Wren and 24d for the Colonel, and in the last round 1d for Mabel, 3d for Wren and 6d for the Colonel. A card that's worth exactly the price is played, and one that's worth any less is kept. Mabel drafts at random, and the others by the odds.
+- A rival plays their best card just when it leaves them better off, and the exact chance that it adds, times the pot, is at least their price. That's 6d for Mabel, 12d for Wren and 24d for the Colonel, and in the last round 1d for Mabel, 3d for Wren and 6d for the Colonel. A card that's worth exactly the price is played, and one that's worth any less is kept. Mabel drafts at random. The others draft by the odds against the patterns already taken, and so at random when they pick first.
 - A reversal is the distance from a player's chance at some point in a race to the share that they ended with. Each race's biggest is found, and the top three are shown, with the fatter pot first among equals, and then the earlier round. They're measured in exact fractions. Of equal swings in one race, the latest comeback is told, if there is one. A reversal's turning point is the card or flip that did the most to bring it about, and of several it's the first card, or else the first flip.
 
 ## What's proved
 
-These hold for every input, for calls that return. None says that a call can't panic, or what a view draws.
+These hold for every input, for calls that return. None says that a call can't panic, or what a view draws. Nor do they say that the page asks about the right race, as when it tries out a card or a pick.
 
 - **Winning** (race.stet). The pot starts empty. After a toss, the winners are just those whose whole pattern is the latest flips, and the pot is 12d larger.
 - **Paying** (race.stet, game.stet). Winners get equal shares that add up to the pot, and nobody else gets anything. Each share goes to its own purse, and the purses always add up to the pots of the finished races.
@@ -49,9 +59,10 @@ These hold for every input, for calls that return. None says that a call can't p
 - **The odds** (odds.stet, progress.stet). After any flips at all, a chance is exactly the average of what it will be after heads and after tails, where a toss that ends the race gives its winners equal shares. That goes for the chances that the lanes and the rivals are given, which add up to a certainty, and end as the shares that were paid. The solver isn't proved. Its answer for a handful of states is checked on every call, and the proof carries that to every possible history. That only the true odds can have this property is a textbook fact, which isn't proved here.
 - **The diagram's branches** (branches.stet). Each has those same chances after its flips, rounded down to millionths, and names just its winners. It forks into heads and tails just when nobody has won on it and there's room. Laying them out is only tested.
 - **Rivals' cards** (rivals.stet). A rival chooses a card just when some play that the match allows them is worth their price, by the exact fractions and the figures above. It leaves them better off, and no other allowed play gives them a better chance. The match accepts it, and it gives the chance that they expected. Rivals are asked in the order above, and in a race they have no move to make only when none of them has such a card.
-- **The penny waits** (score.stet). While a rival has a card to play, that card is the only move that `Score.add` takes. Otherwise it takes just the moves that the rules allow. A save that's written some other way is replayed without this check. That the page holds its controls meanwhile, and goes on to play the card, is only tested.
-- **Rivals' drafting** (rivals.stet). A rival picks just on their turn, and the match accepts the pick. Wren and the Colonel take a pattern that no free one beats, and Mabel takes whichever free one a given number points to. It's only tested that a pick's chance is worked out from the right patterns, and that the page gives her a random number.
-- **The toss** (app.stet). Every toss that the page gives to `Score.add` is a side that the coin gave. This rests on Stet's experimental model of a page. That the penny is seen to land on that side is only tested.
+- **The penny waits** (score.stet). While a rival has a card to play, no other move is added to the match. Otherwise just the moves that the rules allow are added. A save that's edited by hand is replayed without this check. That the page holds its controls meanwhile, and goes on to play the card, is only tested.
+- **Two tabs** (score.stet). A move is never added to a match that differs from the one it was chosen in. That the page remembers the right one, while a penny spins or a rival thinks, is only tested.
+- **Rivals' drafting** (rivals.stet). A rival picks just on their turn, and the match accepts the pick. Wren and the Colonel take a free pattern with the best chance against those already taken, which says nothing of a first pick. Mabel takes whichever free one a given number points to. It's only tested that a pick's chance is worked out from the right patterns, and that the page gives her a random number.
+- **The toss** (app.stet). Every toss that the page adds to the match is a side that the coin gave. This rests on Stet's experimental model of a page. It's only tested that the coin is tossed just once for each flip, and that the penny is seen to land on that side.
 - **Reversals** (fortunes.stet, reversals.stet). A race's timeline has the patterns and chances of each of its moments. No swing in it is bigger than the one that's picked, and of equals that's the latest comeback, if there is one. The three that are shown are from different races, in order of size, then pot, then round, and each outranks every race that's left out. The turning point is the step that did the most in the reversal's direction, and of several the first card, or else the first flip.
 
 ## What's only tested
@@ -61,7 +72,7 @@ These hold for every input, for calls that return. None says that a call can't p
 - Writing a chance as a fraction or a percentage, and who may be seated.
 - Saving a match, and replaying it from its moves.
 - That the coin gives each run of three about equally often. It's as fair as the browser's random numbers.
-- Everything that's drawn or written. Page tests play with a rigged penny, and read back the chances, purses, diagram, charts and finale, and the side that the penny spins to. The lanes and the next flip's branches are compared with the race after each move of three drawn matches. They also try double clicks, reloads, two tabs that flip at once, a damaged or full store, narrow screens and random use.
+- Everything that's drawn or written. Page tests play with a rigged penny, and read back the chances, purses, diagram, charts and finale, and the side that the penny spins to. The lanes and the next flip's branches are compared with the race after each move of three drawn matches, and the lanes after each pick of three drafts. They also try double clicks, reloads, each kind of move in a tab that's behind, a damaged or full store, narrow screens, wide names and random use.
 
 Nothing tests how the sounds come out, or the animations, apart from the way up that the penny's spin ends.
 
