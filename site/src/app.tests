@@ -3,7 +3,7 @@ import test_tabs { css, open_tab, role, wait }
 import ./game { Game }
 import ./helpers { pattern_of, run_round }
 import ./page_helpers { RiggedCoin, flip, open_match, read, settle, two_friends }
-import ./players { Players }
+import ./players { Players, usual_players }
 import ./score { Score }
 
 test "the rivals draft first, and then it's your turn" with test_tabs {
@@ -29,6 +29,36 @@ test "Mabel drafts every free pattern sooner or later" with test_tabs {
   }
 
   expect taken.keys().sorted() == ["HHH", "HTH", "HTT", "THH", "THT", "TTH", "TTT"]
+}
+
+// The patterns that the last seat, which drafts first, opens with in eighty new matches.
+fn openings_at(players: Players) -> Text {
+  tab = open_match(players, [])
+  var taken = Set<Text>()
+  for _ in 0..80 {
+    tab.store(:local, "match", json.encode(Score { players }))
+    wait(1500ms)
+    taken.add(tab.texts(css(".lane.seat-{players.size - 1} .symbol")).join(""))
+  }
+
+  taken.keys().sorted().join(" ")
+}
+
+test "Wren and the Colonel open with each pattern that keeps 1 in 3, and no other" with test_tabs {
+  set_time_limit(120s)
+  expect openings_at(each([:person("You"), :rival(:wren)], usual_players)) == "HTH HTT THH THT"
+}
+
+test "Mabel opens with any of the eight" with test_tabs {
+  set_time_limit(120s)
+  expect openings_at([:person("You"), :rival(:mabel)]) == "HHH HHT HTH HTT THH THT TTH TTT"
+}
+
+test "Wren answers HHH with THH" with test_tabs {
+  tab = open_match([:rival(:wren), :person("You")], [])
+  tab.click("Draft HHH")
+  settle()
+  expect read(tab, ".lane.seat-0 .symbol") == "T | H | H"
 }
 
 test "a second press while the penny is in the air tosses nothing"
