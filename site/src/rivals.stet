@@ -171,6 +171,14 @@ pub fn choose_card(game: Game, seat: Int, rival: Rival) -> Play? {
   worthwhile(options(game, race, seat), now, race.pot(), price)?.play
 }
 
+spec fn keeps_a_third(opening: Pattern) -> Bool {
+  every reply in choices {
+    if reply != opening and chances(Race([opening, reply])) returns [kept, _] {
+      3 * kept.part >= kept.whole
+    }
+  }
+}
+
 // `whim` is any number, and settles the choice among patterns that a rival likes equally.
 pub fn choose_pattern(draft: Draft, rival: Rival, whim: Size) -> Pattern {
   claim result.size == 3 and not draft.picks.has(result)
@@ -183,6 +191,9 @@ pub fn choose_pattern(draft: Draft, rival: Rival, whim: Size) -> Pattern {
       if chance_of_pick(draft, pattern) is some(other) { not other.exceeds(best) }
     }
   }
+
+  // Nor do they open with a pattern that any one reply would hold below 1 in 3.
+  claim if rival != :mabel and draft.picks.is_empty() { keeps_a_third(result) }
 
   var liked = choices.filter(pattern => draft.owner_of(pattern) is none)
   if rival.drafts_by_odds {

@@ -23,6 +23,17 @@ test "Mabel's whim gives each free pattern equally often, good or bad" {
   expect choices.map(pattern => taken.count(it => it == pattern)) == [10, 0, 10, 10, 10, 10, 10, 10]
 }
 
+// Who sits where, and who is richest, must make no difference.
+test "a first pick by the odds is each of the soundest four equally often, at any table" (
+  seed: u16,
+) {
+  var rng = random.new(seed)
+  (seat_count, rival) = (each(2..=4), each(Rival.wren, :colonel))
+  draft = Draft(List.filled_by(seat_count, _ => rng.below(3)))
+  taken = List.filled_by(40, i => spell(choose_pattern(draft, rival, Int(seed) + i)))
+  for letters in ["HTH", "HTT", "THH", "THT"] { expect taken.count(it => it == letters) == 10 }
+}
+
 // The plain sum leaves the seats out of it, and races the patterns in the order they were picked.
 test "a pick's chance is its own against those before it, whatever the seats" (seed: u16) {
   var rng = random.new(seed)
