@@ -157,6 +157,12 @@ test "a saved match keeps its moves, even where a rival would have chosen others
   expect read(tab, ".flips li") == "H | H | H | H" and read(tab, ".fraction") == "1 in 3 | 2 in 3"
 }
 
+test "a saved match keeps a first pick that its rival would no longer make" with test_tabs {
+  tab = open_match([:person("You"), :rival(:colonel)], [("THH HHH", "")])
+  settle()
+  expect read(tab, ".lane.seat-1 .symbol") == "H | H | H" and tab.is_visible("Flip the penny")
+}
+
 test "two tabs share a match, and each rival picks once" with test_tabs {
   first = open_tab("/")
   second = open_tab("/")

@@ -171,13 +171,28 @@ pub fn choose_card(game: Game, seat: Int, rival: Rival) -> Play? {
   worthwhile(options(game, race, seat), now, race.pot(), price)?.play
 }
 
-spec fn keeps_a_third(opening: Pattern) -> Bool {
-  every reply in choices {
-    if reply != opening and chances(Race([opening, reply])) returns [kept, _] {
-      3 * kept.part >= kept.whole
-    }
+// The first picks that keep the best chance against their strongest single reply.
+const best_openings: List<Pattern> = choices.filter(opening => {
+  not choices.any(other => least_chance(other).exceeds(least_chance(opening)))
+})
+
+fn least_chance(opening: Pattern) -> Chance {
+  var least = Chance { part: 1, whole: 1 }
+  for reply in choices.filter(pattern => pattern != opening) {
+    kept = chances(Race([copy opening, reply]))[0]
+    if least.exceeds(kept) { least = kept }
   }
+
+  least
 }
+
+// This is just for the claim below. The prover can't run the solver, so the build does.
+const keeps_a_third: List<Pattern> = choices.filter(opening => {
+  choices.all(reply => {
+    kept = chances(Race([copy opening, reply]))[0]
+    reply == opening or 3 * kept.part >= kept.whole
+  })
+})
 
 // `whim` is any number, and settles the choice among patterns that a rival likes equally.
 pub fn choose_pattern(draft: Draft, rival: Rival, whim: Size) -> Pattern {
@@ -193,7 +208,7 @@ pub fn choose_pattern(draft: Draft, rival: Rival, whim: Size) -> Pattern {
   }
 
   // Nor do they open with a pattern that any one reply would hold below 1 in 3.
-  claim if rival != :mabel and draft.picks.is_empty() { keeps_a_third(result) }
+  claim if rival != :mabel and draft.picks.is_empty() { keeps_a_third.has(result) }
 
   var liked = choices.filter(pattern => draft.owner_of(pattern) is none)
   if rival.drafts_by_odds {
@@ -205,6 +220,15 @@ pub fn choose_pattern(draft: Draft, rival: Rival, whim: Size) -> Pattern {
     liked.retain(pattern => {
       chance_of_pick(draft, pattern) is some(chance) and not on_offer.any(it => it.exceeds(chance))
     })
+
+    prove every pattern in liked {
+      chance_of_pick(draft, pattern) is some(best) and every other in free {
+        if chance_of_pick(draft, other) is some(chance) { not chance.exceeds(best) }
+      }
+    }
+
+    // With nobody to beat yet, all patterns look alike, so look ahead to the reply.
+    if draft.picks.is_empty() { liked.retain(pattern => best_openings.has(pattern)) }
   }
 
   liked[whim % liked.size]
