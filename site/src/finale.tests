@@ -1,6 +1,11 @@
-import test_tabs { css }
+import json
+import test_tabs { BrowserTab, css }
 import ./coin { Coin }
-import ./page_helpers { RiggedCoin, flip, open_match, read, two_friends }
+import ./game { Move }
+import ./helpers { run_round }
+import ./page_helpers { RiggedCoin, flip, open_match, open_save, read, two_friends }
+import ./race { Play }
+import ./score { Score }
 
 with test_tabs
 
@@ -87,6 +92,51 @@ test "a reversal in thirds is told by its exact chances" {
   tab.click("See how it went")
   expect tab.texts(css(".reversals h3"))[0] == "Ann 33% → 100%"
   expect tab.texts(css(".turn"))[0] == "Flip 2 came up tails: 33% became 67%."
+}
+
+// In a level round, Ann copies Bo's pattern after a head, so both have 1 in 2 from first to last.
+type Round = level | falls(Text)
+
+// Ann has HHH and Bo has HHT in every round.
+fn open_finale(rounds: [Round]) -> BrowserTab {
+  var played = Game(two_friends), moves = List<Move>()
+  for round in rounds {
+    if round is :falls(flips) {
+      moves += run_round(edit played, "HHH HHT", flips)
+      continue
+    }
+
+    moves += run_round(edit played, "HHH HHT", "H")
+    for move in [
+      Move.card(Play { by: 0, target: 0, how: :change(2) }),
+      :toss(:heads),
+      :toss(:tails),
+    ] {
+      if not played.make(move) { panic("a move was refused") }
+      moves.push(move)
+    }
+  }
+
+  tab = open_save(json.encode(Score { players: two_friends, moves }))
+  tab.click("See how it went")
+  tab
+}
+
+const no_reversal = "No fortune turned: every race was level from the draft to a dead heat."
+
+test "a race that was level throughout isn't told as a reversal" {
+  tab = open_finale([:level, :level, :level, :falls("HHH"), :falls("THHT")])
+  expect read(tab, ".verdict h2") == "Bo won the match with 102d."
+  expect read(tab, ".reversals h3") == "Bo 50% → 100% | Ann 50% → 100%"
+  expect read(tab, ".when") == "Round 5, for a pot of 48d | Round 4, for a pot of 36d"
+  expect not tab.is_visible(no_reversal)
+}
+
+test "a match of level races says that no fortune turned" {
+  tab = open_finale([:level, :level, :level, :level, :level])
+  expect read(tab, ".verdict h2") == "Ann and Bo tied with 90d each."
+  expect read(tab, ".standings b") == "Ann | 90d | Bo | 90d"
+  expect read(tab, ".reversals h3") == "" and tab.is_visible(no_reversal)
 }
 
 test "the whole table of purses fits a phone" {

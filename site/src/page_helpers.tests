@@ -38,8 +38,12 @@ pub const two_friends: Players = [:person("Ann"), :person("Bo")]
 pub fn open_match(players: Players, rounds: [(Str, Str)]) -> BrowserTab {
   var game = Game(players), moves = List<Move>()
   for (patterns, flips) in rounds { moves += run_round(edit game, patterns, flips) }
+  open_save(json.encode(Score { players, moves }))
+}
+
+pub fn open_save(saved: Str) -> BrowserTab {
   tab = open_blank_tab()
-  tab.store(:local, "match", json.encode(Score { players, moves }))
+  tab.store(:local, "match", saved)
 
   // Sound would need Chromium, which is much slower than the simulated browser.
   tab.store(:local, "muted", "true")
