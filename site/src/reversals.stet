@@ -115,6 +115,15 @@ spec fn Reversal.is_true(self) -> Bool {
     and is_best_of_equals(@swing, @beats, @beats[@beats.size - 1].chances)
 }
 
+// Whether nobody's chance ever differed from the share that they ended with.
+spec fn is_level(beats: [Beat]) -> Bool {
+  every beat in beats {
+    every seat, to in beats[beats.size - 1].chances {
+      Gap { from: beat.chances[seat], to }.span() == 0
+    }
+  }
+}
+
 // The bigger swing comes first, then the fatter pot, and then the earlier round.
 spec fn outranks(a: Reversal, b: Reversal) -> Bool {
   (a_pot, b_pot) = (a.race.flips.size, b.race.flips.size)
@@ -125,10 +134,13 @@ spec fn outranks(a: Reversal, b: Reversal) -> Bool {
 
 // Each race has one entry, since the winner's comeback and a loser's collapse are the same story.
 pub fn biggest_reversals(races: [Race]) -> List<Reversal> {
-  claim result.size == min(races.size, 3)
+  claim result.size <= 3
   claim every shown in result {
     1 <= shown.round <= races.size and shown.race == races[shown.round - 1] and shown.is_true()
   }
+
+  // None is a reversal of nothing.
+  claim every shown in result { shown.swing.gap().span() > 0 }
 
   claim every later in 0..result.size {
     every earlier in 0..later {
@@ -136,10 +148,10 @@ pub fn biggest_reversals(races: [Race]) -> List<Reversal> {
     }
   }
 
-  // A race is left out only if each of those that are shown outranks it.
+  // A race is left out only if it was level, or three others outrank it.
   claim every i, race in races {
-    if Reversal(i + 1, race) returns entry {
-      result.has(entry) or every shown in result { outranks(shown, entry) }
+    if Reversal(i + 1, race) returns entry and not is_level(entry.beats) {
+      result.has(entry) or (result.size == 3 and every shown in result { outranks(shown, entry) })
     }
   }
 

@@ -5,7 +5,7 @@ import ./odds { chances }
 import ./pattern { Edit, Pattern, Side }
 import ./race { Play }
 
-fn reversal_of(race: Race) -> Reversal { biggest_reversals([race])[0] }
+fn reversal_of(race: Race) -> Reversal { Reversal(1, race) }
 
 fn described(swing: Swing) -> Text {
   "seat {swing.seat} at {swing.at}: {swing.from.in_words()} to {swing.to.in_words()}"
@@ -124,9 +124,40 @@ test "swings, turning points and their order go by the exact chances" (seed: u16
 
     expect reversal.turning_point() == steps.sorted().first().map(step => step.2)
     races.push(watched.race)
-    ranks.push((-size, -watched.race.pot(), round))
+    if size > 0 { ranks.push((-size, -watched.race.pot(), round)) }
   }
 
   expect biggest_reversals(races).map(reversal => reversal.round)
-    == ranks.sorted()[..3].map(rank => rank.2)
+    == ranks.sorted()[..min(3, ranks.size)].map(rank => rank.2)
+}
+
+// Both have 1 in 2 throughout, and share a fat pot.
+fn level_race() -> Race {
+  var race = race_of("HHH HHT", "TTTH")
+  if not race.play(Play { by: 0, target: 0, how: :change(2) }) { panic("the card was refused") }
+  for side in sides("HT") { race.toss(side) }
+  race
+}
+
+test "level races are left out, however many there are and wherever they come" {
+  var races = List<Race>(), turned = List<Int>()
+  for round in 1..=5 {
+    is_turned = each(true, false)
+    races.push(if is_turned { race_of("HHH HHT", "HHH") } else { level_race() })
+    if is_turned and turned.size < 3 { turned.push(round) }
+  }
+
+  expect biggest_reversals(races).map(reversal => reversal.round) == turned
+}
+
+test "a race that strays from level only for a moment still has a reversal" {
+  // One card makes the first seat certain to win, and the next undoes it.
+  var race = race_of("HHH HHT", "T")
+  expect race.play(Play { by: 0, target: 0, how: :change(0) })
+  expect race.play(Play { by: 1, target: 0, how: :change(0) })
+  race.toss(:heads)
+  expect race.play(Play { by: 0, target: 0, how: :change(2) })
+  for side in sides("HT") { race.toss(side) }
+  expect biggest_reversals([race]).map(it => described(it.swing))
+    == ["seat 1 at 2: no chance to 1 in 2"]
 }
