@@ -15,7 +15,6 @@ The brief is silent on these. Each says what the page does now, and then the alt
 
 - **Should a replaced match be recoverable?** New match warns in one line, and can't be undone, and pressing Enter on it twice is enough. A save that can't be read gives a new match without a word. The page could offer the last match back, and say when a save was damaged.
 - **Should a toss that doesn't count be explained?** If the page is reloaded with the penny in the air, or another tab moves first, that toss is dropped without a word, whichever side it was. The page could say so.
-- **Is a reversal of nothing worth showing?** The finale always shows three. If three races stay level from the draft to a dead heat, one of them reads "50% → 50%". It could show fewer.
 - **Should every branch take the keyboard's focus?** Only those that can be followed do. So the tooltip with all of a branch's chances needs a mouse on a winning branch, and once a race is over. Reaching them all would add up to 31 stops for Tab.
 
 ## Playing
@@ -44,7 +43,7 @@ Where the brief is silent, the page decides:
 - In a draft, the chances leave out anyone who has yet to pick, and are marked "so far". None is shown until there are two patterns.
 - A rival plays their best card just when it leaves them better off, and the exact chance that it adds, times the pot, is at least their price. That's 6d for Mabel, 12d for Wren and 24d for the Colonel, and in the last round 1d for Mabel, 3d for Wren and 6d for the Colonel. A card that's worth exactly the price is played, and one that's worth any less is kept.
 - Mabel drafts at random. Wren and the Colonel draft by the odds against the patterns already taken. When they pick first, at a table of any size, they take a pattern that keeps the best chance against its strongest single reply. That's HTH, HTT, THH or THT, which keep 1 in 3, and each is as likely as the others.
-- A reversal is the distance from a player's chance at some point in a race to the share that they ended with. Each race's biggest is found, and the top three are shown, with the fatter pot first among equals, and then the earlier round. They're measured in exact fractions. Of equal swings in one race, the latest comeback is told, if there is one. A reversal's turning point is the card or flip that did the most to bring it about, and of several it's the first card, or else the first flip.
+- A reversal is the distance from a player's chance at some point in a race to the share that they ended with. Each race's biggest is found, and up to three are shown, the biggest first, with the fatter pot first among equals, and then the earlier round. A race in which nobody's chance ever differed from their final share has none, and if no race has one, the finale says that no fortune turned. They're measured in exact fractions. Of equal swings in one race, the latest comeback is told, if there is one. A reversal's turning point is the card or flip that did the most to bring it about, and of several it's the first card, or else the first flip.
 
 ## What's proved
 
@@ -63,7 +62,7 @@ These hold for every input, for calls that return. None says that a call can't p
 - **Two tabs** (score.stet). A move is never added to a match that differs from the one it was chosen in. That the page remembers the right one, while a penny spins or a rival thinks, is only tested.
 - **Rivals' drafting** (rivals.stet). A rival picks just on their turn, and the match accepts the pick. Wren and the Colonel take a free pattern with the best chance against those already taken. When they pick first, no single reply holds their pattern below 1 in 3 in a race between the two. Mabel takes whichever free one a given number points to. It's only tested that a pick's chance is worked out from the right patterns, that the four first picks are equally likely, and that the page gives rivals a random number.
 - **The toss** (app.stet). Every toss that the page adds to the match is a side that the coin gave. This rests on Stet's experimental model of a page. It's only tested that the coin is tossed just once for each flip, and that the penny is seen to land on that side.
-- **Reversals** (fortunes.stet, reversals.stet). A race's timeline has the patterns and chances of each of its moments. No swing in it is bigger than the one that's picked, and of equals that's the latest comeback, if there is one. The three that are shown are from different races, in order of size, then pot, then round, and each outranks every race that's left out. The turning point is the step that did the most in the reversal's direction, and of several the first card, or else the first flip.
+- **Reversals** (fortunes.stet, reversals.stet). A race's timeline has the patterns and chances of each of its moments. No swing in it is bigger than the one that's picked, and of equals that's the latest comeback, if there is one. Up to three are shown, from different races, in order of size, then pot, then round. None is a reversal of nothing, and a race is left out only if it was level throughout, or three others outrank it. The turning point is the step that did the most in the reversal's direction, and of several the first card, or else the first flip.
 
 ## What's only tested
 

@@ -28,9 +28,15 @@ pub view Finale(game: Game) {
     <Standings game={game}/>
     <section class="reversals">
       <h2>"The biggest reversals of fortune"</h2>
-      <ol>
-        for reversal in @reversals key reversal.round { <Account game={game} reversal={reversal}/> }
-      </ol>
+      if @reversals.is_empty() {
+        <p>"No fortune turned: every race was level from the draft to a dead heat."</p>
+      } else {
+        <ol>
+          for reversal in @reversals key reversal.round {
+            <Account game={game} reversal={reversal}/>
+          }
+        </ol>
+      }
     </section>
     <button class="primary again" on.click={play_again()}>"Play again"</button>
   </main>

@@ -132,7 +132,7 @@ spec fn outranks(a: Reversal, b: Reversal) -> Bool {
       and (a_pot > b_pot or (a_pot == b_pot and a.round < b.round)))
 }
 
-// Each race has one entry, since the winner's comeback and a loser's collapse are the same story.
+// A race has at most one entry, since a winner's comeback and a loser's collapse are one story.
 pub fn biggest_reversals(races: [Race]) -> List<Reversal> {
   claim result.size <= 3
   claim every shown in result {
@@ -155,12 +155,20 @@ pub fn biggest_reversals(races: [Race]) -> List<Reversal> {
     }
   }
 
-  rank(List.filled_by(races.size, i => Reversal(i + 1, races[i])))
+  entries = List.filled_by(races.size, i => Reversal(i + 1, races[i]))
+  prove every entry in entries {
+    if entry.swing.size.part == 0 { is_level(entry.beats) }
+  }
+
+  rank(entries.filter(entry => entry.swing.size.part > 0))
 }
 
 // Of equal reversals, the one with more at stake comes first.
 fn rank(reversals: [Reversal]) -> List<Reversal> {
-  proved require every i, reversal in reversals { reversal.round == i + 1 }
+  proved require every later in 0..reversals.size {
+    every earlier in 0..later { reversals[earlier].round < reversals[later].round }
+  }
+
   claim result.size == min(reversals.size, reversals_shown)
   claim every later in 0..result.size {
     every earlier in 0..later { outranks(result[earlier], result[later]) }
@@ -168,7 +176,8 @@ fn rank(reversals: [Reversal]) -> List<Reversal> {
 
   claim every shown in result { reversals.has(shown) }
   claim every reversal in reversals {
-    result.has(reversal) or every shown in result { outranks(shown, reversal) }
+    result.has(reversal)
+      or (result.size == reversals_shown and every shown in result { outranks(shown, reversal) })
   }
 
   var ranked = reversals.sorted_by(reversal => -reversal.race.pot())
