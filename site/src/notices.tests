@@ -1,13 +1,16 @@
 import json
-import test_tabs { BrowserTab, css, open_tab }
-import ./game { Move }
-import ./helpers { pattern_of }
-import ./page_helpers { open_save, read, settle, two_friends }
+import random
+import test_tabs { BrowserTab, css, open_tab, wait }
+import ./coin { Coin }
+import ./game { Game, Move }
+import ./helpers { pattern_of, run_round }
+import ./page_helpers { RiggedCoin, Way, open_save, read, ready_for, settle, two_friends }
+import ./race { Play }
 import ./score { Score }
 
 with test_tabs
 
-const unreadable = "The saved match couldn't be read, so a new one was started."
+const unreadable = "The saved match couldn't be read."
 const left_out = "Part of the saved match broke the rules, and was left out."
 
 // Reading them by their role checks that a screen reader is told.
@@ -44,4 +47,127 @@ test "a saved move that the rules refuse is left out, and owned up to" {
   expect tab.is_visible("Round 1 of 5")
   expect read(tab, ".flips li") == "H | T" and read(tab, ".pot") == "Pot 24d"
   expect notices(tab) == if is_damaged { left_out } else { "" }
+}
+
+// A tab that's already open keeps the match that it had.
+test "a save that can't be read is owned up to, wherever it was cut and whenever it turns up" {
+  set_time_limit(120s)
+  sound = save_with([:toss(:heads)])
+  misshapen: List<Text> = [`{"players": []}`, `{"moves": 3}`, `{"moves": ["undo"]}`, "[]", "null"]
+  is_reloaded = each(true, false)
+  tab = open_save(sound)
+  for damaged in List.filled_by(sound.size, size => Text(sound.first_bytes(size))) + misshapen {
+    tab.store(:local, "match", sound)
+    tab.reload()
+    expect notices(tab) == ""
+    tab.store(:local, "match", damaged)
+    if is_reloaded { tab.reload() }
+    expect notices(tab) == unreadable
+    expect read(tab, ".name") == if is_reloaded { "You | Mabel | The Colonel" } else { "Ann | Bo" }
+  }
+}
+
+fn whole_match() -> List<Move> {
+  var game = Game(two_friends), moves = List<Move>()
+  for _ in 0..5 { moves += run_round(edit game, "HHH HHT", "THHT") }
+  moves
+}
+
+// One move of each kind. The rules refuse some of them at any point in a match.
+const strays: List<Move> = [
+  :pick(0, pattern_of("TTT")),
+  :toss(:tails),
+  :card(Play { by: 0, target: 0, how: :lengthen(:heads) }),
+  :next_round,
+]
+
+test "a refused move of any kind is owned up to anywhere in a match, and a sound save never is" {
+  set_time_limit(120s)
+  moves = whole_match()
+  var game = Game(two_friends), rng = random.new(1)
+  tab = open_save(save_with([]))
+  for at in 0..=moves.size {
+    for stray in strays {
+      var tried = copy game
+      if tried.make(stray) { continue }
+      end = at + rng.below(moves.size - at + 1)
+      tab.store(:local, "match", json.encode(Score { players: two_friends, moves: moves[..end] }))
+      tab.reload()
+      expect notices(tab) == ""
+      table_before = read(tab, "main")
+
+      damaged = Score { players: two_friends, moves: moves[..at] + [stray] + moves[at..end] }
+      tab.store(:local, "match", json.encode(damaged))
+      if rng.below(2) == 0 { tab.reload() }
+      expect notices(tab) == left_out and read(tab, "main") == table_before
+    }
+
+    if moves.get(at) is some(move) { expect game.make(move) }
+  }
+}
+
+// A match in which this move is next, and from which a move was left out.
+fn damaged_before(way: Way) -> Text {
+  sound = ready_for(way)
+  json.encode(Score { ..sound, moves: [Move.next_round] + sound.moves })
+}
+
+fn saved_move_count(tab: BrowserTab) -> Int {
+  json.decode<Score>(tab.stored(:local, "match") else panic("nothing is saved")).moves.size
+}
+
+test "a line stays until a person makes a move in that tab" with Coin = RiggedCoin("H") {
+  set_time_limit(120s)
+  way = each(Way.all)
+  tab = open_save(damaged_before(way))
+  other = open_tab("/")
+  before = saved_move_count(tab)
+  if way == :card { tab.click("Change, 1 left for Ann") }
+  expect notices(tab) == left_out
+  match way {
+    :pick | :toss | :next_round => tab.click(css("#main"))
+    :card => tab.click(css(".lane.seat-0 .target:last-child"))
+    :rivals_pick | :rivals_card => {}
+  }
+
+  settle()
+  expect saved_move_count(tab) == before + 1
+  expect notices(tab) == if way is :rivals_pick | :rivals_card { left_out } else { "" }
+  expect notices(other) == left_out
+}
+
+test "a line that's gone doesn't come back with another tab's move" {
+  tab = open_save(damaged_before(:pick))
+  other = open_tab("/")
+  tab.click("Draft HHH")
+  other.click("Draft HHT")
+  expect tab.is_visible("Flip the penny") and notices(tab) == ""
+}
+
+test "a line outlasts looking around, until a match is started" {
+  tab = open_save(json.encode(Score { players: two_friends, moves: whole_match() + strays }))
+  for step in ["How to play", "Back to the table", "New match", "Cancel", "See how it went"] {
+    tab.click(step)
+  }
+
+  wait(1h)
+  expect notices(tab) == left_out
+  for step in each(["Play again"].list(), ["New match", "Start the match"].list()) {
+    tab.click(step)
+  }
+
+  expect tab.is_visible("Round 1 of 5") and notices(tab) == ""
+}
+
+test "a line is in sight on a phone, however far down the page is scrolled" {
+  tab = open_save(each(Text(cut_short), damaged_before(:toss)))
+  tab.resize(340, 600)
+  for distance in [0.0, 2000.0] {
+    tab.scroll_by(css("html"), 0.0, distance)
+    line = tab.bounding_box(css("[role=alert] p"))
+    expect (tab.bounding_box(css("h1")).y < 0.0) == (distance > 0.0)
+    expect 0.0 <= line.x and line.x + line.width <= 340.0
+    expect 0.0 <= line.y and line.y + line.height <= 600.0
+    expect not tab.overflows_horizontally(css("[role=alert] p"))
+  }
 }

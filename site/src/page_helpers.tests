@@ -50,3 +50,20 @@ pub fn open_save(saved: Str) -> BrowserTab {
   tab.visit("/")
   tab
 }
+
+// Every way in which the page comes to make a move.
+pub type Way = pick | rivals_pick | toss | card | rivals_card | next_round
+
+// A match in which that move is next.
+pub fn ready_for(way: Way) -> Score {
+  is_rivals = way is :rivals_pick | :rivals_card
+  players: Players = if is_rivals { [:person("Ann"), :rival(:colonel)] } else { two_friends }
+  var played = Game(players)
+  moves = match way {
+    :pick | :rivals_pick => []
+    :toss | :card | :rivals_card => run_round(edit played, "HHT HTH", "HHH")
+    :next_round => run_round(edit played, "HHT HTH", "HHT")
+  }
+
+  Score { players, moves }
+}

@@ -1,7 +1,6 @@
 import json
 import test_tabs { css, open_tab }
-import ./helpers { run_round }
-import ./page_helpers { RiggedCoin, open_match, read, settle, two_friends }
+import ./page_helpers { RiggedCoin, Way, open_match, read, ready_for, settle, two_friends }
 
 with test_tabs
 
@@ -29,23 +28,6 @@ test "a penny in the air doesn't settle a race that another tab's card has chang
     expect read(tab, ".call h2") == "Bo changed their own pattern to HHH."
     expect read(tab, ".flips li") == "T | H | H" and read(tab, ".purse") == "0d | 0d"
   }
-}
-
-// Every way in which the page comes to make a move.
-type Way = pick | rivals_pick | toss | card | rivals_card | next_round
-
-// A match in which that move is next.
-fn ready_for(way: Way) -> Score {
-  is_rivals = way is :rivals_pick | :rivals_card
-  players: Players = if is_rivals { [:person("Ann"), :rival(:colonel)] } else { two_friends }
-  var played = Game(players)
-  moves = match way {
-    :pick | :rivals_pick => []
-    :toss | :card | :rivals_card => run_round(edit played, "HHT HTH", "HHH")
-    :next_round => run_round(edit played, "HHT HTH", "HHT")
-  }
-
-  Score { players, moves }
 }
 
 // The other tab's match is at the same point, so the move would be legal there. It's between
