@@ -13,7 +13,6 @@ It's a web page of HTML and SVG, written in Stet. Stet's pages are experimental,
 
 The brief is silent on these. Each says what the page does now, and then the alternative.
 
-- **Should a replaced match be recoverable?** New match warns in one line, and can't be undone, and pressing Enter on it twice is enough. A save that can't be read gives a new match without a word. The page could offer the last match back, and say when a save was damaged.
 - **Should a toss that doesn't count be explained?** If the page is reloaded with the penny in the air, or another tab moves first, that toss is dropped without a word, whichever side it was. The page could say so.
 - **Should every branch take the keyboard's focus?** Only those that can be followed do. So the tooltip with all of a branch's chances needs a mouse on a winning branch, and once a race is over. Reaching them all would add up to 31 stops for Tab.
 
@@ -44,6 +43,9 @@ Where the brief is silent, the page decides:
 - A rival plays their best card just when it leaves them better off, and the exact chance that it adds, times the pot, is at least their price. That's 6d for Mabel, 12d for Wren and 24d for the Colonel, and in the last round 1d for Mabel, 3d for Wren and 6d for the Colonel. A card that's worth exactly the price is played, and one that's worth any less is kept.
 - Mabel drafts at random. Wren and the Colonel draft by the odds against the patterns already taken. When they pick first, at a table of any size, they take a pattern that keeps the best chance against its strongest single reply. That's HTH, HTT, THH or THT, which keep 1 in 3, and each is as likely as the others.
 - A reversal is the distance from a player's chance at some point in a race to the share that they ended with. Each race's biggest is found, and up to three are shown, the biggest first, with the fatter pot first among equals, and then the earlier round. A race in which nobody's chance ever differed from their final share has none, and if no race has one, the finale says that no fortune turned. They're measured in exact fractions. Of equal swings in one race, the latest comeback is told, if there is one. A reversal's turning point is the card or flip that did the most to bring it about, and of several it's the first card, or else the first flip.
+- A saved match opens where it was left, whatever was drafted in it. If it can't be read, the page says so in a line and opens a new match, though a tab that's already open keeps the one that it had. A saved move that the rules refuse is skipped, and a line says that part was left out. That move stays in the save, so the line is back whenever that match is opened.
+- Such a line stays in sight, and is announced to a screen reader. It goes when a person next drafts, flips, plays a card, goes on to the next round or starts a match in that tab. A rival's move doesn't clear it, and nor does another tab's.
+- New match warns that it replaces the match on the table, and has no undo.
 
 ## What's proved
 
@@ -69,7 +71,8 @@ These hold for every input, for calls that return. None says that a call can't p
 - That the solver always passes its check. It's tried on every pair of patterns and on generated tables of up to four, and compared with Penney's published odds and with a plain model that follows every future.
 - That rivals always come to a move without a panic. Their cards are also compared with a player's own sum, at every point of generated matches, and so are their picks.
 - Writing a chance as a fraction or a percentage, and who may be seated.
-- Saving a match, and replaying it from its moves.
+- Saving a match, replaying it from its moves, and saying when it's damaged. Saves are cut short all along their length, and given each kind of refused move all through a match.
+- How long a line stays, and that it's in sight on a phone. It's in an alert region, but hasn't been tried with a real screen reader.
 - That the coin gives each run of three about equally often. It's as fair as the browser's random numbers.
 - Everything that's drawn or written. Page tests play with a rigged penny, and read back the chances, purses, diagram, charts and finale, and the side that the penny spins to. The lanes and the next flip's branches are compared with the race after each move of three drawn matches, and the lanes after each pick of three drafts. They also try double clicks, reloads, each kind of move in a tab that's behind, a damaged or full store, narrow screens, wide names and random use.
 
@@ -84,7 +87,7 @@ All of it is in site/src.
 | The rules | pattern, race, draft, hand, game, players, seating, score |
 | The odds | progress, solver, odds, chance |
 | What's worked out from them | rivals, branches, ribbons, fortunes, reversals, words, tale |
-| The state | session (the match and its pace), intent (what's half done), coin, keys, screen, sound |
+| The state | session (the match and its pace), intent (what's half done), notices (and their view), coin, keys, screen, sound |
 | The views | app, baize, penny, lanes, cards, diagram, duels, story, chart, finale, standings, setup, help |
 
-It uses Stet's look, dialogs, tooltips, shortcuts, icons and data table. Two parts that might have drawn the diagram were left. extra/tree_view draws indented rows, which can't show a chance as a thickness. extra/zoomable magnifies a fixed picture, where this tree has no end, and is grown afresh from the branch that's picked.
+It uses Stet's look, dialogs, tooltips, shortcuts, icons and data table. Two parts that might have drawn the diagram were left. extra/tree_view draws indented rows, which can't show a chance as a thickness. extra/zoomable magnifies a fixed picture, where this tree has no end, and is grown afresh from the branch that's picked. widgets/toasts was left for the lines about a damaged save, since a toast can be dismissed, and the page can't take a plain one down when a move is made.

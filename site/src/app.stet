@@ -11,6 +11,7 @@ import ./help { Help }
 import ./intent
 import ./keys
 import ./lanes { Lanes }
+import ./notices { Notices }
 import ./score { Score }
 import ./session
 import ./setup { Setup }
@@ -46,6 +47,7 @@ fn press(event: KeyEvent) {
 view Page() {
   <div class="app dark" on.keydown={press(event)}>
     <Masthead/>
+    <Notices/>
     if intent.is_reviewing { <Finale game={session.game}/> } else { <Board/> }
     match @overlay {
       some(:help) => <Help on.close={@overlay = none}/>

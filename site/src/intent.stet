@@ -84,7 +84,7 @@ pub fn put_down() {
 pub fn point_at(play: Play?) { @pointed = play }
 
 pub fn play(chosen: Play) {
-  session.make(:card(chosen), session.game)
+  session.play(:card(chosen))
   Window.focus("main")
 }
 
@@ -93,10 +93,10 @@ pub fn proceed() {
   if session.is_busy { return }
   match session.game.stage {
     :drafting(draft) => if draft.turn() is some(seat) and @choice is some(pattern) {
-      session.make(:pick(seat, pattern), session.game)
+      session.play(:pick(seat, pattern))
     }
     :racing(_) => session.flip()
     :settled if session.game.is_over() => @wants_review = true
-    :settled => session.make(:next_round, session.game)
+    :settled => session.play(:next_round)
   }
 }

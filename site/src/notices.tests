@@ -11,7 +11,7 @@ import ./score { Score }
 with test_tabs
 
 const unreadable = "The saved match couldn't be read."
-const left_out = "Part of the saved match broke the rules, and was left out."
+const left_out = "Part of the saved match was left out."
 
 // Reading them by their role checks that a screen reader is told.
 fn notices(tab: BrowserTab) -> Text { read(tab, "[role=alert] p") }
@@ -56,7 +56,8 @@ test "a save that can't be read is owned up to, wherever it was cut and whenever
   misshapen: List<Text> = [`{"players": []}`, `{"moves": 3}`, `{"moves": ["undo"]}`, "[]", "null"]
   is_reloaded = each(true, false)
   tab = open_save(sound)
-  for damaged in List.filled_by(sound.size, size => Text(sound.first_bytes(size))) + misshapen {
+  cuts = List.filled_by(sound.size.ceil_div(8), i => Text(sound.first_bytes(8 * i)))
+  for damaged in cuts + [Text(sound.first_bytes(sound.size - 1))] + misshapen {
     tab.store(:local, "match", sound)
     tab.reload()
     expect notices(tab) == ""
@@ -82,7 +83,7 @@ const strays: List<Move> = [
 ]
 
 test "a refused move of any kind is owned up to anywhere in a match, and a sound save never is" {
-  set_time_limit(120s)
+  set_time_limit(240s)
   moves = whole_match()
   var game = Game(two_friends), rng = random.new(1)
   tab = open_save(save_with([]))

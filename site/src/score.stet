@@ -14,6 +14,12 @@ pub fn Score.replay(self) -> Game {
   game
 }
 
+// The moves that a replay leaves out. Only a damaged save has any.
+pub fn Score.refused_moves(self) -> List<Move> {
+  var game = Game(@players)
+  @moves.filter(move => not game.make(move))
+}
+
 // `seen` is the match in which the move was chosen. The move is left out if another tab has since
 // changed that, if it isn't allowed, or if it would go ahead of a rival's card.
 pub fn Score.add(edit self, move: Move, seen: Game) {

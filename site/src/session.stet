@@ -2,6 +2,7 @@
 import storage
 import ./coin { Coin }
 import ./game { Game, Move }
+import ./notices
 import ./pattern { Side }
 import ./players { Players }
 import ./rivals
@@ -16,6 +17,18 @@ const applause_time = 900ms
 
 live score = storage.slot("match", Score {})
 pub live game = @score.value.replay()
+live refused_moves = @score.value.refused_moves()
+
+// Later moves don't change which were refused, so the same damage isn't told again at each.
+task report_damage {
+  restart on @score.is_unreadable, @refused_moves
+
+  if @score.is_unreadable {
+    notices.show(:unreadable_save)
+  } else if not @refused_moves.is_empty() {
+    notices.show(:refused_moves)
+  }
+}
 
 // While the penny is in the air, the side that it will land on.
 pub var falling: Side? = none
@@ -31,16 +44,24 @@ pub fn make(move: Move, seen: Game) {
   if move is :toss(_) { sound.land() } else { sound.snap() }
 }
 
+// A person's move that takes no time.
+pub fn play(move: Move) {
+  notices.clear()
+  make(move, @game)
+}
+
 // A penny that's still in the air belongs to the old match, so it never lands.
 pub fn start(players: Players) {
   flip.stop()
   @falling = none
+  notices.clear()
   @score.set(Score { players })
 }
 
 pub action flip() {
   skip if running
 
+  notices.clear()
   (side, seen) = (Coin.toss(), copy @game)
   @falling = side
   sound.ring()
