@@ -4,7 +4,9 @@ import test_tabs { BrowserTab, css, open_tab, wait }
 import ./coin { Coin }
 import ./game { Game, Move }
 import ./helpers { pattern_of, run_round }
-import ./page_helpers { RiggedCoin, Way, open_save, read, ready_for, settle, two_friends }
+import ./page_helpers {
+  RiggedCoin, Way, open_match, open_save, read, ready_for, settle, two_friends,
+}
 import ./race { Play }
 import ./score { Score }
 
@@ -12,6 +14,7 @@ with test_tabs
 
 const unreadable = "The saved match couldn't be read."
 const left_out = "Part of the saved match was left out."
+const lost_toss = "Your toss didn't count, because the match had changed in another tab."
 
 // Reading them by their role checks that a screen reader is told.
 fn notices(tab: BrowserTab) -> Text { read(tab, "[role=alert] p") }
@@ -171,4 +174,20 @@ test "a line is in sight on a phone, however far down the page is scrolled" {
     expect 0.0 <= line.y and line.y + line.height <= 600.0
     expect not tab.overflows_horizontally(css("[role=alert] p"))
   }
+}
+
+test "a toss that another tab's card overtook is explained, in the tab that flipped"
+    with Coin = RiggedCoin("H") {
+  anns = open_match(two_friends, [("HHH HHT", "HHH"), ("HHH HHT", "THH")])
+  bos = open_tab("/")
+  bos.click("Change, 2 left for Bo")
+  anns.click("Flip the penny")
+  bos.click(css("[aria-label^=\"Make Bo's pattern HHH\"]"))
+  settle()
+  for tab in [anns, bos] {
+    expect read(tab, ".flips li") == "T | H | H" and read(tab, ".pot") == "Pot 36d"
+    expect read(tab, ".purse") == "36d | 0d"
+  }
+
+  expect notices(anns) == lost_toss and notices(bos) == ""
 }
