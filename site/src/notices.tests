@@ -5,8 +5,9 @@ import ./coin { Coin }
 import ./game { Game, Move }
 import ./helpers { pattern_of, run_round }
 import ./page_helpers {
-  RiggedCoin, Way, open_match, open_save, read, ready_for, settle, two_friends,
+  RiggedCoin, Way, flip, open_match, open_save, read, ready_for, settle, two_friends,
 }
+import ./players { Players }
 import ./race { Play }
 import ./score { Score }
 
@@ -190,4 +191,65 @@ test "a toss that another tab's card overtook is explained, in the tab that flip
   }
 
   expect notices(anns) == lost_toss and notices(bos) == ""
+}
+
+// What another tab can save while this one's penny is in the air.
+type Meanwhile = nothing | card | toss | winning_toss | new_match
+
+test "every toss is either counted or explained, and never both" with Coin = RiggedCoin("H") {
+  set_time_limit(120s)
+  (meanwhile, is_heard) = (each(Meanwhile.all), each(true, false))
+  before: List<Move> = [:toss(:tails), :toss(:heads)]
+  theirs = match meanwhile {
+    :nothing => save_with(before)
+    :card => save_with(before + [Move.card(Play { by: 1, target: 0, how: :change(0) })])
+    :toss => save_with(before + [Move.toss(:tails)])
+    :winning_toss => save_with(before + [Move.toss(:heads), :toss(:tails)])
+    :new_match => json.encode(Score { players: two_friends })
+  }
+
+  tab = open_save(save_with(before))
+  tab.click("Flip the penny")
+  tab.store(:local, "match", theirs, is_heard: is_heard)
+  settle()
+  is_counted = tab.stored(:local, "match") != theirs
+  expect is_counted == (meanwhile == :nothing)
+  expect notices(tab) == if is_counted { "" } else { lost_toss }
+}
+
+test "a lost toss's line outlasts a rival's card, and goes at the next flip"
+    with Coin = RiggedCoin("H") {
+  // The third head makes the Colonel's card worth his price.
+  players: Players = [:person("You"), :rival(:colonel)]
+  first = open_match(players, [("HHT HTH", "HH")])
+  second = open_tab("/")
+  first.click("Flip the penny")
+  wait(300ms)
+  second.click("Flip the penny")
+  settle()
+  expect read(second, ".call h2") == "The Colonel changed your pattern to THT."
+  expect notices(first) == "" and notices(second) == lost_toss
+  second.click("Flip the penny")
+  expect notices(second) == ""
+}
+
+test "a toss that's dropped by a reload or by this tab's new match isn't explained"
+    with Coin = RiggedCoin("H") {
+  tab = open_save(save_with([]))
+  tab.click("Flip the penny")
+  if each(true, false) {
+    tab.reload()
+  } else {
+    for step in ["New match", "Start the match"] { tab.click(step) }
+  }
+
+  settle()
+  expect read(tab, ".flips li") == "" and notices(tab) == ""
+}
+
+test "a toss that counts but can't be saved isn't called lost" with Coin = RiggedCoin("H") {
+  tab = open_save(save_with([]))
+  tab.set_storage_full(true)
+  flip(tab, times: 2)
+  expect read(tab, ".flips li") == "H | H" and not tab.is_visible(lost_toss)
 }
