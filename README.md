@@ -13,7 +13,6 @@ It's a web page of HTML and SVG, written in Stet. Stet's pages are experimental,
 
 The brief is silent on these. Each says what the page does now, and then the alternative.
 
-- **Should a toss that doesn't count be explained?** If the page is reloaded with the penny in the air, or another tab moves first, that toss is dropped without a word, whichever side it was. The page could say so.
 - **Should every branch take the keyboard's focus?** Only those that can be followed do. So the tooltip with all of a branch's chances needs a mouse on a winning branch, and once a race is over. Reaching them all would add up to 31 stops for Tab.
 
 ## Playing
@@ -36,7 +35,7 @@ Where the brief is silent, the page decides:
 - The pot starts empty, and each flip adds 12d, so it always divides exactly.
 - Each round deals everyone a **Change** and a **Lengthen**, and unused cards are kept. Change turns over one symbol of anyone's pattern, including your own. Lengthen adds a symbol to the end of somebody else's, up to five.
 - Each player may play one card between two flips, and none before the first. Rivals act first, and may answer your card if they haven't played. The penny waits for them.
-- With the match open in two tabs, a move counts only if the other tab hasn't changed the match since it was chosen. So a penny that's in the air then spins, and doesn't count.
+- With the match open in two tabs, a move counts only if the other tab hasn't changed the match since it was chosen. So a penny that's in the air then spins, and doesn't count, and the tab that flipped says so in a line, and why. A toss that's dropped by a reload, or by a new match in the same tab, isn't explained.
 - Playing last is an advantage, so the first rival to be asked for a card changes with each flip. The asking goes round the table in seat order, from the second seat after the first flip, from the next seat after the next flip, and so on. People's seats are passed over.
 - A chance is the share of the pot that a player can expect if no more cards are played, so a dead heat between two counts as half. The fractions are exact. Percentages are rounded, so they may not add up to 100.
 - In a draft, the chances leave out anyone who has yet to pick, and are marked "so far". None is shown until there are two patterns.
@@ -44,7 +43,7 @@ Where the brief is silent, the page decides:
 - Mabel drafts at random. Wren and the Colonel draft by the odds against the patterns already taken. When they pick first, at a table of any size, they take a pattern that keeps the best chance against its strongest single reply. That's HTH, HTT, THH or THT, which keep 1 in 3, and each is as likely as the others.
 - A reversal is the distance from a player's chance at some point in a race to the share that they ended with. Each race's biggest is found, and up to three are shown, the biggest first, with the fatter pot first among equals, and then the earlier round. A race in which nobody's chance ever differed from their final share has none, and if no race has one, the finale says that no fortune turned. They're measured in exact fractions. Of equal swings in one race, the latest comeback is told, if there is one. A reversal's turning point is the card or flip that did the most to bring it about, and of several it's the first card, or else the first flip.
 - A saved match opens where it was left, whatever was drafted in it. If it can't be read, the page says so in a line and opens a new match, though a tab that's already open keeps the one that it had. A saved move that the rules refuse is skipped, and a line says that part was left out. That move stays in the save, so the line is back whenever that match is opened.
-- Such a line stays in sight, and is announced to a screen reader. It goes when a person next drafts, flips, plays a card, goes on to the next round or starts a match in that tab. A rival's move doesn't clear it, and nor does another tab's.
+- A line about a save or a toss stays in sight, and is announced to a screen reader. It goes when a person next drafts, flips, plays a card, goes on to the next round or starts a match in that tab. A rival's move doesn't clear it, and nor does another tab's.
 - New match warns that it replaces the match on the table, and has no undo.
 
 ## What's proved
@@ -72,6 +71,7 @@ These hold for every input, for calls that return. None says that a call can't p
 - That rivals always come to a move without a panic. Their cards are also compared with a player's own sum, at every point of generated matches, and so are their picks.
 - Writing a chance as a fraction or a percentage, and who may be seated.
 - Saving a match, replaying it from its moves, and saying when it's damaged. Saves are cut short all along their length, and given each kind of refused move all through a match.
+- That a toss which didn't count is explained, and no other is.
 - How long a line stays, and that it's in sight on a phone. It's in an alert region, but hasn't been tried with a real screen reader.
 - That the coin gives each run of three about equally often. It's as fair as the browser's random numbers.
 - Everything that's drawn or written. Page tests play with a rigged penny, and read back the chances, purses, diagram, charts and finale, and the side that the penny spins to. The lanes and the next flip's branches are compared with the race after each move of three drawn matches, and the lanes after each pick of three drafts. They also try double clicks, reloads, each kind of move in a tab that's behind, a damaged or full store, narrow screens, wide names and random use.
@@ -90,4 +90,4 @@ All of it is in site/src.
 | The state | session (the match and its pace), intent (what's half done), notices (and their view), coin, keys, screen, sound |
 | The views | app, baize, penny, lanes, cards, diagram, duels, story, chart, finale, standings, setup, help |
 
-It uses Stet's look, dialogs, tooltips, shortcuts, icons and data table. Two parts that might have drawn the diagram were left. extra/tree_view draws indented rows, which can't show a chance as a thickness. extra/zoomable magnifies a fixed picture, where this tree has no end, and is grown afresh from the branch that's picked. widgets/toasts was left for the lines about a damaged save, since a toast can be dismissed, and the page can't take a plain one down when a move is made.
+It uses Stet's look, dialogs, tooltips, shortcuts, icons and data table. Two parts that might have drawn the diagram were left. extra/tree_view draws indented rows, which can't show a chance as a thickness. extra/zoomable magnifies a fixed picture, where this tree has no end, and is grown afresh from the branch that's picked. widgets/toasts was left for the lines about a save or a toss, since a toast can be dismissed, and the page can't take a plain one down when a move is made.

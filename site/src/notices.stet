@@ -3,6 +3,7 @@
 pub table Notice  | text: Str {
   unreadable_save | "The saved match couldn't be read."
   refused_moves   | "Part of the saved match was left out."
+  lost_toss       | "Your toss didn't count, because the match had changed in another tab."
 }
 
 var shown: List<Notice> = []

@@ -22,8 +22,9 @@ pub fn Score.refused_moves(self) -> List<Move> {
 
 // `seen` is the match in which the move was chosen. The move is left out if another tab has since
 // changed that, if it isn't allowed, or if it would go ahead of a rival's card.
-pub fn Score.add(edit self, move: Move, seen: Game) {
+pub fn Score.add(edit self, move: Move, seen: Game) -> Bool {
   claim @players == old @players
+  claim @moves == if result { old @moves + [move] } else { old @moves }
 
   // Nobody's move is made in a match, or at odds, other than those that they were looking at.
   claim if (old self).replay() returns game and game != seen { @moves == old @moves }
@@ -41,7 +42,9 @@ pub fn Score.add(edit self, move: Move, seen: Game) {
   }
 
   var game = @replay()
-  if game != seen { return }
-  if game.stage is :racing(_) and next_move(game, 0) is some(due) and move != due { return }
-  if game.make(move) { @moves.push(move) }
+  if game != seen { return false }
+  if game.stage is :racing(_) and next_move(game, 0) is some(due) and move != due { return false }
+  if not game.make(move) { return false }
+  @moves.push(move)
+  true
 }

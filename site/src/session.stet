@@ -40,8 +40,11 @@ pub live is_busy = flip.running or @is_rivals_move
 
 // `seen` is the match as it stood when the move was chosen, so take it before any wait.
 pub fn make(move: Move, seen: Game) {
-  @score.change(it => it.add(move, seen))
+  is_added = @score.change(it => it.add(move, seen))
   if move is :toss(_) { sound.land() } else { sound.snap() }
+
+  // This tab holds still while its penny is in the air, so only another can have overtaken it.
+  if move is :toss(_) and not is_added { notices.show(:lost_toss) }
 }
 
 // A person's move that takes no time.
