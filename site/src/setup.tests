@@ -22,6 +22,16 @@ test "friends and rivals can be seated, once the form makes sense" {
   expect read(tab, ".call h2") == "Bo, draft your pattern."
 }
 
+test "a name that can't be seen is refused" {
+  tab = open_match(two_friends, [])
+  tab.click("New match")
+  tab.type("Name 1", each("\u{200B}", " \u{200B} "))
+  expect read(tab, ".notice") == "Everyone needs a name." and tab.is_disabled("Start the match")
+  tab.type("Name 1", "Zoë")
+  tab.click("Start the match")
+  expect read(tab, ".name") == "Zoë | Bo"
+}
+
 test "a form that's canceled changes nothing, and is forgotten" {
   tab = open_match(two_friends, [("HHH TTT", "HHH")])
   tab.click("New match")
