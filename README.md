@@ -31,6 +31,7 @@ From the brief:
 Where the brief is silent, the page decides:
 
 - A match has five rounds, and the fullest purse wins. Equal purses tie.
+- A name of nothing but spaces and zero-width characters is refused.
 - No two players draft the same pattern, though cards can make two alike. The richest drafts first, and among equals the first seat drafts last.
 - The pot starts empty, and each flip adds 12d, so it always divides exactly.
 - Each round deals everyone a **Change** and a **Lengthen**, and unused cards are kept. Change turns over one symbol of anyone's pattern, including your own. Lengthen adds a symbol to the end of somebody else's, up to five.

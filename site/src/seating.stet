@@ -14,11 +14,21 @@ pub table Problem | text: Str {
   same_name       | "Two players have the same name."
 }
 
+// Unicode counts this as a symbol, though it's drawn as a space.
+const braille_space = '\u{2800}'
+
+fn is_unseen(c: Char) -> Bool {
+  c.is_space()
+    or c == braille_space
+    or unicode.char_width(c) == 0
+    or unicode.is_default_ignorable(c)
+}
+
 pub fn seat(typed: [Text], rivals: [Rival]) -> Players {
   names = typed.map(name => Text(unicode.trim(name)))
   players = names.map(name => Player.person(name)) + rivals.map(rival => Player.rival(rival))
   if players.size > most_players { fail Problem.too_many }
-  if names.any(name => name.is_empty()) { fail Problem.blank_name }
+  if names.any(name => name.chars.all(is_unseen)) { fail Problem.blank_name }
   if names.any(name => name.char_count() > longest_name) { fail Problem.long_name }
 
   keys = Set.of(players.map(player => unicode.name_key(player.title())))
