@@ -1,8 +1,36 @@
 import json
 import test_tabs { css, open_tab }
-import ./page_helpers { RiggedCoin, Way, open_match, read, ready_for, settle, two_friends }
+import ./page_helpers { RiggedCoin, Way, flip, open_match, read, ready_for, settle, two_friends }
 
 with test_tabs
+
+test "in every round, each flip is one toss of the coin" with Coin = RiggedCoin("THHT") {
+  set_time_limit(120s)
+  earlier = each(0..=4)
+  tab = open_match(two_friends, List.filled(earlier, ("HHH HHT", "HHH")) + [("HHH HHT", "")])
+  for count, shown in ["T", "T | H", "T | H | H", "T | H | H | T"] {
+    flip(tab)
+    expect read(tab, ".flips li") == shown and Coin.toss.calls.size == count + 1
+  }
+
+  expect read(tab, ".purse") == "{36 * earlier}d | 48d"
+}
+
+test "through a match with rivals and cards, the flips are just the coin's tosses, in order"
+    with Coin = RiggedCoin("HHHHTHTTTTHHTHHHTTHTHTT") {
+  set_time_limit(120s)
+  tab = open_match([:person("You"), :rival(:mabel), :rival(:wren)], [])
+  settle()
+  while not tab.is_visible("See how it went") {
+    tab.click(css("#main"))
+    settle()
+  }
+
+  saved = json.decode<Score>(tab.stored(:local, "match") else panic("nothing is saved"))
+  flips = saved.replay().finished.flat_map(race => race.flips)
+  expect saved.moves.any(move => move is :card(_))
+  expect flips == List.filled_by(Coin.tossed, i => Coin.falls[i % Coin.falls.size])
+}
 
 // The first tab might have been frozen, or left for another site, with its penny in the air.
 test "a penny in the air doesn't land in a match that another tab has started"
