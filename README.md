@@ -61,7 +61,7 @@ These hold for every input, for calls that return. None says that a call can't p
 - **The diagram's branches** (branches.stet). Each has those same chances after its flips, rounded down to millionths, and names just its winners. It forks into heads and tails just when nobody has won on it and there's room. Laying them out is only tested.
 - **Rivals' cards** (rivals.stet). A rival chooses a card just when some play that the match allows them is worth their price, by the exact fractions and the figures above. It leaves them better off, and no other allowed play gives them a better chance. The match accepts it, and it gives the chance that they expected. Rivals are asked in the order above, and in a race they have no move to make only when none of them has such a card.
 - **The penny waits** (score.stet). While a rival has a card to play, no other move is added to the match. Otherwise just the moves that the rules allow are added. A save that's edited by hand is replayed without this check. That the page holds its controls meanwhile, and goes on to play the card, is only tested.
-- **Two tabs** (score.stet). A move is never added to a match that differs from the one it was chosen in. That the page remembers the right one, while a penny spins or a rival thinks, is only tested.
+- **Two tabs** (score.stet). A move is never added to a match that differs from the one it was chosen in. That the page remembers the right one, while a penny spins or a rival thinks, is only tested. A toss is overtaken in every round.
 - **Rivals' drafting** (rivals.stet). A rival picks just on their turn, and the match accepts the pick. Wren and the Colonel take a free pattern with the best chance against those already taken. When they pick first, no single reply holds their pattern below 1 in 3 in a race between the two. Mabel takes whichever free one a given number points to. It's only tested that a pick's chance is worked out from the right patterns, that the four first picks are equally likely, and that the page gives rivals a random number.
 - **The toss** (app.stet). Every toss that the page adds to the match is a side that the coin gave. This rests on Stet's experimental model of a page. It's only tested that the coin is tossed just once for each flip, which is counted in every round, and that the penny is seen to land on that side.
 - **Reversals** (fortunes.stet, reversals.stet). A race's timeline has the patterns and chances of each of its moments. No swing in it is bigger than the one that's picked, and of equals that's the latest comeback, if there is one. Up to three are shown, from different races, in order of size, then pot, then round. None is a reversal of nothing, and a race is left out only if it was level throughout, or three others outrank it. The turning point is the step that did the most in the reversal's direction, and of several the first card, or else the first flip.

@@ -117,8 +117,8 @@ fn damaged_before(way: Way) -> Text {
   json.encode(Score { ..sound, moves: [Move.next_round] + sound.moves })
 }
 
-fn saved_move_count(tab: BrowserTab) -> Int {
-  json.decode<Score>(tab.stored(:local, "match") else panic("nothing is saved")).moves.size
+fn saved_moves(tab: BrowserTab) -> List<Move> {
+  json.decode<Score>(tab.stored(:local, "match") else panic("nothing is saved")).moves
 }
 
 test "a line stays until a person makes a move in that tab" with Coin = RiggedCoin("H") {
@@ -126,7 +126,7 @@ test "a line stays until a person makes a move in that tab" with Coin = RiggedCo
   way = each(Way.all)
   tab = open_save(damaged_before(way))
   other = open_tab("/")
-  before = saved_move_count(tab)
+  before = saved_moves(tab).size
   if way == :card { tab.click("Change, 1 left for Ann") }
   expect notices(tab) == left_out
   match way {
@@ -136,7 +136,7 @@ test "a line stays until a person makes a move in that tab" with Coin = RiggedCo
   }
 
   settle()
-  expect saved_move_count(tab) == before + 1
+  expect saved_moves(tab).size == before + 1
   expect notices(tab) == if way is :rivals_pick | :rivals_card { left_out } else { "" }
   expect notices(other) == left_out
 }
@@ -196,25 +196,30 @@ test "a toss that another tab's card overtook is explained, in the tab that flip
 // What another tab can save while this one's penny is in the air.
 type Meanwhile = nothing | card | toss | winning_toss | new_match
 
-test "every toss is either counted or explained, and never both" with Coin = RiggedCoin("H") {
-  set_time_limit(120s)
-  (meanwhile, is_heard) = (each(Meanwhile.all), each(true, false))
-  before: List<Move> = [:toss(:tails), :toss(:heads)]
-  theirs = match meanwhile {
-    :nothing => save_with(before)
-    :card => save_with(before + [Move.card(Play { by: 1, target: 0, how: :change(0) })])
-    :toss => save_with(before + [Move.toss(:tails)])
-    :winning_toss => save_with(before + [Move.toss(:heads), :toss(:tails)])
-    :new_match => json.encode(Score { players: two_friends })
+test "in every round, a toss counts just if nothing overtook it, and is explained if not"
+    with Coin = RiggedCoin(each("H", "T")) {
+  set_time_limit(240s)
+  (earlier, meanwhile, is_heard) = (each(0..=4), each(Meanwhile.all), each(true, false))
+  var game = Game(two_friends), before = List<Move>()
+  for _ in 0..earlier { before += run_round(edit game, "HHH HHT", "HHH") }
+  before += run_round(edit game, "HHH HHT", "TH")
+  moves: List<Move> = match meanwhile {
+    :nothing => before
+    :card => before + [Move.card(Play { by: 1, target: 0, how: :change(0) })]
+    :toss => before + [Move.toss(:tails)]
+    :winning_toss => before + [Move.toss(:heads), :toss(:tails)]
+    :new_match => []
   }
 
-  tab = open_save(save_with(before))
+  tab = open_save(json.encode(Score { players: two_friends, moves: before }))
   tab.click("Flip the penny")
-  tab.store(:local, "match", theirs, is_heard: is_heard)
+  tab.store(:local, "match", json.encode(Score { players: two_friends, moves }), is_heard: is_heard)
   settle()
-  is_counted = tab.stored(:local, "match") != theirs
-  expect is_counted == (meanwhile == :nothing)
-  expect notices(tab) == if is_counted { "" } else { lost_toss }
+  if meanwhile == :nothing {
+    expect saved_moves(tab) == moves + [Move.toss(Coin.falls[0])] and notices(tab) == ""
+  } else {
+    expect saved_moves(tab) == moves and notices(tab) == lost_toss
+  }
 }
 
 test "a lost toss's line outlasts a rival's card, and goes at the next flip"
