@@ -1,23 +1,28 @@
 import json
 import test_tabs { css, open_tab }
 import ./page_helpers { RiggedCoin, Way, flip, open_match, read, ready_for, settle, two_friends }
+import ./pattern { spell }
 
 with test_tabs
 
-test "in every round, each flip is one toss of the coin" with Coin = RiggedCoin("THHT") {
+test "in every round, each flip is one toss of the coin"
+    with Coin = RiggedCoin(each("THHT", "HTTHTTTHTHHT")) {
   set_time_limit(120s)
   earlier = each(0..=4)
   tab = open_match(two_friends, List.filled(earlier, ("HHH HHT", "HHH")) + [("HHH HHT", "")])
-  for count, shown in ["T", "T | H", "T | H | H", "T | H | H | T"] {
+  falls = copy Coin.falls
+  for count in 1..=falls.size {
     flip(tab)
-    expect read(tab, ".flips li") == shown and Coin.toss.calls.size == count + 1
+    expect tab.texts(css(".flips li")).join("") == spell(falls[..count])
+    expect Coin.toss.calls.size == count
   }
 
-  expect read(tab, ".purse") == "{36 * earlier}d | 48d"
+  expect read(tab, ".purse") == "{36 * earlier}d | {12 * falls.size}d"
 }
 
+// Every pattern of five comes up among these sides, so each race ends whatever cards are played.
 test "through a match with rivals and cards, the flips are just the coin's tosses, in order"
-    with Coin = RiggedCoin("HHHHTHTTTTHHTHHHTTHTHTT") {
+    with Coin = RiggedCoin("HHHHHTHHHTTHHTHTHHTTTHTHTTHTTTTT") {
   set_time_limit(120s)
   tab = open_match([:person("You"), :rival(:mabel), :rival(:wren)], [])
   settle()
