@@ -9,12 +9,6 @@ It's a web page of HTML and SVG, written in Stet. Stet's pages are experimental,
     stet prove          # proves the claims
     stet release        # writes the site to site/dist
 
-## Open questions for the owner
-
-The brief is silent on these. Each says what the page does now, and then the alternative.
-
-- **Should every branch take the keyboard's focus?** Only those that can be followed do. So the tooltip with all of a branch's chances needs a mouse on a winning branch, and once a race is over. Reaching them all would add up to 31 stops for Tab.
-
 ## Playing
 
 The page opens on a match against two rivals. Pick a pattern, draft it, and flip. To play a card, click it and then a symbol: under each is the chance that you'd have, and pointing at one redraws the diagram. Click a branch of the diagram to look further ahead. **New match** seats two to four players, who may be friends at one screen or the computer's three rivals. The match is kept in the browser, so it outlasts a reload.
@@ -42,10 +36,11 @@ Where the brief is silent, the page decides:
 - In a draft, the chances leave out anyone who has yet to pick, and are marked "so far". None is shown until there are two patterns.
 - A rival plays their best card just when it leaves them better off, and the exact chance that it adds, times the pot, is at least their price. That's 6d for Mabel, 12d for Wren and 24d for the Colonel, and in the last round 1d for Mabel, 3d for Wren and 6d for the Colonel. A card that's worth exactly the price is played, and one that's worth any less is kept.
 - Mabel drafts at random. Wren and the Colonel draft by the odds against the patterns already taken. When they pick first, at a table of any size, they take a pattern that keeps the best chance against its strongest single reply. That's HTH, HTT, THH or THT, which keep 1 in 3, and each is as likely as the others.
-- A reversal is the distance from a player's chance at some point in a race to the share that they ended with. Each race's biggest is found, and up to three are shown, the biggest first, with the fatter pot first among equals, and then the earlier round. A race in which nobody's chance ever differed from their final share has none, and if no race has one, the finale says that no fortune turned. They're measured in exact fractions. Of equal swings in one race, the latest comeback is told, if there is one. A reversal's turning point is the card or flip that did the most to bring it about, and of several it's the first card, or else the first flip.
+- A reversal is the distance from a player's chance at some point in a race to the share that they ended with. Each race's biggest is found, and up to three are shown, the biggest first, with the fatter pot first among equals, and then the earlier round. A race in which nobody's chance ever differed from their final share has none, and if no race has one, the finale says that no fortune turned. Reversals are measured in exact fractions. Of equal swings in one race, the latest comeback is told, if there is one. A reversal's turning point is the card or flip that did the most to bring it about, and of several it's the first card, or else the first flip.
 - A saved match opens where it was left, whatever was drafted in it. If it can't be read, the page says so in a line and opens a new match, though a tab that's already open keeps the one that it had. A saved move that the rules refuse is skipped, and a line says that part was left out. That move stays in the save, so the line is back whenever that match is opened.
 - A line about a save or a toss stays in sight, and is announced to a screen reader. It goes when a person next drafts, flips, plays a card, goes on to the next round or starts a match in that tab. A rival's move doesn't clear it, and nor does another tab's.
 - New match warns that it replaces the match on the table, and has no undo.
+- Only the branches that can be followed take the keyboard's focus. So the tooltip with all of a branch's chances needs a mouse on a winning branch, and once a race is over.
 
 ## What's proved
 
@@ -61,7 +56,7 @@ These hold for every input, for calls that return. None says that a call can't p
 - **The diagram's branches** (branches.stet). Each has those same chances after its flips, rounded down to millionths, and names just its winners. It forks into heads and tails just when nobody has won on it and there's room. Laying them out is only tested.
 - **Rivals' cards** (rivals.stet). A rival chooses a card just when some play that the match allows them is worth their price, by the exact fractions and the figures above. It leaves them better off, and no other allowed play gives them a better chance. The match accepts it, and it gives the chance that they expected. Rivals are asked in the order above, and in a race they have no move to make only when none of them has such a card.
 - **The penny waits** (score.stet). While a rival has a card to play, no other move is added to the match. Otherwise just the moves that the rules allow are added. A save that's edited by hand is replayed without this check. That the page holds its controls meanwhile, and goes on to play the card, is only tested.
-- **Two tabs** (score.stet). A move is never added to a match that differs from the one it was chosen in. That the page remembers the right one, while a penny spins or a rival thinks, is only tested. A toss is overtaken in every round.
+- **Two tabs** (score.stet). A move is never added to a match that differs from the one it was chosen in. That the page remembers the right one, while a penny spins or a rival thinks, is only tested, and for a toss that's tried in every round.
 - **Rivals' drafting** (rivals.stet). A rival picks just on their turn, and the match accepts the pick. Wren and the Colonel take a free pattern with the best chance against those already taken. When they pick first, no single reply holds their pattern below 1 in 3 in a race between the two. Mabel takes whichever free one a given number points to. It's only tested that a pick's chance is worked out from the right patterns, that the four first picks are equally likely, and that the page gives rivals a random number.
 - **The toss** (app.stet). Every toss that the page adds to the match is a side that the coin gave. This rests on Stet's experimental model of a page. It's only tested that the coin is tossed just once for each flip, which is counted in every round, and that the penny is seen to land on that side.
 - **Reversals** (fortunes.stet, reversals.stet). A race's timeline has the patterns and chances of each of its moments. No swing in it is bigger than the one that's picked, and of equals that's the latest comeback, if there is one. Up to three are shown, from different races, in order of size, then pot, then round. None is a reversal of nothing, and a race is left out only if it was level throughout, or three others outrank it. The turning point is the step that did the most in the reversal's direction, and of several the first card, or else the first flip.
