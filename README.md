@@ -42,6 +42,28 @@ Where the brief is silent, the page decides:
 - New match warns that it replaces the match on the table, and has no undo.
 - Only the branches that can be followed take the keyboard's focus. So the tooltip with all of a branch's chances needs a mouse on a winning branch, and once a race is over.
 
+### Replays
+
+- Any finished race can be replayed, from the table or the finale. Its moments are the start, and just after each flip and card. A replay opens at the start, or, from a reversal, just after its turning point.
+- The buttons or ← and → step, Home and End jump, and Escape closes. Stepping past either end does nothing.
+- **A replay shows each moment exactly as it stood, and never changes the match or its save.** Its chart has the whole race, with the moment marked, and its list of cards has those played by then.
+- Meanwhile rivals still move, a spinning penny lands, and a line about a save or a toss stays in sight. Opening a replay puts back a card that was taken up.
+- A reload closes it, and so does a new match in any tab. Another tab's moves don't. A tab that slept through the start of a new match knows it by its players or moves being different.
+
+### What a card is worth
+
+- A card's worth is the exact chance that it adds, times the pot at that moment. It's shown rounded down to pence, or as "<1d", wherever a held card would help. A rival's lane gives their price for that round.
+- **In a replay, a person's best card is named just when they could then have played one that helped, and none that they could have played was worth more.** Nobody could while a rival had a card to play. That goes by the rivals' rules above, even in a match that was saved under older ones.
+- Among equal cards, Change comes first, then the earlier target seat, then the earlier symbol, or heads.
+- In a running race, "certain" and "no chance" add "barring cards" while anyone holds one, even if they can't play it until after the next flip, or are trying it out.
+
+### The reckoning
+
+- A player's stake at a moment is their chance times that race's final pot, rounded down. The spare pence go one each to the largest remainders, the earlier seat first among equals.
+- **Even share** is the pot divided by the number of players. **Draft** is the stake at the start, less that. **Own cards**, **Others' cards** and **Luck** are the changes in the stake at the player's own cards, at other players' cards, and at flips.
+- **A player's five figures add up to exactly what they won. Across the players, Draft adds up to 0d, as does Luck, and as do the two card columns together.**
+- A replay shows its whole race's reckoning at every moment. The finale shows the five races' sum, and names the luckiest player, or all who tie. If everyone's luck is 0d, it says that the penny favored nobody.
+
 ## What's proved
 
 These hold for every input, for calls that return. None says that a call can't panic, or what a view draws. Nor do they say that the page asks about the right race, as when it tries out a card or a pick.
