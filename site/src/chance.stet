@@ -27,6 +27,8 @@ pub fn Chance.distance(self, other: Chance) -> Chance {
   Chance { part: (@part * other.whole - other.part * @whole).abs(), whole: @whole * other.whole }
 }
 
+pub fn Chance.is_decided(self) -> Bool { @part == 0 or @part == @whole }
+
 // The fraction in its lowest terms, as in "3 in 4".
 pub fn Chance.in_words(self) -> Text {
   if @part == 0 { return "no chance" }

@@ -230,6 +230,11 @@ pub fn Game.can_a_person_play(self) -> Bool {
   @seats().any(seat => @players[seat] is :person(_) and Card.all.any(card => @can_play(seat, card)))
 }
 
+// Whether a race is being run, and somebody still holds a card.
+pub fn Game.has_cards_to_come(self) -> Bool {
+  @stage is :racing(_) and @hands.any(hand => Card.all.any(card => hand.count(card) > 0))
+}
+
 // The race that's being run, or the one that has just ended.
 pub fn Game.race(self) -> Race? {
   match @stage {

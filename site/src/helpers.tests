@@ -1,7 +1,7 @@
 // Shorthand for writing positions in tests.
 import ./game { Game, Move }
-import ./pattern { Pattern, Side }
-import ./race { Field, Race }
+import ./pattern { Edit, Pattern, Side }
+import ./race { Field, Play, Race }
 
 pub fn sides(letters: Str) -> List<Side> {
   letters.bytes.map(letter => if letter == 'H' { Side.heads } else { Side.tails })
@@ -20,14 +20,24 @@ pub fn race_of(patterns: Str, flips: Str) -> Race {
   race
 }
 
-// Adds a draft of these patterns, which are in seat order, and then these flips.
-pub fn run_round(edit game: Game, patterns: Str, flips: Str) -> List<Move> {
+// Reads flips and cards, as in "TH 0>1:2 H 1>0+T". There the first seat changes the second's last
+// symbol, and later the second adds tails to the first's pattern.
+fn moves_of(story: Str) -> List<Move> {
+  story.words().list().flat_map(word => {
+    [by, '>', target, kind, place] = word.bytes else return sides(word).map(side => Move.toss(side))
+    how = if kind == '+' { Edit.lengthen(sides(word)[4]) } else { :change(place - '0') }
+    [Move.card(Play { by: by - '0', target: target - '0', how })]
+  })
+}
+
+// Adds a draft of these patterns, which are in seat order, and then these flips and cards.
+pub fn run_round(edit game: Game, patterns: Str, story: Str) -> List<Move> {
   var moves = List<Move>()
   if game.make(:next_round) { moves.push(:next_round) }
   :drafting(draft) = copy game.stage else panic("the last race isn't over")
   field = field_of(patterns)
   round = draft.order.map(seat => Move.pick(seat, field[seat]))
-    + sides(flips).map(side => Move.toss(side))
+    + moves_of(story)
   for move in round {
     if not game.make(move) { panic("a move was refused") }
   }

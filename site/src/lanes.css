@@ -4,7 +4,7 @@
   --symbol: 2.1rem;
   position: relative;
   display: grid;
-  grid-template: "who pattern cards odds" / 6.5rem 1fr auto 4.5rem;
+  grid-template: "who pattern cards odds" / 6.5rem 1fr auto 4.75rem;
   align-items: center;
   gap: 0 0.6rem;
   min-height: 5.75rem;
@@ -25,14 +25,14 @@
 
 .who { grid-area: who; display: grid; }
 .name { overflow: hidden; color: var(--seat); font: 700 1.1rem / 1.3 var(--font-heading); text-overflow: ellipsis; white-space: nowrap; }
-.purse, .fraction { color: var(--muted-foreground); font-size: 0.85rem; }
+.purse, .fraction, .caveat { color: var(--muted-foreground); font-size: 0.85rem; }
 
 .pattern { grid-area: pattern; display: flex; gap: 0.5rem; }
 .blank { width: var(--symbol); height: var(--symbol); border: 2px dashed var(--line); border-radius: 50%; }
 
 .odds { grid-area: odds; display: grid; justify-items: end; white-space: nowrap; }
 .percent { color: var(--seat); font: 700 1.6rem / 1.1 var(--font-heading); }
-.fraction { font-size: 0.75rem; }
+.fraction, .caveat { font-size: 0.75rem; line-height: 1.25; }
 .bar { position: absolute; bottom: 0; left: 0; height: 4px; background: var(--seat); transition: width 450ms ease; }
 
 @media (max-width: 600px) {
@@ -43,8 +43,10 @@
     padding: 0.5rem 0.75rem 0.7rem;
   }
 
-  .who, .odds { display: flex; align-items: baseline; gap: 0.5rem; min-width: 0; }
-  .odds { flex-direction: row-reverse; }
-  .percent { font-size: 1.3rem; }
+  .who { display: flex; align-items: baseline; gap: 0.5rem; min-width: 0; }
+  .odds { justify-content: end; align-items: center; column-gap: 0.5rem; }
+  .percent { grid-area: 1 / 2 / 3; font-size: 1.3rem; }
+  .fraction, .caveat { line-height: 0.95; }
+  .fraction:last-child { grid-row: 1 / 3; }
   .pattern { align-self: start; gap: 0.4rem; }
 }

@@ -65,6 +65,9 @@ view Lane(seat: Int, runner: Runner?) {
         <span class="fraction">
           if intent.is_provisional { "so far" } else { {@result else chance.in_words()} }
         </span>
+        if chance.is_decided() and session.game.has_cards_to_come() {
+          <span class="caveat">"barring cards"</span>
+        }
       </div>
       <div class="bar" style.width="{F64(chance.millionths()) / 10_000.0}%"></div>
     }

@@ -104,3 +104,18 @@ test "all through a draft, a chance is against somebody, and says if it leaves a
     tab.click("Draft {letters}")
   }
 }
+
+test "a sure thing is only sure barring cards, until the last is played" with test_tabs {
+  for (story, fractions, caveats) in [
+    ("H", "1 in 4 | 3 in 4", ""),
+    ("TH", "no chance | certain", "barring cards | barring cards"),
+    ("THH", "lost | won 36d", ""),
+    ("T 0>1:2 1>1:2 T 1>0+H", "no chance | certain", "barring cards | barring cards"),
+    ("T 0>1+H 1>0+H", "no chance | certain", "barring cards | barring cards"),
+    ("T 0>1:2 1>1:2 T 1>0+H 0>1+H", "no chance | certain", ""),
+  ] {
+    tab = open_match(two_friends, [("HHH THH", story)])
+    expect read(tab, ".fraction") == fractions and read(tab, ".caveat") == caveats
+    tab.close()
+  }
+}
