@@ -155,3 +155,8 @@ test "the story and the bars follow a card that backfires" {
   expect read(tab, ".story li b") == "43% → 20%"
   expect tab.attribute(css(".lane.seat-1 .bar"), "style") is some(style) and style.contains("80%")
 }
+
+test "the story says that each change of chance is the card's player's, and not its target's" {
+  tab = open_match([:person("You"), :person("Bo")], [("HHH THH", "TH 0>1:2 1>0:0")])
+  expect read(tab, ".story li p") == "Bo's chance 67% → 50% | your chance 0% → 33%"
+}

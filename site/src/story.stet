@@ -20,9 +20,13 @@ pub view Story(race: Race) {
       for i in reverse 1..@beats.size {
         beat = @beats[i]
         if beat.event is some(:card(play)) {
+          (before, after) = (@beats[i - 1].chances[play.by], beat.chances[play.by])
           <li class="seat-{play.by}">
             <span>{words.deed(session.game.players, play, beat.field)}</span>
-            <b>"{@beats[i - 1].chances[play.by].percent()} → {beat.chances[play.by].percent()}"</b>
+            <p>
+              "{words.possessive(session.game.players[play.by])} chance "
+              <b>"{before.percent()} → {after.percent()}"</b>
+            </p>
           </li>
         }
       }

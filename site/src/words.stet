@@ -69,7 +69,7 @@ pub fn card_advice(player: Player, card: Card) -> Text {
   "Pick {place}. Under each is what {possessive(player)} chance would become."
 }
 
-fn possessive(player: Player) -> Text {
+pub fn possessive(player: Player) -> Text {
   if player == :person("You") { "your" } else { "{player.title()}'s" }
 }
 
