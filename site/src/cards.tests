@@ -1,6 +1,7 @@
 import test_tabs { css, role }
 import ./coin { Coin }
 import ./page_helpers { RiggedCoin, flip, open_match, read, settle, two_friends }
+import ./players { Player }
 
 with test_tabs
 
@@ -159,4 +160,16 @@ test "the story and the bars follow a card that backfires" {
 test "the story says that each change of chance is the card's player's, and not its target's" {
   tab = open_match([:person("You"), :person("Bo")], [("HHH THH", "TH 0>1:2 1>0:0")])
   expect read(tab, ".story li p") == "Bo's chance 67% → 50% | your chance 0% → 33%"
+}
+
+test "no seat's line is a hairline, and none hides another" {
+  seat_count = each(2..=4)
+  players = ["Ann", "Bo", "Cy", "Di"][..seat_count].map(name => Player.person(name))
+  tab = open_match(players, [("HHH TTT HHT TTH".first_bytes(4 * seat_count), "HT")])
+  widths = List.filled_by(seat_count, seat => {
+    tab.attribute(css(".line.seat-{seat}"), "stroke-width")?.to_float() else panic("no width")
+  })
+
+  expect widths.all(width => width >= 3.0)
+  for seat in 1..seat_count { expect widths[seat - 1] >= widths[seat] + 1.5 }
 }

@@ -14,6 +14,10 @@ const fewest_steps = 8
 // Tosses that are closer together than this are too crowded to label.
 const label_width = 11.0
 
+// Each line is thinner than the one beneath it, so that equal chances all show.
+const top_line_width = 3.0
+const line_width_step = 1.75
+
 // `featured` is a seat to pick out, and the beat from which to do so.
 pub view Chart(beats: [Beat], width: F64, label: Str, featured: (Int, Int)? = none) {
   live steps = max(beats.size - 1, if featured is none { fewest_steps } else { 1 })
@@ -29,12 +33,14 @@ pub view Chart(beats: [Beat], width: F64, label: Str, featured: (Int, Int)? = no
       <Tick beat={beat} x={x_of(i, @step)} has_room={@step > label_width}/>
     }
     for seat, chance in beats[beats.size - 1].chances key seat {
-      <g class="line seat-{seat}" class.faint={featured is not none}>
+      lines_above = F64(beats[0].chances.size - 1 - seat)
+      thickness = top_line_width + lines_above * line_width_step
+      <g class="line seat-{seat}" class.faint={featured is not none} stroke-width={thickness}>
         <polyline points={points(beats, seat, 0, @step)}/>
         <circle
           cx={x_of(beats.size - 1, @step)}
           cy={y_of(chance.millionths())}
-          r={5.5 - F64(seat) * 0.9}
+          r={thickness / 2.0 + 3.0}
         />
       </g>
     }
