@@ -47,7 +47,7 @@ h2, h3 { font-family: var(--font-heading); letter-spacing: 0; }
 h1 { margin: 0 1rem 0 0; color: var(--heads); font-size: 1.7rem; font-style: italic; }
 .round { margin: 0 auto 0 0; color: var(--muted-foreground); }
 
-.board { display: grid; grid-template-columns: minmax(36.5rem, 5fr) minmax(0, 6fr); align-items: start; gap: 1.5rem; }
+.board { display: grid; grid-template-columns: minmax(38rem, 5fr) minmax(0, 6fr); align-items: start; gap: 1.5rem; }
 .side { display: grid; grid-template-columns: minmax(0, 1fr); gap: 0.9rem; }
 .panel { margin: 0; padding: 0.75rem 1rem 1rem; border-radius: var(--radius); background: var(--panel); }
 

@@ -4,7 +4,7 @@
   --symbol: 2.1rem;
   position: relative;
   display: grid;
-  grid-template: "who pattern cards odds" / 6.5rem 1fr auto 4.75rem;
+  grid-template: "who pattern cards odds" / minmax(0, 8rem) 1fr auto 4.75rem;
   align-items: center;
   gap: 0 0.6rem;
   min-height: 5.75rem;

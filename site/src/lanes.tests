@@ -119,3 +119,14 @@ test "a sure thing is only sure barring cards, until the last is played" with te
     tab.close()
   }
 }
+
+test "Bartholomews fits his lane on a wide screen, beside the longest pattern" with test_tabs {
+  players: Players = [:person("Bartholomews"), :person("Bo"), :person("Cy")]
+  tab = open_match(players, [("HHH TTT HHT", "T 1>0+H")])
+  tab.click("Lengthen, 1 left for Cy")
+  for width in [700, 1110, 1280, 1920] {
+    tab.resize(width, 800)
+    expect not tab.overflows_horizontally(css(".lane.seat-0 .name"))
+    expect not tab.overflows_horizontally(css(".lane.seat-0"))
+  }
+}
