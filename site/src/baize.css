@@ -35,8 +35,23 @@ p { margin: 0; color: var(--muted-foreground); }
 .taken :global(.symbols) { opacity: 0.45; }
 .taken .note { color: var(--seat); font-weight: 400; }
 
-.flips { --symbol: 1.9rem; min-height: 3.4rem; align-content: center; padding: 0.6rem 0.9rem; border-radius: var(--radius); box-shadow: inset 0 0 0 1px var(--line); }
-ol { display: flex; flex-wrap: wrap; gap: 0.55rem; margin: 0; padding: 0; list-style: none; }
+.flips { --symbol: 1.9rem; min-height: 3.4rem; align-content: center; padding: 0.15rem 0.45rem; border-radius: var(--radius); box-shadow: inset 0 0 0 1px var(--line); }
+.flips > * { padding: 0.45rem; }
+
+/* Two rows show, and the earlier ones scroll. */
+ol {
+  display: flex;
+  flex-wrap: wrap;
+  gap: 0.55rem;
+  box-sizing: content-box;
+  max-height: calc(2 * var(--symbol) + 0.55rem);
+  margin: 0;
+  overflow: hidden auto;
+  scrollbar-color: var(--muted-foreground) transparent;
+  scrollbar-width: thin;
+  list-style: none;
+}
+
 li { display: flex; margin: 0; animation: swell 350ms; }
 
 @keyframes swell { from { transform: scale(1.4); } }

@@ -97,11 +97,14 @@ view Flips(race: Race) {
   live first_lit = race.flips.size - (@winner.map(seat => race.field[seat].size) else 0)
 
   <div class="flips seat-{@winner else 0}">
-    if race.flips.is_empty() { <p>"The flips will line up here."</p> }
-    <ol aria-label="Flips so far">
-      for at, side in race.flips key at {
-        <li><Symbol side={side} is_lit={at >= @first_lit}/></li>
-      }
-    </ol>
+    if race.flips.is_empty() {
+      <p>"The flips will line up here."</p>
+    } else {
+      <ol aria-label="Flips so far" tabindex="0" follow={race.flips.size}>
+        for at, side in race.flips key at {
+          <li><Symbol side={side} is_lit={at >= @first_lit}/></li>
+        }
+      </ol>
+    }
   </div>
 }
