@@ -1,4 +1,5 @@
-.hand { grid-area: cards; display: flex; justify-content: end; gap: 0.4rem; }
+.hand { grid-area: cards; display: grid; grid-template-columns: auto auto; justify-content: end; gap: 0.1rem 0.4rem; }
+.price { grid-column: 1 / -1; color: var(--muted-foreground); font-size: 0.75rem; line-height: 1.1; text-align: center; white-space: nowrap; }
 
 .pile {
   display: grid;
@@ -28,11 +29,13 @@
 .target { position: relative; display: flex; flex: none; padding: 0; border-radius: 50%; transition: scale 120ms; }
 .target:hover { scale: 1.12; }
 .extra :global(.symbol) { outline: 2px dashed var(--muted-foreground); opacity: 0.8; }
-.gain { position: absolute; top: calc(100% + 4px); left: 50%; translate: -50%; padding: 0 3px; border-radius: 4px; color: var(--muted-foreground); font-size: 0.75rem; line-height: 1.2; white-space: nowrap; }
+.effect { position: absolute; top: calc(100% + 4px); left: 50%; translate: -50%; display: grid; justify-items: center; font-size: 0.75rem; line-height: 1.2; white-space: nowrap; }
+.gain { padding: 0 3px; border-radius: 4px; color: var(--muted-foreground); }
+.worth { color: var(--seat); font-size: 0.7rem; }
 .better .gain { background: var(--seat); color: var(--panel); font-weight: 700; }
 
 @media (max-width: 600px) {
-  .hand { gap: 0.3rem; }
+  .hand { align-self: start; column-gap: 0.3rem; }
   .pile { grid-template-columns: auto auto; gap: 2px 3px; align-items: center; width: 3.3rem; height: 2.75rem; font-size: 0.9rem; }
   .title { grid-column: 1 / -1; }
 }

@@ -7,13 +7,19 @@ import ./pattern { Side }
 import ./penny { Symbol }
 import ./progress { progress }
 import ./race { Play, Race }
-import ./rivals { chance_after }
+import ./rivals { chance_after, price_in }
 import ./session
 import ./words
+import ./worth { worth }
 
 pub view Cards(seat: Int) {
   <div class="hand">
     for card in Card.all { <Pile seat={seat} card={card}/> }
+    if session.game.players[seat] is :rival(rival) {
+      <span class="price">
+        "Price: {words.pence(price_in(session.game.round(), rival))} a card"
+      </span>
+    }
   </div>
 }
 
@@ -75,11 +81,13 @@ view Target(race: Race, play: Play, children: view()) {
   live now = odds.chances(race)[play.by]
 
   if chance_after(race, play) is some(chance) and race.field_after(play) is some(field) {
+    gained = worth(@now, chance, race.pot()).map(words.worth)
     <button
       class="plain target"
       class.extra={play.how is :lengthen(_)}
-      class.better={chance.exceeds(@now)}
+      class.better={gained is not none}
       aria-label="{words.offer(session.game.players, play, field)}, for {chance.percent()}"
+      aria-description={gained.map(pence => "Worth {pence}")}
       on.click={intent.play(play)}
       on.pointerenter={intent.point_at(play)}
       on.pointerleave={intent.point_at(none)}
@@ -87,7 +95,10 @@ view Target(race: Race, play: Play, children: view()) {
       on.blur={intent.point_at(none)}
     >
       children()
-      <span class="gain seat-{play.by}">{chance.percent()}</span>
+      <span class="effect seat-{play.by}">
+        <span class="gain">{chance.percent()}</span>
+        if gained is some(pence) { <span class="worth">{pence}</span> }
+      </span>
     </button>
   }
 }

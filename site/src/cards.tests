@@ -173,3 +173,26 @@ test "no seat's line is a hairline, and none hides another" {
   expect widths.all(width => width >= 3.0)
   for seat in 1..seat_count { expect widths[seat - 1] >= widths[seat] + 1.5 }
 }
+
+test "a card's worth is under just the symbols where it would help" {
+  tab = open_match(two_friends, [("HHH THH", "TH")])
+  tab.click(anns_change)
+  expect read(tab, ".lane.seat-0 .effect span") == "50% | 12d | 33% | 8d | 0%"
+  expect read(tab, ".lane.seat-1 .effect span") == "50% | 12d | 40% | 9d | 33% | 8d"
+  expect tab.attribute("Make Bo's pattern TTH, for 40%", "aria-description") == "Worth 9d"
+}
+
+test "a card that helps by less than a penny says so" {
+  tab = open_match(two_friends, [("HHH HTT", "T")])
+  tab.click(anns_change)
+  expect read(tab, ".lane.seat-1 .target:first-child .effect span") == "43% | <1d"
+}
+
+test "each rival's lane gives their price, which drops for the last round" {
+  players = [Player.person("Ann"), :rival(:mabel), :rival(:wren), :rival(:colonel)]
+  tab = open_match(players, List.filled(4, ("HHH TTT HHT TTH", "HHH")))
+  expect read(tab, ".price") == "Price: 6d a card | Price: 12d a card | Price: 24d a card"
+  tab.click("Next round")
+  expect read(tab, ".price") == "Price: 1d a card | Price: 3d a card | Price: 6d a card"
+  expect read(tab, ".lane.seat-0 .price") == ""
+}

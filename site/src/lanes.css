@@ -27,7 +27,8 @@
 .name { overflow: hidden; color: var(--seat); font: 700 1.1rem / 1.3 var(--font-heading); text-overflow: ellipsis; white-space: nowrap; }
 .purse, .fraction, .caveat { color: var(--muted-foreground); font-size: 0.85rem; }
 
-.pattern { grid-area: pattern; display: flex; gap: 0.5rem; }
+/* The room beneath a pattern is for what a held card would do. */
+.pattern { grid-area: pattern; display: flex; gap: 0.5rem; margin-bottom: 1.4rem; }
 .blank { width: var(--symbol); height: var(--symbol); border: 2px dashed var(--line); border-radius: 50%; }
 
 .odds { grid-area: odds; display: grid; justify-items: end; white-space: nowrap; }
@@ -48,5 +49,5 @@
   .percent { grid-area: 1 / 2 / 3; font-size: 1.3rem; }
   .fraction, .caveat { line-height: 0.95; }
   .fraction:last-child { grid-row: 1 / 3; }
-  .pattern { align-self: start; gap: 0.4rem; }
+  .pattern { align-self: start; gap: 0.4rem; margin-bottom: 1.8rem; }
 }

@@ -129,6 +129,13 @@ spec fn listed_price(rival: Rival, round: Int) -> Int {
   }
 }
 
+// There's nothing to save a card for after the last round, so it's cheaper then.
+pub fn price_in(round: Int, rival: Rival) -> Int {
+  claim result == listed_price(rival, round)
+
+  if round == round_count { rival.price / 4 } else { rival.price }
+}
+
 // (after - now) * pot >= price, multiplied through by both denominators.
 spec fn pays(now: Chance, after: Chance, pot: Int, price: Int) -> Bool {
   (after.part * now.whole - now.part * after.whole) * pot >= price * now.whole * after.whole
@@ -164,11 +171,8 @@ pub fn choose_card(game: Game, seat: Int, rival: Rival) -> Play? {
   claim if result is some(chosen) { chosen.by == seat and game.allows(:card(chosen)) }
 
   :racing(race) = game.stage else return none
-
-  // There's nothing to save a card for after the last round.
-  price = if game.round() == round_count { rival.price / 4 } else { rival.price }
   now = chances(race)[seat]
-  worthwhile(options(game, race, seat), now, race.pot(), price)?.play
+  worthwhile(options(game, race, seat), now, race.pot(), price_in(game.round(), rival))?.play
 }
 
 // The first picks that keep the best chance against their strongest single reply.

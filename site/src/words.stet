@@ -11,6 +11,11 @@ import ./race { Field, Play, Race }
 // Old pence were written with a d.
 pub fn pence(amount: Int) -> Text { "{amount.with_commas()}d" }
 
+// What a card that helps is worth.
+pub fn worth(amount: Int) -> Text {
+  if amount == 0 { "<1d" } else { pence(amount) }
+}
+
 // Joins words as in "Ann, Bo and Cy".
 pub fn listed(words: [Text]) -> Text {
   if words.size < 2 { return words.join("") }
@@ -66,7 +71,7 @@ pub fn advice(game: Game, is_busy: Bool) -> Text {
 
 pub fn card_advice(player: Player, card: Card) -> Text {
   place = if card == :change { "a symbol to change" } else { "a symbol to add" }
-  "Pick {place}. Under each is what {possessive(player)} chance would become."
+  "Pick {place}. Under each is {possessive(player)} new chance, and what any gain is worth."
 }
 
 pub fn possessive(player: Player) -> Text {
