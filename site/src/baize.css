@@ -36,20 +36,17 @@ p { margin: 0; color: var(--muted-foreground); }
 .taken .note { color: var(--seat); font-weight: 400; }
 
 .flips { --symbol: 1.9rem; min-height: 3.4rem; align-content: center; padding: 0.15rem 0.45rem; border-radius: var(--radius); box-shadow: inset 0 0 0 1px var(--line); }
-.flips > * { padding: 0.45rem; }
+.flips p { padding: 0.45rem; }
+ol { display: flex; flex-wrap: wrap; gap: 0.55rem; margin: 0; padding: 0.45rem; list-style: none; }
 
-/* Two rows show, and the earlier ones scroll. */
-ol {
+/* The last two rows show, and the earlier ones scroll. */
+#strip {
   display: flex;
-  flex-wrap: wrap;
-  gap: 0.55rem;
-  box-sizing: content-box;
-  max-height: calc(2 * var(--symbol) + 0.55rem);
-  margin: 0;
+  flex-direction: column-reverse;
+  max-height: calc(2 * (var(--symbol) + 0.45rem) + 0.55rem);
   overflow: hidden auto;
   scrollbar-color: var(--muted-foreground) transparent;
   scrollbar-width: thin;
-  list-style: none;
 }
 
 li { display: flex; margin: 0; animation: swell 350ms; }

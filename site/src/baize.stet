@@ -96,15 +96,24 @@ view Flips(race: Race) {
   live winner = race.winners().max_by(seat => race.field[seat].size)
   live first_lit = race.flips.size - (@winner.map(seat => race.field[seat].size) else 0)
 
+  // The strip scrolls from its end, so this brings the latest flip back into sight.
+  task show_latest {
+    restart on race.flips.size
+
+    Window.scroll("strip", 0, 0)
+  }
+
   <div class="flips seat-{@winner else 0}">
     if race.flips.is_empty() {
       <p>"The flips will line up here."</p>
     } else {
-      <ol aria-label="Flips so far" tabindex="0" follow={race.flips.size}>
-        for at, side in race.flips key at {
-          <li><Symbol side={side} is_lit={at >= @first_lit}/></li>
-        }
-      </ol>
+      <div id="strip" role="group" aria-label="Flips so far" tabindex="0">
+        <ol>
+          for at, side in race.flips key at {
+            <li><Symbol side={side} is_lit={at >= @first_lit}/></li>
+          }
+        </ol>
+      </div>
     }
   </div>
 }

@@ -4,7 +4,7 @@ import ./page_helpers { RiggedCoin, flip, open_match, two_friends }
 
 // The positions of the flips that are wholly in sight, and how many rows they're in.
 fn in_sight(tab: BrowserTab) -> (List<Int>, Int) {
-  strip = tab.bounding_box(css(".flips ol"))
+  strip = tab.bounding_box(css("#strip"))
   var seen = List<Int>(), rows = Set<Text>()
   for at, box in tab.bounding_boxes(css(".flips li")) {
     if box.y < strip.y or box.y + box.height > strip.y + strip.height { continue }
@@ -21,7 +21,7 @@ test "the strip of flips stops at two rows, with the latest in sight and the fir
   tab = open_match(two_friends, [("HHH TTT", "HT".repeat(40))])
   tab.resize(each(340, 1280), 800)
   expect becomes_true(2s, () => in_sight(tab).0.has(79)) and in_sight(tab).1 == 2
-  tab.press_in(css(".flips ol"), "home")
+  tab.press_in(css("#strip"), "home")
   expect becomes_true(5s, () => in_sight(tab).0.has(0))
   flip(tab)
   expect in_sight(tab).0.has(80) and in_sight(tab).1 == 2
