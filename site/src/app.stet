@@ -78,10 +78,10 @@ view Board() {
   <main class="board">
     <div class="side">
       <Baize/>
-      <Lanes/>
+      <Lanes game={session.game} scene={intent.scene} is_live={true}/>
     </div>
     <div class="side">
-      <Diagram/>
+      <Diagram game={session.game} scene={intent.scene}/>
       if session.game.race() is some(race) {
         <Story race={race}/>
       } else if intent.choice is some(pattern) and session.game.stage is :drafting(draft) {

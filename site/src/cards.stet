@@ -1,5 +1,6 @@
 // A player's cards, and the symbols that a card can be played on.
 import icons { Icon }
+import ./game { Game }
 import ./hand { Card }
 import ./intent { Held }
 import ./odds
@@ -12,23 +13,23 @@ import ./session
 import ./words
 import ./worth { worth }
 
-pub view Cards(seat: Int) {
+pub view Cards(game: Game, seat: Int, is_live: Bool) {
   <div class="hand">
-    for card in Card.all { <Pile seat={seat} card={card}/> }
-    if session.game.players[seat] is :rival(rival) {
-      <span class="price">
-        "Price: {words.pence(price_in(session.game.round(), rival))} a card"
-      </span>
+    for card in Card.all {
+      <Pile game={game} seat={seat} card={card} is_live={is_live}/>
+    }
+    if game.players[seat] is :rival(rival) {
+      <span class="price">"Price: {words.pence(price_in(game.round(), rival))} a card"</span>
     }
   </div>
 }
 
-view Pile(seat: Int, card: Card) {
-  live player = session.game.players[seat]
-  live count = session.game.hands[seat].count(card)
+view Pile(game: Game, seat: Int, card: Card, is_live: Bool) {
+  live player = game.players[seat]
+  live count = game.hands[seat].count(card)
   live label = "{card.title}, {@count} left for {@player.title()}"
 
-  if @player is :person(_) {
+  if is_live and @player is :person(_) {
     <button
       class="plain pile"
       class.spent={@count == 0}

@@ -1,26 +1,26 @@
 // The branching diagram of everyone's chances, which a person can follow further ahead.
 import ./branches { Branch, grow }
 import ./chance { percent }
+import ./game { Game }
 import ./intent { Scene }
 import ./pattern { Side, spell }
 import ./penny { Symbols }
 import ./race { Field }
 import ./ribbons { Band, Frame, Node, lay_out }
 import ./screen
-import ./session
 import ./words
 
-pub view Diagram() {
+pub view Diagram(game: Game, scene: Scene?) {
   <section class="diagram panel" aria-label="Everyone's chances">
-    if intent.scene is some(scene) and scene.has_odds() {
-      <Future key={(session.game.round(), scene.race.flips)} scene={scene}/>
+    if scene is some(shown) and shown.has_odds() {
+      <Future key={(game.round(), shown.race.flips)} game={game} scene={shown}/>
     } else {
       <p class="waiting">"Everyone's chances will branch out here, once there are two patterns."</p>
     }
   </section>
 }
 
-view Future(scene: Scene) {
+view Future(game: Game, scene: Scene) {
   // The branches that the person has followed lead nowhere once the patterns are different.
   var followed: (Field, List<Side>) = (scene.race.field, [])
   live ahead: List<Side> = if @followed.0 == scene.race.field { @followed.1 } else { [] }
@@ -31,6 +31,7 @@ view Future(scene: Scene) {
   live root = if scene.race.is_over { @flips[..@flips.size - 1].list() } else { @flips + @ahead }
   live frame = if screen.is_narrow { ribbons.narrow } else { ribbons.wide }
   live nodes = lay_out(grow(scene.race.field, @root, @frame.depth), @frame)
+  live names = scene.seats.map(seat => game.players[seat].title())
 
   fn go_to(path: [Side]) {
     @followed = (scene.race.field, path)
@@ -41,7 +42,7 @@ view Future(scene: Scene) {
     <h2 id="diagram-title" tabindex="-1">
       if scene.race.is_over {
         "The last flip"
-      } else if @ahead.is_empty() and intent.trial is not none {
+      } else if @ahead.is_empty() and scene.is_trial {
         "With that card"
       } else if @ahead.is_empty() {
         "The next {@frame.depth} flips"
@@ -51,7 +52,7 @@ view Future(scene: Scene) {
     </h2>
     if not @ahead.is_empty() {
       <button class="small" on.click={go_to([])}>"Back to now"</button>
-    } else if intent.is_provisional {
+    } else if scene.is_provisional(game) {
       <p>"Among the patterns drafted so far."</p>
     } else if not scene.race.is_over {
       <p>"Thicker is likelier. Pick a branch to look further."</p>
@@ -63,6 +64,7 @@ view Future(scene: Scene) {
         <Fork
           node={node}
           seats={scene.seats}
+          names={@names}
           frame={@frame}
           is_missed={@last_flip is some(side) and node.branch.path.first() == side.opposite()}
           can_follow={
@@ -77,9 +79,16 @@ view Future(scene: Scene) {
   </svg>
 }
 
-view Fork(node: Node, seats: [Int], frame: Frame, is_missed: Bool, can_follow: Bool, on.follow) {
-  live names = seats.map(seat => session.game.players[seat].title())
-  live summary = words.branch_summary(node.branch, @names)
+view Fork(
+  node: Node,
+  seats: [Int],
+  names: [Text],
+  frame: Frame,
+  is_missed: Bool,
+  can_follow: Bool,
+  on.follow,
+) {
+  live summary = words.branch_summary(node.branch, names)
   live is_root = node.branch.path.is_empty()
 
   <g class="fork" class.missed={is_missed} data-path={spell(node.branch.path)}>
@@ -97,7 +106,7 @@ view Fork(node: Node, seats: [Int], frame: Frame, is_missed: Bool, can_follow: B
       on.keydown.space.prevent={if can_follow { on.follow() }}
     >
       for i, band in node.bands key i {
-        <Stripe node={node} band={band} seat={seats[i]} name={@names[i]}/>
+        <Stripe node={node} band={band} seat={seats[i]} name={names[i]}/>
       }
       if node.branch.path.last() is some(side) {
         <g class="coin coin-{side.name}" transform="translate({node.left - 12.0} {node.middle})">
@@ -106,7 +115,7 @@ view Fork(node: Node, seats: [Int], frame: Frame, is_missed: Bool, can_follow: B
         </g>
       }
       if not node.branch.winners.is_empty() or node.branch.path.size == frame.depth {
-        <Ending node={node} seats={seats} names={@names} width={frame.label_width}/>
+        <Ending node={node} seats={seats} names={names} width={frame.label_width}/>
       }
     </g>
   </g>

@@ -36,8 +36,7 @@ pub fn run_round(edit game: Game, patterns: Str, story: Str) -> List<Move> {
   if game.make(:next_round) { moves.push(:next_round) }
   :drafting(draft) = copy game.stage else panic("the last race isn't over")
   field = field_of(patterns)
-  round = draft.order.map(seat => Move.pick(seat, field[seat]))
-    + moves_of(story)
+  round = draft.order.map(seat => Move.pick(seat, field[seat])) + moves_of(story)
   for move in round {
     if not game.make(move) { panic("a move was refused") }
   }

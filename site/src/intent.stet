@@ -1,5 +1,6 @@
 // What a person has in mind but hasn't done yet, and the race as it would be if they did.
 import ./draft { choices }
+import ./game { Game }
 import ./hand { Card }
 import ./pattern { Pattern }
 import ./race { Play, Race }
@@ -43,8 +44,11 @@ pub live choice: Pattern? = if not session.is_busy and session.game.stage is :dr
 }
 
 // A race to show, and the seat at the table of each of its patterns. They differ only in a draft,
-// when some seats have no pattern yet.
-pub data Scene { race: Race, seats: List<Int> }
+// when some seats have no pattern yet. In a trial, the race has a card that isn't played yet.
+pub data Scene { race: Race, seats: List<Int>, is_trial: Bool = false }
+
+// Whether its chances leave out somebody who has yet to draft.
+pub fn Scene.is_provisional(self, game: Game) -> Bool { @seats.size < game.players.size }
 
 // A pattern that ran alone would be certain to win, but it never does run alone.
 pub fn Scene.has_odds(self) -> Bool { @seats.size > 1 }
@@ -58,12 +62,9 @@ pub live scene: Scene? = match session.game.stage {
   else => session.game.race().map(before => {
     var race = copy before
     if @trial is some(play) { _ = race.play(play) }
-    Scene { race, seats: race.seats() }
+    Scene { race, seats: race.seats(), is_trial: @trial is not none }
   })
 }
-
-// Whether the chances on show leave out somebody who has yet to draft.
-pub live is_provisional = @scene is some(it) and it.seats.size < session.game.players.size
 
 pub fn mark(pattern: Pattern) { @marked = pattern }
 

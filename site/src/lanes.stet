@@ -1,13 +1,13 @@
 // A lane for each player, with their purse, their pattern and their chance.
 import ./cards { Cards, Targets }
 import ./chance { Chance, percent }
-import ./intent
+import ./game { Game }
+import ./intent { Scene }
 import ./odds { chances }
 import ./pattern { Pattern, drafted_size, spell }
 import ./penny { Symbol }
 import ./progress { progress }
 import ./race { Race }
-import ./session
 import ./words { pence }
 
 // `lit` is how many of the pattern's first symbols are matched by the latest flips.
@@ -22,32 +22,39 @@ fn runners(race: Race) -> List<Runner> {
   })
 }
 
-pub view Lanes() {
-  live entered = intent.scene.map(scene => runners(scene.race)) else []
+// Cards can be taken up only if the match is live, and not a moment of its past.
+pub view Lanes(game: Game, scene: Scene?, is_live: Bool) {
+  live entered = scene.map(it => runners(it.race)) else []
 
   <ul class="lanes" aria-label="Players">
-    for seat in 0..session.game.players.size {
-      position = intent.scene?.seats.find(seat)
-      <Lane seat={seat} runner={@entered.get(position else -1)}/>
+    for seat in 0..game.players.size {
+      position = scene?.seats.find(seat)
+      <Lane
+        game={game}
+        scene={scene}
+        is_live={is_live}
+        seat={seat}
+        runner={@entered.get(position else -1)}
+      />
     }
   </ul>
 }
 
-view Lane(seat: Int, runner: Runner?) {
-  live result: Text? = if session.game.race() is some(race) and race.is_over {
+view Lane(game: Game, scene: Scene?, is_live: Bool, seat: Int, runner: Runner?) {
+  live result: Text? = if game.race() is some(race) and race.is_over {
     if race.has_won(seat) { "won {pence(race.payouts()[seat])}" } else { "lost" }
   } else {
     none
   }
 
-  live is_struck = session.game.race()?.events.last() is some(:card(play)) and play.target == seat
+  live is_struck = game.race()?.events.last() is some(:card(play)) and play.target == seat
 
   <li class="lane seat-{seat}" class.won={runner?.has_won == true} class.struck={@is_struck}>
     <div class="who">
-      <b class="name">{session.game.players[seat].title()}</b>
-      <span class="purse">{pence(session.game.purses[seat])}</span>
+      <b class="name">{game.players[seat].title()}</b>
+      <span class="purse">{pence(game.purses[seat])}</span>
     </div>
-    if intent.held is some(held) and session.game.race() is some(race) {
+    if is_live and intent.held is some(held) and game.race() is some(race) {
       <div class="pattern"><Targets race={race} held={held} target={seat}/></div>
     } else if runner is some(entry) {
       <div class="pattern" role="img" aria-label={spell(entry.pattern)}>
@@ -58,14 +65,14 @@ view Lane(seat: Int, runner: Runner?) {
         for _ in 0..drafted_size { <span class="blank"></span> }
       </div>
     }
-    <Cards seat={seat}/>
-    if runner?.chance is some(chance) and intent.scene is some(scene) and scene.has_odds() {
+    <Cards game={game} seat={seat} is_live={is_live}/>
+    if runner?.chance is some(chance) and scene is some(shown) and shown.has_odds() {
       <div class="odds">
         <b class="percent">{percent(chance.millionths())}</b>
         <span class="fraction">
-          if intent.is_provisional { "so far" } else { {@result else chance.in_words()} }
+          if shown.is_provisional(game) { "so far" } else { {@result else chance.in_words()} }
         </span>
-        if chance.is_decided() and session.game.has_cards_to_come() {
+        if chance.is_decided() and game.has_cards_to_come() {
           <span class="caveat">"barring cards"</span>
         }
       </div>

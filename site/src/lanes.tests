@@ -2,7 +2,7 @@ import json
 import random
 import test_tabs { BrowserTab, css }
 import ./draft { choices }
-import ./game { Game, Move }
+import ./game { Move }
 import ./page_helpers { open_match, read, two_friends }
 import ./pattern { Edit, Pattern, Side }
 import ./players { Player, Players }
