@@ -1,4 +1,6 @@
 // Shorthand for writing positions in tests.
+import random
+import ./draft { choices }
 import ./game { Game, Move }
 import ./pattern { Edit, Pattern, Side }
 import ./race { Field, Play, Race }
@@ -42,4 +44,17 @@ pub fn run_round(edit game: Game, patterns: Str, story: Str) -> List<Move> {
   }
 
   moves + round
+}
+
+// Half of the moves in a race are cards, so patterns grow long and come to be alike.
+pub fn drawn_move(game: Game, edit rng: random.Rng) -> Move {
+  (by, target) = (rng.below(game.players.size), rng.below(game.players.size))
+  side = Side.all[rng.below(2)]
+  how = if rng.below(2) == 0 { Edit.lengthen(side) } else { :change(rng.below(3)) }
+  match game.stage {
+    :drafting(_) => :pick(by, choices[rng.below(8)])
+    :racing(_) if rng.below(2) == 0 => :card(Play { by, target, how })
+    :racing(_) => :toss(side)
+    :settled => :next_round
+  }
 }

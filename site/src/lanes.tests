@@ -3,26 +3,13 @@ import random
 import test_tabs { BrowserTab, css }
 import ./draft { choices }
 import ./game { Move }
+import ./helpers { drawn_move }
 import ./page_helpers { open_match, read, two_friends }
-import ./pattern { Edit, Pattern, Side }
+import ./pattern { Pattern, Side }
 import ./players { Player, Players }
-import ./race { Play }
 import ./score { Score }
 
 const names = ["Ann", "Bo", "Cy", "Di"]
-
-// Half of the moves in a race are cards, so patterns grow long and come to be alike.
-fn drawn_move(game: Game, edit rng: random.Rng) -> Move {
-  (by, target) = (rng.below(game.players.size), rng.below(game.players.size))
-  side = Side.all[rng.below(2)]
-  how = if rng.below(2) == 0 { Edit.lengthen(side) } else { :change(rng.below(3)) }
-  match game.stage {
-    :drafting(_) => :pick(by, choices[rng.below(8)])
-    :racing(_) if rng.below(2) == 0 => :card(Play { by, target, how })
-    :racing(_) => :toss(side)
-    :settled => :next_round
-  }
-}
 
 // What the diagram should say of the branch that has become this race.
 fn summary(race: Race) -> Text {

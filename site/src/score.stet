@@ -14,6 +14,25 @@ pub fn Score.replay(self) -> Game {
   game
 }
 
+// The match as it stood when this many flips and cards of that round's race had been made, or none
+// if it never came to that.
+pub fn Score.moment(self, round: Int, at: Int) -> Game? {
+  var game = Game(@players)
+  for move in @moves {
+    _ = game.make(move)
+    if game.round() == round and game.race()?.events.size == at { return game }
+  }
+
+  none
+}
+
+// Whether this is that same match, perhaps with more moves.
+pub fn Score.continues(self, earlier: Score) -> Bool {
+  @players == earlier.players
+    and @moves.size >= earlier.moves.size
+    and @moves[..earlier.moves.size] == earlier.moves
+}
+
 // The moves that a replay leaves out. Only a damaged save has any.
 pub fn Score.refused_moves(self) -> List<Move> {
   var game = Game(@players)
