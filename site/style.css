@@ -53,6 +53,7 @@ h1 { margin: 0 1rem 0 0; color: var(--heads); font-size: 1.7rem; font-style: ita
 
 @media (max-width: 1100px) {
   .app { max-width: 46rem; }
+  html:has(.replay) { scroll-padding-bottom: 4.5rem; }
   .board { grid-template-columns: minmax(0, 1fr); gap: 0.9rem; }
 }
 

@@ -12,6 +12,8 @@ import ./intent
 import ./keys
 import ./lanes { Lanes }
 import ./notices { Notices }
+import ./playback
+import ./replay { Replay, Replays }
 import ./score { Score }
 import ./session
 import ./setup { Setup }
@@ -34,21 +36,29 @@ var overlay: Overlay? = none
 var listener = shortcuts.Listener()
 
 fn press(event: KeyEvent) {
-  if event.repeat { return }
   shortcut = @listener.press(event, keys.commands) else return
+  if event.repeat and shortcut is not :step(_) { return }
   match shortcut {
     :proceed => intent.proceed()
     :take_up(held) => if intent.can_take_up(held.seat, held.card) { intent.toggle(held) }
     :put_down => intent.put_down()
+    :step(step) => playback.go(step)
+    :close_replay => playback.close()
     :help => @overlay = :help
   }
 }
 
 view Page() {
-  <div class="app dark" on.keydown={press(event)}>
+  <div class="app dark" on.keydown={press(event)} on.mousedown={playback.note_press(event)}>
     <Masthead/>
     <Notices/>
-    if intent.is_reviewing { <Finale game={session.game}/> } else { <Board/> }
+    if playback.tape is some(tape) {
+      <Replay tape={tape}/>
+    } else if intent.is_reviewing {
+      <Finale game={session.game}/>
+    } else {
+      <Board/>
+    }
     match @overlay {
       some(:help) => <Help on.close={@overlay = none}/>
       some(:setup) => <Setup on.close={@overlay = none}/>
@@ -61,7 +71,13 @@ view Page() {
 view Masthead() {
   <header>
     <h1>"The Old Penny Race"</h1>
-    <p class="round">"Round {session.game.round()} of {round_count}"</p>
+    <p class="round">
+      if playback.tape is some(tape) {
+        "Round {tape.round} replay"
+      } else {
+        "Round {session.game.round()} of {round_count}"
+      }
+    </p>
     <button class="ghost small" on.click={@overlay = :help}>"How to play"</button>
     <button class="ghost small" on.click={@overlay = :setup}>"New match"</button>
     <button
@@ -79,6 +95,7 @@ view Board() {
     <div class="side">
       <Baize/>
       <Lanes game={session.game} scene={intent.scene} is_live={true}/>
+      <Replays/>
     </div>
     <div class="side">
       <Diagram game={session.game} scene={intent.scene}/>

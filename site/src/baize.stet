@@ -3,6 +3,7 @@ import ./draft { Draft, choices }
 import ./intent
 import ./pattern { Pattern, Side, spell }
 import ./penny { Penny, Symbol, Symbols }
+import ./playback
 import ./race { Race }
 import ./rivals { chance_of_pick }
 import ./session
@@ -16,7 +17,9 @@ pub view Baize() {
     <div
       class="toss"
       role="presentation"
-      on.click={if session.game.stage is :racing(_) { intent.proceed() }}
+      on.click={
+        if session.game.stage is :racing(_) and not playback.is_stray(event) { intent.proceed() }
+      }
     >
       <Penny shown={@race?.flips.last() else Side.heads} falling={session.falling}/>
     </div>
@@ -46,6 +49,7 @@ pub view Baize() {
 view MainButton() {
   // The second half of a double click would draft a pattern that nobody had looked at.
   fn press(event: PointerEvent) {
+    if playback.is_stray(event) { return }
     if event.click_count < 2 or session.game.stage is :racing(_) { intent.proceed() }
   }
 
@@ -91,7 +95,7 @@ view Choice(draft: Draft, pattern: Pattern) {
   </button>
 }
 
-view Flips(race: Race) {
+pub view Flips(race: Race) {
   // The longest winning pattern covers any others, since they all end with the same flips.
   live winner = race.winners().max_by(seat => race.field[seat].size)
   live first_lit = race.flips.size - (@winner.map(seat => race.field[seat].size) else 0)

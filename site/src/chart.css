@@ -1,5 +1,6 @@
 .chart { display: block; width: 100%; }
 .level { stroke: var(--line); stroke-dasharray: 2 4; }
+.mark { stroke: var(--foreground); stroke-width: 2; }
 text { dominant-baseline: central; }
 .scale { fill: var(--muted-foreground); font-size: 11px; text-anchor: end; }
 .toss { fill: var(--heads); font: 700 14px var(--font-heading); text-anchor: middle; }

@@ -18,9 +18,17 @@ const label_width = 11.0
 const top_line_width = 3.0
 const line_width_step = 1.75
 
-// `featured` is a seat to pick out, and the beat from which to do so.
-pub view Chart(beats: [Beat], width: F64, label: Str, featured: (Int, Int)? = none) {
-  live steps = max(beats.size - 1, if featured is none { fewest_steps } else { 1 })
+// `featured` is a seat to pick out, and the beat from which to do so. `marked` is a beat to
+// draw a line through.
+pub view Chart(
+  beats: [Beat],
+  width: F64,
+  label: Str,
+  featured: (Int, Int)? = none,
+  marked: Int? = none,
+) {
+  live steps =
+    max(beats.size - 1, if featured is none and marked is none { fewest_steps } else { 1 })
   live step = (width - left - right_margin) / F64(@steps)
 
   <svg class="chart" viewBox="0 0 {width} {height}" role="img" aria-label={label}>
@@ -43,6 +51,10 @@ pub view Chart(beats: [Beat], width: F64, label: Str, featured: (Int, Int)? = no
           r={thickness / 2.0 + 3.0}
         />
       </g>
+    }
+    if marked is some(at) {
+      x = x_of(at, @step)
+      <line class="mark" x1={x} x2={x} y1={top - 8.0} y2={bottom + 9.0}/>
     }
     if featured is some((seat, from)) {
       <g class="featured seat-{seat}">

@@ -13,7 +13,7 @@ import ./words
 pub view Diagram(game: Game, scene: Scene?) {
   <section class="diagram panel" aria-label="Everyone's chances">
     if scene is some(shown) and shown.has_odds() {
-      <Future key={(game.round(), shown.race.flips)} game={game} scene={shown}/>
+      <Future key={(game.round(), copy shown.race.flips)} game={game} scene={shown}/>
     } else {
       <p class="waiting">"Everyone's chances will branch out here, once there are two patterns."</p>
     }

@@ -2,16 +2,25 @@
 import widgets/shortcuts { Command }
 import ./hand { Card }
 import ./intent { Held }
+import ./playback { Step }
 import ./session
 
-pub type Shortcut = proceed | take_up(Held) | put_down | help
+pub type Shortcut = proceed | take_up(Held) | put_down | step(Step) | close_replay | help
 
-pub live commands = [Command { id: Shortcut.proceed, label: "Draft, flip or go on", keys: "f" }]
-  + card_commands()
-  + [
-    Command { id: Shortcut.put_down, label: "Put a card back", keys: "escape" },
-    Command { id: Shortcut.help, label: "How to play", keys: "?" },
-  ]
+// A replay has none of the table's keys, so nothing that's pressed in one makes a move.
+pub live commands = (if playback.tape is none { table_commands() } else { replay_commands() })
+  + [Command { id: Shortcut.help, label: "How to play", keys: "?" }]
+
+fn table_commands() -> List<Command<Shortcut>> {
+  [Command { id: Shortcut.proceed, label: "Draft, flip or go on", keys: "f" }]
+    + card_commands()
+    + [Command { id: Shortcut.put_down, label: "Put a card back", keys: "escape" }]
+}
+
+fn replay_commands() -> List<Command<Shortcut>> {
+  Step.all.map(step => Command { id: Shortcut.step(step), label: step.label, keys: step.keys })
+    + [Command { id: Shortcut.close_replay, label: "Close replay", keys: "escape" }]
+}
 
 // With several people at the screen, a key couldn't say whose card was meant.
 fn card_commands() -> List<Command<Shortcut>> {

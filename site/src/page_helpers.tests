@@ -34,7 +34,10 @@ pub fn read(tab: BrowserTab, selector: Str) -> Text { tab.texts(css(selector)).j
 
 pub const two_friends: Players = [:person("Ann"), :person("Bo")]
 
-// Opens a saved match. Each round has its patterns, in seat order, and then its flips.
+// Ann can't win after a tail, until her card makes Bo's pattern THT.
+pub const comeback = ("HHH THH", "TH 0>1:2 HH")
+
+// Opens a saved match. Each round has its patterns, in seat order, and then its flips and cards.
 pub fn open_match(players: Players, rounds: [(Str, Str)]) -> BrowserTab {
   var game = Game(players), moves = List<Move>()
   for (patterns, flips) in rounds { moves += run_round(edit game, patterns, flips) }

@@ -16,6 +16,7 @@ const thinking_time = 1100ms
 const applause_time = 900ms
 
 live score = storage.slot("match", Score {})
+pub live record = @score.value
 pub live game = @score.value.replay()
 live refused_moves = @score.value.refused_moves()
 

@@ -69,6 +69,18 @@ pub fn advice(game: Game, is_busy: Bool) -> Text {
   }
 }
 
+// Where a moment comes in the whole of its race.
+pub fn place(moment: Race, whole: Race) -> Text {
+  count = moment.flips.size
+  what = match moment.events.last() {
+    some(:toss(side)) => "flip {count} came up {side.name}"
+    some(:card(_)) => "a card after flip {count}"
+    none => "the start"
+  }
+
+  "Moment {moment.events.size + 1} of {whole.events.size + 1}: {what}."
+}
+
 pub fn card_advice(player: Player, card: Card) -> Text {
   place = if card == :change { "a symbol to change" } else { "a symbol to add" }
   "Pick {place}. Under each is {possessive(player)} new chance, and what any gain is worth."

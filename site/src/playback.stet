@@ -1,0 +1,74 @@
+// The race that's being replayed, and the moment that it has reached. This only reads the match.
+import ./game { Game }
+import ./intent
+import ./race { Race }
+import ./score { Score }
+import ./session
+
+// `score` is the match when the replay was opened. `at` counts the race's flips and cards so far.
+pub data Tape { score: Score, round: Int, race: Race, at: Int }
+
+pub fn Tape.moment(self) -> Game {
+  @score.moment(@round, @at) else panic("a finished race has all its moments")
+}
+
+pub table Step | label: Str        | keys: Str {
+  first        | "First moment"    | "home"
+  back         | "Previous moment" | "left"
+  forward      | "Next moment"     | "right"
+  last         | "Last moment"     | "end"
+}
+
+var loaded: Tape? = none
+
+// The id of the button that opened the replay, which gets the focus back.
+var opener = ""
+
+// Whether a replay has opened or closed since the last fresh click began.
+var has_just_switched = false
+
+pub live tape = if @loaded is some(it) and session.record.continues(it.score) {
+  @loaded
+} else {
+  none
+}
+
+// A new match closes the replay for good, even if it goes on to repeat the old one.
+task forget_old_match {
+  run while @loaded is not none and @tape is none
+
+  @loaded = none
+}
+
+pub fn open(round: Int, at: Int, opener_id: Str) {
+  intent.put_down()
+  @loaded = Tape { score: session.record, round, race: session.game.finished[round - 1], at }
+  @opener = opener_id
+  @has_just_switched = true
+  Window.scroll("html", 0, 0)
+}
+
+pub fn close() {
+  @loaded = none
+  @has_just_switched = true
+  Window.focus(@opener)
+}
+
+pub fn go(step: Step) {
+  if edit @loaded is some(it) {
+    it.at = match step {
+      :first => 0
+      :back => max(it.at - 1, 0)
+      :forward => min(it.at + 1, it.race.events.size)
+      :last => it.race.events.size
+    }
+  }
+}
+
+pub fn note_press(event: PointerEvent) {
+  if event.click_count < 2 { @has_just_switched = false }
+}
+
+// Whether this is the rest of a double click that opened or closed a replay. It wasn't meant for
+// whatever has since come under the pointer, which may be the penny.
+pub fn is_stray(event: PointerEvent) -> Bool { event.click_count > 1 and @has_just_switched }

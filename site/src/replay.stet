@@ -1,0 +1,77 @@
+// A finished race, a moment at a time, and the buttons that open one.
+import icons { Icon }
+import ./baize { Flips }
+import ./diagram { Diagram }
+import ./intent { Scene }
+import ./lanes { Lanes }
+import ./playback { Step, Tape }
+import ./session
+import ./story { Story }
+import ./words
+
+pub view Replays() {
+  if not session.game.finished.is_empty() {
+    <div class="replays" role="group" aria-label="Replays">
+      <span>"Replay round"</span>
+      for round in 1..=session.game.finished.size {
+        <button
+          id="replay-{round}"
+          aria-label="Replay round {round}"
+          on.click={if not playback.is_stray(event) { playback.open(round, 0, "replay-{round}") }}
+        >
+          "{round}"
+        </button>
+      }
+    </div>
+  }
+}
+
+pub view Replay(tape: Tape) {
+  live then = tape.moment()
+  live race = @then.race() else panic("every moment is in a race")
+  live scene = Scene { race: @race, seats: @race.seats() }
+
+  <main class="board replay">
+    <div class="side">
+      <section class="moment" aria-label="Replay of round {tape.round}" tabindex="-1" autofocus>
+        <div class="call" role="status">
+          <h2>{words.headline(@then)}</h2>
+          <p>{words.place(@race, tape.race)}</p>
+        </div>
+        <p class="pot">"Pot " <b>{words.pence(@race.pot())}</b></p>
+      </section>
+      <Controls tape={tape}/>
+      <div><Flips race={@race}/></div>
+      <Lanes game={@then} scene={@scene} is_live={false}/>
+    </div>
+    <div class="side">
+      <Diagram key={tape.at} game={@then} scene={@scene}/>
+      <Story race={tape.race} marked={tape.at}/>
+    </div>
+  </main>
+}
+
+// A step is never really disabled, so that it keeps the focus at either end.
+view Controls(tape: Tape) {
+  <div class="controls" role="group" aria-label="Replay controls">
+    for step in Step.all {
+      <button
+        aria-label={step.label}
+        aria-disabled={tape.at == if step is :first | :back { 0 } else { tape.race.events.size }}
+        on.click={if not playback.is_stray(event) { playback.go(step) }}
+      >
+        <Icon
+          name={match step {
+            :first => icons.chevron_first
+            :back => icons.chevron_left
+            :forward => icons.chevron_right
+            :last => icons.chevron_last
+          }}
+        />
+      </button>
+    }
+    <button class="primary" on.click={if not playback.is_stray(event) { playback.close() }}>
+      "Close replay"
+    </button>
+  </div>
+}
