@@ -1,5 +1,11 @@
+import json
+import random
 import test_tabs { BrowserTab, css, role }
+import ./game { Game }
+import ./helpers { drawn_move }
 import ./page_helpers { comeback, open_match, read, two_friends }
+import ./players { Player, Players }
+import ./score { Score }
 
 with test_tabs
 
@@ -57,4 +63,47 @@ test "an arrow key that's held down goes on stepping" {
   tab.key_repeat("right")
   tab.key_up("right")
   expect moment_of(tab) == "Moment 3 of 6"
+}
+
+// The lanes have the patterns, purses, hands and chances.
+fn on_show(tab: BrowserTab) -> List<Text> {
+  [".lane", ".lit", ".flips", ".pot", ".call h2", ".diagram", ".fork", ".story li"].map(
+    part => read(tab, part)
+  )
+}
+
+test "each moment of a replay reads as the table did then, all through a match" {
+  set_time_limit(240s)
+  seat_count = each(2..=4)
+  players: Players = ["Ann", "Bo", "Cy", "Di"][..seat_count].map(name => Player.person(name))
+  tab = open_match(players, [])
+  var rng = random.new(seat_count), game = Game(players), score = Score { players }
+  var seen = List.filled(5, List<List<Text>>())
+  while not game.is_over() {
+    move = drawn_move(game, edit rng)
+    if not game.make(move) { continue }
+    score.moves.push(move)
+    if game.stage is :drafting(_) { continue }
+    tab.store(:local, "match", json.encode(score))
+    seen[game.round() - 1].push(on_show(tab))
+  }
+
+  for i, moments in seen {
+    tab.click("Replay round {i + 1}")
+    for at, shown in moments {
+      expect on_show(tab) == shown and moment_of(tab) == "Moment {at + 1} of {moments.size}"
+      tab.press("right")
+    }
+
+    tab.press("escape")
+  }
+}
+
+test "a branch that's followed in a replay is left at the next step" {
+  // Bo's card undoes Ann's, so the patterns and flips come back to what they were.
+  tab = open_match(two_friends, [("HHH THH", "T 0>1:2 1>1:2 HH")])
+  for step in ["Replay round 1", "Next moment", "After T: Ann 0%, Bo 100%"] { tab.click(step) }
+  expect tab.is_visible("Back to now")
+  for key in ["right", "right"] { tab.press(key) }
+  expect moment_of(tab) == "Moment 4 of 6" and not tab.is_visible("Back to now")
 }

@@ -1,0 +1,118 @@
+import json
+import test_tabs { BrowserTab, css, open_tab }
+import ./coin { Coin }
+import ./game { Move }
+import ./helpers { run_round }
+import ./page_helpers { RiggedCoin, comeback, flip, open_match, read, settle, two_friends }
+
+with test_tabs
+
+fn saved(tab: BrowserTab) -> Score {
+  json.decode<Score>(tab.stored(:local, "match") else panic("nothing is saved"))
+}
+
+fn is_replaying(tab: BrowserTab) -> Bool { tab.is_visible("Close replay") }
+
+test "the match goes on behind a replay, until a new one closes it" with Coin = RiggedCoin("HT") {
+  anns = open_match(two_friends, [comeback, ("HHH THH", "H")])
+  bos = open_tab("/")
+  before = saved(anns).moves
+  anns.click("Flip the penny")
+  anns.click("Replay round 1")
+  settle()
+  for key in ["end", "left", "f"] { anns.press(key) }
+  settle()
+  shown = read(anns, "main")
+  flip(bos)
+  expect read(anns, "main") == shown and shown.contains("Moment 5 of 6")
+
+  anns.click("Close replay")
+  expect read(anns, ".flips li") == "H | H | T" and read(anns, ".pot") == "Pot 36d"
+  expect saved(anns).moves == before + [Move.toss(:heads), :toss(:tails)]
+  expect read(anns, ".replays button") == "1"
+
+  anns.click("Replay round 1")
+  for step in ["New match", "Start the match"] { bos.click(step) }
+  expect not is_replaying(anns) and anns.is_visible("Draft HHH") and read(anns, ".replays") == ""
+}
+
+test "a reload closes a replay, and so does a new match in its own tab" {
+  tab = open_match(two_friends, [comeback])
+  tab.click("Replay round 1")
+  expect is_replaying(tab)
+  if each(true, false) {
+    tab.reload()
+  } else {
+    for step in ["New match", "Start the match"] { tab.click(step) }
+  }
+
+  expect not is_replaying(tab)
+}
+
+test "a new match closes a replay for good, even if it's heard of only after its first race" {
+  tab = open_match(two_friends, [comeback])
+  first = saved(tab)
+  tab.click("Replay round 1")
+  var game = Game(two_friends)
+  second = Score { players: two_friends, moves: run_round(edit game, "HHH THH", "THTTTTHH") }
+  for score in [second, first] {
+    tab.store(:local, "match", json.encode(score))
+    expect not is_replaying(tab)
+  }
+}
+
+test "rivals draft and play cards behind a replay" with Coin = RiggedCoin("T") {
+  tab = open_match([:person("You"), :rival(:mabel)], [("HHH THH", "THH")])
+  for step in ["Next round", "Replay round 1"] { tab.click(step) }
+  settle()
+  expect saved(tab).moves.last() is some(:pick(1, _)) and is_replaying(tab)
+  tab.close()
+
+  again = open_match([:person("You"), :rival(:mabel)], [("HHH THH", "THH"), ("THH HHH", "")])
+  for step in ["Flip the penny", "Replay round 1"] { again.click(step) }
+  settle()
+  expect saved(again).moves.last() is some(:card(_)) and is_replaying(again)
+}
+
+test "a toss that's lost behind a replay is explained there" with Coin = RiggedCoin("H") {
+  anns = open_match(two_friends, [comeback, ("HHH THH", "H")])
+  bos = open_tab("/")
+  bos.click("Change, 2 left for Bo")
+  for step in ["Flip the penny", "Replay round 1"] { anns.click(step) }
+  bos.click(css(".lane.seat-0 .target:last-child"))
+  settle()
+  anns.press("right")
+  expect read(anns, "[role=alert] p").starts_with("Your toss didn't count") and is_replaying(anns)
+}
+
+// The table has a card in hand, and would take a flip or a card at any time.
+test "nothing that's pressed in a replay makes a move" with Coin = RiggedCoin("H") {
+  set_time_limit(120s)
+  tab = open_match([:person("You"), :rival(:colonel)], [comeback, ("HHH THH", "T")])
+  before = saved(tab)
+  tab.press("c")
+  tab.click("Replay round 1")
+  for _ in 0..6 {
+    for key in ["f", "c", "l", "enter", "space"] { tab.press(key) }
+    tab.click(css(".seat-0 .pile:first-child"))
+    tab.click(css(".lane.seat-1 .symbol:first-child"))
+    expect tab.count(css(".lanes button")) == 0
+    tab.press("right")
+  }
+
+  tab.press("escape")
+  settle()
+  expect saved(tab) == before and Coin.tossed == 0 and tab.count(css(".target")) == 0
+}
+
+test "a double click that closes a replay doesn't flip the penny that comes under it"
+    with Coin = RiggedCoin("H") {
+  tab = open_match(two_friends, [comeback, ("HHH THH", "T")])
+  tab.click("Replay round 1")
+  tab.double_click("Close replay")
+  settle()
+  expect not is_replaying(tab) and Coin.tossed == 0
+  tab.double_click("Flip the penny")
+  settle()
+  expect read(tab, ".flips li") == "T | H"
+}
