@@ -7,9 +7,10 @@
 .reversals { grid-column: 1 / -1; }
 .reversals h2 { margin: 0 0 0.75rem; font-size: 1.6rem; }
 ol { display: grid; grid-template-columns: repeat(3, minmax(0, 1fr)); gap: 1rem; margin: 0; padding: 0; list-style: none; }
-li { display: grid; align-content: start; gap: 0.5rem; border-top: 4px solid var(--seat); animation: rise 600ms backwards; }
+li { display: flex; flex-direction: column; gap: 0.5rem; border-top: 4px solid var(--seat); animation: rise 600ms backwards; }
 li:nth-child(2) { animation-delay: 200ms; }
 li:nth-child(3) { animation-delay: 400ms; }
+li button { align-self: start; margin-top: auto; }
 h3 { display: flex; flex-wrap: wrap; justify-content: space-between; gap: 0 1rem; margin: 0; color: var(--seat); font-size: 1.6rem; line-height: 1.1; }
 p { margin: 0; }
 .when, .turn { color: var(--muted-foreground); font-size: 0.9rem; }

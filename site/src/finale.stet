@@ -3,6 +3,8 @@ import ./chart { Chart }
 import ./game { Game }
 import ./pattern { Side }
 import ./penny { Penny }
+import ./playback
+import ./replay { Replays }
 import ./reversals { Reversal, biggest_reversals }
 import ./session
 import ./standings { Standings }
@@ -12,7 +14,8 @@ import ./words
 pub view Finale(game: Game) {
   live reversals = biggest_reversals(game.finished)
 
-  fn play_again() {
+  fn play_again(event: PointerEvent) {
+    if playback.is_stray(event) { return }
     session.start(game.players)
     Window.focus("main")
   }
@@ -25,7 +28,10 @@ pub view Finale(game: Game) {
         <p class="tally">{tale.tally(game)}</p>
       </div>
     </section>
-    <Standings game={game}/>
+    <div class="side">
+      <Standings game={game}/>
+      <Replays/>
+    </div>
     <section class="reversals">
       <h2>"The biggest reversals of fortune"</h2>
       if @reversals.is_empty() {
@@ -38,7 +44,7 @@ pub view Finale(game: Game) {
         </ol>
       }
     </section>
-    <button class="primary again" on.click={play_again()}>"Play again"</button>
+    <button class="primary again" on.click={play_again(event)}>"Play again"</button>
   </main>
 }
 
@@ -58,6 +64,14 @@ view Account(game: Game, reversal: Reversal) {
     <p class="tale">{tale.account(game.players, reversal)}</p>
     if tale.turning_point(game.players, reversal) is some(turn) {
       <p class="turn">{turn}</p>
+    }
+    if reversal.turning_point() is some(at) {
+      <button
+        id="turn-{reversal.round}"
+        on.click={playback.open(event, reversal.round, at, "turn-{reversal.round}")}
+      >
+        "Replay round {reversal.round} from here"
+      </button>
     }
   </li>
 }

@@ -3,7 +3,7 @@ import test_tabs { BrowserTab, css }
 import ./coin { Coin }
 import ./game { Move }
 import ./helpers { run_round }
-import ./page_helpers { RiggedCoin, flip, open_match, open_save, read, two_friends }
+import ./page_helpers { RiggedCoin, comeback, flip, open_match, open_save, read, two_friends }
 import ./race { Play }
 import ./score { Score }
 
@@ -148,4 +148,51 @@ test "the whole table of purses fits a phone" {
   tab.click("See how it went")
   purse = tab.bounding_box(css("td:last-child .seat-0"))
   expect purse.x + purse.width < 345.0 and not tab.overflows_horizontally(css("html"))
+}
+
+const lucky_loser = [
+  comeback,
+  ("HHH THH", "HHH"),
+  ("HHH THH", "THH"),
+  ("HHH THH", "TTHH"),
+  ("HHH THH", "HTHH"),
+]
+
+// All that a replay of the first round shows at each of its six moments.
+fn watch_first_round(tab: BrowserTab) -> List<Text> {
+  tab.click("Replay round 1")
+  List.filled_by(6, _ => {
+    shown = read(tab, "main")
+    tab.press("right")
+    shown
+  })
+}
+
+test "a race reads the same from the finale as it did when it had just ended" {
+  set_time_limit(120s)
+  early = watch_first_round(open_match(two_friends, [comeback]))
+  tab = open_match(two_friends, lucky_loser)
+  tab.click("See how it went")
+  expect watch_first_round(tab) == early and early[5].contains("Moment 6 of 6")
+}
+
+test "a reversal opens its race just after the turning point, and closing returns to it" {
+  tab = open_match(two_friends, lucky_loser)
+  tab.click("See how it went")
+  tab.press_in(css(".reversals li:first-child button"), "enter")
+  expect read(tab, ".round, .call p") == "Round 1 replay | Moment 4 of 6: a card after flip 2."
+  tab.press("escape")
+  expect tab.is_visible("Play again") and tab.is_focused("Replay round 1 from here")
+  tab.click(css(".reversals li:nth-child(2) button"))
+  expect read(tab, ".round, .call p") == "Round 2 replay | Moment 4 of 4: flip 3 came up heads."
+}
+
+test "all five races can be replayed, even when none has a reversal" {
+  set_time_limit(120s)
+  tab = open_finale([:level, :level, :level, :level, :level])
+  for round in 1..=5 {
+    tab.click("Replay round {round}")
+    expect read(tab, ".round, .call p") == "Round {round} replay | Moment 1 of 5: the start."
+    tab.click("Close replay")
+  }
 }

@@ -40,7 +40,8 @@ task forget_old_match {
   @loaded = none
 }
 
-pub fn open(round: Int, at: Int, opener_id: Str) {
+pub fn open(click: PointerEvent, round: Int, at: Int, opener_id: Str) {
+  if is_stray(click) { return }
   intent.put_down()
   @loaded = Tape { score: session.record, round, race: session.game.finished[round - 1], at }
   @opener = opener_id

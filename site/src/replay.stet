@@ -17,7 +17,7 @@ pub view Replays() {
         <button
           id="replay-{round}"
           aria-label="Replay round {round}"
-          on.click={if not playback.is_stray(event) { playback.open(round, 0, "replay-{round}") }}
+          on.click={playback.open(event, round, 0, "replay-{round}")}
         >
           "{round}"
         </button>
