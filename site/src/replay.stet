@@ -2,6 +2,7 @@
 import icons { Icon }
 import ./baize { Flips }
 import ./diagram { Diagram }
+import ./hindsight { Hindsight }
 import ./intent { Scene }
 import ./lanes { Lanes }
 import ./playback { Step, Tape }
@@ -43,6 +44,7 @@ pub view Replay(tape: Tape) {
       <Controls tape={tape}/>
       <div><Flips race={@race}/></div>
       <Lanes game={@then} scene={@scene} is_live={false}/>
+      <Hindsight game={@then} race={@race}/>
     </div>
     <div class="side">
       <Diagram key={tape.at} game={@then} scene={@scene}/>

@@ -26,10 +26,10 @@ pub fn chance_of_pick(draft: Draft, pattern: Pattern) -> Chance? {
   chances(Race(try after.field()))[try after.seats_filled().find(seat)]
 }
 
-data Option { play: Play, chance: Chance }
+pub data Option { play: Play, chance: Chance }
 
 // Every card that this seat can play now, in every way that it can be played.
-fn options(game: Game, race: Race, seat: Int) -> List<Option> {
+pub fn options(game: Game, race: Race, seat: Int) -> List<Option> {
   claim every option in result { outcome(game, race, seat, option.play) == option.chance }
   claim every play: Play {
     if outcome(game, race, seat, play) is some(chance) { result.has(Option { play, chance }) }

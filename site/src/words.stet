@@ -5,7 +5,7 @@ import ./chance { percent }
 import ./game { Game }
 import ./pattern { spell }
 import ./players { Player }
-import ./hand { Card }
+import ./hand { Card, card_for }
 import ./race { Field, Play, Race }
 
 // Old pence were written with a d.
@@ -93,13 +93,22 @@ pub fn possessive(player: Player) -> Text {
 // What a card did, as in "Mabel changed your pattern to HTT". `field` is what it left.
 pub fn deed(players: [Player], play: Play, field: Field) -> Text {
   verb = if play.how is :change(_) { "changed" } else { "lengthened" }
+  "{players[play.by].title()} {verb} {alteration(players, play, field)}"
+}
+
+// What a card could have done, as in "Change your own pattern to HTT".
+pub fn suggestion(players: [Player], play: Play, field: Field) -> Text {
+  "{card_for(play.how).title} {alteration(players, play, field)}"
+}
+
+fn alteration(players: [Player], play: Play, field: Field) -> Text {
   whose = if play.by == play.target {
     own(players[play.by])
   } else {
     possessive(players[play.target])
   }
 
-  "{players[play.by].title()} {verb} {whose} pattern to {spell(field[play.target])}"
+  "{whose} pattern to {spell(field[play.target])}"
 }
 
 table own(player: Player) -> Text {
