@@ -1,9 +1,11 @@
 // The end of a match: who won, and the biggest reversals of fortune on the way.
 import ./chart { Chart }
 import ./game { Game }
+import ./ledger { Heading, Ledger }
 import ./pattern { Side }
 import ./penny { Penny }
 import ./playback
+import ./reckoning { reckon_match }
 import ./replay { Replays }
 import ./reversals { Reversal, biggest_reversals }
 import ./session
@@ -44,8 +46,32 @@ pub view Finale(game: Game) {
         </ol>
       }
     </section>
+    <Reckoning game={game}/>
     <button class="primary again" on.click={play_again(event)}>"Play again"</button>
   </main>
+}
+
+view Reckoning(game: Game) {
+  live rows = reckon_match(game)
+
+  <section class="reckoning">
+    <h2>"The reckoning"</h2>
+    <div class="panel">
+      <div>
+        <p class="luckiest">{tale.luck(game.players, @rows)}</p>
+        <Ledger players={game.players} rows={@rows} label="The match's reckoning"/>
+      </div>
+      <div class="legend">
+        <p>"A player's stake is their chance at any moment, times that race's final pot."</p>
+        <dl>
+          for heading in Heading.all {
+            <dt>{heading.title}</dt>
+            <dd>{heading.meaning}</dd>
+          }
+        </dl>
+      </div>
+    </div>
+  </section>
 }
 
 view Account(game: Game, reversal: Reversal) {

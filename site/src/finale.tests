@@ -196,3 +196,29 @@ test "all five races can be replayed, even when none has a reversal" {
     tab.click("Close replay")
   }
 }
+
+test "the finale adds up the five reckonings, and the luckiest needn't be the winner" {
+  tab = open_match(two_friends, lucky_loser)
+  tab.click("See how it went")
+  expect read(tab, ".verdict h2") == "Bo won the match with 132d."
+  expect read(tab, ".luckiest") == "Ann had the most luck, at +40d."
+  expect read(tab, ".ledger td")
+    == "Ann | 108d | −80d | +16d | 0d | +40d | 84d | Bo | 108d | +80d | 0d | −16d | −40d | 132d"
+  expect read(tab, ".legend dt") == "Even share | Draft | Own cards | Others' cards | Luck | Won"
+  expect read(tab, ".ledger th") == "Player | {read(tab, ".legend dt")}"
+}
+
+test "if nobody had any luck, the penny favored nobody" {
+  tab = open_finale([:level, :level, :level, :level, :level])
+  expect read(tab, ".luckiest") == "The penny favored nobody."
+  expect read(tab, ".ledger td")
+    == "Ann | 90d | 0d | 0d | 0d | 0d | 90d | Bo | 90d | 0d | 0d | 0d | 0d | 90d"
+}
+
+test "all who tie for the most luck are named" {
+  // Each starts every race with 1 in 4, and Ann and Cy take 108d each.
+  rounds = ["HHH", "HHH", "HHH", "TTT", "HTHTTT"].map(flips => ("HHH HHT TTT TTH", flips))
+  tab = open_match([:person("Ann"), :person("Bo"), :person("Cy"), :person("Di")], rounds)
+  tab.click("See how it went")
+  expect read(tab, ".luckiest") == "Ann and Cy had the most luck, at +54d each."
+}

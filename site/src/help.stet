@@ -27,6 +27,11 @@ pub view Help(on.close) {
         " You get one card of each kind a round, and keep what you don't use. The fullest purse "
         "after five rounds wins."
       </li>
+      <li>
+        <b>"Replay"</b>
+        " any finished race, to see the best card at each moment, and how much the draft, the cards "
+        "and the penny each did."
+      </li>
     </ol>
     <h3>"Why isn't it even?"</h3>
     <p>
@@ -38,7 +43,8 @@ pub view Help(on.close) {
     <p>
       "The chances on show are exact, supposing that no more cards are played, and a shared pot "
       "counts as that share of a win. In a draft, they leave out anyone who has yet to pick. Your "
-      "rivals see the same ones."
+      "rivals see the same ones. A card's worth is the chance that it adds, times the pot, and a "
+      "rival plays one that's worth the price in their lane."
     </p>
     <div class="wide-only"><shortcuts.Sheet commands={keys.commands}/></div>
     <footer><button class="primary" on.click={on.close()}>"Back to the table"</button></footer>

@@ -8,6 +8,7 @@
 p { margin: 0; color: var(--muted-foreground); }
 .pot { white-space: nowrap; }
 .pot b { color: var(--heads); font: 700 2.1rem / 1 var(--font-heading); }
+.reckoning h2 { margin: 0 0 0.3rem; font-size: 1.2rem; }
 
 .controls { display: flex; gap: 0.4rem; }
 .controls button { flex: 1; min-height: 3rem; padding-inline: 0; font-size: 1.3rem; }

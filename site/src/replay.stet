@@ -5,7 +5,9 @@ import ./diagram { Diagram }
 import ./hindsight { Hindsight }
 import ./intent { Scene }
 import ./lanes { Lanes }
+import ./ledger { Ledger }
 import ./playback { Step, Tape }
+import ./reckoning { reckon }
 import ./session
 import ./story { Story }
 import ./words
@@ -49,6 +51,10 @@ pub view Replay(tape: Tape) {
     <div class="side">
       <Diagram key={tape.at} game={@then} scene={@scene}/>
       <Story race={tape.race} marked={tape.at}/>
+      <section class="reckoning panel">
+        <h2>"The reckoning for the whole race"</h2>
+        <Ledger players={tape.score.players} rows={reckon(tape.race)} label="The race's reckoning"/>
+      </section>
     </div>
   </main>
 }

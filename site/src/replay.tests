@@ -107,3 +107,13 @@ test "a branch that's followed in a replay is left at the next step" {
   for key in ["right", "right"] { tab.press(key) }
   expect moment_of(tab) == "Moment 4 of 6" and not tab.is_visible("Back to now")
 }
+
+test "a replay has its own race's reckoning, at any moment" {
+  players: Players = [:person("Ann"), :person("Bo"), :person("Cy")]
+  tab = open_match(players, ["HHH", "HT 0>2:2 T", "HTH"].map(story => ("HHH HTT HTH", story)))
+  for step in ["Replay round 2", "Last moment"] {
+    tab.click(step)
+    expect tab.texts(css(".ledger td")).chunks(7).map(row => row.join(" "))
+      == ["Ann 12d −3d +7d 0d −16d 0d", "Bo 12d +2d 0d −3d +7d 18d", "Cy 12d +1d 0d −4d +9d 18d"]
+  }
+}

@@ -1,8 +1,9 @@
 // The sentences that tell how a match went.
 import ./game { Game }
 import ./players { Player }
+import ./reckoning { Figures, luckiest }
 import ./reversals { Reversal }
-import ./words { deed, names, pence }
+import ./words { deed, names, pence, signed_pence }
 
 pub fn verdict(game: Game) -> Text {
   leaders = game.leaders()
@@ -18,6 +19,13 @@ pub fn tally(game: Game) -> Text {
   flips = game.finished.sum(race => race.flips.size)
   cards = game.finished.sum(race => race.events.count(event => event is :card(_)))
   "It took {flips.with_noun("flip", "flips")} and {cards.with_noun("card", "cards")}."
+}
+
+pub fn luck(players: [Player], rows: [Figures]) -> Text {
+  seats = luckiest(rows)
+  first = seats.first() else return "The penny favored nobody."
+  each_of_them = if seats.size > 1 { " each" } else { "" }
+  "{names(players, seats)} had the most luck, at {signed_pence(rows[first].luck)}{each_of_them}."
 }
 
 pub fn account(players: [Player], reversal: Reversal) -> Text {

@@ -11,6 +11,12 @@ import ./race { Field, Play, Race }
 // Old pence were written with a d.
 pub fn pence(amount: Int) -> Text { "{amount.with_commas()}d" }
 
+// A gain or a loss.
+pub fn signed_pence(amount: Int) -> Text {
+  sign = if amount > 0 { "+" } else if amount < 0 { "−" } else { "" }
+  "{sign}{pence(amount.abs())}"
+}
+
 // What a card that helps is worth.
 pub fn worth(amount: Int) -> Text {
   if amount == 0 { "<1d" } else { pence(amount) }
