@@ -49,7 +49,7 @@ fn press(event: KeyEvent) {
 }
 
 view Page() {
-  <div class="app dark" on.keydown={press(event)} on.mousedown={playback.note_press(event)}>
+  <div class="app dark" on.keydown={press(event)}>
     <Masthead/>
     <Notices/>
     if playback.tape is some(tape) {

@@ -3,7 +3,6 @@ import ./draft { Draft, choices }
 import ./intent
 import ./pattern { Pattern, Side, spell }
 import ./penny { Penny, Symbol, Symbols }
-import ./playback
 import ./race { Race }
 import ./rivals { chance_of_pick }
 import ./session
@@ -17,9 +16,7 @@ pub view Baize() {
     <div
       class="toss"
       role="presentation"
-      on.click={
-        if session.game.stage is :racing(_) and not playback.is_stray(event) { intent.proceed() }
-      }
+      on.click={if session.game.stage is :racing(_) { intent.proceed() }}
     >
       <Penny shown={@race?.flips.last() else Side.heads} falling={session.falling}/>
     </div>
@@ -49,7 +46,6 @@ pub view Baize() {
 view MainButton() {
   // The second half of a double click would draft a pattern that nobody had looked at.
   fn press(event: PointerEvent) {
-    if playback.is_stray(event) { return }
     if event.click_count < 2 or session.game.stage is :racing(_) { intent.proceed() }
   }
 

@@ -196,3 +196,14 @@ test "each rival's lane gives their price, which drops for the last round" {
   expect read(tab, ".price") == "Price: 1d a card | Price: 3d a card | Price: 6d a card"
   expect read(tab, ".lane.seat-0 .price") == ""
 }
+
+test "a card's worth isn't cut off by the foot of its lane" {
+  tab = open_match(two_friends, [("HHH THH", "TH")])
+  tab.click(anns_change)
+  for width in [340, 620, 1280] {
+    tab.resize(width, 800)
+    lane = tab.bounding_box(css(".lane.seat-1"))
+    label = tab.bounding_box(css(".lane.seat-1 .target:first-child .worth"))
+    expect label.y + label.height <= lane.y + lane.height - 4.0
+  }
+}

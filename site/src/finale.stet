@@ -16,8 +16,7 @@ import ./words
 pub view Finale(game: Game) {
   live reversals = biggest_reversals(game.finished)
 
-  fn play_again(event: PointerEvent) {
-    if playback.is_stray(event) { return }
+  fn play_again() {
     session.start(game.players)
     Window.focus("main")
   }
@@ -47,7 +46,7 @@ pub view Finale(game: Game) {
       }
     </section>
     <Reckoning game={game}/>
-    <button class="primary again" on.click={play_again(event)}>"Play again"</button>
+    <button class="primary again" on.click={play_again()}>"Play again"</button>
   </main>
 }
 
@@ -94,7 +93,7 @@ view Account(game: Game, reversal: Reversal) {
     if reversal.turning_point() is some(at) {
       <button
         id="turn-{reversal.round}"
-        on.click={playback.open(event, reversal.round, at, "turn-{reversal.round}")}
+        on.click={playback.open(reversal.round, at, "turn-{reversal.round}")}
       >
         "Replay round {reversal.round} from here"
       </button>

@@ -4,6 +4,7 @@ import ./coin { Coin }
 import ./game { Move }
 import ./helpers { run_round }
 import ./page_helpers { RiggedCoin, comeback, flip, open_match, open_save, read, two_friends }
+import ./players { Players }
 import ./race { Play }
 import ./score { Score }
 
@@ -221,4 +222,26 @@ test "all who tie for the most luck are named" {
   tab = open_match([:person("Ann"), :person("Bo"), :person("Cy"), :person("Di")], rounds)
   tab.click("See how it went")
   expect read(tab, ".luckiest") == "Ann and Cy had the most luck, at +54d each."
+}
+
+test "the reckoning and a replay fit a phone, with the controls always in reach" {
+  set_time_limit(120s)
+  players: Players = [:person("Bartholomews"), :person("WWWWWWWWWWWW"), :rival(:colonel)]
+  long = "{"HT".repeat(45)} 1>0+T 0>2:1 HTT"
+  tab = open_match(players, List.filled(4, ("HHH TTT THH", "HHH")) + [("HHH TTT HHT", long[..])])
+  tab.resize(each(340, 620), 600)
+  for step in ["See how it went", "Replay round 5", "Last moment"] {
+    tab.click(step)
+    expect not tab.overflows_horizontally(css("html, .ledger, .ledger div, .ledger td"))
+  }
+
+  expect not tab.overflows_horizontally(css(".lane, .hindsight, .story, .controls"))
+  for distance in [0.0, 3000.0] {
+    tab.scroll_by(css("html"), 0.0, distance)
+    controls = tab.bounding_box(css(".controls"))
+    expect 0.0 <= controls.y and controls.y + controls.height <= 600.0
+  }
+
+  ledger = tab.bounding_box(css(".ledger"))
+  expect ledger.y + ledger.height <= tab.bounding_box(css(".controls")).y
 }

@@ -1,6 +1,7 @@
 .ledger { min-width: 0; }
 b { color: var(--seat); font: 700 1rem var(--font-heading); }
 
+.ledger > :global(div) { margin-inline: 0; padding-inline: 0; }
 .ledger :global(table) { width: 100%; min-width: 0 !important; table-layout: auto; }
 .ledger :global(:is(col, th)) { width: auto !important; }
 .ledger :global(:is(tr, th, td)) { --row-background: var(--panel); background: var(--panel); }

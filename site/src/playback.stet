@@ -24,9 +24,6 @@ var loaded: Tape? = none
 // The id of the button that opened the replay, which gets the focus back.
 var opener = ""
 
-// Whether a replay has opened or closed since the last fresh click began.
-var has_just_switched = false
-
 pub live tape = if @loaded is some(it) and session.record.continues(it.score) {
   @loaded
 } else {
@@ -40,18 +37,15 @@ task forget_old_match {
   @loaded = none
 }
 
-pub fn open(click: PointerEvent, round: Int, at: Int, opener_id: Str) {
-  if is_stray(click) { return }
+pub fn open(round: Int, at: Int, opener_id: Str) {
   intent.put_down()
   @loaded = Tape { score: session.record, round, race: session.game.finished[round - 1], at }
   @opener = opener_id
-  @has_just_switched = true
   Window.scroll("html", 0, 0)
 }
 
 pub fn close() {
   @loaded = none
-  @has_just_switched = true
   Window.focus(@opener)
 }
 
@@ -65,11 +59,3 @@ pub fn go(step: Step) {
     }
   }
 }
-
-pub fn note_press(event: PointerEvent) {
-  if event.click_count < 2 { @has_just_switched = false }
-}
-
-// Whether this is the rest of a double click that opened or closed a replay. It wasn't meant for
-// whatever has since come under the pointer, which may be the penny.
-pub fn is_stray(event: PointerEvent) -> Bool { event.click_count > 1 and @has_just_switched }

@@ -105,14 +105,14 @@ test "nothing that's pressed in a replay makes a move" with Coin = RiggedCoin("H
   expect saved(tab) == before and Coin.tossed == 0 and tab.count(css(".target")) == 0
 }
 
-test "a double click that closes a replay doesn't flip the penny that comes under it"
-    with Coin = RiggedCoin("H") {
-  tab = open_match(two_friends, [comeback, ("HHH THH", "T")])
-  tab.click("Replay round 1")
-  tab.double_click("Close replay")
+test "a double click that opens a replay doesn't press the control that comes under it" {
+  tab = open_match(two_friends, [comeback])
+  tab.resize(390, 800)
+  button = tab.bounding_box("Replay round 1")
+  tab.resize(390, (button.y + 50.0).to_int_clamped(0, 2000))
+  tab.double_click("Replay round 1")
+  expect read(tab, ".call p") == "Moment 1 of 6: the start."
   settle()
-  expect not is_replaying(tab) and Coin.tossed == 0
-  tab.double_click("Flip the penny")
-  settle()
-  expect read(tab, ".flips li") == "T | H"
+  tab.double_click("Next moment")
+  expect read(tab, ".call p") == "Moment 3 of 6: flip 2 came up heads."
 }

@@ -12,6 +12,7 @@ p { margin: 0; color: var(--muted-foreground); }
 
 .controls { display: flex; gap: 0.4rem; }
 .controls button { flex: 1; min-height: 3rem; padding-inline: 0; font-size: 1.3rem; }
+.controls button:not(.primary) { background: var(--panel); box-shadow: inset 0 0 0 1px var(--line); }
 .controls .primary { flex: none; padding-inline: 0.9rem; font-size: 1rem; font-weight: 700; }
 
 /* In one column the diagram is far down the page, so the controls stay in reach. */

@@ -20,7 +20,7 @@ pub view Replays() {
         <button
           id="replay-{round}"
           aria-label="Replay round {round}"
-          on.click={playback.open(event, round, 0, "replay-{round}")}
+          on.click={playback.open(round, 0, "replay-{round}")}
         >
           "{round}"
         </button>
@@ -30,6 +30,8 @@ pub view Replays() {
 }
 
 pub view Replay(tape: Tape) {
+  live whole = tape.race
+  live rows = reckon(@whole)
   live then = tape.moment()
   live race = @then.race() else panic("every moment is in a race")
   live scene = Scene { race: @race, seats: @race.seats() }
@@ -39,7 +41,7 @@ pub view Replay(tape: Tape) {
       <section class="moment" aria-label="Replay of round {tape.round}" tabindex="-1" autofocus>
         <div class="call" role="status">
           <h2>{words.headline(@then)}</h2>
-          <p>{words.place(@race, tape.race)}</p>
+          <p>{words.place(@race, @whole)}</p>
         </div>
         <p class="pot">"Pot " <b>{words.pence(@race.pot())}</b></p>
       </section>
@@ -50,10 +52,10 @@ pub view Replay(tape: Tape) {
     </div>
     <div class="side">
       <Diagram key={tape.at} game={@then} scene={@scene}/>
-      <Story race={tape.race} marked={tape.at}/>
+      <Story race={@whole} marked={tape.at}/>
       <section class="reckoning panel">
         <h2>"The reckoning for the whole race"</h2>
-        <Ledger players={tape.score.players} rows={reckon(tape.race)} label="The race's reckoning"/>
+        <Ledger players={tape.score.players} rows={@rows} label="The race's reckoning"/>
       </section>
     </div>
   </main>
@@ -66,7 +68,7 @@ view Controls(tape: Tape) {
       <button
         aria-label={step.label}
         aria-disabled={tape.at == if step is :first | :back { 0 } else { tape.race.events.size }}
-        on.click={if not playback.is_stray(event) { playback.go(step) }}
+        on.click={playback.go(step)}
       >
         <Icon
           name={match step {
@@ -78,8 +80,6 @@ view Controls(tape: Tape) {
         />
       </button>
     }
-    <button class="primary" on.click={if not playback.is_stray(event) { playback.close() }}>
-      "Close replay"
-    </button>
+    <button class="primary" on.click={playback.close()}>"Close replay"</button>
   </div>
 }

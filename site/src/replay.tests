@@ -67,9 +67,7 @@ test "an arrow key that's held down goes on stepping" {
 
 // The lanes have the patterns, purses, hands and chances.
 fn on_show(tab: BrowserTab) -> List<Text> {
-  [".lane", ".lit", ".flips", ".pot", ".call h2", ".diagram", ".fork", ".story li"].map(
-    part => read(tab, part)
-  )
+  tab.texts(css(".lane, .lit, .flips, .pot, .call h2, .diagram, .fork, .story li"))
 }
 
 test "each moment of a replay reads as the table did then, all through a match" {
