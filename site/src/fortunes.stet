@@ -1,25 +1,30 @@
 // How everyone's chances rose and fell in a race.
 import ./chance { Chance }
-import ./odds { chances }
-import ./race { Event, Field, Race }
+import ./odds { chances, chances_add_up }
+import ./race { Event, Field, Race, winnings }
 
 // The race just after an event. The first beat is the start, and has none.
 pub data Beat { event: Event?, field: Field, flip_count: Int, chances: List<Chance> }
 
 pub fn timeline(race: Race) -> List<Beat> {
   claim result.size == race.events.size + 1
-  claim every beat in result { beat.chances.size == race.field.size }
+  claim every beat in result {
+    beat.chances.size == race.field.size and is_whole(beat.chances)
+  }
 
   // Each beat has just what the lanes showed at that moment, and the last is the race as it stands.
   claim every moment: Race {
     if moment.is_moment_of(race) { is_beat_of(result[moment.events.size], moment) }
   }
 
+  claim if race.is_over { is_paid(result[race.events.size].chances, race) }
+
   var replay = Race(race.drafted)
   var beats: List<Beat> = [beat_of(replay)]
   for at, event in race.events {
     invariant replay.drafted == race.drafted and replay.events == race.events[..at]
     invariant beats.size == at + 1
+    invariant if replay.is_over { is_paid(beats[at].chances, replay) }
     invariant every moment: Race {
       if moment.is_moment_of(race) and moment.events.size <= at {
         is_beat_of(beats[moment.events.size], moment)
@@ -37,6 +42,18 @@ pub fn timeline(race: Race) -> List<Beat> {
   beats
 }
 
+// Whether these have one denominator, and add up to a certainty.
+pub spec fn is_whole(shares: [Chance]) -> Bool {
+  every share in shares { share.whole == shares.map(other => other.part).sum() }
+}
+
+// Whether these are the shares of the pot that were paid.
+pub spec fn is_paid(shares: [Chance], race: Race) -> Bool {
+  every seat, share in shares {
+    share.part * race.flips.size * 12 == winnings(race, seat) * share.whole
+  }
+}
+
 pub spec fn is_beat_of(beat: Beat, race: Race) -> Bool {
   beat.event == race.events.last()
     and beat.field == race.field
@@ -45,15 +62,13 @@ pub spec fn is_beat_of(beat: Beat, race: Race) -> Bool {
 }
 
 fn beat_of(race: Race) -> Beat {
-  claim result.chances.size == race.field.size
+  claim result.chances.size == race.field.size and is_whole(result.chances)
+  claim if race.is_over { is_paid(result.chances, race) }
   claim every same: Race {
     if same.drafted == race.drafted and same.events == race.events { is_beat_of(result, same) }
   }
 
-  Beat {
-    event: race.events.last(),
-    field: race.field,
-    flip_count: race.flips.size,
-    chances: chances(race),
-  }
+  shown = chances(race)
+  proof chances_add_up(race, shown)
+  Beat { event: race.events.last(), field: race.field, flip_count: race.flips.size, chances: shown }
 }

@@ -4,7 +4,7 @@ import ./draft { Draft, is_richest_first }
 import ./hand { Card, Hand, card_for }
 import ./pattern { Pattern, Side, longest }
 import ./players { Players }
-import ./race { Play, Race }
+import ./race { Play, Race, winnings }
 
 pub const round_count = 5
 
@@ -23,6 +23,7 @@ pub type Game {
   claim @hands.size == @players.size and @purses.size == @players.size
   // Every penny that went into a finished race's pot is in somebody's purse, and no other is.
   claim @purses.sum() == @finished.sum(race => race.pot())
+  claim every seat, pence in @purses { pence == @finished.sum(race => winnings(race, seat)) }
   // A draft goes by the purses as they stand, and always has somebody to wait for.
   claim if @stage is :drafting(draft) {
     is_richest_first(draft.order, @purses) and draft.turn() is not none

@@ -181,9 +181,15 @@ pub fn Race.play(edit self, play: Play) -> Bool {
 
 pub fn Race.pot(self) -> Int { @flips.size * pence_per_flip }
 
+pub spec fn winnings(race: Race, seat: Int) -> Int {
+  opaque
+  if race.has_won(seat) { race.flips.size * 12 / hit_count(race.field, race.flips) } else { 0 }
+}
+
 // What each seat takes from the pot.
 pub fn Race.payouts(self) -> List<Int> {
   claim result.size == @field.size
+  claim every seat, pence in result { pence == winnings(self, seat) }
   claim result.sum() == if @is_over { @pot() } else { 0 }
   claim every seat, pence in result {
     if @has_won(seat) { pence > 0 } else { pence == 0 }

@@ -97,7 +97,7 @@ fn worthwhile(options: [Option], now: Chance, pot: Size, price: Size) -> Option?
 }
 
 // The chance that a play would give this seat, or none if it isn't theirs to make now.
-spec fn outcome(game: Game, race: Race, seat: Int, play: Play) -> Chance? {
+pub spec fn outcome(game: Game, race: Race, seat: Int, play: Play) -> Chance? {
   if play.by != seat or not game.can_play(seat, card_for(play.how)) { return none }
   chance_after(race, play)
 }

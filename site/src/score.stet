@@ -8,17 +8,55 @@ import ./rivals { choose_card, next_move }
 pub data Score { players: Players = usual_players, moves: List<Move> = [] }
 pub Score is Json
 
+// The match after these moves. The prover reads a call that doesn't return as none.
+spec fn match_after(players: Players, moves: [Move]) -> Game? {
+  last = moves.last() else return begun(players)
+  after_move(try match_after(players, moves[..moves.size - 1]), last)
+}
+
+fn begun(players: Players) -> Game? { Game(players) }
+
+fn after_move(before: Game, move: Move) -> Game? {
+  var game = before
+  _ = game.make(move)
+  game
+}
+
+spec fn is_at(stood: Game?, round: Int, at: Int) -> Bool {
+  stood is some(game)
+    and game.round() == round
+    and game.race() is some(race)
+    and race.events.size == at
+}
+
 pub fn Score.replay(self) -> Game {
+  claim result == match_after(@players, @moves)
+
   var game = Game(@players)
-  for move in @moves { _ = game.make(move) }
+  for i, move in @moves {
+    invariant game == match_after(@players, @moves[..i])
+
+    _ = game.make(move)
+  }
+
   game
 }
 
 // The match as it stood when this many flips and cards of that round's race had been made, or none
 // if it never came to that.
 pub fn Score.moment(self, round: Int, at: Int) -> Game? {
+  claim if result is some(found) {
+    is_at(found, round, at)
+      and any count in 0..=@moves.size { found == match_after(@players, @moves[..count]) }
+  } else {
+    every count in 0..=@moves.size { not is_at(match_after(@players, @moves[..count]), round, at) }
+  }
+
   var game = Game(@players)
-  for move in @moves {
+  for i, move in @moves {
+    invariant game == match_after(@players, @moves[..i])
+    invariant every count in 0..=i { not is_at(match_after(@players, @moves[..count]), round, at) }
+
     _ = game.make(move)
     if game.round() == round and game.race()?.events.size == at { return game }
   }
