@@ -11,7 +11,7 @@ It's a web page of HTML and SVG, written in Stet. Stet's pages are experimental,
 
 ## Playing
 
-The page opens on a match against two rivals. Pick a pattern, draft it, and flip. To play a card, click it and then a symbol: under each is the chance that you'd have, and pointing at one redraws the diagram. Click a branch of the diagram to look further ahead. **New match** seats two to four players, who may be friends at one screen or the computer's three rivals. The match is kept in the browser, so it outlasts a reload.
+The page opens on a match against two rivals. Pick a pattern, draft it, and flip. To play a card, click it and then a symbol: under each is the chance that you'd have, with what any gain is worth, and pointing at one redraws the diagram. Click a branch of the diagram to look further ahead. **Replay round** steps through a finished race, with the best card at each moment and a reckoning of draft, cards and luck. **New match** seats two to four players, who may be friends at one screen or the computer's three rivals. The match is kept in the browser, so it outlasts a reload.
 
 ## The rules
 
@@ -69,7 +69,7 @@ Where the brief is silent, the page decides:
 These hold for every input, for calls that return. None says that a call can't panic, or what a view draws. Nor do they say that the page asks about the right race, as when it tries out a card or a pick.
 
 - **Winning** (race.stet). The pot starts empty. After a toss, the winners are just those whose whole pattern is the latest flips, and the pot is 12d larger.
-- **Paying** (race.stet, game.stet). Winners get equal shares that add up to the pot, and nobody else gets anything. Each share goes to its own purse, and the purses always add up to the pots of the finished races.
+- **Paying** (race.stet, game.stet). Winners get equal shares that add up to the pot, and nobody else gets anything. Each purse holds just its own player's shares, and the purses always add up to the pots of the finished races.
 - **The match** (game.stet). A move is accepted just when the rules allow it, and a refused one changes nothing. The match is over just when five races have been run, and the leaders are then just those with the fullest purse.
 - **The draft** (draft.stet, game.stet). The richest drafts first, and among equals the first seat drafts last. A pick is accepted just when it's that seat's turn and the pattern is a free one of three flips. Each seat starts the race with the pattern that it took, and no two with the same.
 - **Cards** (pattern.stet, race.stet, game.stet). A card alters just the symbol that it names, or adds just one, up to five, in just one pattern. It never ends a race or touches the flips. It isn't played before the first flip or after the last, and Lengthen isn't played on its own player. A player who has played is shut out until the next flip, whoever else plays, and nobody else is.
@@ -82,6 +82,10 @@ These hold for every input, for calls that return. None says that a call can't p
 - **Rivals' drafting** (rivals.stet). A rival picks just on their turn, and the match accepts the pick. Wren and the Colonel take a free pattern with the best chance against those already taken. When they pick first, no single reply holds their pattern below 1 in 3 in a race between the two. Mabel takes whichever free one a given number points to. It's only tested that a pick's chance is worked out from the right patterns, that the four first picks are equally likely, and that the page gives rivals a random number.
 - **The toss** (app.stet). Every toss that the page adds to the match is a side that the coin gave. This rests on Stet's experimental model of a page. It's only tested that the coin is tossed just once for each flip, which is counted in every round, and that the penny is seen to land on that side.
 - **Reversals** (fortunes.stet, reversals.stet). A race's timeline has the patterns and chances of each of its moments. No swing in it is bigger than the one that's picked, and of equals that's the latest comeback, if there is one. Up to three are shown, from different races, in order of size, then pot, then round. None is a reversal of nothing, and a race is left out only if it was level throughout, or three others outrank it. The turning point is the step that did the most in the reversal's direction, and of several the first card, or else the first flip.
+- **A replay's moments** (score.stet). A moment is the whole match as it was after some of its saved moves, with the round and the count of flips and cards that were asked for. One is found whenever the match passed through it. That the page asks for the right one, and draws it, is only tested.
+- **A card's worth** (worth.stet, rivals.stet). A card has a worth just when it adds to a chance, and that's the exact gain times the pot, rounded down. The price that's worked out for a lane is the one that its rival goes by.
+- **The best card** (worth.stet). One is named just when a person can play a card that helps, and no rival has one to play. The rules allow it, and it has its true worth. No other allowed play gives a better chance, and of equals it's the first in the order above.
+- **The reckoning** (reckoning.stet). A player's five figures add up to what they won in a race, and to their purse over a match. Across the players, Draft adds up to 0d, as does Luck, and as do the two card columns together. Stakes add up to the pot, and are rounded as the rule says. The luckiest are just those with the most luck, or nobody if everyone's is 0d. That each change of stake goes under the right heading is only tested.
 
 ## What's only tested
 
@@ -90,6 +94,9 @@ These hold for every input, for calls that return. None says that a call can't p
 - Writing a chance as a fraction or a percentage, and who may be seated.
 - Saving a match, replaying it from its moves, and saying when it's damaged. Saves are cut short all along their length, and given each kind of refused move all through a match.
 - That a toss which didn't count is explained, and no other is.
+- That a replay never changes the match or its save, that the match goes on behind it, and what closes it. Each of its moments is compared with what the table showed then, all through three drawn matches.
+- The reckoning's separate figures, which are compared with a plain model through generated matches.
+- That a replay, the reckoning and the strip of flips fit a phone, and work by keyboard. A held card's worth is given to a screen reader as its button's description, which hasn't been tried with a real one.
 - How long a line stays, and that it's in sight on a phone. It's in an alert region, but hasn't been tried with a real screen reader.
 - That the coin gives each run of three about equally often. It's as fair as the browser's random numbers.
 - Everything that's drawn or written. Page tests play with a rigged penny, and read back the chances, purses, diagram, charts and finale, and the side that the penny spins to. The lanes and the next flip's branches are compared with the race after each move of three drawn matches, and the lanes after each pick of three drafts. They also try double clicks, reloads, each kind of move in a tab that's behind, a damaged or full store, narrow screens, wide names and random use.
@@ -104,8 +111,8 @@ All of it is in site/src.
 |-|-|
 | The rules | pattern, race, draft, hand, game, players, seating, score |
 | The odds | progress, solver, odds, chance |
-| What's worked out from them | rivals, branches, ribbons, fortunes, reversals, words, tale |
-| The state | session (the match and its pace), intent (what's half done), notices (and their view), coin, keys, screen, sound |
-| The views | app, baize, penny, lanes, cards, diagram, duels, story, chart, finale, standings, setup, help |
+| What's worked out from them | rivals, worth, branches, ribbons, fortunes, reversals, reckoning, words, tale |
+| The state | session (the match and its pace), intent (what's half done), playback (the open replay), notices (and their view), coin, keys, screen, sound |
+| The views | app, baize, penny, lanes, cards, diagram, duels, story, chart, replay, hindsight, ledger, finale, standings, setup, help |
 
-It uses Stet's look, dialogs, tooltips, shortcuts, icons and data table. Two parts that might have drawn the diagram were left. extra/tree_view draws indented rows, which can't show a chance as a thickness. extra/zoomable magnifies a fixed picture, where this tree has no end, and is grown afresh from the branch that's picked. widgets/toasts was left for the lines about a save or a toss, since a toast can be dismissed, and the page can't take a plain one down when a move is made.
+It uses Stet's look, dialogs, tooltips, shortcuts, icons and data table. Two parts that might have drawn the diagram were left. extra/tree_view draws indented rows, which can't show a chance as a thickness. extra/zoomable magnifies a fixed picture, where this tree has no end, and is grown afresh from the branch that's picked. widgets/toasts was left for the lines about a save or a toss, since a toast can be dismissed, and the page can't take a plain one down when a move is made. A replay takes the table's place and isn't a dialog, since a dialog would hide those lines.
