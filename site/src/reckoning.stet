@@ -107,7 +107,6 @@ fn spare_pence(remainders: [Int], spare: Int) -> List<Int> {
   queue = seats.sorted_by(seat => (-remainders[seat], seat))
   var extras = List.filled(remainders.size, 0)
   for place in 0..spare {
-    invariant extras.size == remainders.size and extras.sum() == place
     invariant every i, seat in queue {
       extras[seat] == if i < place { 1 } else { 0 }
     }

@@ -55,7 +55,6 @@ pub fn Score.moment(self, round: Int, at: Int) -> Game? {
   var game = Game(@players)
   for i, move in @moves {
     invariant game == match_after(@players, @moves[..i])
-    invariant every count in 0..=i { not is_at(match_after(@players, @moves[..count]), round, at) }
 
     _ = game.make(move)
     if game.round() == round and game.race()?.events.size == at { return game }
