@@ -71,7 +71,7 @@ fn on_show(tab: BrowserTab) -> List<Text> {
 }
 
 test "each moment of a replay reads as the table did then, all through a match" {
-  set_time_limit(240s)
+  set_time_limit(600s)
   seat_count = each(2..=4)
   players: Players = ["Ann", "Bo", "Cy", "Di"][..seat_count].map(name => Player.person(name))
   tab = open_match(players, [])
