@@ -11,7 +11,7 @@ It's a web page of HTML and SVG, written in Stet. Stet's pages are experimental,
 
 ## Playing
 
-The page opens on a match against two rivals. Pick a pattern, draft it, and flip. To play a card, click it and then a symbol: under each is the chance that you'd have, with what any gain is worth, and pointing at one redraws the diagram. Click a branch of the diagram to look further ahead. **Replay round** steps through a finished race, with the best card at each moment and a reckoning of draft, cards and luck. **New match** seats two to four players, who may be friends at one screen or the computer's three rivals. The match is kept in the browser, so it outlasts a reload.
+The page opens on a match against two rivals. Pick a pattern, draft it, and flip. To play a card, click it and then a symbol: under each is the chance that you'd have, with what any gain is worth, and pointing at one redraws the diagram. **Take back** undoes your card, until the next flip. Click a branch of the diagram to look further ahead. **Replay round** steps through a finished race, with the best card at each moment and a reckoning of draft, cards and luck. **New match** seats two to four players, who may be friends at one screen or the computer's three rivals. The match is kept in the browser, so it outlasts a reload.
 
 ## The rules
 
@@ -38,9 +38,19 @@ Where the brief is silent, the page decides:
 - Mabel drafts at random. Wren and the Colonel draft by the odds against the patterns already taken. When they pick first, at a table of any size, they take a pattern that keeps the best chance against its strongest single reply. That's HTH, HTT, THH or THT, which keep 1 in 3, and each is as likely as the others.
 - A reversal is the distance from a player's chance at some point in a race to the share that they ended with. Each race's biggest is found, and up to three are shown, the biggest first, with the fatter pot first among equals, and then the earlier round. A race in which nobody's chance ever differed from their final share has none, and if no race has one, the finale says that no fortune turned. Reversals are measured in exact fractions. Of equal swings in one race, the latest comeback is told, if there is one. A reversal's turning point is the card or flip that did the most to bring it about, and of several it's the first card, or else the first flip.
 - A saved match opens where it was left, whatever was drafted in it. If it can't be read, the page says so in a line and opens a new match, though a tab that's already open keeps the one that it had. A saved move that the rules refuse is skipped, and a line says that part was left out. That move stays in the save, so the line is back whenever that match is opened.
-- A line about a save or a toss stays in sight, and is announced to a screen reader. It goes when a person next drafts, flips, plays a card, goes on to the next round or starts a match in that tab. A rival's move doesn't clear it, and nor does another tab's.
+- A line about a save or a toss stays in sight, and is announced to a screen reader. It goes when a person next drafts, flips, plays a card or takes one back, goes on to the next round or starts a match in that tab. A rival's move doesn't clear it, and nor does another tab's.
 - New match warns that it replaces the match on the table, and has no undo.
 - Only the branches that can be followed take the keyboard's focus. So the tooltip with all of a branch's chances needs a mouse on a winning branch, and once a race is over.
+
+### Taking back a card
+
+- A person's lane offers **Take back** from when they play a card until the penny is next in the air, even while a rival thinks or after others have played. With just one person at the table, U does the same. It's free, and can be done any number of times. A pick can't be taken back.
+- The match returns to just before that card. **So any card that was played after it goes back to its own player's hand too**, whether a rival's or a friend's, and they may play again. The ticket is silent on this. A later card was chosen at odds that no longer stand, and may even have turned over a symbol that's no longer there. Cards that were played before it stand.
+- **Taking back never makes or loses a card: everyone holds all that they were dealt, less the cards that still stand as played.**
+- **No flip is ever undone, and nor is a card that was played before one.**
+- The card is removed from the save, so it leaves no trace anywhere. In a damaged save, a refused card that came after it is removed too, if it would otherwise count now.
+- That tab says "Ann took back a card.", and names anyone else who got one back, until the next move by anyone in any tab, or a reload. The focus goes to the card.
+- With two tabs, it's like any move. It does nothing in a tab that's behind, and a penny that's in the air in the other tab doesn't count. If a toss is dropped, by that or by a reload, there has been no flip, so a card that still stands can still be taken back.
 
 ### Replays
 
@@ -48,12 +58,12 @@ Where the brief is silent, the page decides:
 - The buttons or ← and → step, Home and End jump, and Escape closes. Stepping past either end does nothing.
 - **A replay shows each moment exactly as it stood, and never changes the match or its save.** Its chart has the whole race, with the moment marked, and its list of cards has those played by then.
 - Meanwhile rivals still move, a spinning penny lands, and a line about a save or a toss stays in sight. Opening a replay puts back a card that was taken up.
-- A reload closes it, and so does a new match in any tab. Another tab's moves don't. A tab that slept through the start of a new match knows it by its players or moves being different.
+- A reload closes it, and so does a new match in any tab. Another tab's moves don't, and nor does its taking back a card. A tab that slept through the start of a new match knows it by its players or moves being different.
 
 ### What a card is worth
 
 - A card's worth is the exact chance that it adds, times the pot at that moment. It's shown rounded down to pence, or as "<1d", wherever a held card would help. A rival's lane gives their price for that round.
-- **In a replay, a person's best card is named just when they could then have played one that helped, and none that they could have played was worth more.** Nobody could while a rival had a card to play. That goes by the rivals' rules above, even in a match that was saved under older ones.
+- **In a replay, a person's best card is named just when they could then have played one that helped, and none that they could have played was worth more.** Nobody could while a rival had a card to play. That goes by the rivals' rules above, even in a match that was saved under older ones. At each such moment a line names the rival who was next, as in "Wren had a card to play first."
 - Among equal cards, Change comes first, then the earlier target seat, then the earlier symbol, or heads.
 - In a running race, "certain" and "no chance" add "barring cards" while anyone holds one, even if they can't play it until after the next flip, or are trying it out.
 
