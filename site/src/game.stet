@@ -231,6 +231,10 @@ pub fn Game.can_a_person_play(self) -> Bool {
   @seats().any(seat => @players[seat] is :person(_) and Card.all.any(card => @can_play(seat, card)))
 }
 
+pub fn Game.can_take_back(self, seat: Int) -> Bool {
+  @stage is :racing(race) and race.has_just_played(seat) and @players.get(seat) is some(:person(_))
+}
+
 // Whether a race is being run, and somebody still holds a card.
 pub fn Game.has_cards_to_come(self) -> Bool {
   @stage is :racing(_) and @hands.any(hand => Card.all.any(card => hand.count(card) > 0))

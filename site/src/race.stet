@@ -134,6 +134,9 @@ pub fn Race.is_open_to(self, seat: Int) -> Bool {
   is_between_flips and 0 <= seat < @field.size and not @played_since_toss.has(seat)
 }
 
+// Whether this seat has played a card since the last flip.
+pub fn Race.has_just_played(self, seat: Int) -> Bool { @played_since_toss.has(seat) }
+
 // The patterns as this card would leave them, or none if it can't be played.
 pub fn Race.field_after(self, play: Play) -> Field? {
   if not @is_open_to(play.by) { return none }

@@ -104,3 +104,29 @@ pub fn Score.add(edit self, move: Move, seen: Game) -> Bool {
   @moves.push(move)
   true
 }
+
+// Returns the match to just before this person's card. Any later card goes back too, since it was
+// chosen in answer to that one. As with `add`, nothing happens if the match is no longer `seen`.
+pub fn Score.take_back(edit self, seat: Int, seen: Game) -> Bool {
+  if @replay() != seen or not seen.can_take_back(seat) { return false }
+
+  // `kept` is the score that gives `stood`, which is the match before the seat's latest card.
+  var game = Game(@players), stood = Game(@players), kept = List<Move>()
+  for i, move in @moves {
+    if move is :card(play) and play.by == seat and is_allowed(game, move) {
+      stood = game
+      kept = @moves[..i]
+    }
+
+    // A damaged save keeps its refused moves, apart from any that would now count.
+    if not game.make(move) and not is_allowed(stood, move) { kept.push(move) }
+  }
+
+  @moves = kept
+  true
+}
+
+fn is_allowed(game: Game, move: Move) -> Bool {
+  var tried = game
+  tried.make(move)
+}
