@@ -63,11 +63,16 @@ pub fn Score.moment(self, round: Int, at: Int) -> Game? {
   none
 }
 
-// Whether this is that same match, perhaps with more moves.
+// Whether this is that same match, perhaps with more moves, or with its latest cards taken back.
 pub fn Score.continues(self, earlier: Score) -> Bool {
-  @players == earlier.players
-    and @moves.size >= earlier.moves.size
-    and @moves[..earlier.moves.size] == earlier.moves
+  lasting = earlier.moves[..lasting_count(earlier.moves)]
+  @players == earlier.players and @moves.size >= lasting.size and @moves[..lasting.size] == lasting
+}
+
+// How many moves come before the first card that no toss has followed.
+fn lasting_count(moves: [Move]) -> Int {
+  from = moves.find_last_where(move => move is :toss(_)) else 0
+  from + (moves[from..].find_where(move => move is :card(_)) else moves.size - from)
 }
 
 // The moves that a replay leaves out. Only a damaged save has any.

@@ -53,6 +53,17 @@ test "taking back a card also returns the cards after it, and not those before" 
   expect not score.take_back(1, score.replay()) and not score.take_back(2, score.replay())
 }
 
+test "a match continues itself without the cards since its last flip, but not without any other" {
+  score = race_among_friends("H 1>1:0 H 0>2:0 1>0+T")
+  for story in ["H 1>1:0 H", "H 1>1:0 H 0>2:0", "H 1>1:0 H 2>2:2 T"] {
+    expect race_among_friends(story).continues(score)
+  }
+
+  for story in ["H 1>1:0", "H H", "H 1>1:1 H 0>2:0 1>0+T", "H 1>1:0 T"] {
+    expect not race_among_friends(story).continues(score)
+  }
+}
+
 test "no card is taken back in a match that has changed since it was seen" {
   seen = race_among_friends("H 0>1:0").replay()
   now = race_among_friends(each("H", "H 0>1:1", "H 0>1:0 1>0:0", "H 0>1:0 T", "H 0>1:0 T 0>1+H"))
@@ -92,7 +103,7 @@ test "all through a match, just a person's card since the last flip can be taken
     if before_cards.find_where(it => it.0 == seat) is some(at) and players[seat] is :person(_) {
       game = copy before_cards[at].1
       before_cards.truncate(at)
-      expect is_taken_back and score.replay() == game
+      expect is_taken_back and score.replay() == game and score.continues(earlier)
       expect is_damaged or score.refused_moves().is_empty()
     } else {
       expect not is_taken_back and score == earlier
