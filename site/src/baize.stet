@@ -21,9 +21,15 @@ pub view Baize() {
       <Penny shown={@race?.flips.last() else Side.heads} falling={session.falling}/>
     </div>
     <div class="call" role="status">
-      <h2>{words.headline(session.game)}</h2>
+      if session.retraction is some(it) {
+        <h2>"{session.game.players[it.seat].title()} took back a card."</h2>
+      } else {
+        <h2>{words.headline(session.game)}</h2>
+      }
       if intent.held is some(held) {
         <p>{words.card_advice(session.game.players[held.seat], held.card)}</p>
+      } else if session.retraction is some(it) and not it.others.is_empty() {
+        <p>{words.cards_returned(session.game.players, it.others)}</p>
       } else {
         <p>{words.advice(session.game, session.is_busy)}</p>
       }

@@ -1,6 +1,9 @@
 .hand { grid-area: cards; display: grid; grid-template-columns: auto auto; justify-content: end; gap: 0.1rem 0.4rem; }
 .price { grid-column: 1 / -1; color: var(--muted-foreground); font-size: 0.75rem; line-height: 1.1; text-align: center; white-space: nowrap; }
 
+.take-back { grid-column: 1 / -1; min-height: 2.25rem; margin-top: 0.25rem; padding-inline: 0; background: none; color: var(--seat); font-weight: 700; box-shadow: inset 0 0 0 1px var(--seat); }
+.take-back:hover { background: var(--secondary); }
+
 .pile {
   display: grid;
   place-content: center;

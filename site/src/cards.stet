@@ -20,6 +20,14 @@ pub view Cards(game: Game, seat: Int, is_live: Bool) {
     }
     if game.players[seat] is :rival(rival) {
       <span class="price">"Price: {words.pence(price_in(game.round(), rival))} a card"</span>
+    } else if is_live and session.can_take_back(seat) {
+      <button
+        class="take-back"
+        aria-description="{words.possessive(game.players[seat])} card"
+        on.click={intent.take_back(seat)}
+      >
+        "Take back"
+      </button>
     }
   </div>
 }
@@ -31,6 +39,7 @@ view Pile(game: Game, seat: Int, card: Card, is_live: Bool) {
 
   if is_live and @player is :person(_) {
     <button
+      id="pile-{seat}-{card.name}"
       class="plain pile"
       class.spent={@count == 0}
       aria-label={@label}

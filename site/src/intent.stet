@@ -89,6 +89,17 @@ pub fn play(chosen: Play) {
   Window.focus("main")
 }
 
+// The focus goes to the card, and not to the main button, where a second press would flip.
+pub fn take_back(seat: Int) {
+  before = copy session.game.hands[seat]
+  if not session.take_back(seat) { return }
+  for card in Card.all {
+    if session.game.hands[seat].count(card) > before.count(card) {
+      Window.focus("pile-{seat}-{card.name}")
+    }
+  }
+}
+
 // Does whatever the main button offers.
 pub fn proceed() {
   if session.is_busy { return }

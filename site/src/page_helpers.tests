@@ -54,6 +54,10 @@ pub fn open_save(saved: Str) -> BrowserTab {
   tab
 }
 
+pub fn saved(tab: BrowserTab) -> Score {
+  json.decode<Score>(tab.stored(:local, "match") else panic("nothing is saved"))
+}
+
 // Every way in which the page comes to make a move.
 pub type Way = pick | rivals_pick | toss | card | rivals_card | next_round
 

@@ -3,13 +3,9 @@ import test_tabs { BrowserTab, css, open_tab }
 import ./coin { Coin }
 import ./game { Move }
 import ./helpers { run_round }
-import ./page_helpers { RiggedCoin, comeback, flip, open_match, read, settle, two_friends }
+import ./page_helpers { RiggedCoin, comeback, flip, open_match, read, saved, settle, two_friends }
 
 with test_tabs
-
-fn saved(tab: BrowserTab) -> Score {
-  json.decode<Score>(tab.stored(:local, "match") else panic("nothing is saved"))
-}
 
 fn is_replaying(tab: BrowserTab) -> Bool { tab.is_visible("Close replay") }
 

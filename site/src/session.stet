@@ -54,6 +54,34 @@ pub fn play(move: Move) {
   make(move, @game)
 }
 
+// A card that was taken back in this tab, and the match that it left. `others` are the seats whose
+// later cards went back with it.
+pub data Retraction { seat: Int, others: List<Int>, left: Game }
+
+var retracted: Retraction? = none
+pub live retraction = if @retracted?.left == @game { @retracted } else { none }
+
+// The next move ends it for good, even if that's taken back in another tab.
+task forget_retraction {
+  run while @retracted is not none and @retraction is none
+
+  @retracted = none
+}
+
+// There's no need to wait for a rival, whose card would go back anyway.
+pub fn can_take_back(seat: Int) -> Bool { @falling is none and @game.can_take_back(seat) }
+
+pub fn take_back(seat: Int) -> Bool {
+  if not can_take_back(seat) { return false }
+  notices.clear()
+  seen = copy @game
+  if not @score.change(it => it.take_back(seat, seen)) { return false }
+  others = seen.seats().filter(other => other != seat and @game.hands[other] != seen.hands[other])
+  @retracted = Retraction { seat, others, left: @game }
+  sound.snap()
+  true
+}
+
 // A penny that's still in the air belongs to the old match, so it never lands.
 pub fn start(players: Players) {
   flip.stop()
@@ -66,6 +94,7 @@ pub action flip() {
   skip if running
 
   notices.clear()
+  @retracted = none
   (side, seen) = (Coin.toss(), copy @game)
   @falling = side
   sound.ring()

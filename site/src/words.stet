@@ -92,6 +92,12 @@ pub fn card_advice(player: Player, card: Card) -> Text {
   "Pick {place}. Under each is {possessive(player)} new chance, and what any gain is worth."
 }
 
+// Who else has a card again, now that an earlier one has been taken back.
+pub fn cards_returned(players: [Player], seats: [Int]) -> Text {
+  cards = if seats.size == 1 { "card" } else { "cards" }
+  "{names(players, seats)} got back the {cards} played after it."
+}
+
 pub fn possessive(player: Player) -> Text {
   if player == :person("You") { "your" } else { "{player.title()}'s" }
 }

@@ -1,0 +1,136 @@
+// Taking back a card.
+import test_tabs { BrowserTab, css, role }
+import ./coin { Coin }
+import ./page_helpers { RiggedCoin, flip, open_match, read, saved, settle, two_friends }
+
+with test_tabs
+
+const anns_line = "Ann took back a card."
+
+// The names in the lanes that offer to take a card back.
+fn offered(tab: BrowserTab) -> Text { read(tab, ".lane:has(.take-back) .name") }
+
+fn patterns(tab: BrowserTab) -> Text {
+  List
+    .filled_by(tab.count(css(".lane")), seat => {
+      tab.texts(css(".lane.seat-{seat} .symbol")).join("")
+    })
+    .join(" ")
+}
+
+// The lanes have the patterns, purses, hands and chances.
+fn on_show(tab: BrowserTab) -> List<Text> {
+  tab.texts(css(".lane, .lit, .flips, .pot, .diagram, .story"))
+    + [tab.attribute(css(".line.seat-0 polyline"), "points") else panic("there's no chart")]
+}
+
+fn reckoning(tab: BrowserTab) -> List<Text> {
+  tab.texts(css(".ledger td")).chunks(7).map(row => row.join(" "))
+}
+
+// Ann has HHH and Bo has THH, and the penny has fallen T H.
+fn open_after_two_flips() -> BrowserTab { open_match(two_friends, [("HHH THH", "TH")]) }
+
+fn change_bos_pattern(tab: BrowserTab) {
+  tab.click("Change, 1 left for Ann")
+  tab.click("Make Bo's pattern THT, for 33%")
+}
+
+test "a card that's taken back leaves the table as it was" {
+  tab = open_after_two_flips()
+  before = on_show(tab)
+  expect offered(tab) == ""
+  change_bos_pattern(tab)
+  expect read(tab, ".seat-0 .percent") == "33%" and tab.is_visible("Change, 0 left for Ann")
+  expect offered(tab) == "Ann" and tab.count(css(".story li")) == 1
+
+  tab.click("Take back")
+  expect patterns(tab) == "HHH THH" and read(tab, ".seat-0 .percent") == "0%"
+  expect tab.is_enabled("Change, 1 left for Ann")
+  expect read(tab, ".flips li") == "T | H" and read(tab, ".pot") == "Pot 24d"
+  expect read(tab, ".story li") == "" and offered(tab) == "" and on_show(tab) == before
+  expect read(tab, "[role=status] :is(h2, p)") == "{anns_line} | Flip again, or play a card first."
+}
+
+test "a card that's played instead is the only one in the replay" with Coin = RiggedCoin("H") {
+  tab = open_after_two_flips()
+  change_bos_pattern(tab)
+  for step in ["Take back", "Change, 1 left for Ann"] { tab.click(step) }
+  expect tab.is_visible(anns_line)
+  tab.click("Make Ann's pattern THH, for 50%")
+  expect read(tab, ".call h2") == "Ann changed their own pattern to THH."
+  flip(tab)
+  expect read(tab, ".purse") == "18d | 18d"
+
+  tab.click("Replay round 1")
+  expect read(tab, ".call p") == "Moment 1 of 5: the start."
+  for shown in ["HHH THH", "HHH THH", "HHH THH", "THH THH", "THH THH"] {
+    expect patterns(tab) == shown
+    tab.press("right")
+  }
+
+  expect reckoning(tab) == ["Ann 18d −13d +18d 0d −5d 18d", "Bo 18d +13d 0d −18d +5d 18d"]
+}
+
+test "a card that's taken back and not played again is kept" with Coin = RiggedCoin("H") {
+  tab = open_after_two_flips()
+  change_bos_pattern(tab)
+  tab.click("Take back")
+  flip(tab)
+  expect read(tab, ".call h2") == "Bo won 36d with THH."
+  tab.click("Replay round 1")
+  expect read(tab, ".call p") == "Moment 1 of 4: the start."
+  expect reckoning(tab)[0] == "Ann 18d −13d 0d 0d −5d 0d"
+  for step in ["Close replay", "Next round"] { tab.click(step) }
+  expect read(tab, ".lane.seat-0 .count") == "×2 | ×2"
+}
+
+test "the offer and the taking back outlast a reload, as often as you like" {
+  tab = open_match(two_friends, [("HHT HTH", "H")])
+  before = saved(tab)
+  expect read(tab, ".seat-1 .percent") == "33%"
+  for is_reloaded in [true, false, false, false] {
+    tab.click("Lengthen, 1 left for Bo")
+    tab.click("Make Ann's pattern HHTT, for 67%")
+    if is_reloaded { tab.reload() }
+    expect offered(tab) == "Bo" and read(tab, ".seat-1 .percent") == "67%"
+    tab.click("Take back")
+    expect tab.is_visible("Bo took back a card.")
+    if is_reloaded { tab.reload() }
+    expect patterns(tab) == "HHT HTH" and read(tab, ".seat-1 .percent") == "33%"
+    expect tab.is_enabled("Lengthen, 1 left for Bo") and offered(tab) == "" and saved(tab) == before
+  }
+}
+
+test "the offer goes once the penny is in the air" with Coin = RiggedCoin("H") {
+  tab = open_after_two_flips()
+  change_bos_pattern(tab)
+  expect offered(tab) == "Ann"
+  tab.click("Flip the penny")
+  expect tab.is_visible(role(:img, "The penny is in the air")) and offered(tab) == ""
+  settle()
+  expect patterns(tab) == "HHH THT" and read(tab, ".seat-0 .percent") == "67%"
+  expect tab.is_visible("Change, 0 left for Ann") and offered(tab) == ""
+  flip(tab)
+  tab.click("Replay round 1")
+  for _ in 0..6 {
+    expect offered(tab) == ""
+    tab.press("right")
+  }
+}
+
+test "a friend's later card goes back too, and an earlier one stands" {
+  tab = open_match(two_friends, [("HHH THH", "TH 0>1+T 1>1:3")])
+  expect offered(tab) == "Ann | Bo" and patterns(tab) == "HHH THHH"
+  if each(true, false) {
+    tab.click(css(".seat-1 .take-back"))
+    expect offered(tab) == "Ann" and patterns(tab) == "HHH THHT"
+    expect read(tab, ".call :is(h2, p)")
+      == "Bo took back a card. | Flip again, or play a card first."
+  } else {
+    tab.click(css(".seat-0 .take-back"))
+    expect offered(tab) == "" and patterns(tab) == "HHH THH"
+    expect read(tab, ".call :is(h2, p)") == "{anns_line} | Bo got back the card played after it."
+    expect read(tab, ".count") == "×1 | ×1 | ×1 | ×1"
+  }
+}
