@@ -41,6 +41,7 @@ fn press(event: KeyEvent) {
   match shortcut {
     :proceed => intent.proceed()
     :take_up(held) => if intent.can_take_up(held.seat, held.card) { intent.toggle(held) }
+    :take_back(seat) => intent.take_back(seat)
     :put_down => intent.put_down()
     :step(step) => playback.go(step)
     :close_replay => playback.close()

@@ -20,7 +20,7 @@ pub view Help(on.close) {
         <b>"Play a card,"</b>
         " if you like, between one flip and the next. Change turns over one symbol of anyone's "
         "pattern, and Lengthen adds one to a rival's, up to five. A card never wins by itself: that "
-        "takes a new flip."
+        "takes a new flip. Until then you can take it back, and any card played after it goes back too."
       </li>
       <li>
         <b>"Save some."</b>

@@ -1,6 +1,7 @@
 // Taking back a card.
-import test_tabs { BrowserTab, css, role }
+import test_tabs { BrowserTab, css, role, wait }
 import ./coin { Coin }
+import ./players { Players }
 import ./page_helpers { RiggedCoin, flip, open_match, read, saved, settle, two_friends }
 
 with test_tabs
@@ -133,4 +134,76 @@ test "a friend's later card goes back too, and an earlier one stands" {
     expect read(tab, ".call :is(h2, p)") == "{anns_line} | Bo got back the card played after it."
     expect read(tab, ".count") == "×1 | ×1 | ×1 | ×1"
   }
+}
+
+const ann_and_wren: Players = [:person("Ann"), :rival(:wren)]
+
+test "U takes back your card, and never a rival's that came before it"
+    with Coin = RiggedCoin("HTT") {
+  tab = open_match(ann_and_wren, [("HTH HTT", "")])
+  flip(tab, times: 2)
+  before = saved(tab)
+  tab.press("u")
+  expect read(tab, ".call h2") == "Wren changed Ann's pattern to TTH." and offered(tab) == ""
+  expect saved(tab) == before
+  tab.click("Lengthen, 1 left for Ann")
+  tab.click("Make Wren's pattern HTTH, for 75%")
+  for _ in 0..2 {
+    tab.press("u")
+    settle()
+    expect patterns(tab) == "TTH HTT" and read(tab, ".seat-0 .percent") == "0%"
+    expect read(tab, ".count") == "×1 | ×1 | ×0 | ×1" and saved(tab) == before
+    expect read(tab, ".call h2") == anns_line
+  }
+
+  flip(tab)
+  expect read(tab, ".call h2") == "Wren won 36d with HTT."
+}
+
+test "a rival's answer goes back with your card, or is never played" {
+  // Mabel is certain to win, until your card takes half of that.
+  tab = open_match([:person("You"), :rival(:mabel)], [("HHH THH", "TTTT")])
+  (before, has_answered) = (saved(tab), each(true, false))
+  tab.click("Change, 1 left for You")
+  tab.click("Make your pattern THH, for 50%")
+  if has_answered { settle() } else { wait(1s) }
+  expect tab.count(css(".story li")) == if has_answered { 2 } else { 1 }
+  expect offered(tab) == "You"
+  tab.click("Take back")
+  settle()
+  expect saved(tab) == before and read(tab, ".count") == "×1 | ×1 | ×1 | ×1"
+  expect read(tab, ".call h2") == "You took back a card."
+  expect tab.is_visible("Mabel got back the card played after it.") == has_answered
+}
+
+test "U does nothing among friends, behind a replay or a dialog, or with the penny in the air"
+    with Coin = RiggedCoin("T") {
+  first_step = each("Replay round 1", "How to play", "Flip the penny", "")
+  players = if first_step.is_empty() { two_friends } else { ann_and_wren }
+  tab = open_match(players, [("HTH HTT", "HTH"), ("HTH HTT", "HT 1>0:0 0>1+H")])
+  before = saved(tab)
+  expect offered(tab).starts_with("Ann")
+  if not first_step.is_empty() { tab.click(first_step) }
+  tab.press("u")
+  expect saved(tab) == before
+}
+
+test "U takes back no pick, and no card of a race that's over" {
+  tab = open_match(ann_and_wren, [("HTH HTT", each("", "HT 0>1+T H"))])
+  before = saved(tab)
+  tab.press("u")
+  expect saved(tab) == before and offered(tab) == ""
+}
+
+test "the button works by keyboard, and a second press takes up the card and doesn't flip" {
+  tab = open_match(two_friends, [("HHH THH", "TH 0>1+T")])
+  tab.focus(css("#main"))
+  for _ in 0..2 { tab.press("tab") }
+  expect tab.is_focused("Take back")
+    and tab.attribute("Take back", "aria-description") == "Ann's card"
+  key = each("enter", "space")
+  tab.press(key)
+  expect patterns(tab) == "HHH THH" and tab.is_focused("Lengthen, 1 left for Ann")
+  tab.press(key)
+  expect tab.count(css(".target")) == 2
 }

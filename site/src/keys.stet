@@ -5,7 +5,7 @@ import ./intent { Held }
 import ./playback { Step }
 import ./session
 
-pub type Shortcut = proceed | take_up(Held) | put_down | step(Step) | close_replay | help
+pub type Shortcut = proceed | take_up(Held) | take_back(seat: Int) | put_down | step(Step) | close_replay | help
 
 // A replay has none of the table's keys, so nothing that's pressed in one makes a move.
 pub live commands = (if playback.tape is none { table_commands() } else { replay_commands() })
@@ -26,9 +26,11 @@ fn replay_commands() -> List<Command<Shortcut>> {
 fn card_commands() -> List<Command<Shortcut>> {
   people = session.game.seats().filter(seat => session.game.players[seat] is :person(_))
   [seat] = people else return []
-  Card.all.map(card => Command {
+  taking_up = Card.all.map(card => Command {
     id: Shortcut.take_up(Held { seat, card }),
     label: "Take up a {card.title} card",
     keys: if card == :change { "c" } else { "l" },
   })
+
+  taking_up + [Command { id: Shortcut.take_back(seat), label: "Take back a card you played", keys: "u" }]
 }
