@@ -1,6 +1,7 @@
 // The best card that each person could have played at a moment of a replay.
 import ./game { Game }
 import ./race { Race }
+import ./rivals { next_move }
 import ./words
 import ./worth { best_card }
 
@@ -20,5 +21,8 @@ pub view Hindsight(game: Game, race: Race) {
         }
       }
     </dl>
+    if next_move(game, 0) is some(:card(play)) {
+      <p>"{game.players[play.by].title()} had a card to play first."</p>
+    }
   </section>
 }

@@ -7,7 +7,7 @@ with test_tabs
 fn best_cards(tab: BrowserTab, moments: Int) -> List<Text> {
   tab.click("Replay round 1")
   List.filled_by(moments, _ => {
-    shown = read(tab, ".hindsight :is(dt, dd)")
+    shown = read(tab, ".hindsight :is(dt, dd, p)")
     tab.press("right")
     shown
   })
@@ -32,9 +32,17 @@ test "no card is named for a rival, or while one had a card to play at that roun
   expect best_cards(tab, 5) == [
     "Ann | None",
     "Ann | Change Wren's pattern to TTT, worth 2d",
-    "Ann | None",
+    "Ann | None | Wren had a card to play first.",
     "Ann | Lengthen Wren's pattern to HTTH, worth 18d",
     "Ann | None",
   ]
   expect read(tab, ".price") == "Price: 12d a card"
+}
+
+test "of two rivals with a card to play, the one who was next is named" {
+  // Neither can win after a tail. The asking starts from Mabel at the fourth flip, and from Wren at
+  // the fifth.
+  (flips, next) = each(("TTTT", "Mabel"), ("TTTTT", "Wren"))
+  tab = open_match([:person("Ann"), :rival(:mabel), :rival(:wren)], [("THH HHH HHT", "{flips}HH")])
+  expect best_cards(tab, flips.size + 1).last() == "Ann | None | {next} had a card to play first."
 }

@@ -1,8 +1,13 @@
 // Taking back a card.
-import test_tabs { BrowserTab, css, role, wait }
+import json
+import test_tabs { BrowserTab, css, open_tab, role, wait }
 import ./coin { Coin }
 import ./players { Players }
-import ./page_helpers { RiggedCoin, flip, open_match, read, saved, settle, two_friends }
+import ./game { Move }
+import ./score { Score }
+import ./page_helpers {
+  RiggedCoin, comeback, flip, open_match, open_save, read, saved, settle, two_friends,
+}
 
 with test_tabs
 
@@ -158,6 +163,13 @@ test "U takes back your card, and never a rival's that came before it"
 
   flip(tab)
   expect read(tab, ".call h2") == "Wren won 36d with HTT."
+  tab.click("Replay round 1")
+  for moment in 1..=5 {
+    expect read(tab, ".call p").starts_with("Moment {moment} of 5")
+    expect tab.is_visible("Wren had a card to play first.") == (moment == 3)
+    expect tab.is_visible("Lengthen Wren's pattern to HTTH, worth 18d") == (moment == 4)
+    tab.press("right")
+  }
 }
 
 test "a rival's answer goes back with your card, or is never played" {
@@ -206,4 +218,116 @@ test "the button works by keyboard, and a second press takes up the card and doe
   expect patterns(tab) == "HHH THH" and tab.is_focused("Lengthen, 1 left for Ann")
   tab.press(key)
   expect tab.count(css(".target")) == 2
+}
+
+test "only the tab that took a card back says so, until the next move in any tab"
+    with Coin = RiggedCoin("T") {
+  anns = open_match(two_friends, [("HHH THH", "TH 0>1:2")])
+  bos = open_tab("/")
+  anns.click("Take back")
+  wait(1h)
+  expect anns.is_visible(anns_line) and read(bos, ".call h2") == "Heads."
+  expect on_show(anns) == on_show(bos)
+  if each(true, false) {
+    anns.click("Flip the penny")
+  } else {
+    change_bos_pattern(bos)
+    bos.click("Take back")
+  }
+
+  expect read(anns, ".call h2") == "Heads."
+}
+
+test "a tab that's behind can't take back a card that a flip has followed" {
+  tab = open_match(two_friends, [("HHH THH", "TH 0>1:2")])
+  var later = saved(tab)
+  later.moves.push(:toss(:heads))
+  tab.store(:local, "match", json.encode(later), is_heard: false)
+  tab.click("Take back")
+  expect saved(tab) == later and patterns(tab) == "HHH THT" and not tab.is_visible(anns_line)
+}
+
+test "a toss that's overtaken by another tab's taking back doesn't count, and is explained"
+    with Coin = RiggedCoin("H") {
+  bos = open_match(two_friends, [("HHH THH", "TH 0>1:2")])
+  anns = open_tab("/")
+  bos.click("Flip the penny")
+  anns.click("Take back")
+  settle()
+  expect read(bos, ".flips li") == "T | H" and patterns(bos) == "HHH THH"
+  expect read(bos, "[role=alert] p").starts_with("Your toss didn't count")
+}
+
+test "another tab's taking back doesn't close a replay" {
+  bos = open_match(two_friends, [comeback, ("HHH THH", "TH 0>1:2")])
+  anns = open_tab("/")
+  for step in ["Replay round 1", "Last moment"] { bos.click(step) }
+  shown = read(bos, "main")
+  anns.click("Take back")
+  expect read(bos, "main") == shown
+  bos.click("Close replay")
+  expect patterns(bos) == "HHH THH"
+}
+
+test "taking back clears a line about a damaged save, which is back after a reload" {
+  sound = saved(open_match(two_friends, [("HHH THH", "TH 0>1:2")]))
+  tab = open_save(json.encode(Score { ..sound, moves: sound.moves + [Move.next_round] }))
+  line = "Part of the saved match was left out."
+  expect tab.is_visible(line)
+  tab.click("Take back")
+  expect patterns(tab) == "HHH THH" and not tab.is_visible(line)
+  tab.reload()
+  expect patterns(tab) == "HHH THH" and tab.is_visible(line)
+}
+
+test "a card that was taken back leaves no trace in the finale" with Coin = RiggedCoin("H") {
+  set_time_limit(120s)
+  finales = ["TH", "TH 0>1:2 1>0+T"].map(story => {
+    tab = open_match(two_friends, List.filled(4, comeback) + [("HHH THH", story)])
+    if story != "TH" { tab.click(css(".seat-0 .take-back")) }
+    flip(tab)
+    tab.click("See how it went")
+    shown = read(tab, "main")
+    tab.close()
+    shown
+  })
+
+  expect finales[0] == finales[1] and finales[1].contains("It took 19 flips and 4 cards.")
+}
+
+// In the short window, playing a card also scrolls the page under the pointer.
+test "a double click on any symbol plays the card, and doesn't take it back or flip" {
+  set_time_limit(120s)
+  (width, height) = each((340, 400), (1280, 800))
+  tab = open_after_two_flips()
+  tab.resize(width, height)
+  for (card, symbol) in [
+    ("Change", ".lane.seat-0 .target:last-child"),
+    ("Change", ".lane.seat-1 .target:first-child"),
+    ("Lengthen", ".lane.seat-1 .target:last-child"),
+  ] {
+    tab.click("{card}, 1 left for Ann")
+    tab.double_click(css(symbol))
+    settle()
+    expect offered(tab) == "Ann" and read(tab, ".flips li") == "T | H"
+    tab.double_click("Take back")
+    settle()
+    expect patterns(tab) == "HHH THH" and tab.count(css(".target")) == 0
+  }
+}
+
+test "the button fits its lane from a small phone up, clear of every symbol" {
+  set_time_limit(120s)
+  players: Players = [:person("Bartholomews"), :person("Bo"), :person("Cy")]
+  tab = open_match(players, [("HHH TTT HHT", "T 1>0+H 0>1:0")])
+  tab.click("Lengthen, 1 left for Cy")
+  for width in [340, 360, 620, 1110] {
+    tab.resize(width, 800)
+    lane = tab.bounding_box(css(".lane.seat-0"))
+    button = tab.bounding_box(css(".seat-0 .take-back"))
+    symbol = tab.bounding_box(css(".lane.seat-0 .target:last-child"))
+    expect symbol.x + symbol.width < button.x and button.x + button.width < lane.x + lane.width
+    expect button.height >= 36.0 and button.y + button.height <= lane.y + lane.height - 4.0
+    expect not tab.overflows_horizontally(css("html"))
+  }
 }

@@ -50,4 +50,8 @@
   .fraction, .caveat { line-height: 0.95; }
   .fraction:last-child { grid-row: 1 / 3; }
   .pattern { align-self: start; gap: 0.4rem; margin-bottom: 1.8rem; }
+
+  /* Four symbols and two more to choose from would push the cards out of the lane. */
+  .pattern:has(> :global(.target:nth-child(6))) { align-items: center; gap: 0.3rem; }
+  .pattern:has(> :global(.target:nth-child(6))) > :global(.symbol) { --symbol: 1.35rem; }
 }
