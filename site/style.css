@@ -46,6 +46,7 @@ body { background: radial-gradient(ellipse 80% 38rem at 22% 6rem, #1e5243, trans
 h2, h3 { font-family: var(--font-heading); letter-spacing: 0; }
 h1 { margin: 0 1rem 0 0; color: var(--heads); font-size: 1.7rem; font-style: italic; }
 .round { margin: 0 auto 0 0; color: var(--muted-foreground); }
+.tools { display: flex; align-items: center; gap: 0.25rem; }
 
 .board { display: grid; grid-template-columns: minmax(38rem, 5fr) minmax(0, 6fr); align-items: start; gap: 1.5rem; }
 .side { display: grid; grid-template-columns: minmax(0, 1fr); gap: 0.9rem; }
@@ -61,6 +62,8 @@ h1 { margin: 0 1rem 0 0; color: var(--heads); font-size: 1.7rem; font-style: ita
   .app { padding: 0 0.75rem 1rem; }
   .app > header { padding: 0.6rem 0 0.2rem; }
   h1 { width: 100%; font-size: 1.45rem; }
+  .round { font-size: 0.9rem; }
+  .tools button:not(.icon) { padding-inline: 0.3rem; }
 }
 
 @media (prefers-reduced-motion: reduce) {

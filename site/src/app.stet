@@ -79,15 +79,17 @@ view Masthead() {
         "Round {session.game.round()} of {round_count}"
       }
     </p>
-    <button class="ghost small" on.click={@overlay = :help}>"How to play"</button>
-    <button class="ghost small" on.click={@overlay = :setup}>"New match"</button>
-    <button
-      class="ghost small icon"
-      aria-label={if sound.is_muted { "Turn sound on" } else { "Turn sound off" }}
-      on.click={sound.toggle()}
-    >
-      <Icon name={if sound.is_muted { icons.volume_x } else { icons.volume_2 }}/>
-    </button>
+    <div class="tools">
+      <button class="ghost small" on.click={@overlay = :help}>"How to play"</button>
+      <button class="ghost small" on.click={@overlay = :setup}>"New match"</button>
+      <button
+        class="ghost small icon"
+        aria-label={if sound.is_muted { "Turn sound on" } else { "Turn sound off" }}
+        on.click={sound.toggle()}
+      >
+        <Icon name={if sound.is_muted { icons.volume_x } else { icons.volume_2 }}/>
+      </button>
+    </div>
   </header>
 }
 

@@ -305,6 +305,19 @@ test "sound stays off after a reload" with test_tabs {
   expect tab.is_visible("Turn sound on")
 }
 
+test "the sound button stays beside New match, and on a phone so does the round" with test_tabs {
+  set_time_limit(120s)
+  tab = open_match(two_friends, [("HHH TTT", "HHH")])
+  if each(true, false) { tab.click("Replay round 1") }
+  for width in [320, 340, 360, 610, 1280] {
+    tab.resize(width, 800)
+    (new_match, sound) = (tab.bounding_box("New match"), tab.bounding_box("Turn sound on"))
+    expect sound.y == new_match.y and sound.x >= new_match.x + new_match.width
+    expect sound.x + sound.width <= F64(width)
+    if width is 340 | 360 { expect tab.bounding_box(css(".round")).y >= sound.y }
+  }
+}
+
 test "a whole match against three rivals pays out every pot" with test_tabs {
   set_time_limit(120s)
   tab = open_match([:person("You"), :rival(:mabel), :rival(:colonel), :rival(:wren)], [])
