@@ -232,7 +232,42 @@ pub fn Game.can_a_person_play(self) -> Bool {
 }
 
 pub fn Game.can_take_back(self, seat: Int) -> Bool {
+  // Only a person can, and only in a running race in which they've played since the last flip.
+  claim result
+    == (@stage is :racing(race)
+      and 0 <= seat < @players.size
+      and @players[seat] is :person(_)
+      and race.has_just_played(seat))
+
   @stage is :racing(race) and race.has_just_played(seat) and @players.get(seat) is some(:person(_))
+}
+
+// Whether this is that match as it was just before this seat's card, which only cards have
+// followed.
+pub spec fn Game.is_before_card(self, later: Game, seat: Int) -> Bool {
+  @players == later.players
+    and @finished == later.finished
+    and @stage is :racing(back)
+    and later.stage is :racing(race)
+    and back.is_moment_of(race)
+    and back.flips == race.flips
+    and race.events.get(back.events.size) is some(:card(play))
+    and play.by == seat
+    and @allows(:card(play))
+    and every at in back.events.size..race.events.size { race.events[at] is :card(_) }
+}
+
+// Everyone gets back just the cards of theirs that no longer stand as played.
+pub proof fn taking_back_keeps_every_card(before: Game, taker: Int, after: Game) {
+  require after.is_before_card(before, taker)
+  claim before.stage is :racing(race)
+    and after.stage is :racing(back)
+    and every seat, hand in after.hands {
+      every card: Card {
+        hand.count(card) + times_played(back, seat, card)
+          == before.hands[seat].count(card) + times_played(race, seat, card)
+      }
+    }
 }
 
 // Whether a race is being run, and somebody still holds a card.

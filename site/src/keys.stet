@@ -5,7 +5,14 @@ import ./intent { Held }
 import ./playback { Step }
 import ./session
 
-pub type Shortcut = proceed | take_up(Held) | take_back(seat: Int) | put_down | step(Step) | close_replay | help
+pub type Shortcut =
+  | proceed
+  | take_up(Held)
+  | take_back(seat: Int)
+  | put_down
+  | step(Step)
+  | close_replay
+  | help
 
 // A replay has none of the table's keys, so nothing that's pressed in one makes a move.
 pub live commands = (if playback.tape is none { table_commands() } else { replay_commands() })
@@ -32,5 +39,6 @@ fn card_commands() -> List<Command<Shortcut>> {
     keys: if card == :change { "c" } else { "l" },
   })
 
-  taking_up + [Command { id: Shortcut.take_back(seat), label: "Take back a card you played", keys: "u" }]
+  taking_up
+    + [Command { id: Shortcut.take_back(seat), label: "Take back a card you played", keys: "u" }]
 }

@@ -135,7 +135,11 @@ pub fn Race.is_open_to(self, seat: Int) -> Bool {
 }
 
 // Whether this seat has played a card since the last flip.
-pub fn Race.has_just_played(self, seat: Int) -> Bool { @played_since_toss.has(seat) }
+pub fn Race.has_just_played(self, seat: Int) -> Bool {
+  claim result == has_played_since_toss(@events, seat)
+
+  @played_since_toss.has(seat)
+}
 
 // The patterns as this card would leave them, or none if it can't be played.
 pub fn Race.field_after(self, play: Play) -> Field? {

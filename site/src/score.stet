@@ -113,11 +113,36 @@ pub fn Score.add(edit self, move: Move, seen: Game) -> Bool {
 // Returns the match to just before this person's card. Any later card goes back too, since it was
 // chosen in answer to that one. As with `add`, nothing happens if the match is no longer `seen`.
 pub fn Score.take_back(edit self, seat: Int, seen: Game) -> Bool {
+  claim @players == old @players
+  claim if (old self).replay() returns game {
+    result == (game == seen and game.can_take_back(seat))
+  }
+
+  claim if result and @replay() returns after { after.is_before_card(seen, seat) }
+  claim if not result { @moves == old @moves }
+
+  // No flip is undone, nor anything that came before one, and no purse changes.
+  claim if result and @replay() returns after {
+    after.finished == seen.finished
+      and after.purses == seen.purses
+      and seen.stage is :racing(race)
+      and after.stage is :racing(back)
+      and every at, event in race.events {
+        if event is :toss(_) {
+          at < back.events.size and back.events[..at + 1] == race.events[..at + 1]
+        }
+      }
+  }
+
   if @replay() != seen or not seen.can_take_back(seat) { return false }
 
   // `kept` is the score that gives `stood`, which is the match before the seat's latest card.
   var game = Game(@players), stood = Game(@players), kept = List<Move>()
   for i, move in @moves {
+    invariant game == match_after(@players, @moves[..i])
+    invariant stood == match_after(@players, kept)
+    invariant if game.can_take_back(seat) { stood.is_before_card(game, seat) }
+
     if move is :card(play) and play.by == seat and is_allowed(game, move) {
       stood = game
       kept = @moves[..i]
