@@ -84,6 +84,7 @@ These hold for every input, for calls that return. None says that a call can't p
 - **The draft** (draft.stet, game.stet). The richest drafts first, and among equals the first seat drafts last. A pick is accepted just when it's that seat's turn and the pattern is a free one of three flips. Each seat starts the race with the pattern that it took, and no two with the same.
 - **Cards** (pattern.stet, race.stet, game.stet). A card alters just the symbol that it names, or adds just one, up to five, in just one pattern. It never ends a race or touches the flips. It isn't played before the first flip or after the last, and Lengthen isn't played on its own player. A player who has played is shut out until the next flip, whoever else plays, and nobody else is.
 - **Dealing** (game.stet). Everyone has had one card of each kind for each round so far, and holds all that they haven't played. Playing a card spends that card and no other.
+- **Taking back** (score.stet, game.stet). It's done just when that seat is a person who has played since the last flip of a running race, and the match is the one that they were looking at. Otherwise the save is unchanged. The race is then exactly as it was just before their card, and only cards are undone: no flip, nothing that came before one, and no purse. Everyone gets back just their own cards that no longer stand. That the page withdraws the offer while the penny is in the air is only tested.
 - **The odds** (odds.stet, progress.stet). After any flips at all, a chance is exactly the average of what it will be after heads and after tails, where a toss that ends the race gives its winners equal shares. That goes for the chances that the lanes and the rivals are given, which add up to a certainty, and end as the shares that were paid. The solver isn't proved. Its answer for a handful of states is checked on every call, and the proof carries that to every possible history. That only the true odds can have this property is a textbook fact, which isn't proved here.
 - **The diagram's branches** (branches.stet). Each has those same chances after its flips, rounded down to millionths, and names just its winners. It forks into heads and tails just when nobody has won on it and there's room. Laying them out is only tested.
 - **Rivals' cards** (rivals.stet). A rival chooses a card just when some play that the match allows them is worth their price, by the exact fractions and the figures above. It leaves them better off, and no other allowed play gives them a better chance. The match accepts it, and it gives the chance that they expected. Rivals are asked in the order above, and in a race they have no move to make only when none of them has such a card.
@@ -103,10 +104,12 @@ These hold for every input, for calls that return. None says that a call can't p
 - That rivals always come to a move without a panic. Their cards are also compared with a player's own sum, at every point of generated matches, and so are their picks.
 - Writing a chance as a fraction or a percentage, and who may be seated.
 - Saving a match, replaying it from its moves, and saying when it's damaged. Saves are cut short all along their length, and given each kind of refused move all through a match.
+- What the page does for taking back: the button, U, the focus, double clicks, its line and how long that stays, and that no trace shows in a replay or the finale. So is which refused moves a damaged save then keeps.
+- That a replay names the rival who had a card to play.
 - That a toss which didn't count is explained, and no other is.
 - That a replay never changes the match or its save, that the match goes on behind it, and what closes it. Each of its moments is compared with what the table showed then, all through three drawn matches.
 - The reckoning's separate figures, which are compared with a plain model through generated matches.
-- That a replay, the reckoning and the strip of flips fit a phone, and work by keyboard. A held card's worth is given to a screen reader as its button's description, which hasn't been tried with a real one.
+- That Take back, a replay, the reckoning and the strip of flips fit a phone, and work by keyboard. A held card's worth is given to a screen reader as its button's description, which hasn't been tried with a real one.
 - How long a line stays, and that it's in sight on a phone. It's in an alert region, but hasn't been tried with a real screen reader.
 - That the coin gives each run of three about equally often. It's as fair as the browser's random numbers.
 - Everything that's drawn or written. Page tests play with a rigged penny, and read back the chances, purses, diagram, charts and finale, and the side that the penny spins to. The lanes and the next flip's branches are compared with the race after each move of three drawn matches, and the lanes after each pick of three drafts. They also try double clicks, reloads, each kind of move in a tab that's behind, a damaged or full store, narrow screens, wide names and random use.
@@ -125,4 +128,4 @@ All of it is in site/src.
 | The state | session (the match and its pace), intent (what's half done), playback (the open replay), notices (and their view), coin, keys, screen, sound |
 | The views | app, baize, penny, lanes, cards, diagram, duels, story, chart, replay, hindsight, ledger, finale, standings, setup, help |
 
-It uses Stet's look, dialogs, tooltips, shortcuts, icons and data table. Two parts that might have drawn the diagram were left. extra/tree_view draws indented rows, which can't show a chance as a thickness. extra/zoomable magnifies a fixed picture, where this tree has no end, and is grown afresh from the branch that's picked. widgets/toasts was left for the lines about a save or a toss, since a toast can be dismissed, and the page can't take a plain one down when a move is made. A replay takes the table's place and isn't a dialog, since a dialog would hide those lines.
+It uses Stet's look, dialogs, tooltips, shortcuts, icons and data table. Two parts that might have drawn the diagram were left. extra/tree_view draws indented rows, which can't show a chance as a thickness. extra/zoomable magnifies a fixed picture, where this tree has no end, and is grown afresh from the branch that's picked. widgets/toasts was left for the lines about a save or a toss, since a toast can be dismissed, and the page can't take a plain one down when a move is made. A replay takes the table's place and isn't a dialog, since a dialog would hide those lines. Take back is a button in the lane and not a toast's Undo, since it has to last until the flip, and through a reload.
