@@ -83,7 +83,9 @@ test "each moment of a replay reads as the table did then, all through a match" 
     score.moves.push(move)
     if game.stage is :drafting(_) { continue }
     tab.store(:local, "match", json.encode(score))
-    seen[game.round() - 1].push(on_show(tab))
+
+    // Only the table offers to take a card back.
+    seen[game.round() - 1].push(on_show(tab).map(text => text.replace(" Take back", "")))
   }
 
   for i, moments in seen {
