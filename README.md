@@ -76,7 +76,7 @@ Where the brief is silent, the page decides:
 
 ## What's proved
 
-These hold for every input, for calls that return. None says that a call can't panic, or what a view draws. Nor do they say that the page asks about the right race, as when it tries out a card or a pick.
+These hold for every input, for calls that return. They're about the rules, and the page's use of them is only tested: what it draws, that it asks about the right race and player, and that it changes a match only through these rules. None says that a call can't panic.
 
 - **Winning** (race.stet). The pot starts empty. After a toss, the winners are just those whose whole pattern is the latest flips, and the pot is 12d larger.
 - **Paying** (race.stet, game.stet). Winners get equal shares that add up to the pot, and nobody else gets anything. Each purse holds just its own player's shares, and the purses always add up to the pots of the finished races.
@@ -84,19 +84,19 @@ These hold for every input, for calls that return. None says that a call can't p
 - **The draft** (draft.stet, game.stet). The richest drafts first, and among equals the first seat drafts last. A pick is accepted just when it's that seat's turn and the pattern is a free one of three flips. Each seat starts the race with the pattern that it took, and no two with the same.
 - **Cards** (pattern.stet, race.stet, game.stet). A card alters just the symbol that it names, or adds just one, up to five, in just one pattern. It never ends a race or touches the flips. It isn't played before the first flip or after the last, and Lengthen isn't played on its own player. A player who has played is shut out until the next flip, whoever else plays, and nobody else is.
 - **Dealing** (game.stet). Everyone has had one card of each kind for each round so far, and holds all that they haven't played. Playing a card spends that card and no other.
-- **Taking back** (score.stet, game.stet). It's done just when that seat is a person who has played since the last flip of a running race, and the match is the one that they were looking at. Otherwise the save is unchanged. The race is then exactly as it was just before their card, and only cards are undone: no flip, nothing that came before one, and no purse. Everyone gets back just their own cards that no longer stand. That the page withdraws the offer while the penny is in the air is only tested.
+- **Taking back** (score.stet, game.stet). A person can take back a card just when they've played it since the last flip of a running race, and the match is still the one that they were looking at. The race is then exactly as it was just before that card. It and any later cards go back to their own players, and no card is made or lost. No flip is undone, nor anything that came before one, and no purse changes. A try that's refused changes nothing. That the page withdraws the offer while the penny is in the air is only tested.
 - **The odds** (odds.stet, progress.stet). After any flips at all, a chance is exactly the average of what it will be after heads and after tails, where a toss that ends the race gives its winners equal shares. That goes for the chances that the lanes and the rivals are given, which add up to a certainty, and end as the shares that were paid. The solver isn't proved. Its answer for a handful of states is checked on every call, and the proof carries that to every possible history. That only the true odds can have this property is a textbook fact, which isn't proved here.
 - **The diagram's branches** (branches.stet). Each has those same chances after its flips, rounded down to millionths, and names just its winners. It forks into heads and tails just when nobody has won on it and there's room. Laying them out is only tested.
 - **Rivals' cards** (rivals.stet). A rival chooses a card just when some play that the match allows them is worth their price, by the exact fractions and the figures above. It leaves them better off, and no other allowed play gives them a better chance. The match accepts it, and it gives the chance that they expected. Rivals are asked in the order above, and in a race they have no move to make only when none of them has such a card.
-- **The penny waits** (score.stet). While a rival has a card to play, no other move is added to the match. Otherwise just the moves that the rules allow are added. A save that's edited by hand is replayed without this check. That the page holds its controls meanwhile, and goes on to play the card, is only tested.
-- **Two tabs** (score.stet). A move is never added to a match that differs from the one it was chosen in. That the page remembers the right one, while a penny spins or a rival thinks, is only tested, and for a toss that's tried in every round.
+- **The penny waits** (score.stet). While a rival has a card to play, nobody can flip or play ahead of it, though a person can take their own card back. At other times a move counts just when the rules allow it. A save that's edited by hand is replayed without this check. That the page holds its controls meanwhile, and goes on to play the card, is only tested.
+- **Two tabs** (score.stet). A move is refused if the saved match, as that tab reads it, isn't the one that the move was chosen in. That the page remembers the right match, while a penny spins or a rival thinks, is only tested. The proof doesn't cover two tabs that save within a few milliseconds, when one move can replace the other without a word. A rival's pick often does, since each tab makes it (see REVIEWS.md).
 - **Rivals' drafting** (rivals.stet). A rival picks just on their turn, and the match accepts the pick. Wren and the Colonel take a free pattern with the best chance against those already taken. When they pick first, no single reply holds their pattern below 1 in 3 in a race between the two. Mabel takes whichever free one a given number points to. It's only tested that a pick's chance is worked out from the right patterns, that the four first picks are equally likely, and that the page gives rivals a random number.
 - **The toss** (app.stet). Every toss that the page adds to the match is a side that the coin gave. This rests on Stet's experimental model of a page. It's only tested that the coin is tossed just once for each flip, which is counted in every round, and that the penny is seen to land on that side.
-- **Reversals** (fortunes.stet, reversals.stet). A race's timeline has the patterns and chances of each of its moments. No swing in it is bigger than the one that's picked, and of equals that's the latest comeback, if there is one. Up to three are shown, from different races, in order of size, then pot, then round. None is a reversal of nothing, and a race is left out only if it was level throughout, or three others outrank it. The turning point is the step that did the most in the reversal's direction, and of several the first card, or else the first flip.
-- **A replay's moments** (score.stet). A moment is the whole match as it was after some of its saved moves, with the round and the count of flips and cards that were asked for. One is found whenever the match passed through it. That the page asks for the right one, and draws it, is only tested.
+- **Reversals** (fortunes.stet, reversals.stet). A race's reversal is its biggest swing, by the chances as they stood at each moment, and of equals it's the latest comeback, if there is one. Up to three are shown, from different races, in order of size, then pot, then round. None is a reversal of nothing, and a race is left out only if it was level throughout, or three others outrank it. The turning point is the step that did the most in the reversal's direction, and of several the first card, or else the first flip.
+- **A replay's moments** (score.stet). Every moment of a race can be found again, and it's the whole match exactly as the saved moves had left it then.
 - **A card's worth** (worth.stet, rivals.stet). A card has a worth just when it adds to a chance, and that's the exact gain times the pot, rounded down. The price that's worked out for a lane is the one that its rival goes by.
 - **The best card** (worth.stet). One is named just when a person can play a card that helps, and no rival has one to play. The rules allow it, and it has its true worth. No other allowed play gives a better chance, and of equals it's the first in the order above.
-- **The reckoning** (reckoning.stet). A player's five figures add up to what they won in a race, and to their purse over a match. Across the players, Draft adds up to 0d, as does Luck, and as do the two card columns together. Stakes add up to the pot, and are rounded as the rule says. The luckiest are just those with the most luck, or nobody if everyone's is 0d. That each change of stake goes under the right heading is only tested.
+- **The reckoning** (reckoning.stet). A player's five figures add up to what they won in a race, and to their purse over a match. Across the players, Draft adds up to 0d, as does Luck, and as do the two card columns together. Stakes add up to the pot, and are rounded as the rule says. The luckiest are just those with the most luck, or nobody if everyone's is 0d. Each figure by itself is only tested: that it comes from the right stakes, and goes under the right heading.
 
 ## What's only tested
 
