@@ -31,3 +31,39 @@ Each was seen, and may be what's wanted.
 - **Should replacing a finished match be warned of?** README.md says that New match warns. Once the fifth race is over it doesn't, and nor does Play again, though the finale and five replays go for good.
 - **Should a reload be a way out of a toss?** A reload while the penny spins drops the toss without a word, and offers Take back again. README.md allows it, but a player who can read the spin could toss again.
 - **Should one friend be able to undo another's card?** Ann plays, Bo answers, and Ann presses Take back. Bo's card goes back too, and the page says so. README.md gives this rule, and the ticket was silent. It also lets a player see an answer for nothing, and then choose again.
+
+## 2027-01-09, at 5ee349d
+
+Two small bugs. One shows a wrong chance in a tooltip, and neither changes a purse or a card. The code is the same as in the review above, so this one looked elsewhere.
+
+### What was tried
+
+All of it was on the built page, in Chromium.
+
+- The ticket's seven cases, by touch at 360 pixels wide. The patterns, chances, cards, replays and reckonings were the ticket's.
+- Tooltips that are open while the match moves, and a followed branch through a card and its taking back.
+- The keys while a dialog is open, Escape in the help over a replay, a held Enter, and U with Caps Lock. Editing the list of people in New match.
+- Storage that the browser blocks, which the page reports, and storage that's cleared during a replay. The sound button.
+- Widths from 320 to 1,366 pixels, the dialogs on a phone held sideways, forced colors, a processor slowed six times, and a finale of 460 flips with wide, Hebrew, Arabic and HTML names.
+
+No real phone, screen reader or other browser was tried.
+
+### Bugs
+
+**1. A branch's tooltip keeps the old chances after a rival's card, and can promise a win that's gone.**
+
+- **Input:** Ann has HTH and Wren has HTT, and the penny falls H T, as in the ticket's case 6. In the second that Wren takes to think, rest the mouse on the bar of the first H branch. Wren changes Ann's pattern to TTH.
+- **Right answer:** the tooltip goes, or says "After H: Ann 0%, Wren 100%", as the branch's own label does. Heads no longer wins for Ann, and README.md says that the diagram shows everyone's exact chances.
+- **What happened:** it went on saying "After H: a win for Ann", in 6 of 6 tries. On the root it said "From here: Ann 50%, Wren 50%", beside lanes of 0% and 100%. Both were still there after seven seconds, and after small moves of the mouse within the branch.
+- **The same in a draft:** the root's tooltip said "Ann 13%, Wren 88%" after Mabel's pick had made it Ann 13%, Mabel 13% and Wren 75%. After a flip, the tooltip was right.
+
+**2. In New match, a double click on a person's × removes the next person too.**
+
+- **Input:** with Ann, Bo, Cy and Di seated, open New match, and double-click the × beside Ann. Or double-tap the one beside Bo, at 390 pixels wide.
+- **Right answer:** only that person goes. Nobody asked to remove the next one, and the page guards against a double click on Draft and on a symbol.
+- **What happened:** the click left Cy and Di, and the tap left Ann and Di. The harm is small, since the name can be typed again, and Cancel keeps the table as it was.
+
+### For the owner to decide
+
+- **Should the lanes fit a screen 320 pixels wide?** There, Ann has HHT and Bo has HTH, and after H she takes up Lengthen. Bo's lane overflows by 24 pixels, which cuts off part of his "33%" and his Lengthen card. A pattern of five does the same, and clips Take back. The lanes fit at 344 pixels, and the ticket names only 360.
+- **Should U work on a keyboard that isn't Latin?** That key did nothing when sent as a Russian layout sends it, as "г". The button is still there.
