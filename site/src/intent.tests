@@ -6,7 +6,8 @@ import ./players { Players }
 import ./game { Move }
 import ./score { Score }
 import ./page_helpers {
-  RiggedCoin, comeback, flip, open_match, open_save, read, saved, settle, two_friends,
+  RiggedCoin, comeback, flip, four_friends, middle_of, open_match, open_save, read, saved, scrolled,
+  settle, tap_at, two_friends,
 }
 
 with test_tabs
@@ -293,6 +294,48 @@ test "a card that was taken back leaves no trace in the finale" with Coin = Rigg
   })
 
   expect finales[0] == finales[1] and finales[1].contains("It took 19 flips and 4 cards.")
+}
+
+test "a card that's played far down a phone's page leaves it there, and a second tap does nothing" {
+  tab = open_match(four_friends, [("HHH THH HTT TTH", "TH")])
+  tab.resize(360, 640)
+  tab.scroll_by(css("html"), 0.0, 260.0)
+  tap_at(tab, middle_of(tab, "Change, 1 left for Di"))
+  spot = middle_of(tab, css(".lane.seat-1 .target:first-child"))
+  tap_at(tab, spot)
+  expect patterns(tab) == "HHH HHH HTT TTH" and read(tab, ".percent") == "20% | 20% | 60% | 0%"
+  expect scrolled(tab) == 260.0
+  for box in tab.bounding_boxes(css(".lane.seat-1 .pattern, .lane.seat-3 .take-back")) {
+    expect 0.0 <= box.y and box.y + box.height <= 640.0
+  }
+
+  wait(700ms)
+  tap_at(tab, spot)
+  settle()
+  expect read(tab, ".flips li") == "T | H" and patterns(tab) == "HHH HHH HTT TTH"
+  expect offered(tab) == "Di"
+}
+
+test "the key that played a card does nothing more, and F still flips" with Coin = RiggedCoin("T") {
+  (tab, key) = (open_after_two_flips(), each("enter", "space"))
+  tab.press_in("Change, 1 left for Ann", key)
+  tab.press_in("Make Bo's pattern THT, for 33%", key)
+  for _ in 0..2 {
+    tab.press(key)
+    wait(2s)
+  }
+
+  expect read(tab, ".flips li") == "T | H" and patterns(tab) == "HHH THT"
+  expect read(tab, ".seat-0 .percent") == "33%" and offered(tab) == "Ann"
+  tab.press("f")
+  expect tab.is_visible(role(:img, "The penny is in the air"))
+}
+
+test "the Flip button works straight after a card" {
+  tab = open_after_two_flips()
+  change_bos_pattern(tab)
+  tab.click("Flip the penny")
+  expect tab.is_visible(role(:img, "The penny is in the air"))
 }
 
 // In the short window, playing a card also scrolls the page under the pointer.

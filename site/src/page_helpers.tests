@@ -32,7 +32,24 @@ pub fn flip(tab: BrowserTab, times: Int = 1) {
 
 pub fn read(tab: BrowserTab, selector: Str) -> Text { tab.texts(css(selector)).join(" | ") }
 
+// A point of the window, whatever comes to be there.
+pub data Spot { x: F64, y: F64 }
+
+pub fn middle_of(tab: BrowserTab, target: Str) -> Spot {
+  box = tab.bounding_box(target)
+  Spot { x: box.x + box.width / 2.0, y: box.y + box.height / 2.0 }
+}
+
+// How far down the page is scrolled.
+pub fn scrolled(tab: BrowserTab) -> F64 { -tab.bounding_box(css("html")).y }
+
+pub fn tap_at(tab: BrowserTab, spot: Spot) {
+  tab.finger_down(css("html"), spot.x, spot.y + scrolled(tab))
+  tab.finger_up()
+}
+
 pub const two_friends: Players = [:person("Ann"), :person("Bo")]
+pub const four_friends: Players = [:person("Ann"), :person("Bo"), :person("Cy"), :person("Di")]
 
 // Ann can't win after a tail, until her card makes Bo's pattern THT.
 pub const comeback = ("HHH THH", "TH 0>1:2 HH")
