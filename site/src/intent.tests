@@ -1,13 +1,15 @@
 // Taking back a card.
 import json
+import random
 import test_tabs { BrowserTab, css, open_tab, role, wait }
 import ./coin { Coin }
-import ./players { Players }
+import ./players { Player, Players }
 import ./game { Move }
+import ./helpers { drawn_move }
 import ./score { Score }
 import ./page_helpers {
-  RiggedCoin, comeback, flip, four_friends, middle_of, open_match, open_save, read, saved, scrolled,
-  settle, tap_at, two_friends,
+  RiggedCoin, click_at, comeback, flip, four_friends, middle_of, open_match, open_save, read, saved,
+  scrolled, settle, tap_at, two_friends,
 }
 
 with test_tabs
@@ -338,7 +340,97 @@ test "the Flip button works straight after a card" {
   expect tab.is_visible(role(:img, "The penny is in the air"))
 }
 
-// In the short window, playing a card also scrolls the page under the pointer.
+// A race in which one of the friends can play a card. Long names make the headline wrap, which
+// moves the lanes.
+fn drawn_race(edit rng: random.Rng) -> Score {
+  stem = ["A", "W".repeat(11)][rng.below(2)]
+  players: Players = List.filled_by(2 + rng.below(3), seat => Player.person("{stem}{seat}"))
+  var game = Game(players), moves = List<Move>()
+  least = rng.below(30)
+  while moves.size < least or not game.can_a_person_play() {
+    if game.is_over() { return drawn_race(edit rng) }
+    move = drawn_move(game, edit rng)
+    if game.make(move) { moves.push(move) }
+  }
+
+  Score { players, moves }
+}
+
+fn drawn_button(tab: BrowserTab, selector: Str, edit rng: random.Rng) -> Text {
+  lanes = List
+    .filled_by(4, seat => ".lane.seat-{seat} {selector}")
+    .flat_map(lane => List.filled_by(6, i => css("{lane}:nth-child({i + 1})")))
+    .filter(button => tab.count(button) == 1)
+  lanes[rng.below(lanes.size)]
+}
+
+fn landmarks(tab: BrowserTab) -> List<F64> {
+  tab.bounding_boxes(css("h1, .action, .lane, .pattern")).map(box => box.y)
+}
+
+// A headline or a lane may grow and move what's below it. If it's above the window, the browser
+// moves what's above it instead. Only a scroll moves everything.
+fn holds_still(before: [F64], after: [F64]) -> Bool {
+  for i, y in before {
+    if (after[i] - y).abs() < 1.0 { return true }
+  }
+
+  false
+}
+
+test "wherever and however a card is played, the page holds still and a repeat makes no move" {
+  set_time_limit(240s)
+  (width, height) = each((360, 640), (640, 360), (1280, 500))
+  tab = open_match(two_friends, [])
+  tab.resize(width, height)
+  var rng = random.new(width)
+  for way in ["tap", "enter", "tap", "space", "click", "tap"] {
+    before = drawn_race(edit rng)
+    tab.store(:local, "match", json.encode(before))
+    tab.press_in(drawn_button(tab, ".pile:enabled", edit rng), "enter")
+    symbol = drawn_button(tab, ".target", edit rng)
+    tab.focus(symbol)
+
+    // At either edge of the window, some of the symbol is out of sight.
+    goal = [4, height - 4, rng.below(height)][rng.below(3)]
+    tab.scroll_by(css("html"), 0.0, middle_of(tab, symbol).y - F64(goal))
+    (spot, stood, distance) = (middle_of(tab, symbol), landmarks(tab), scrolled(tab))
+    for pause in [0ms, 700ms, 3s, 1s] {
+      match way {
+        "tap" => tap_at(tab, spot)
+        "click" => click_at(tab, spot)
+        else => tab.press(way)
+      }
+
+      wait(pause)
+      expect saved(tab).moves.size == before.moves.size + 1
+      expect saved(tab).moves.last() is some(:card(_)) and tab.count(css(".in-air")) == 0
+      focused = tab.bounding_box(css("main :focus"))
+      expect focused.y < F64(height) and focused.y + focused.height > 0.0
+
+      // The page may scroll only if the focus would otherwise have been pushed out of the window.
+      expect holds_still(stood, landmarks(tab))
+        or focused.y + scrolled(tab) - distance >= F64(height)
+    }
+  }
+}
+
+test "a lane that its own card pushes out of the window is brought back" {
+  players: Players = List.filled_by(3, seat => Player.person("{"W".repeat(11)}{seat}"))
+  tab = open_match(players, [("HHH TTT TTH", "H")])
+  tab.resize(640, 360)
+  tab.press_in(css(".lane.seat-0 .pile:nth-child(2)"), "enter")
+  symbol = css(".lane.seat-2 .target:last-child")
+  tab.scroll_by(css("html"), 0.0, middle_of(tab, symbol).y - 356.0)
+  spot = middle_of(tab, symbol)
+  for _ in 0..2 {
+    tap_at(tab, spot)
+    settle()
+    expect patterns(tab) == "HHH TTT TTHT" and read(tab, ".flips li") == "H"
+    expect tab.is_focused(css(".lane.seat-2")) and middle_of(tab, css(".lane.seat-2")).y < 360.0
+  }
+}
+
 test "a double click on any symbol plays the card, and doesn't take it back or flip" {
   set_time_limit(120s)
   (width, height) = each((340, 400), (1280, 800))

@@ -48,6 +48,12 @@ pub fn tap_at(tab: BrowserTab, spot: Spot) {
   tab.finger_up()
 }
 
+pub fn click_at(tab: BrowserTab, spot: Spot) {
+  tab.point_at(css("html"), spot.x, spot.y + scrolled(tab))
+  tab.pointer_down()
+  tab.pointer_up()
+}
+
 pub const two_friends: Players = [:person("Ann"), :person("Bo")]
 pub const four_friends: Players = [:person("Ann"), :person("Bo"), :person("Cy"), :person("Di")]
 
