@@ -29,6 +29,7 @@ Where the brief is silent, the page decides:
 - No two players draft the same pattern, though cards can make two alike. The richest drafts first, and among equals the first seat drafts last.
 - The pot starts empty, and each flip adds 12d, so it always divides exactly.
 - Each round deals everyone a **Change** and a **Lengthen**, and unused cards are kept. Change turns over one symbol of anyone's pattern, including your own. Lengthen adds a symbol to the end of somebody else's, up to five.
+- Playing a card leaves the page scrolled where it was, with the focus on the lane that it was played on. **Repeating the press that played it never flips the penny or takes the card back.** The page scrolls only if that lane would be wholly out of the window, as when a longer headline pushes it off the foot.
 - Each player may play one card between two flips, and none before the first. Rivals act first, and may answer your card if they haven't played. The penny waits for them.
 - With the match open in two tabs, a move counts only if the other tab hasn't changed the match since it was chosen. So a penny that's in the air then spins, and doesn't count, and the tab that flipped says so in a line, and why. A toss that's dropped by a reload, or by a new match in the same tab, isn't explained.
 - Playing last is an advantage, so the first rival to be asked for a card changes with each flip. The asking goes round the table in seat order, from the second seat after the first flip, from the next seat after the next flip, and so on. People's seats are passed over.
@@ -105,6 +106,7 @@ These hold for every input, for calls that return. They're about the rules, and 
 - Writing a chance as a fraction or a percentage, and who may be seated.
 - Saving a match, replaying it from its moves, and saying when it's damaged. Saves are cut short all along their length, and given each kind of refused move all through a match.
 - What the page does for taking back: the button, U, the focus, double clicks, its line and how long that stays, and that no trace shows in a replay or the finale. So is which refused moves a damaged save then keeps.
+- That playing a card holds the page still with the focus in sight, and that a repeated tap, click, Enter or Space makes no move. It's tried on drawn races in three sizes of window.
 - That a replay names the rival who had a card to play.
 - That a toss which didn't count is explained, and no other is.
 - That a replay never changes the match or its save, that the match goes on behind it, and what closes it. Each of its moments is compared with what the table showed then, all through three drawn matches.

@@ -1,4 +1,5 @@
 // What a person has in mind but hasn't done yet, and the race as it would be if they did.
+import browser
 import ./draft { choices }
 import ./game { Game }
 import ./hand { Card }
@@ -84,9 +85,16 @@ pub fn put_down() {
 
 pub fn point_at(play: Play?) { @pointed = play }
 
-pub fn play(chosen: Play) {
+// The focus falls to the lane that the card was played on, and the page holds still. But a longer
+// headline and Take back move the lanes down, which can push that one out of the window.
+pub action play(chosen: Play) {
+  overlap if running
+
   session.play(:card(chosen))
-  Window.focus("main")
+  await next_draw()
+  lane = document.query_selector(".lane:focus") else return
+  box = lane.get_bounding_client_rect()
+  if box.top >= window.inner_height or box.bottom <= 0.0 { lane.scroll_into_view(block: :nearest) }
 }
 
 // The focus goes to the card, and not to the main button, where a second press would flip.

@@ -49,7 +49,15 @@ view Lane(game: Game, scene: Scene?, is_live: Bool, seat: Int, runner: Runner?) 
 
   live is_struck = game.race()?.events.last() is some(:card(play)) and play.target == seat
 
-  <li class="lane seat-{seat}" class.won={runner?.has_won == true} class.struck={@is_struck}>
+  // Playing a card removes the button that was pressed, and the focus then falls to its lane. A
+  // second press does nothing there, where Space would otherwise scroll the page.
+  <li
+    class="lane seat-{seat}"
+    class.won={runner?.has_won == true}
+    class.struck={@is_struck}
+    tabindex="-1"
+    on.keydown.space={if event.target_is_self { event.prevent_default() }}
+  >
     <div class="who">
       <b class="name">{game.players[seat].title()}</b>
       <span class="purse">{pence(game.purses[seat])}</span>
