@@ -1,4 +1,4 @@
-import test_tabs { css, role }
+import test_tabs { css, role, wait }
 import ./coin { Coin }
 import ./page_helpers { RiggedCoin, flip, open_match, read, settle, two_friends }
 import ./players { Player }
@@ -206,4 +206,12 @@ test "a card's worth isn't cut off by the foot of its lane" {
     label = tab.bounding_box(css(".lane.seat-1 .target:first-child .worth"))
     expect label.y + label.height <= lane.y + lane.height - 4.0
   }
+}
+
+test "a mouse that rests on the top edge of a symbol's chance tries that play, without flickering" {
+  tab = open_match(two_friends, [("HHH TTT", "HT")])
+  tab.click(anns_change)
+  tab.point_at(css(".lane.seat-1 .target:first-child .effect"), 15.0, 0.7)
+  wait(1s)
+  expect read(tab, ".percent") == "20% | 80%"
 }
