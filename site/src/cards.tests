@@ -215,3 +215,23 @@ test "a mouse that rests on the top edge of a symbol's chance tries that play, w
   wait(1s)
   expect read(tab, ".percent") == "20% | 80%"
 }
+
+test "nothing in a lane moves out from under a mouse that rests just inside its edge" {
+  set_time_limit(120s)
+  tab = open_match(two_friends, [("HHH TTT", "HT 1>1:0")])
+  tab.click(anns_change)
+  for part in [
+    ".seat-0 .pile:nth-child(2)",
+    ".seat-0 .target:first-child",
+    ".seat-0 .target:first-child .effect",
+    ".seat-1 .take-back",
+  ] {
+    for (across, down) in [(0.5, 0.03), (0.5, 0.97), (0.03, 0.5), (0.97, 0.5)] {
+      tab.hover(css("h1"))
+      box = tab.bounding_box(css(part))
+      tab.point_at(css(part), across * box.width, down * box.height)
+      wait(1s)
+      expect tab.count(css(".lane button:hover")) == 1
+    }
+  }
+}
