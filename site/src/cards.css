@@ -5,6 +5,7 @@
 .take-back:hover { background: var(--secondary); }
 
 .pile {
+  position: relative;
   display: grid;
   place-content: center;
   justify-items: center;
@@ -29,8 +30,12 @@
 .theirs, .pile.spent { background: none; color: var(--muted-foreground); box-shadow: inset 0 0 0 1px var(--line); }
 .pile.spent { opacity: 0.4; }
 
-.target { position: relative; display: flex; flex: none; padding: 0; border-radius: 50%; transition: scale 120ms; }
-.target:hover { scale: 1.12; }
+/* A card that rises still covers its old place, or it would leave the mouse and drop again. */
+.pile:enabled:hover::after { content: ""; position: absolute; inset: 0 0 -3px; }
+
+.target { position: relative; display: flex; flex: none; padding: 0; border-radius: 50%; }
+.target :global(.symbol) { transition: scale 120ms; }
+.target:hover :global(.symbol) { scale: 1.12; }
 .extra :global(.symbol) { outline: 2px dashed var(--muted-foreground); opacity: 0.8; }
 .effect { position: absolute; top: calc(100% + 4px); left: 50%; translate: -50%; display: grid; justify-items: center; font-size: 0.75rem; line-height: 1.2; white-space: nowrap; }
 .gain { padding: 0 3px; border-radius: 4px; color: var(--muted-foreground); }
