@@ -1,5 +1,5 @@
-import test_tabs { BrowserTab, css }
-import ./page_helpers { open_match, read }
+import test_tabs { BrowserTab, css, open_tab, role, wait }
+import ./page_helpers { open_match, read, settle, two_friends }
 import ./players { Player, Players }
 import ./seating { longest_name }
 
@@ -34,4 +34,41 @@ test "every label is inside the diagram with its chance in full, whatever the na
     expect is_whole(tab, ".node, .node *")
     expect not tab.overflows_horizontally(css(":is(.ending, .ending *)", showing: "%"))
   }
+}
+
+fn tooltip(tab: BrowserTab) -> Text { tab.texts(role(:tooltip)).join(" | ") }
+
+// Rests the mouse on a branch's bar.
+fn rest_on(tab: BrowserTab, path: Str) {
+  bands = "[data-path='{path}'] .stripe"
+  heights = tab.bounding_boxes(css("{bands} rect")).map(box => box.height)
+  tallest = heights.find_where(height => height == heights.max()) else panic("there's no bar")
+  tab.hover(css("h1"))
+  tab.hover(css("{bands}:nth-child({tallest + 1}) rect"))
+  wait(400ms)
+}
+
+test "a tooltip doesn't promise a win that a rival's card has taken away" {
+  tab = open_match([:person("Ann"), :rival(:wren)], [("HTH HTT", "HT")])
+  rest_on(tab, "H")
+  expect tooltip(tab) == "After H: a win for Ann"
+  settle()
+  expect read(tab, ".call h2") == "Wren changed Ann's pattern to TTH."
+  expect tooltip(tab) is "" | "After H: Ann 0%, Wren 100%"
+  rest_on(tab, "H")
+  expect tooltip(tab) == "After H: Ann 0%, Wren 100%"
+}
+
+test "a tooltip doesn't keep its chances through another tab's card, or its taking back" {
+  first = open_match(two_friends, [("HHH THH", "TH")])
+  second = open_tab("/")
+  rest_on(first, "")
+  expect tooltip(first) == "From here: Ann 0%, Bo 100%"
+  second.click("Change, 1 left for Ann")
+  second.click("Make Bo's pattern THT, for 33%")
+  expect tooltip(first) is "" | "From here: Ann 33%, Bo 67%"
+  rest_on(first, "")
+  expect tooltip(first) == "From here: Ann 33%, Bo 67%"
+  second.click("Take back")
+  expect tooltip(first) is "" | "From here: Ann 0%, Bo 100%"
 }
