@@ -1,6 +1,10 @@
+import json
+import random
 import test_tabs { BrowserTab, css, open_tab, role, wait }
+import ./helpers { drawn_move }
 import ./page_helpers { open_match, read, settle, two_friends }
 import ./players { Player, Players }
+import ./score { Score }
 import ./seating { longest_name }
 
 with test_tabs
@@ -71,4 +75,76 @@ test "a tooltip doesn't keep its chances through another tab's card, or its taki
   expect tooltip(first) == "From here: Ann 33%, Bo 67%"
   second.click("Take back")
   expect tooltip(first) is "" | "From here: Ann 0%, Bo 100%"
+}
+
+// lanes.tests checks the branches' labels against the race.
+fn is_tooltip_true(tab: BrowserTab) -> Bool {
+  shown = tooltip(tab)
+  shown.is_empty() or tab.count(css(".node[aria-label='{shown}']")) == 1
+}
+
+test "through every kind of change to a match, an open tooltip is true or goes" {
+  set_time_limit(120s)
+  seat_count = each(2..=3)
+  players: Players = List.filled_by(seat_count, seat => Player.person("P{seat}"))
+  var rng = random.new(seat_count), score = Score { players }
+  tab = open_match(players, [])
+  for step in 0..40 {
+    before = score.replay()
+    if tab.count(css(".node")) > 0 {
+      rest_on(tab, ["", "H", "T"][rng.below(3)])
+      expect not tooltip(tab).is_empty()
+    }
+
+    // Another match can have the same race under other names.
+    if step % 8 == 7 { score.players[rng.below(seat_count)] = :person("Q{step}") }
+    while score.replay() == before {
+      if rng.below(3) == 0 {
+        _ = score.take_back(rng.below(seat_count), before)
+      } else {
+        _ = score.add(drawn_move(before, edit rng), before)
+      }
+    }
+
+    tab.store(:local, "match", json.encode(score))
+    expect is_tooltip_true(tab)
+    wait(400ms)
+    expect is_tooltip_true(tab)
+  }
+}
+
+test "a branch keeps the keyboard's focus as its chances change, and its tooltip is true or goes" {
+  first = open_match(two_friends, [("HHH TTT", "HT")])
+  branch = css("[data-path=H] .node")
+  first.click("Change, 1 left for Ann")
+  first.focus(css("[data-path=T] .node"))
+  first.press("shift+tab")
+  wait(400ms)
+  expect tooltip(first) == "After H: Ann 57%, Bo 43%"
+  if each(true, false) {
+    first.hover("Make Bo's pattern HTT, for 20%")
+  } else {
+    second = open_tab("/")
+    for step in ["Change, 1 left for Ann", "Make Bo's pattern HTT, for 20%"] { second.click(step) }
+  }
+
+  expect first.attribute(branch, "aria-label") == "After H: Ann 40%, Bo 60%"
+  expect is_tooltip_true(first) and first.is_focused(branch)
+}
+
+test "going straight from a play that's being tried to a branch opens a true tooltip" {
+  tab = open_match([:person("Ann"), :rival(:colonel)], [("HHH TTT", "HT")])
+  tab.press("c")
+  symbol = css(".lane.seat-1 .target:last-child")
+  if each(true, false) {
+    tab.focus(symbol)
+    tab.press("tab")
+  } else {
+    tab.hover(symbol)
+    tab.hover(css("[data-path=H] .stripe:first-child rect"))
+  }
+
+  expect is_tooltip_true(tab)
+  wait(400ms)
+  expect tooltip(tab) == "After H: Ann 57%, The Colonel 43%"
 }
