@@ -34,6 +34,7 @@ Where the brief is silent, the page decides:
 - With the match open in two tabs, a move counts only if the other tab hasn't changed the match since it was chosen. So a penny that's in the air then spins, and doesn't count, and the tab that flipped says so in a line, and why. A toss that's dropped by a reload, or by a new match in the same tab, isn't explained.
 - Playing last is an advantage, so the first rival to be asked for a card changes with each flip. The asking goes round the table in seat order, from the second seat after the first flip, from the next seat after the next flip, and so on. People's seats are passed over.
 - A chance is the share of the pot that a player can expect if no more cards are played, so a dead heat between two counts as half. The fractions are exact. Percentages are rounded, so they may not add up to 100.
+- **Every chance on the screen, in a tooltip too, is right for the race that's shown.** So an open tooltip goes when the match changes in any tab, or a play is tried out.
 - In a draft, the chances leave out anyone who has yet to pick, and are marked "so far". None is shown until there are two patterns.
 - A rival plays their best card just when it leaves them better off, and the exact chance that it adds, times the pot, is at least their price. That's 6d for Mabel, 12d for Wren and 24d for the Colonel, and in the last round 1d for Mabel, 3d for Wren and 6d for the Colonel. A card that's worth exactly the price is played, and one that's worth any less is kept.
 - Mabel drafts at random. Wren and the Colonel draft by the odds against the patterns already taken. When they pick first, at a table of any size, they take a pattern that keeps the best chance against its strongest single reply. That's HTH, HTT, THH or THT, which keep 1 in 3, and each is as likely as the others.
@@ -107,6 +108,7 @@ These hold for every input, for calls that return. They're about the rules, and 
 - Saving a match, replaying it from its moves, and saying when it's damaged. Saves are cut short all along their length, and given each kind of refused move all through a match.
 - What the page does for taking back: the button, U, the focus, double clicks, its line and how long that stays, and that no trace shows in a replay or the finale. So is which refused moves a damaged save then keeps.
 - That playing a card holds the page still with the focus in sight, and that a repeated tap, click, Enter or Space makes no move. It's tried on drawn races in three sizes of window.
+- That an open tooltip is true or goes, through the moves and takings back of two drawn matches.
 - That a replay names the rival who had a card to play.
 - That a toss which didn't count is explained, and no other is.
 - That a replay never changes the match or its save, that the match goes on behind it, and what closes it. Each of its moments is compared with what the table showed then, all through three drawn matches.

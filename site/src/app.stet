@@ -65,8 +65,22 @@ view Page() {
       some(:setup) => <Setup on.close={@overlay = none}/>
       none => {}
     }
-    <tooltips.Tooltips/>
+    <Tooltips/>
   </div>
+}
+
+// A tooltip keeps the words that it opened with, so a change of chances closes it. One that's about
+// to open is left to do so, since it will read the new ones.
+view Tooltips() {
+  var closings = 0
+
+  task close_stale {
+    restart on session.game, intent.scene
+
+    if not Window.find("[role=tooltip]", "").is_empty() { @closings += 1 }
+  }
+
+  <tooltips.Tooltips key={@closings}/>
 }
 
 view Masthead() {
