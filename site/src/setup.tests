@@ -1,4 +1,4 @@
-import test_tabs { open_tab }
+import test_tabs { css, open_tab }
 import ./coin { Coin }
 import ./page_helpers { RiggedCoin, open_match, read, settle, two_friends }
 
@@ -60,4 +60,34 @@ test "a smaller table can follow a larger one, with a card in hand" {
   tab.click("Remove person 3")
   tab.click("Start the match")
   expect read(tab, ".name") == "Ann | Bo" and tab.is_visible("Draft HHH")
+}
+
+const warning = "This replaces the match that's on the table."
+
+test "a finished match isn't replaced without a warning" {
+  tab = open_match(two_friends, List.filled(5, ("HHH TTT", "HHH")))
+  for is_reviewing in [false, true] {
+    if is_reviewing { tab.click("See how it went") }
+    tab.click("New match")
+    expect read(tab, ".notice") == warning
+    tab.click("Cancel")
+    expect tab.has_text(css("main"), "180d") and read(tab, ".replays button") == "1 | 2 | 3 | 4 | 5"
+  }
+}
+
+test "Play again has its warning beside it, on a phone too, and takes one press" {
+  tab = open_match(two_friends, List.filled(5, ("HHH TTT", "HHH")))
+  tab.click("See how it went")
+  line = css("p", text: "This replaces the match and its replays.")
+  expect tab.is_visible(line)
+  for width in [1280, 360] {
+    tab.resize(width, 640)
+    (button, words) = (tab.bounding_box("Play again"), tab.bounding_box(line))
+    expect not words.overlaps(button) and (words.y - button.y).abs() < button.height + 16.0
+    expect 0.0 <= words.x and words.x + words.width <= F64(width)
+    expect not tab.overflows_horizontally(line) and not tab.overflows_horizontally(css("html"))
+  }
+
+  tab.click("Play again")
+  expect tab.is_visible("Round 1 of 5") and read(tab, ".purse") == "0d | 0d"
 }
