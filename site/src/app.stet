@@ -30,6 +30,9 @@ claim before session.make(move, _) {
 // Nor does it go around `make` to add a move.
 claim never uses Score.add except [session.make]
 
+// A match is replaced only from the two places that warn of it.
+claim never uses session.start except [Setup, Finale]
+
 type Overlay = help | setup
 
 var overlay: Overlay? = none

@@ -91,3 +91,26 @@ test "Play again has its warning beside it, on a phone too, and takes one press"
   tab.click("Play again")
   expect tab.is_visible("Round 1 of 5") and read(tab, ".purse") == "0d | 0d"
 }
+
+test "at every stage of a match, New match gives its warning or else the players' problem" {
+  set_time_limit(120s)
+  earlier = List.filled(each(0, 4), ("HHH TTT", "HHH"))
+  for (story, button) in [
+    ("", ""),
+    ("H 0>1:0", ""),
+    ("H", "Flip the penny"),
+    ("HHH", ""),
+    ("HHH", "Replay round 1"),
+    ("HHH", if earlier.is_empty() { "Next round" } else { "See how it went" }),
+  ] {
+    tab = open_match(two_friends, earlier + [("HHH TTT", story)])
+    if not button.is_empty() { tab.click(button) }
+    tab.click("New match")
+    expect read(tab, ".notice") == warning
+    tab.type("Name 2", "")
+    expect read(tab, ".notice") == "Everyone needs a name."
+    tab.type("Name 2", "Cy")
+    expect read(tab, ".notice") == warning
+    tab.close()
+  }
+}
