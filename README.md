@@ -41,7 +41,7 @@ Where the brief is silent, the page decides:
 - A reversal is the distance from a player's chance at some point in a race to the share that they ended with. Each race's biggest is found, and up to three are shown, the biggest first, with the fatter pot first among equals, and then the earlier round. A race in which nobody's chance ever differed from their final share has none, and if no race has one, the finale says that no fortune turned. Reversals are measured in exact fractions. Of equal swings in one race, the latest comeback is told, if there is one. A reversal's turning point is the card or flip that did the most to bring it about, and of several it's the first card, or else the first flip.
 - A saved match opens where it was left, whatever was drafted in it. If it can't be read, the page says so in a line and opens a new match, though a tab that's already open keeps the one that it had. A saved move that the rules refuse is skipped, and a line says that part was left out. That move stays in the save, so the line is back whenever that match is opened.
 - A line about a save or a toss stays in sight, and is announced to a screen reader. It goes when a person next drafts, flips, plays a card or takes one back, goes on to the next round or starts a match in that tab. A rival's move doesn't clear it, and nor does another tab's.
-- New match warns that it replaces the match on the table, and has no undo.
+- New match warns that it replaces the match on the table, at every stage, unless it's showing a problem with the players. Play again has a warning beside it, and takes one press. Neither has an undo.
 - Only the branches that can be followed take the keyboard's focus. So the tooltip with all of a branch's chances needs a mouse on a winning branch, and once a race is over.
 
 ### Taking back a card
@@ -109,6 +109,7 @@ These hold for every input, for calls that return. They're about the rules, and 
 - What the page does for taking back: the button, U, the focus, double clicks, its line and how long that stays, and that no trace shows in a replay or the finale. So is which refused moves a damaged save then keeps.
 - That playing a card holds the page still with the focus in sight, and that a repeated tap, click, Enter or Space makes no move. It's tried on drawn races in three sizes of window.
 - That an open tooltip is true or goes, through the moves and takings back of two drawn matches.
+- That New match and Play again give their warnings. The compiler checks that nothing else starts a match.
 - That a replay names the rival who had a card to play.
 - That a toss which didn't count is explained, and no other is.
 - That a replay never changes the match or its save, that the match goes on behind it, and what closes it. Each of its moments is compared with what the table showed then, all through three drawn matches.

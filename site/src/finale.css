@@ -2,7 +2,9 @@
 .verdict { display: grid; grid-template-columns: 10rem 1fr; align-items: center; gap: 1.5rem; }
 .verdict h2 { margin: 0 0 0.4rem; font-size: 2.3rem; line-height: 1.1; outline: none; overflow-wrap: anywhere; }
 .tally { color: var(--muted-foreground); font-size: 1.1rem; }
-.again { grid-column: 1 / -1; justify-self: center; min-width: 11rem; min-height: 3rem; font-size: 1.1rem; font-weight: 700; }
+.again { grid-column: 1 / -1; display: flex; flex-wrap: wrap; align-items: center; justify-content: center; gap: 0.5rem 1rem; }
+.again p { color: var(--muted-foreground); }
+.again button { min-width: 11rem; min-height: 3rem; font-size: 1.1rem; font-weight: 700; }
 
 .reckoning .panel { display: grid; grid-template-columns: minmax(0, 3fr) minmax(0, 2fr); align-items: center; gap: 1rem 2rem; }
 .luckiest { margin-bottom: 0.5rem; font: 700 1.2rem var(--font-heading); }

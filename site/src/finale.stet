@@ -46,7 +46,10 @@ pub view Finale(game: Game) {
       }
     </section>
     <Reckoning game={game}/>
-    <button class="primary again" on.click={play_again()}>"Play again"</button>
+    <div class="again">
+      <button class="primary" aria-describedby="replaces" on.click={play_again()}>"Play again"</button>
+      <p id="replaces">"This replaces the match and its replays."</p>
+    </div>
   </main>
 }
 

@@ -38,7 +38,7 @@ pub view Setup(on.close) {
       <p class="notice" class.danger={@problem is not none} role="status">
         if @problem is some(problem) {
           {problem.text}
-        } else if not session.game.is_over() {
+        } else {
           "This replaces the match that's on the table."
         }
       </p>
