@@ -43,8 +43,10 @@ pub fn middle_of(tab: BrowserTab, target: Str) -> Spot {
 // How far down the page is scrolled.
 pub fn scrolled(tab: BrowserTab) -> F64 { -tab.bounding_box(css("html")).y }
 
-pub fn tap_at(tab: BrowserTab, spot: Spot) {
-  tab.finger_down(css("html"), spot.x, spot.y + scrolled(tab))
+// A dialog shuts off the rest of the page, so a tap in one has to say so.
+pub fn tap_at(tab: BrowserTab, spot: Spot, within: Str = "html") {
+  box = tab.bounding_box(css(within))
+  tab.finger_down(css(within), spot.x - box.x, spot.y - box.y)
   tab.finger_up()
 }
 

@@ -1,6 +1,9 @@
-import test_tabs { css, open_tab }
+import test_tabs { BrowserTab, css, open_tab, wait }
 import ./coin { Coin }
-import ./page_helpers { RiggedCoin, open_match, read, settle, two_friends }
+import ./page_helpers {
+  RiggedCoin, four_friends, middle_of, open_match, read, settle, tap_at, two_friends,
+}
+import ./players { Players }
 
 with test_tabs
 
@@ -113,4 +116,38 @@ test "at every stage of a match, New match gives its warning or else the players
     expect read(tab, ".notice") == warning
     tab.close()
   }
+}
+
+fn typed_names(tab: BrowserTab) -> List<Text> {
+  List.filled_by(tab.count(css(".person")), i => tab.value("Name {i + 1}"))
+}
+
+fn open_setup(players: Players) -> BrowserTab {
+  tab = open_match(players, [])
+  tab.click("New match")
+  tab
+}
+
+test "a double click removes one person" {
+  tab = open_setup(four_friends)
+  tab.double_click("Remove person 1")
+  expect typed_names(tab) == ["Bo", "Cy", "Di"]
+}
+
+test "a double tap removes one person" {
+  tab = open_setup(four_friends)
+  tab.resize(390, 800)
+  spot = middle_of(tab, "Remove person 2")
+  tap_at(tab, spot, within: "dialog")
+  wait(150ms)
+  tap_at(tab, spot, within: "dialog")
+  expect typed_names(tab) == ["Ann", "Cy", "Di"]
+}
+
+test "two clicks with a pause between remove two people" {
+  tab = open_setup(four_friends)
+  tab.click("Remove person 1")
+  wait(2s)
+  tab.click("Remove person 1")
+  expect typed_names(tab) == ["Cy", "Di"]
 }
