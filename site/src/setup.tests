@@ -1,7 +1,7 @@
 import test_tabs { BrowserTab, css, open_tab, wait }
 import ./coin { Coin }
 import ./page_helpers {
-  RiggedCoin, four_friends, middle_of, open_match, read, settle, tap_at, two_friends,
+  RiggedCoin, Spot, four_friends, middle_of, open_match, read, settle, tap_at, two_friends,
 }
 import ./players { Players }
 
@@ -150,4 +150,42 @@ test "two clicks with a pause between remove two people" {
   wait(2s)
   tab.click("Remove person 1")
   expect typed_names(tab) == ["Cy", "Di"]
+}
+
+// The dialog closes up around its middle, so the second press may meet any row, or a rival's.
+test "a double press anywhere on any × removes that person, and changes nothing else" {
+  set_time_limit(240s)
+  is_finger = each(true, false)
+  tab = open_match(four_friends, [])
+  tab.resize(if is_finger { 360 } else { 1280 }, 800)
+  for count in 2..=4 {
+    for row in 0..count {
+      tab.click("New match")
+      for extra in reverse count..4 {
+        wait(1s)
+        tab.click("Remove person {extra + 1}")
+      }
+
+      wait(1s)
+      var left = typed_names(tab)
+      _ = left.remove(row)
+      button = "Remove person {row + 1}"
+      box = tab.bounding_box(button)
+      down = box.height * [0.15, 0.85][(count + row) % 2]
+      if is_finger {
+        for _ in 0..2 {
+          tap_at(tab, Spot { x: box.x + box.width / 2.0, y: box.y + down }, within: "dialog")
+          wait(250ms)
+        }
+      } else {
+        tab.point_at(button, box.width / 2.0, down)
+        tab.double_click(button)
+      }
+
+      expect typed_names(tab) == left and tab.count(css("dialog :checked")) == 0
+      wait(1s)
+      tab.click("Cancel")
+      wait(1s)
+    }
+  }
 }
