@@ -42,6 +42,7 @@ Where the brief is silent, the page decides:
 - A saved match opens where it was left, whatever was drafted in it. If it can't be read, the page says so in a line and opens a new match, though a tab that's already open keeps the one that it had. A saved move that the rules refuse is skipped, and a line says that part was left out. That move stays in the save, so the line is back whenever that match is opened.
 - A line about a save or a toss stays in sight, and is announced to a screen reader. It goes when a person next drafts, flips, plays a card or takes one back, goes on to the next round or starts a match in that tab. A rival's move doesn't clear it, and nor does another tab's.
 - New match warns that it replaces the match on the table, at every stage, unless it's showing a problem with the players. Play again has a warning beside it, and takes one press. Neither has an undo.
+- In New match, a double click or tap on a person's × removes just that person.
 - Only the branches that can be followed take the keyboard's focus. So the tooltip with all of a branch's chances needs a mouse on a winning branch, and once a race is over.
 
 ### Taking back a card

@@ -10,10 +10,19 @@ fn name_of(player: Player) -> Text? {
   if player is :person(name) { name } else { none }
 }
 
+// A row has an id so that its button goes with it. Stet then drops the second half of a double
+// press, which would remove the row that took its place.
+data Row { key id: Int, name: Text }
+
+fn rows_for(names: [Text]) -> List<Row> {
+  List.filled_by(names.size, id => Row { id, name: names[id] })
+}
+
 pub view Setup(on.close) {
-  var names = session.game.players.filter_map(name_of)
+  var rows = rows_for(session.game.players.filter_map(name_of))
   var is_invited = Rival.all.map(rival => session.game.players.has(:rival(rival)))
 
+  live names = @rows.map(row => row.name)
   live rivals = Rival.all.filter(rival => @is_invited[Int(rival)])
   live problem = problem_with(@names, @rivals)
 
@@ -25,7 +34,7 @@ pub view Setup(on.close) {
   <dialog.Dialog aria-label="New match" on.close={on.close()}>
     <form on.submit={start()}>
       <h2>"Who's playing?"</h2>
-      <People names={edit @names}/>
+      <People rows={edit @rows}/>
       <fieldset>
         <legend>"Rivals played by the computer"</legend>
         for rival in Rival.all {
@@ -55,26 +64,39 @@ fn problem_with(names: [Text], rivals: [Rival]) -> Problem? {
   none
 }
 
-view People(edit names: List<Text>) {
-  <fieldset>
+view People(edit rows: List<Row>) {
+  var next_id = @rows.size
+
+  fn add() {
+    @rows.push(Row { id: @next_id, name: "" })
+    @next_id += 1
+  }
+
+  // The focus falls here from a row that's removed, but starts on the first name.
+  <fieldset tabindex="-1">
     <legend>"People at this screen"</legend>
-    for i in 0..@names.size {
+    for i, row in @rows {
       <div class="person">
-        <input aria-label="Name {i + 1}" maxlength={longest_name} value={edit @names[i]}/>
-        if @names.size > 1 {
+        <input
+          aria-label="Name {i + 1}"
+          autofocus={row.id == 0}
+          maxlength={longest_name}
+          value={edit @rows[i].name}
+        />
+        if @rows.size > 1 {
           <button
             type="button"
             class="ghost icon"
             aria-label="Remove person {i + 1}"
-            on.click={_ = @names.remove(i)}
+            on.click={@rows.retain(other => other.id != row.id)}
           >
             <Icon name={icons.x}/>
           </button>
         }
       </div>
     }
-    if @names.size < most_players {
-      <button type="button" class="small" on.click={@names.push("")}>"Add a friend"</button>
+    if @rows.size < most_players {
+      <button type="button" class="small" on.click={add()}>"Add a friend"</button>
     }
   </fieldset>
 }

@@ -189,3 +189,16 @@ test "a double press anywhere on any × removes that person, and changes nothing
     }
   }
 }
+
+test "people can be removed and added by keyboard, and each keeps their name" {
+  tab = open_setup(four_friends)
+  expect tab.is_focused("Name 1")
+  tab.press_in("Remove person 2", "enter")
+  tab.press("enter")
+  expect typed_names(tab) == ["Ann", "Cy", "Di"] and tab.count(css("dialog:focus-within")) == 1
+  tab.press_in("Add a friend", "enter")
+  tab.type("Name 4", "Ed")
+  tab.press_in("Remove person 3", "enter")
+  tab.press_in("Start the match", "enter")
+  expect read(tab, ".name") == "Ann | Cy | Ed"
+}
