@@ -1,7 +1,8 @@
 import test_tabs { BrowserTab, css, open_tab, wait }
 import ./coin { Coin }
 import ./page_helpers {
-  RiggedCoin, Spot, four_friends, middle_of, open_match, read, settle, tap_at, two_friends,
+  RiggedCoin, Spot, flip, four_friends, middle_of, open_match, read, saved, settle, tap_at,
+  two_friends,
 }
 import ./players { Players }
 
@@ -201,4 +202,43 @@ test "people can be removed and added by keyboard, and each keeps their name" {
   tab.press_in("Remove person 3", "enter")
   tab.press_in("Start the match", "enter")
   expect read(tab, ".name") == "Ann | Cy | Ed"
+}
+
+const same_name = "Two players have the same name."
+
+test "names that differ only by invisible characters or extra spaces are refused" {
+  tab = open_setup(two_friends)
+  tab.click("Wren")
+  for (first, second, is_same) in [
+    ("Ann", "Ann\u{200B}", true),
+    ("Ann", "A\u{200B}nn", true),
+    ("Mary Ann", "Mary  Ann", true),
+    ("Ann", "Wren\u{200B}", true),
+    ("Mary Ann", "MaryAnn", false),
+    ("Zoe", "Zoë", false),
+  ] {
+    tab.type("Name 1", first)
+    tab.type("Name 2", second)
+    expect read(tab, ".notice") == if is_same { same_name } else { warning }
+    expect tab.is_disabled("Start the match") == is_same
+  }
+}
+
+const two_anns: Players = [:person("Ann"), :person("Ann\u{200B}")]
+
+test "a match that was saved with such names can be played on" with Coin = RiggedCoin("H") {
+  tab = open_match(two_anns, [("HHH TTT", "HH")])
+  expect read(tab, ".flips li") == "H | H" and read(tab, "[role=alert] p") == ""
+  flip(tab)
+  expect read(tab, ".purse") == "36d | 0d" and saved(tab).players == two_anns
+}
+
+test "Play again doesn't carry such names into a new match, but asks for others" {
+  tab = open_match(two_anns, List.filled(5, ("HHH TTT", "HHH")))
+  before = saved(tab)
+  for step in ["See how it went", "Play again"] { tab.click(step) }
+  expect saved(tab) == before and read(tab, ".notice") == same_name
+  tab.type("Name 2", "Annie")
+  tab.click("Start the match")
+  expect tab.is_visible("Round 1 of 5") and read(tab, ".name") == "Ann | Annie"
 }
