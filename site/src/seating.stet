@@ -24,15 +24,20 @@ fn is_unseen(c: Char) -> Bool {
     or unicode.is_default_ignorable(c)
 }
 
+pub fn has_namesakes(players: [Player]) -> Bool {
+  keys = Set.of(players.map(player => unicode.name_key(player.title())))
+  keys.size < players.size
+}
+
 pub fn seat(typed: [Text], rivals: [Rival]) -> Players {
+  claim if succeeds { not has_namesakes(result) }
+
   names = typed.map(name => Text(unicode.trim(name)))
   players = names.map(name => Player.person(name)) + rivals.map(rival => Player.rival(rival))
   if players.size > most_players { fail Problem.too_many }
   if names.any(name => name.chars.all(is_unseen)) { fail Problem.blank_name }
   if names.any(name => name.char_count() > longest_name) { fail Problem.long_name }
-
-  keys = Set.of(players.map(player => unicode.name_key(player.title())))
-  if keys.size < players.size { fail Problem.same_name }
+  if has_namesakes(players) { fail Problem.same_name }
   Players.of(players) else fail Problem.too_few
 }
 

@@ -1,3 +1,5 @@
+import random
+
 // Spaces of several widths, and then characters that have none: joiners, direction marks, a soft
 // hyphen, a variation selector, a tag, fillers and a control.
 const unseen: List<Text> = [
@@ -23,4 +25,43 @@ test "a name is blank just when none of it can be seen" (before: List<u8>, after
   for middle in seen {
     expect seat(["Bo", "{left}{middle}{right}"], [])[1].title().contains(middle)
   }
+}
+
+const gaps: List<Text> = unseen[..6]
+const invisible: List<Text> = unseen[6..] + ["\u{FFFC}"]
+
+// No two of these read alike, though many differ only by a space or a mark of no width.
+const distinct_names: List<Text> = [
+  "A n", "An", "A n n", "An n", "Ann", "Zoe", "Zoe\u{308}", "Zoe\u{301}", "कक", "कुक", "\u{1100}",
+  "\u{1100}\u{1161}", "Wren",
+]
+
+// The same name, with up to six more characters that make no difference to how it reads.
+fn disguised(name: Str, edit rng: random.Rng) -> Text {
+  var parts = name.chars.list().map(c => if c == ' ' { gaps[rng.below(gaps.size)] } else { "{c}" })
+  for _ in 0..rng.below(7) {
+    at = rng.below(parts.size + 1)
+    takes_a_gap = at == 0 or at == parts.size or gaps.has(parts[at])
+    extras = if takes_a_gap and rng.below(2) == 0 { gaps } else { invisible }
+    parts.insert(at, extras[rng.below(extras.size)])
+  }
+
+  parts.join("")
+}
+
+test "two names are the same just when they read alike" (seed: u32) {
+  var rng = random.new(seed)
+  for first in distinct_names {
+    for second in distinct_names {
+      typed = [disguised(first, edit rng), disguised(second, edit rng)]
+      if first == second {
+        expect seat(typed, []) fails :same_name
+      } else {
+        expect seat(typed, []).size == 2
+      }
+    }
+  }
+
+  expect seat([disguised("wREN", edit rng)], [:wren]) fails :same_name
+  expect seat([disguised("Zoë", edit rng), disguised("Zoe\u{308}", edit rng)], []) fails :same_name
 }

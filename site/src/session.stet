@@ -7,6 +7,7 @@ import ./pattern { Side }
 import ./players { Players }
 import ./rivals
 import ./score { Score }
+import ./seating { has_namesakes }
 import ./sound
 
 const spin_time = 800ms
@@ -84,6 +85,8 @@ pub fn take_back(seat: Int) -> Bool {
 
 // A penny that's still in the air belongs to the old match, so it never lands.
 pub fn start(players: Players) {
+  proved require not has_namesakes(players)
+
   flip.stop()
   @falling = none
   notices.clear()
