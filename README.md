@@ -26,6 +26,8 @@ Where the brief is silent, the page decides:
 
 - A match has five rounds, and the fullest purse wins. Equal purses tie.
 - A name of nothing but spaces and zero-width characters is refused.
+- **No two players in a new match have names that differ only by invisible characters or extra spaces.** When names are compared, invisible characters are ignored, a run of spaces of any kind counts as one, and case and spaces at the ends don't count. Accents do, so Zoe can play Zoë. Letters that merely look alike, such as a Latin and a Cyrillic A, aren't caught.
+- A saved match with such names still opens, and can be played on. Its Play again opens New match, so that one can be changed.
 - No two players draft the same pattern, though cards can make two alike. The richest drafts first, and among equals the first seat drafts last.
 - The pot starts empty, and each flip adds 12d, so it always divides exactly.
 - Each round deals everyone a **Change** and a **Lengthen**, and unused cards are kept. Change turns over one symbol of anyone's pattern, including your own. Lengthen adds a symbol to the end of somebody else's, up to five.
@@ -84,6 +86,7 @@ These hold for every input, for calls that return. They're about the rules, and 
 - **Winning** (race.stet). The pot starts empty. After a toss, the winners are just those whose whole pattern is the latest flips, and the pot is 12d larger.
 - **Paying** (race.stet, game.stet). Winners get equal shares that add up to the pot, and nobody else gets anything. Each purse holds just its own player's shares, and the purses always add up to the pots of the finished races.
 - **The match** (game.stet). A move is accepted just when the rules allow it, and a refused one changes nothing. The match is over just when five races have been run, and the leaders are then just those with the fullest purse.
+- **Names** (seating.stet, session.stet). Neither New match nor Play again starts a match in which two names compare as the same. Which names do is only tested, and so is that other names are accepted.
 - **The draft** (draft.stet, game.stet). The richest drafts first, and among equals the first seat drafts last. A pick is accepted just when it's that seat's turn and the pattern is a free one of three flips. Each seat starts the race with the pattern that it took, and no two with the same.
 - **Cards** (pattern.stet, race.stet, game.stet). A card alters just the symbol that it names, or adds just one, up to five, in just one pattern. It never ends a race or touches the flips. It isn't played before the first flip or after the last, and Lengthen isn't played on its own player. A player who has played is shut out until the next flip, whoever else plays, and nobody else is.
 - **Dealing** (game.stet). Everyone has had one card of each kind for each round so far, and holds all that they haven't played. Playing a card spends that card and no other.
@@ -105,7 +108,8 @@ These hold for every input, for calls that return. They're about the rules, and 
 
 - That the solver always passes its check. It's tried on every pair of patterns and on generated tables of up to four, and compared with Penney's published odds and with a plain model that follows every future.
 - That rivals always come to a move without a panic. Their cards are also compared with a player's own sum, at every point of generated matches, and so are their picks.
-- Writing a chance as a fraction or a percentage, and who may be seated.
+- Writing a chance as a fraction or a percentage, and who may be seated. Names are compared with invisible characters and spaces drawn into them.
+- That a double click or tap on × removes one person, on every row of New match.
 - Saving a match, replaying it from its moves, and saying when it's damaged. Saves are cut short all along their length, and given each kind of refused move all through a match.
 - What the page does for taking back: the button, U, the focus, double clicks, its line and how long that stays, and that no trace shows in a replay or the finale. So is which refused moves a damaged save then keeps.
 - That playing a card holds the page still with the focus in sight, and that a repeated tap, click, Enter or Space makes no move. It's tried on drawn races in three sizes of window.

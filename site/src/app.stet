@@ -59,7 +59,7 @@ view Page() {
     if playback.tape is some(tape) {
       <Replay tape={tape}/>
     } else if intent.is_reviewing {
-      <Finale game={session.game}/>
+      <Finale game={session.game} on.rename={@overlay = :setup}/>
     } else {
       <Board/>
     }

@@ -8,16 +8,20 @@ import ./playback
 import ./reckoning { reckon_match }
 import ./replay { Replays }
 import ./reversals { Reversal, biggest_reversals }
+import ./seating { has_namesakes }
 import ./session
 import ./standings { Standings }
 import ./tale
 import ./words
 
-pub view Finale(game: Game) {
+pub view Finale(game: Game, on.rename) {
   live reversals = biggest_reversals(game.finished)
 
+  // An old save may have names that a new match can't.
   fn play_again() {
-    session.start(game.players)
+    players = copy game.players
+    if has_namesakes(players) { return on.rename() }
+    session.start(players)
     Window.focus("main")
   }
 

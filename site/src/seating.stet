@@ -17,16 +17,34 @@ pub table Problem | text: Str {
 // Unicode counts this as a symbol, though it's drawn as a space.
 const braille_space = '\u{2800}'
 
-fn is_unseen(c: Char) -> Bool {
-  c.is_space()
-    or c == braille_space
-    or unicode.char_width(c) == 0
-    or unicode.is_default_ignorable(c)
+// This is a symbol too, which pasting can leave where a picture was. It's drawn as nothing.
+const object_mark = '\u{FFFC}'
+
+fn is_gap(c: Char) -> Bool { c.is_space() or c == braille_space }
+
+// An accent has no width, but it can be seen on its letter.
+fn is_invisible(c: Char) -> Bool {
+  unicode.category(c) is :control | :format or unicode.is_default_ignorable(c) or c == object_mark
+}
+
+fn is_unseen(c: Char) -> Bool { is_gap(c) or is_invisible(c) or unicode.char_width(c) == 0 }
+
+// Names that read alike have the same key.
+fn key_of(player: Player) -> Text {
+  var seen = ""
+  for c in player.title().chars {
+    if is_gap(c) { seen.push(' ') } else if not is_invisible(c) { seen.push_char(c) }
+  }
+
+  unicode.name_key(unicode.words(seen).join(" "))
 }
 
 pub fn has_namesakes(players: [Player]) -> Bool {
-  keys = Set.of(players.map(player => unicode.name_key(player.title())))
-  keys.size < players.size
+  claim result == any later in 0..players.size {
+    any earlier in 0..later { key_of(players[earlier]) == key_of(players[later]) }
+  }
+
+  Set.of(players.map(key_of)).size < players.size
 }
 
 pub fn seat(typed: [Text], rivals: [Rival]) -> Players {

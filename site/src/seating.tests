@@ -1,12 +1,12 @@
 import random
 
 // Spaces of several widths, and then characters that have none: joiners, direction marks, a soft
-// hyphen, a variation selector, a tag, fillers and a control.
+// hyphen, a variation selector, a tag, fillers, a control and the mark for a lost picture.
 const unseen: List<Text> = [
   " ", "\t", "\u{A0}", "\u{2003}", "\u{2800}", "\u{3000}",
   "\u{200B}", "\u{200C}", "\u{200D}", "\u{2060}", "\u{FEFF}", "\u{34F}", "\u{180E}",
   "\u{200E}", "\u{202E}", "\u{2066}", "\u{61C}", "\u{AD}", "\u{FE0F}", "\u{E0041}",
-  "\u{115F}", "\u{3164}", "\u{FFA0}", "\u{1}",
+  "\u{115F}", "\u{3164}", "\u{FFA0}", "\u{1}", "\u{FFFC}",
 ]
 
 const seen: List<Text> = ["A", "ë", "e\u{308}", "7", "-", "李", "م", "कि", "🙂", "👩\u{200D}🚀"]
@@ -28,7 +28,7 @@ test "a name is blank just when none of it can be seen" (before: List<u8>, after
 }
 
 const gaps: List<Text> = unseen[..6]
-const invisible: List<Text> = unseen[6..] + ["\u{FFFC}"]
+const invisible: List<Text> = unseen[6..]
 
 // No two of these read alike, though many differ only by a space or a mark of no width.
 const distinct_names: List<Text> = [
