@@ -2,7 +2,7 @@
 
 A drafting game about runs of heads and tails, after Penney's game. Everyone drafts a pattern of three flips, and one old penny is flipped until somebody's turns up. The patterns look equally likely, and aren't. A branching diagram shows everyone's exact chances, cards let you bend them, and the match ends with its biggest reversals of fortune.
 
-It's a web page of HTML and SVG, written in Stet. Stet's pages are experimental, and this one has been tried only in Chromium.
+It's a web page of HTML and SVG, written in Stet. Stet's pages are experimental, and this one has been tried only in Chromium. It's made for screens 360 pixels wide or more, and its letter keys need a Latin layout.
 
     stet run --watch    # serves it at http://127.0.0.1:8080, with Node 22.15 or later
     stet test           # runs the tests, some of them in Chromium
@@ -33,7 +33,7 @@ Where the brief is silent, the page decides:
 - Each round deals everyone a **Change** and a **Lengthen**, and unused cards are kept. Change turns over one symbol of anyone's pattern, including your own. Lengthen adds a symbol to the end of somebody else's, up to five.
 - Playing a card leaves the page scrolled where it was, with the focus on the lane that it was played on. **Repeating the press that played it never flips the penny or takes the card back.** The page scrolls only if that lane would be wholly out of the window, as when a longer headline pushes it off the foot.
 - Each player may play one card between two flips, and none before the first. Rivals act first, and may answer your card if they haven't played. The penny waits for them.
-- With the match open in two tabs, a move counts only if the other tab hasn't changed the match since it was chosen. So a penny that's in the air then spins, and doesn't count, and the tab that flipped says so in a line, and why. A toss that's dropped by a reload, or by a new match in the same tab, isn't explained.
+- With the match open in two tabs, a move counts only if the other tab hasn't changed the match since it was chosen. So a penny that's in the air then spins, and doesn't count, and the tab that flipped says so in a line, and why. A toss that's dropped by a reload, or by a new match in the same tab, isn't explained. Two tabs that save within a few milliseconds may still replace each other's move.
 - Playing last is an advantage, so the first rival to be asked for a card changes with each flip. The asking goes round the table in seat order, from the second seat after the first flip, from the next seat after the next flip, and so on. People's seats are passed over.
 - A chance is the share of the pot that a player can expect if no more cards are played, so a dead heat between two counts as half. The fractions are exact. Percentages are rounded, so they may not add up to 100.
 - **Every chance on the screen, in a tooltip too, is right for the race that's shown.** So an open tooltip goes when the match changes in any tab, or a play is tried out.
@@ -50,7 +50,7 @@ Where the brief is silent, the page decides:
 ### Taking back a card
 
 - A person's lane offers **Take back** from when they play a card until the penny is next in the air, even while a rival thinks or after others have played. With just one person at the table, U does the same. It's free, and can be done any number of times. A pick can't be taken back.
-- The match returns to just before that card. **So any card that was played after it goes back to its own player's hand too**, whether a rival's or a friend's, and they may play again. The ticket is silent on this. A later card was chosen at odds that no longer stand, and may even have turned over a symbol that's no longer there. Cards that were played before it stand.
+- The match returns to just before that card. **So any card that was played after it goes back to its own player's hand too**, whether a rival's or a friend's, and they may play again. A later card was chosen at odds that no longer stand, and may even have turned over a symbol that's no longer there. Cards that were played before it stand.
 - **Taking back never makes or loses a card: everyone holds all that they were dealt, less the cards that still stand as played.**
 - **No flip is ever undone, and nor is a card that was played before one.**
 - The card is removed from the save, so it leaves no trace anywhere. In a damaged save, a refused card that came after it is removed too, if it would otherwise count now.
