@@ -51,7 +51,9 @@ pub view Finale(game: Game, on.rename) {
     </section>
     <Reckoning game={game}/>
     <div class="again">
-      <button class="primary" aria-describedby="replaces" on.click={play_again()}>"Play again"</button>
+      <button class="primary" aria-describedby="replaces" on.click={play_again()}>
+        "Play again"
+      </button>
       <p id="replaces">"This replaces the match and its replays."</p>
     </div>
   </main>
