@@ -1,12 +1,7 @@
-import json
 import test_tabs { BrowserTab, css }
 import ./coin { Coin }
-import ./game { Move }
-import ./helpers { run_round }
-import ./page_helpers { RiggedCoin, comeback, flip, open_match, open_save, read, two_friends }
+import ./page_helpers { RiggedCoin, comeback, flip, open_match, read, two_friends }
 import ./players { Players }
-import ./race { Play }
-import ./score { Score }
 
 with test_tabs
 
@@ -16,6 +11,12 @@ const four_rounds = [
   ("HHH THH", "HHH"),
   ("HTH HHT", "HTH"),
 ]
+
+fn open_finale(rounds: [(Str, Str)]) -> BrowserTab {
+  tab = open_match(two_friends, rounds)
+  tab.click("See how it went")
+  tab
+}
 
 test "the match ends with the purses and the biggest reversals" with Coin = RiggedCoin("H") {
   tab = open_match(two_friends, four_rounds + [("HHH THH", "TT")])
@@ -54,8 +55,7 @@ test "a match can be tied, and then played again" {
   tab.double_click("See how it went")
   expect read(tab, ".standings b") == "Bo | 240d | Ann | 36d"
 
-  tied = open_match(two_friends, four_rounds[..3] + [("HHH THH", "THH"), ("THH HHH", "TTTTTTHH")])
-  tied.click("See how it went")
+  tied = open_finale(four_rounds[..3] + [("HHH THH", "THH"), ("THH HHH", "TTTTTTHH")])
   expect read(tied, ".verdict h2") == "Ann and Bo tied with 132d each."
   tied.click("Play again")
   expect read(tied, ".purse") == "0d | 0d" and tied.is_visible("Round 1 of 5")
@@ -64,8 +64,7 @@ test "a match can be tied, and then played again" {
 }
 
 test "a match can be won by a single flip's pence" {
-  tab = open_match(two_friends, four_rounds[..3] + [("HHH THH", "THH"), ("THH HHH", "TTTTTHH")])
-  tab.click("See how it went")
+  tab = open_finale(four_rounds[..3] + [("HHH THH", "THH"), ("THH HHH", "TTTTTHH")])
   expect read(tab, ".verdict h2") == "Bo won the match with 132d."
   expect read(tab, ".standings b") == "Bo | 132d | Ann | 120d"
 }
@@ -89,44 +88,18 @@ test "a shared pot is told as each winner's share" with Coin = RiggedCoin("H") {
 
 test "a reversal in thirds is told by its exact chances" {
   round = ("HHH THH", "THH")
-  tab = open_match(two_friends, [round, round, ("HTH HHT", "HTH"), round, round])
-  tab.click("See how it went")
+  tab = open_finale([round, round, ("HTH HHT", "HTH"), round, round])
   expect tab.texts(css(".reversals h3"))[0] == "Ann 33% → 100%"
   expect tab.texts(css(".turn"))[0] == "Flip 2 came up tails: 33% became 67%."
 }
 
-// In a level round, Ann copies Bo's pattern after a head, so both have 1 in 2 from first to last.
-type Round = level | falls(Text)
-
-// Ann has HHH and Bo has HHT in every round.
-fn open_finale(rounds: [Round]) -> BrowserTab {
-  var played = Game(two_friends), moves = List<Move>()
-  for round in rounds {
-    if round is :falls(flips) {
-      moves += run_round(edit played, "HHH HHT", flips)
-      continue
-    }
-
-    moves += run_round(edit played, "HHH HHT", "H")
-    for move in [
-      Move.card(Play { by: 0, target: 0, how: :change(2) }),
-      :toss(:heads),
-      :toss(:tails),
-    ] {
-      if not played.make(move) { panic("a move was refused") }
-      moves.push(move)
-    }
-  }
-
-  tab = open_save(json.encode(Score { players: two_friends, moves }))
-  tab.click("See how it went")
-  tab
-}
+// Ann copies Bo's pattern after a head, so both have 1 in 2 from first to last.
+const level = ("HHH HHT", "H 0>0:2 HT")
 
 const no_reversal = "No fortune turned: every race was level from the draft to a dead heat."
 
 test "a race that was level throughout isn't told as a reversal" {
-  tab = open_finale([:level, :level, :level, :falls("HHH"), :falls("THHT")])
+  tab = open_finale([level, level, level, ("HHH HHT", "HHH"), ("HHH HHT", "THHT")])
   expect read(tab, ".verdict h2") == "Bo won the match with 102d."
   expect read(tab, ".reversals h3") == "Bo 50% → 100% | Ann 50% → 100%"
   expect read(tab, ".when") == "Round 5, for a pot of 48d | Round 4, for a pot of 36d"
@@ -134,7 +107,7 @@ test "a race that was level throughout isn't told as a reversal" {
 }
 
 test "a match of level races says that no fortune turned" {
-  tab = open_finale([:level, :level, :level, :level, :level])
+  tab = open_finale(List.filled(5, level))
   expect read(tab, ".verdict h2") == "Ann and Bo tied with 90d each."
   expect read(tab, ".standings b") == "Ann | 90d | Bo | 90d"
   expect read(tab, ".reversals h3") == "" and tab.is_visible(no_reversal)
@@ -172,14 +145,12 @@ fn watch_first_round(tab: BrowserTab) -> List<Text> {
 test "a race reads the same from the finale as it did when it had just ended" {
   set_time_limit(120s)
   early = watch_first_round(open_match(two_friends, [comeback]))
-  tab = open_match(two_friends, lucky_loser)
-  tab.click("See how it went")
+  tab = open_finale(lucky_loser)
   expect watch_first_round(tab) == early and early[5].contains("Moment 6 of 6")
 }
 
 test "a reversal opens its race just after the turning point, and closing returns to it" {
-  tab = open_match(two_friends, lucky_loser)
-  tab.click("See how it went")
+  tab = open_finale(lucky_loser)
   tab.press_in(css(".reversals li:first-child button"), "enter")
   expect read(tab, ".round, .call p") == "Round 1 replay | Moment 4 of 6: a card after flip 2."
   tab.press("escape")
@@ -190,7 +161,7 @@ test "a reversal opens its race just after the turning point, and closing return
 
 test "all five races can be replayed, even when none has a reversal" {
   set_time_limit(120s)
-  tab = open_finale([:level, :level, :level, :level, :level])
+  tab = open_finale(List.filled(5, level))
   for round in 1..=5 {
     tab.click("Replay round {round}")
     expect read(tab, ".round, .call p") == "Round {round} replay | Moment 1 of 5: the start."
@@ -199,8 +170,7 @@ test "all five races can be replayed, even when none has a reversal" {
 }
 
 test "the finale adds up the five reckonings, and the luckiest needn't be the winner" {
-  tab = open_match(two_friends, lucky_loser)
-  tab.click("See how it went")
+  tab = open_finale(lucky_loser)
   expect read(tab, ".verdict h2") == "Bo won the match with 132d."
   expect read(tab, ".luckiest") == "Ann had the most luck, at +40d."
   expect read(tab, ".ledger td")
@@ -210,7 +180,7 @@ test "the finale adds up the five reckonings, and the luckiest needn't be the wi
 }
 
 test "if nobody had any luck, the penny favored nobody" {
-  tab = open_finale([:level, :level, :level, :level, :level])
+  tab = open_finale(List.filled(5, level))
   expect read(tab, ".luckiest") == "The penny favored nobody."
   expect read(tab, ".ledger td")
     == "Ann | 90d | 0d | 0d | 0d | 0d | 90d | Bo | 90d | 0d | 0d | 0d | 0d | 90d"

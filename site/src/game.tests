@@ -1,4 +1,4 @@
-import ./helpers { field_of, pattern_of, run_round }
+import ./helpers { field_of, pattern_of, play_of, run_round }
 import ./players { usual_players }
 
 fn draft_order(game: Game) -> List<Int> {
@@ -44,9 +44,9 @@ test "among equal purses the first seat drafts last" {
 test "a card is spent once, and one that's kept is there next round" {
   var game = Game(usual_players)
   _ = run_round(edit game, "THH TTT HHH", "T")
-  expect game.make(:card(Play { by: 0, target: 1, how: :change(0) }))
+  expect game.make(:card(play_of("0>1:0")))
   expect game.make(:toss(:heads))
-  expect not game.make(:card(Play { by: 0, target: 1, how: :change(0) }))
+  expect not game.make(:card(play_of("0>1:0")))
   expect game.make(:toss(:heads)) and game.make(:next_round)
   expect game.hands[..2] == [Hand { changes: 1, lengthens: 2 }, Hand { changes: 2, lengthens: 2 }]
 }
@@ -65,9 +65,7 @@ test "the match ends after five rounds, and may be tied" {
 test "a purse that's only a few pence short doesn't lead" {
   // The first two share 84d, and then the third takes 36d.
   var game = Game(usual_players)
-  _ = run_round(edit game, "HHH THH TTT", "THTHT")
-  expect game.make(:card(Play { by: 0, target: 0, how: :change(0) }))
-  expect game.make(:toss(:heads)) and game.make(:toss(:heads))
+  _ = run_round(edit game, "HHH THH TTT", "THTHT 0>0:0 HH")
   _ = run_round(edit game, "HHH THH TTT", "TTT")
   expect game.purses == [42, 42, 36] and game.leaders() == [0, 1]
 }

@@ -16,20 +16,31 @@ pub fn field_of(patterns: Str) -> Field {
   Field.of(patterns.words().list().map(pattern_of)) else panic("bad field")
 }
 
-pub fn race_of(patterns: Str, flips: Str) -> Race {
-  var race = Race(field_of(patterns))
-  for side in sides(flips) { race.toss(side) }
-  race
+// Reads a card. In "0>1:2" the first seat changes the second's last symbol, and in "1>0+T" the
+// second adds tails to the first's pattern.
+pub fn play_of(card: Str) -> Play {
+  [by, '>', target, kind, place] = card.bytes else panic("bad card")
+  how = if kind == '+' { Edit.lengthen(sides(card)[4]) } else { :change(place - '0') }
+  Play { by: by - '0', target: target - '0', how }
 }
 
-// Reads flips and cards, as in "TH 0>1:2 H 1>0+T". There the first seat changes the second's last
-// symbol, and later the second adds tails to the first's pattern.
-fn moves_of(story: Str) -> List<Move> {
+// Reads a story, which is flips and cards, as in "TH 0>1:2 H 1>0+T".
+pub fn moves_of(story: Str) -> List<Move> {
   story.words().list().flat_map(word => {
-    [by, '>', target, kind, place] = word.bytes else return sides(word).map(side => Move.toss(side))
-    how = if kind == '+' { Edit.lengthen(sides(word)[4]) } else { :change(place - '0') }
-    [Move.card(Play { by: by - '0', target: target - '0', how })]
+    if word.has('>') { return [Move.card(play_of(word))] }
+    sides(word).map(side => Move.toss(side))
   })
+}
+
+// A race with no match around it, so its players never run out of cards.
+pub fn race_of(patterns: Str, story: Str) -> Race {
+  var race = Race(field_of(patterns))
+  for move in moves_of(story) {
+    if move is :toss(side) { race.toss(side) }
+    if move is :card(play) and not race.play(play) { panic("a card was refused") }
+  }
+
+  race
 }
 
 // Adds a draft of these patterns, which are in seat order, and then these flips and cards.

@@ -3,12 +3,11 @@ import random
 import test_tabs { BrowserTab, css, open_tab, wait }
 import ./coin { Coin }
 import ./game { Game, Move }
-import ./helpers { pattern_of, run_round }
+import ./helpers { pattern_of, play_of, run_round }
 import ./page_helpers {
   RiggedCoin, Way, flip, open_match, open_save, read, ready_for, settle, two_friends,
 }
 import ./players { Players }
-import ./race { Play }
 import ./score { Score }
 
 with test_tabs
@@ -82,7 +81,7 @@ fn whole_match() -> List<Move> {
 const strays: List<Move> = [
   :pick(0, pattern_of("TTT")),
   :toss(:tails),
-  :card(Play { by: 0, target: 0, how: :lengthen(:heads) }),
+  :card(play_of("0>0+H")),
   :next_round,
 ]
 
@@ -205,7 +204,7 @@ test "in every round, a toss counts just if nothing overtook it, and is explaine
   before += run_round(edit game, "HHH HHT", "TH")
   moves: List<Move> = match meanwhile {
     :nothing => before
-    :card => before + [Move.card(Play { by: 1, target: 0, how: :change(0) })]
+    :card => before + [Move.card(play_of("1>0:0"))]
     :toss => before + [Move.toss(:tails)]
     :winning_toss => before + [Move.toss(:heads), :toss(:tails)]
     :new_match => []

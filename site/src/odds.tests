@@ -1,10 +1,9 @@
 import ./helpers { field_of, race_of, sides }
 import ./pattern { Pattern, spell }
-import ./race { Play }
 
-fn odds_in_words(race: Race) -> Text { chances(race).map(chance => chance.in_words()).join(", ") }
-
-fn odds_after(patterns: Str, flips: Str) -> Text { odds_in_words(race_of(patterns, flips)) }
+fn odds_after(patterns: Str, story: Str) -> Text {
+  chances(race_of(patterns, story)).map(chance => chance.in_words()).join(", ")
+}
 
 // These are the published odds of Penney's game.
 test odds_after {
@@ -27,9 +26,7 @@ test "a dead heat counts as a share" {
 }
 
 test "a pattern that a card has matched to the flips still has to appear" {
-  var race = race_of("HHT TTT", "HHH")
-  expect race.play(Play { by: 0, target: 0, how: :change(2) })
-  expect odds_in_words(race) == "5 in 7, 2 in 7"
+  expect odds_after("HHT TTT", "HHH 0>0:2") == "5 in 7, 2 in 7"
 }
 
 // The model knows nothing of openings or equations. It follows every future for many tosses,

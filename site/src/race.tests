@@ -1,4 +1,4 @@
-import ./helpers { field_of, race_of }
+import ./helpers { field_of, play_of, race_of }
 
 test "the first pattern to match the latest flips takes the pot" {
   expect race_of("HTH THH", "TTH").winners() == []
@@ -18,8 +18,7 @@ test "patterns that finish together share the pot" {
 }
 
 test "a card that makes a pattern match the flips wins nothing until it appears anew" {
-  var race = race_of("HTT TTT", "HTH")
-  expect race.play(Play { by: 0, target: 0, how: :change(2) })
+  var race = race_of("HTT TTT", "HTH 0>0:2")
   expect race.field == field_of("HTH TTT") and race.winners() == []
   race.toss(:tails)
   expect race.winners() == []
@@ -28,14 +27,11 @@ test "a card that makes a pattern match the flips wins nothing until it appears 
 }
 
 test "a changed pattern counts the flips that were made before the change" {
-  var race = race_of("HHH TTT", "HT")
-  expect race.play(Play { by: 0, target: 0, how: :change(1) })
-  race.toss(:heads)
-  expect race.winners() == [0]
+  expect race_of("HHH TTT", "HT 0>0:1 H").winners() == [0]
 }
 
 test "a card waits for the first flip, and a second card for the next" {
-  card = Play { by: 0, target: 1, how: :lengthen(:heads) }
+  card = play_of("0>1+H")
   var race = race_of("HHH TTT", "")
   expect not race.play(card)
   race.toss(:heads)
@@ -61,10 +57,6 @@ test "a player who has played stays shut out until the next flip, whoever else p
 
 test "a card that makes no sense is refused" {
   var race = race_of("HHH TTTHH", "H")
-  expect not race.play(Play { by: 0, target: 0, how: :lengthen(:heads) })
-  expect not race.play(Play { by: 0, target: 1, how: :lengthen(:heads) })
-  expect not race.play(Play { by: 0, target: 0, how: :change(3) })
+  for card in ["0>0+H", "0>1+H", "0>0:3", "0>2:0", "2>0:0"] { expect not race.play(play_of(card)) }
   expect not race.play(Play { by: 0, target: 0, how: :change(-1) })
-  expect not race.play(Play { by: 0, target: 2, how: :change(0) })
-  expect not race.play(Play { by: 2, target: 0, how: :change(0) })
 }

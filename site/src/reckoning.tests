@@ -1,26 +1,20 @@
 import random
 import ./game { Move }
-import ./helpers { drawn_move, run_round }
+import ./helpers { drawn_move, race_of }
 import ./odds { chances }
-import ./players { Player, Players }
+import ./players { Players }
 
 fn columns(row: Figures) -> List<Int> {
   [row.even_share, row.draft, row.own_cards, row.others_cards, row.luck]
 }
 
-fn finished(patterns: Str, story: Str) -> Race {
-  var game = Game(patterns.words().list().map(word => Player.person(word)))
-  _ = run_round(edit game, patterns, story)
-  game.finished[0]
-}
-
 test "a bad draft is made up for by a card and the penny" {
-  expect reckon(finished("HHH THH", "TH 0>1:2 HH")).map(columns)
+  expect reckon(race_of("HHH THH", "TH 0>1:2 HH")).map(columns)
     == [[24, -18, 16, 0, 26], [24, 18, 0, -16, -26]]
 }
 
 test "spare pence go to the largest remainders, and the earlier seat among equals" {
-  race = finished("HHH HTT HTH", "HT 0>2:2 T")
+  race = race_of("HHH HTT HTH", "HT 0>2:2 T")
   beats = timeline(race)
   expect stakes(beats[0].chances, 36) == [9, 14, 13] and stakes(beats[3].chances, 36) == [7, 15, 14]
   expect reckon(race).map(columns) == [[12, -3, 7, 0, -16], [12, 2, 0, -3, 7], [12, 1, 0, -4, 9]]

@@ -1,6 +1,6 @@
 import random
 import ./draft { choices }
-import ./helpers { race_of, sides }
+import ./helpers { race_of }
 import ./odds { chances }
 import ./pattern { Edit, Pattern, Side }
 import ./race { Play }
@@ -18,22 +18,14 @@ test "the biggest swing is from the winner's lowest point" {
 }
 
 test "a card can be the turning point" {
-  var race = race_of("HHH THH", "T")
-  expect race.play(Play { by: 0, target: 0, how: :change(0) })
-  race.toss(:heads)
-  race.toss(:heads)
-  reversal = reversal_of(race)
+  reversal = reversal_of(race_of("HHH THH", "T 0>0:0 HH"))
   expect described(reversal.swing) == "seat 0 at 1: no chance to 1 in 2"
   expect reversal.turning_point() == 2
 }
 
 test "a card is the turning point, if a toss did only as much" {
   // HHT goes from a half to certain by the second head, and again by the second card.
-  var race = race_of("HHT THH", "HH")
-  expect race.play(Play { by: 1, target: 1, how: :change(0) })
-  expect race.play(Play { by: 0, target: 1, how: :change(0) })
-  race.toss(:tails)
-  expect reversal_of(race).turning_point() == 4
+  expect reversal_of(race_of("HHT THH", "HH 1>1:0 0>1:0 T")).turning_point() == 4
 }
 
 test "of two tosses that did as much, the first is the turning point" {
@@ -42,12 +34,7 @@ test "of two tosses that did as much, the first is the turning point" {
 }
 
 test "when the pot is shared, a collapse can be the biggest swing" {
-  var race = race_of("HHH HHT THH", "T")
-  expect race.play(Play { by: 0, target: 2, how: :lengthen(:tails) })
-  race.toss(:heads)
-  expect race.play(Play { by: 0, target: 1, how: :change(2) })
-  race.toss(:heads)
-  race.toss(:heads)
+  race = race_of("HHH HHT THH", "T 0>2+T H 0>1:2 HH")
   expect described(reversal_of(race).swing) == "seat 2 at 1: certain to no chance"
 }
 
@@ -66,9 +53,7 @@ test "the three biggest are kept, and a fatter pot breaks a tie" {
 
 test "a fall from 2 in 3 is as big as a rise from 1 in 3, so the fatter pot comes first" {
   // TTH has 2 in 3 after the first flip, and then the others share 48d.
-  var fall = race_of("HHH HHT TTH", "T")
-  expect fall.play(Play { by: 0, target: 0, how: :change(2) })
-  for side in sides("HHT") { fall.toss(side) }
+  fall = race_of("HHH HHT TTH", "T 0>0:2 HHT")
   rise = race_of("HTH HHT", "HTH")
   expect biggest_reversals([rise, fall]).map(reversal => reversal.race.pot()) == [48, 36]
 }
@@ -132,12 +117,7 @@ test "swings, turning points and their order go by the exact chances" (seed: u16
 }
 
 // Both have 1 in 2 throughout, and share a fat pot.
-fn level_race() -> Race {
-  var race = race_of("HHH HHT", "TTTH")
-  if not race.play(Play { by: 0, target: 0, how: :change(2) }) { panic("the card was refused") }
-  for side in sides("HT") { race.toss(side) }
-  race
-}
+fn level_race() -> Race { race_of("HHH HHT", "TTTH 0>0:2 HT") }
 
 test "level races are left out, however many there are and wherever they come" {
   var races = List<Race>(), turned = List<Int>()
@@ -152,12 +132,7 @@ test "level races are left out, however many there are and wherever they come" {
 
 test "a race that strays from level only for a moment still has a reversal" {
   // One card makes the first seat certain to win, and the next undoes it.
-  var race = race_of("HHH HHT", "T")
-  expect race.play(Play { by: 0, target: 0, how: :change(0) })
-  expect race.play(Play { by: 1, target: 0, how: :change(0) })
-  race.toss(:heads)
-  expect race.play(Play { by: 0, target: 0, how: :change(2) })
-  for side in sides("HT") { race.toss(side) }
+  race = race_of("HHH HHT", "T 0>0:0 1>0:0 H 0>0:2 HT")
   expect biggest_reversals([race]).map(it => described(it.swing))
     == ["seat 1 at 2: no chance to 1 in 2"]
 }

@@ -1,7 +1,6 @@
 import random
-import ./helpers { drawn_move, field_of, run_round }
+import ./helpers { drawn_move, field_of, play_of, run_round }
 import ./hand { Hand }
-import ./race { Play }
 
 // Many of the drawn moves are refused, and they stay in the score, as in a damaged save.
 test "each moment is the match as it stood then, and there are no others" (
@@ -72,8 +71,8 @@ test "no card is taken back in a match that has changed since it was seen" {
 }
 
 test "a damaged save keeps its refused moves, unless taking back would make one count" {
-  second_card = Move.card(Play { by: 0, target: 1, how: :lengthen(:heads) })
-  never_allowed = [Move.next_round, :card(Play { by: 0, target: 0, how: :lengthen(:heads) })].list()
+  second_card = Move.card(play_of("0>1+H"))
+  never_allowed = [Move.next_round, :card(play_of("0>0+H"))].list()
   var score = race_among_friends("H 0>1:0")
   score.moves = [second_card] + score.moves + [second_card] + never_allowed
   expect score.take_back(0, score.replay())
