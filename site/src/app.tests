@@ -1,8 +1,6 @@
-import json
 import test_tabs { css, open_tab, role, wait }
-import ./game { Game }
-import ./helpers { pattern_of, run_round }
-import ./page_helpers { RiggedCoin, flip, open_match, read, settle, two_friends }
+import ./helpers { pattern_of, score_of, three_friends, two_friends }
+import ./page_helpers { RiggedCoin, flip, open_match, read, settle, store, store_text }
 import ./players { Players, usual_players }
 import ./score { Score }
 
@@ -18,11 +16,11 @@ test "the rivals draft first, and then it's your turn" with test_tabs {
 // miss a pattern in a hundred tries about once in a million.
 test "Mabel drafts every free pattern sooner or later" with test_tabs {
   players: Players = [:rival(:mabel), :person("Ann")]
-  her_turn = json.encode(Score { players, moves: [:pick(1, pattern_of("HHT"))] })
+  her_turn = Score { players, moves: [:pick(1, pattern_of("HHT"))] }
   tab = open_match(players, [])
   var taken = Set<Text>()
   for _ in 0..100 {
-    tab.store(:local, "match", her_turn)
+    store(tab, her_turn)
     settle()
     taken.add(tab.texts(css(".lane.seat-0 .symbol")).join(""))
     if taken.size == 7 { break }
@@ -36,7 +34,7 @@ fn openings_at(players: Players) -> Text {
   tab = open_match(players, [])
   var taken = Set<Text>()
   for _ in 0..80 {
-    tab.store(:local, "match", json.encode(Score { players }))
+    store(tab, Score { players })
     wait(1500ms)
     taken.add(tab.texts(css(".lane.seat-{players.size - 1} .symbol")).join(""))
   }
@@ -143,14 +141,14 @@ test "a match goes on after a reload" with test_tabs, Coin = RiggedCoin("T") {
 
 test "a saved match keeps its moves, even where a rival would have chosen others" with test_tabs {
   // The Colonel's card was worth his price after the third head, and he played it after the fourth.
-  saved = """
+  text = """
     \{"players":[\{"person":"You"},\{"rival":"colonel"}],"moves":[
     \{"pick":[1,["heads","tails","heads"]]},\{"pick":[0,["heads","heads","tails"]]},
     \{"toss":"heads"},\{"toss":"heads"},\{"toss":"heads"},\{"toss":"heads"},
     \{"card":\{"by":1,"target":0,"how":\{"change":0}}}]}
     """
   tab = open_match(two_friends, [])
-  tab.store(:local, "match", saved)
+  store_text(tab, text)
   tab.reload()
   settle()
   expect read(tab, ".call h2") == "The Colonel changed your pattern to THT."
@@ -188,11 +186,9 @@ test "a penny that's flipped in two tabs at once still waits for a rival's card"
 
 test "a tab that's behind can't play a card ahead of a rival's" with test_tabs {
   players: Players = [:person("You"), :rival(:colonel)]
-  var game = Game(players)
-  moves = run_round(edit game, "HHT HTH", "HHH")
   tab = open_match(players, [("HHT HTH", "HH")])
   tab.click("Change, 1 left for You")
-  tab.store(:local, "match", json.encode(Score { players, moves }), is_heard: false)
+  store(tab, score_of(players, [("HHT HTH", "HHH")]), is_heard: false)
   tab.click(css(".lane.seat-1 .target:last-child"))
   settle()
   expect read(tab, ".story li span") == "The Colonel changed your pattern to THT"
@@ -201,7 +197,7 @@ test "a tab that's behind can't play a card ahead of a rival's" with test_tabs {
 
 test "a save that can't be read gives a new match" with test_tabs {
   tab = open_match(two_friends, [("HHH TTT", "HHH")])
-  tab.store(:local, "match", `{"players": [], "moves": 3}`)
+  store_text(tab, `{"players": [], "moves": 3}`)
   tab.reload()
   expect read(tab, ".name") == "You | Mabel | The Colonel"
 }
@@ -247,7 +243,7 @@ test "a finished race shows the branch that its last flip took" with test_tabs {
 }
 
 test "in a draft, the diagram has just the seats with a pattern" with test_tabs {
-  tab = open_match([:person("Ann"), :person("Bo"), :person("Cy")], [])
+  tab = open_match(three_friends, [])
   tab.click("Draft HHH")
   tab.click("THH, 88%")
   expect read(tab, "[data-path=''] .seat-1 :is(.owner, .share)") == "Bo | 88%"

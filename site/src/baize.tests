@@ -1,6 +1,7 @@
 import test_tabs { BrowserTab, becomes_true, css }
 import ./coin { Coin }
-import ./page_helpers { RiggedCoin, flip, open_match, two_friends }
+import ./helpers { two_friends }
+import ./page_helpers { RiggedCoin, flip, open_match }
 
 // The positions of the flips that are wholly in sight, and how many rows they're in.
 fn in_sight(tab: BrowserTab) -> (List<Int>, Int) {

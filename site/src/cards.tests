@@ -1,6 +1,7 @@
 import test_tabs { css, role, wait }
 import ./coin { Coin }
-import ./page_helpers { RiggedCoin, flip, open_match, read, settle, two_friends }
+import ./helpers { friends, two_friends }
+import ./page_helpers { RiggedCoin, flip, open_match, read, settle }
 import ./players { Player }
 
 with test_tabs
@@ -164,8 +165,7 @@ test "the story says that each change of chance is the card's player's, and not 
 
 test "no seat's line is a hairline, and none hides another" {
   seat_count = each(2..=4)
-  players = ["Ann", "Bo", "Cy", "Di"][..seat_count].map(name => Player.person(name))
-  tab = open_match(players, [("HHH TTT HHT TTH".first_bytes(4 * seat_count), "HT")])
+  tab = open_match(friends(seat_count), [("HHH TTT HHT TTH".first_bytes(4 * seat_count), "HT")])
   widths = List.filled_by(seat_count, seat => {
     tab.attribute(css(".line.seat-{seat}"), "stroke-width")?.to_float() else panic("no width")
   })

@@ -1,8 +1,7 @@
-import json
 import random
 import test_tabs { BrowserTab, css, open_tab, role, wait }
-import ./helpers { drawn_move }
-import ./page_helpers { open_match, read, settle, two_friends }
+import ./helpers { drawn_move, two_friends }
+import ./page_helpers { open_match, read, settle, store }
 import ./players { Player, Players }
 import ./score { Score }
 import ./seating { longest_name }
@@ -106,7 +105,7 @@ test "through every kind of change to a match, an open tooltip is true or goes" 
       }
     }
 
-    tab.store(:local, "match", json.encode(score))
+    store(tab, score)
     expect is_tooltip_true(tab)
     wait(400ms)
     expect is_tooltip_true(tab)

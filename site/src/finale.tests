@@ -1,6 +1,7 @@
 import test_tabs { BrowserTab, css }
 import ./coin { Coin }
-import ./page_helpers { RiggedCoin, comeback, flip, open_match, read, two_friends }
+import ./helpers { four_friends, two_friends }
+import ./page_helpers { RiggedCoin, comeback, flip, open_match, read }
 import ./players { Players }
 
 with test_tabs
@@ -189,7 +190,7 @@ test "if nobody had any luck, the penny favored nobody" {
 test "all who tie for the most luck are named" {
   // Each starts every race with 1 in 4, and Ann and Cy take 108d each.
   rounds = ["HHH", "HHH", "HHH", "TTT", "HTHTTT"].map(flips => ("HHH HHT TTT TTH", flips))
-  tab = open_match([:person("Ann"), :person("Bo"), :person("Cy"), :person("Di")], rounds)
+  tab = open_match(four_friends, rounds)
   tab.click("See how it went")
   expect read(tab, ".luckiest") == "Ann and Cy had the most luck, at +54d each."
 }

@@ -3,7 +3,17 @@ import random
 import ./draft { choices }
 import ./game { Game, Move }
 import ./pattern { Edit, Pattern, Side }
+import ./players { Player, Players }
 import ./race { Field, Play, Race }
+import ./score { Score }
+
+pub const two_friends = friends(2)
+pub const three_friends = friends(3)
+pub const four_friends = friends(4)
+
+pub fn friends(count: Int) -> Players {
+  ["Ann", "Bo", "Cy", "Di"][..count].map(name => Player.person(name))
+}
 
 pub fn sides(letters: Str) -> List<Side> {
   letters.bytes.map(letter => if letter == 'H' { Side.heads } else { Side.tails })
@@ -55,6 +65,13 @@ pub fn run_round(edit game: Game, patterns: Str, story: Str) -> List<Move> {
   }
 
   moves + round
+}
+
+// A match of these rounds. Each has its patterns, in seat order, and then its story.
+pub fn score_of(players: Players, rounds: [(Str, Str)]) -> Score {
+  var game = Game(players), moves = List<Move>()
+  for (patterns, story) in rounds { moves += run_round(edit game, patterns, story) }
+  Score { players, moves }
 }
 
 // Half of the moves in a race are cards, so patterns grow long and come to be alike.

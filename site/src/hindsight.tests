@@ -1,5 +1,6 @@
 import test_tabs { BrowserTab }
-import ./page_helpers { comeback, open_match, read, two_friends }
+import ./helpers { two_friends }
+import ./page_helpers { comeback, open_match, read }
 
 with test_tabs
 

@@ -1,16 +1,15 @@
 // Taking back a card.
-import json
 import random
 import test_tabs { BrowserTab, css, open_tab, role, wait }
 import ./coin { Coin }
-import ./players { Player, Players }
 import ./game { Move }
-import ./helpers { drawn_move }
-import ./score { Score }
+import ./helpers { drawn_move, four_friends, two_friends }
 import ./page_helpers {
-  RiggedCoin, click_at, comeback, flip, four_friends, middle_of, open_match, open_save, read, saved,
-  scrolled, settle, tap_at, two_friends,
+  RiggedCoin, click_at, comeback, flip, middle_of, open_match, open_score, read, saved, scrolled,
+  settle, store, tap_at,
 }
+import ./players { Player, Players }
+import ./score { Score }
 
 with test_tabs
 
@@ -245,7 +244,7 @@ test "a tab that's behind can't take back a card that a flip has followed" {
   tab = open_match(two_friends, [("HHH THH", "TH 0>1:2")])
   var later = saved(tab)
   later.moves.push(:toss(:heads))
-  tab.store(:local, "match", json.encode(later), is_heard: false)
+  store(tab, later, is_heard: false)
   tab.click("Take back")
   expect saved(tab) == later and patterns(tab) == "HHH THT" and not tab.is_visible(anns_line)
 }
@@ -274,7 +273,7 @@ test "another tab's taking back doesn't close a replay" {
 
 test "taking back clears a line about a damaged save, which is back after a reload" {
   sound = saved(open_match(two_friends, [("HHH THH", "TH 0>1:2")]))
-  tab = open_save(json.encode(Score { ..sound, moves: sound.moves + [Move.next_round] }))
+  tab = open_score(Score { ..sound, moves: sound.moves + [Move.next_round] })
   line = "Part of the saved match was left out."
   expect tab.is_visible(line)
   tab.click("Take back")
@@ -386,7 +385,7 @@ test "wherever and however a card is played, the page holds still and a repeat m
   var rng = random.new(width)
   for way in ["tap", "enter", "tap", "space", "click", "tap"] {
     before = drawn_race(edit rng)
-    tab.store(:local, "match", json.encode(before))
+    store(tab, before)
     tab.press_in(drawn_button(tab, ".pile:enabled", edit rng), "enter")
     symbol = drawn_button(tab, ".target", edit rng)
     tab.focus(symbol)

@@ -1,12 +1,11 @@
-import json
 import random
 import test_tabs { BrowserTab, css }
 import ./draft { choices }
 import ./game { Move }
-import ./helpers { drawn_move }
-import ./page_helpers { open_match, read, two_friends }
+import ./helpers { drawn_move, friends, two_friends }
+import ./page_helpers { open_match, read, store }
 import ./pattern { Pattern, Side }
-import ./players { Player, Players }
+import ./players { Players }
 import ./score { Score }
 
 const names = ["Ann", "Bo", "Cy", "Di"]
@@ -30,7 +29,7 @@ test "each lane and the next flip's branches show the race as it is, all through
     with test_tabs {
   set_time_limit(120s)
   seat_count = each(2..=4)
-  players: Players = names[..seat_count].map(name => Player.person(name))
+  players = friends(seat_count)
   tab = open_match(players, [])
   var rng = random.new(seat_count), game = Game(players), moves = List<Move>()
   while not game.is_over() {
@@ -38,7 +37,7 @@ test "each lane and the next flip's branches show the race as it is, all through
     if not game.make(move) { continue }
     moves.push(move)
     race = game.race() else continue
-    tab.store(:local, "match", json.encode(Score { players, moves }))
+    store(tab, Score { players, moves })
 
     expect read(tab, ".purse") == game.purses.map(purse => "{purse.with_commas()}d").join(" | ")
     expect tab.texts(css(".percent")) == chances(race).map(it => it.percent())
@@ -75,7 +74,7 @@ test "the first to draft isn't told that they're certain to win" with test_tabs 
 test "all through a draft, a chance is against somebody, and says if it leaves anybody out"
     with test_tabs {
   seat_count = each(2..=4)
-  tab = open_match(names[..seat_count].map(name => Player.person(name)), [])
+  tab = open_match(friends(seat_count), [])
   var rng = random.new(seat_count), picks: List<Pattern> = choices
   rng.shuffle(edit picks)
   for count in 1..=seat_count {

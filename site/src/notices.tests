@@ -3,9 +3,10 @@ import random
 import test_tabs { BrowserTab, css, open_tab, wait }
 import ./coin { Coin }
 import ./game { Game, Move }
-import ./helpers { pattern_of, play_of, run_round }
+import ./helpers { moves_of, pattern_of, play_of, score_of, two_friends }
 import ./page_helpers {
-  RiggedCoin, Way, flip, open_match, open_save, read, ready_for, settle, two_friends,
+  RiggedCoin, Way, flip, open_match, open_score, open_text, press_for, read, ready_for, saved,
+  settle, store, store_text,
 }
 import ./players { Players }
 import ./score { Score }
@@ -22,7 +23,7 @@ fn notices(tab: BrowserTab) -> Text { read(tab, "[role=alert] p") }
 const cut_short = `{"players":[{"per`
 
 test "a save that was cut short is owned up to, until you draft" {
-  tab = open_save(cut_short)
+  tab = open_text(cut_short)
   expect read(tab, ".name") == "You | Mabel | The Colonel" and notices(tab) == unreadable
   settle()
   expect tab.count(css(".choice.taken")) == 2 and notices(tab) == unreadable
@@ -37,16 +38,15 @@ test "a first visit says nothing" {
   expect notices(tab) == ""
 }
 
-// Ann has HHH and Bo has HHT, and then these moves follow.
-fn save_with(moves: [Move]) -> Text {
-  picks = [Move.pick(1, pattern_of("HHT")), :pick(0, pattern_of("HHH"))]
-  json.encode(Score { players: two_friends, moves: picks + moves })
+// Ann has HHH and Bo has HHT, and then these moves follow, whether or not the rules allow them.
+fn score_with(moves: [Move]) -> Score {
+  Score { players: two_friends, moves: score_of(two_friends, [("HHH HHT", "")]).moves + moves }
 }
 
 test "a saved move that the rules refuse is left out, and owned up to" {
   is_damaged = each(true, false)
   stray: List<Move> = if is_damaged { [:next_round] } else { [] }
-  tab = open_save(save_with([Move.toss(:heads)] + stray + [Move.toss(:tails)]))
+  tab = open_score(score_with([Move.toss(:heads)] + stray + [Move.toss(:tails)]))
   expect tab.is_visible("Round 1 of 5")
   expect read(tab, ".flips li") == "H | T" and read(tab, ".pot") == "Pot 24d"
   expect notices(tab) == if is_damaged { left_out } else { "" }
@@ -55,16 +55,16 @@ test "a saved move that the rules refuse is left out, and owned up to" {
 // A tab that's already open keeps the match that it had.
 test "a save that can't be read is owned up to, wherever it was cut and whenever it turns up" {
   set_time_limit(120s)
-  sound = save_with([:toss(:heads)])
+  sound = json.encode(score_with([:toss(:heads)]))
   misshapen: List<Text> = [`{"players": []}`, `{"moves": 3}`, `{"moves": ["undo"]}`, "[]", "null"]
   is_reloaded = each(true, false)
-  tab = open_save(sound)
+  tab = open_text(sound)
   cuts = List.filled_by(sound.size.ceil_div(8), i => Text(sound.first_bytes(8 * i)))
   for damaged in cuts + [Text(sound.first_bytes(sound.size - 1))] + misshapen {
-    tab.store(:local, "match", sound)
+    store_text(tab, sound)
     tab.reload()
     expect notices(tab) == ""
-    tab.store(:local, "match", damaged)
+    store_text(tab, damaged)
     if is_reloaded { tab.reload() }
     expect notices(tab) == unreadable
     expect read(tab, ".name") == if is_reloaded { "You | Mabel | The Colonel" } else { "Ann | Bo" }
@@ -72,9 +72,7 @@ test "a save that can't be read is owned up to, wherever it was cut and whenever
 }
 
 fn whole_match() -> List<Move> {
-  var game = Game(two_friends), moves = List<Move>()
-  for _ in 0..5 { moves += run_round(edit game, "HHH HHT", "THHT") }
-  moves
+  score_of(two_friends, List.filled(5, ("HHH HHT", "THHT"))).moves
 }
 
 // One move of each kind. The rules refuse some of them at any point in a match.
@@ -89,19 +87,19 @@ test "a refused move of any kind is owned up to anywhere in a match, and a sound
   set_time_limit(240s)
   moves = whole_match()
   var game = Game(two_friends), rng = random.new(1)
-  tab = open_save(save_with([]))
+  tab = open_score(score_with([]))
   for at in 0..=moves.size {
     for stray in strays {
       var tried = copy game
       if tried.make(stray) { continue }
       end = at + rng.below(moves.size - at + 1)
-      tab.store(:local, "match", json.encode(Score { players: two_friends, moves: moves[..end] }))
+      store(tab, Score { players: two_friends, moves: moves[..end] })
       tab.reload()
       expect notices(tab) == ""
       table_before = read(tab, "main")
 
       damaged = Score { players: two_friends, moves: moves[..at] + [stray] + moves[at..end] }
-      tab.store(:local, "match", json.encode(damaged))
+      store(tab, damaged)
       if rng.below(2) == 0 { tab.reload() }
       expect notices(tab) == left_out and read(tab, "main") == table_before
     }
@@ -111,37 +109,28 @@ test "a refused move of any kind is owned up to anywhere in a match, and a sound
 }
 
 // A match in which this move is next, and from which a move was left out.
-fn damaged_before(way: Way) -> Text {
+fn damaged_before(way: Way) -> Score {
   sound = ready_for(way)
-  json.encode(Score { ..sound, moves: [Move.next_round] + sound.moves })
-}
-
-fn saved_moves(tab: BrowserTab) -> List<Move> {
-  json.decode<Score>(tab.stored(:local, "match") else panic("nothing is saved")).moves
+  Score { ..sound, moves: [Move.next_round] + sound.moves }
 }
 
 test "a line stays until a person makes a move in that tab" with Coin = RiggedCoin("H") {
   set_time_limit(120s)
   way = each(Way.all)
-  tab = open_save(damaged_before(way))
+  tab = open_score(damaged_before(way))
   other = open_tab("/")
-  before = saved_moves(tab).size
+  before = saved(tab).moves.size
   if way == :card { tab.click("Change, 1 left for Ann") }
   expect notices(tab) == left_out
-  match way {
-    :pick | :toss | :next_round => tab.click(css("#main"))
-    :card => tab.click(css(".lane.seat-0 .target:last-child"))
-    :rivals_pick | :rivals_card => {}
-  }
-
+  press_for(tab, way)
   settle()
-  expect saved_moves(tab).size == before + 1
+  expect saved(tab).moves.size == before + 1
   expect notices(tab) == if way is :rivals_pick | :rivals_card { left_out } else { "" }
   expect notices(other) == left_out
 }
 
 test "a line that's gone doesn't come back with another tab's move" {
-  tab = open_save(damaged_before(:pick))
+  tab = open_score(damaged_before(:pick))
   other = open_tab("/")
   tab.click("Draft HHH")
   other.click("Draft HHT")
@@ -149,7 +138,7 @@ test "a line that's gone doesn't come back with another tab's move" {
 }
 
 test "a line outlasts looking around, until a match is started" {
-  tab = open_save(json.encode(Score { players: two_friends, moves: whole_match() + strays }))
+  tab = open_score(Score { players: two_friends, moves: whole_match() + strays })
   for step in ["How to play", "Back to the table", "New match", "Cancel", "See how it went"] {
     tab.click(step)
   }
@@ -164,7 +153,7 @@ test "a line outlasts looking around, until a match is started" {
 }
 
 test "a line is in sight on a phone, however far down the page is scrolled" {
-  tab = open_save(each(Text(cut_short), damaged_before(:toss)))
+  tab = open_text(each(Text(cut_short), json.encode(damaged_before(:toss))))
   tab.resize(340, 600)
   for distance in [0.0, 2000.0] {
     tab.scroll_by(css("html"), 0.0, distance)
@@ -199,25 +188,23 @@ test "in every round, a toss counts just if nothing overtook it, and is explaine
     with Coin = RiggedCoin(each("H", "T")) {
   set_time_limit(240s)
   (earlier, meanwhile, is_heard) = (each(0..=4), each(Meanwhile.all), each(true, false))
-  var game = Game(two_friends), before = List<Move>()
-  for _ in 0..earlier { before += run_round(edit game, "HHH HHT", "HHH") }
-  before += run_round(edit game, "HHH HHT", "TH")
+  before = score_of(two_friends, List.filled(earlier, ("HHH HHT", "HHH")) + [("HHH HHT", "TH")])
   moves: List<Move> = match meanwhile {
-    :nothing => before
-    :card => before + [Move.card(play_of("1>0:0"))]
-    :toss => before + [Move.toss(:tails)]
-    :winning_toss => before + [Move.toss(:heads), :toss(:tails)]
+    :nothing => before.moves
+    :card => before.moves + moves_of("1>0:0")
+    :toss => before.moves + moves_of("T")
+    :winning_toss => before.moves + moves_of("HT")
     :new_match => []
   }
 
-  tab = open_save(json.encode(Score { players: two_friends, moves: before }))
+  tab = open_score(before)
   tab.click("Flip the penny")
-  tab.store(:local, "match", json.encode(Score { players: two_friends, moves }), is_heard: is_heard)
+  store(tab, Score { players: two_friends, moves }, is_heard: is_heard)
   settle()
   if meanwhile == :nothing {
-    expect saved_moves(tab) == moves + [Move.toss(Coin.falls[0])] and notices(tab) == ""
+    expect saved(tab).moves == moves + [Move.toss(Coin.falls[0])] and notices(tab) == ""
   } else {
-    expect saved_moves(tab) == moves and notices(tab) == lost_toss
+    expect saved(tab).moves == moves and notices(tab) == lost_toss
   }
 }
 
@@ -239,7 +226,7 @@ test "a lost toss's line outlasts a rival's card, and goes at the next flip"
 
 test "a toss that's dropped by a reload or by this tab's new match isn't explained"
     with Coin = RiggedCoin("H") {
-  tab = open_save(save_with([]))
+  tab = open_score(score_with([]))
   tab.click("Flip the penny")
   if each(true, false) {
     tab.reload()
@@ -252,7 +239,7 @@ test "a toss that's dropped by a reload or by this tab's new match isn't explain
 }
 
 test "a toss that counts but can't be saved isn't called lost" with Coin = RiggedCoin("H") {
-  tab = open_save(save_with([]))
+  tab = open_score(score_with([]))
   tab.set_storage_full(true)
   flip(tab, times: 2)
   expect read(tab, ".flips li") == "H | H" and not tab.is_visible(lost_toss)

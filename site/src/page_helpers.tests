@@ -2,11 +2,10 @@
 import json
 import test_tabs { BrowserTab, css, open_blank_tab, wait }
 import ./coin { Coin }
-import ./game { Game, Move }
-import ./helpers { run_round, sides }
+import ./helpers { score_of, sides, two_friends }
+import ./pattern { Side }
 import ./players { Players }
 import ./score { Score }
-import ./pattern { Side }
 
 // A penny that falls as these letters say, and then starts them again.
 pub shared type RiggedCoin { falls: List<Side>, tossed: Int = 0 }
@@ -56,27 +55,33 @@ pub fn click_at(tab: BrowserTab, spot: Spot) {
   tab.pointer_up()
 }
 
-pub const two_friends: Players = [:person("Ann"), :person("Bo")]
-pub const four_friends: Players = [:person("Ann"), :person("Bo"), :person("Cy"), :person("Di")]
-
 // Ann can't win after a tail, until her card makes Bo's pattern THT.
 pub const comeback = ("HHH THH", "TH 0>1:2 HH")
 
-// Opens a saved match. Each round has its patterns, in seat order, and then its flips and cards.
+// Opens a saved match, whose rounds are as `score_of` takes them.
 pub fn open_match(players: Players, rounds: [(Str, Str)]) -> BrowserTab {
-  var game = Game(players), moves = List<Move>()
-  for (patterns, flips) in rounds { moves += run_round(edit game, patterns, flips) }
-  open_save(json.encode(Score { players, moves }))
+  open_score(score_of(players, rounds))
 }
 
-pub fn open_save(saved: Str) -> BrowserTab {
+pub fn open_score(score: Score) -> BrowserTab { open_text(json.encode(score)) }
+
+pub fn open_text(text: Str) -> BrowserTab {
   tab = open_blank_tab()
-  tab.store(:local, "match", saved)
+  store_text(tab, text)
 
   // Sound would need Chromium, which is much slower than the simulated browser.
   tab.store(:local, "muted", "true")
   tab.visit("/")
   tab
+}
+
+// Saves a match as another tab would. A tab that doesn't hear of it is left behind.
+pub fn store(tab: BrowserTab, score: Score, is_heard: Bool = true) {
+  store_text(tab, json.encode(score), is_heard: is_heard)
+}
+
+pub fn store_text(tab: BrowserTab, text: Str, is_heard: Bool = true) {
+  tab.store(:local, "match", text, is_heard: is_heard)
 }
 
 pub fn saved(tab: BrowserTab) -> Score {
@@ -90,12 +95,18 @@ pub type Way = pick | rivals_pick | toss | card | rivals_card | next_round
 pub fn ready_for(way: Way) -> Score {
   is_rivals = way is :rivals_pick | :rivals_card
   players: Players = if is_rivals { [:person("Ann"), :rival(:colonel)] } else { two_friends }
-  var played = Game(players)
-  moves = match way {
+  score_of(players, match way {
     :pick | :rivals_pick => []
-    :toss | :card | :rivals_card => run_round(edit played, "HHT HTH", "HHH")
-    :next_round => run_round(edit played, "HHT HTH", "HHT")
-  }
+    :toss | :card | :rivals_card => [("HHT HTH", "HHH")]
+    :next_round => [("HHT HTH", "HHT")]
+  })
+}
 
-  Score { players, moves }
+// Makes the last press of that move, or leaves it to the rival. A card has to be taken up first.
+pub fn press_for(tab: BrowserTab, way: Way) {
+  match way {
+    :pick | :toss | :next_round => tab.click(css("#main"))
+    :card => tab.click(css(".lane.seat-0 .target:last-child"))
+    :rivals_pick | :rivals_card => {}
+  }
 }

@@ -1,9 +1,7 @@
-import json
 import test_tabs { BrowserTab, css, open_tab }
 import ./coin { Coin }
-import ./game { Move }
-import ./helpers { run_round }
-import ./page_helpers { RiggedCoin, comeback, flip, open_match, read, saved, settle, two_friends }
+import ./helpers { moves_of, score_of, two_friends }
+import ./page_helpers { RiggedCoin, comeback, flip, open_match, read, saved, settle, store }
 
 with test_tabs
 
@@ -24,7 +22,7 @@ test "the match goes on behind a replay, until a new one closes it" with Coin = 
 
   anns.click("Close replay")
   expect read(anns, ".flips li") == "H | H | T" and read(anns, ".pot") == "Pot 36d"
-  expect saved(anns).moves == before + [Move.toss(:heads), :toss(:tails)]
+  expect saved(anns).moves == before + moves_of("HT")
   expect read(anns, ".replays button") == "1"
 
   anns.click("Replay round 1")
@@ -49,10 +47,9 @@ test "a new match closes a replay for good, even if it's heard of only after its
   tab = open_match(two_friends, [comeback])
   first = saved(tab)
   tab.click("Replay round 1")
-  var game = Game(two_friends)
-  second = Score { players: two_friends, moves: run_round(edit game, "HHH THH", "THTTTTHH") }
+  second = score_of(two_friends, [("HHH THH", "THTTTTHH")])
   for score in [second, first] {
-    tab.store(:local, "match", json.encode(score))
+    store(tab, score)
     expect not is_replaying(tab)
   }
 }

@@ -1,10 +1,8 @@
-import json
 import random
 import test_tabs { BrowserTab, css, role }
 import ./game { Game }
-import ./helpers { drawn_move }
-import ./page_helpers { comeback, open_match, read, two_friends }
-import ./players { Player, Players }
+import ./helpers { drawn_move, friends, three_friends, two_friends }
+import ./page_helpers { comeback, open_match, read, store }
 import ./score { Score }
 
 with test_tabs
@@ -73,7 +71,7 @@ fn on_show(tab: BrowserTab) -> List<Text> {
 test "each moment of a replay reads as the table did then, all through a match" {
   set_time_limit(600s)
   seat_count = each(2..=4)
-  players: Players = ["Ann", "Bo", "Cy", "Di"][..seat_count].map(name => Player.person(name))
+  players = friends(seat_count)
   tab = open_match(players, [])
   var rng = random.new(seat_count), game = Game(players), score = Score { players }
   var seen = List.filled(5, List<List<Text>>())
@@ -82,7 +80,7 @@ test "each moment of a replay reads as the table did then, all through a match" 
     if not game.make(move) { continue }
     score.moves.push(move)
     if game.stage is :drafting(_) { continue }
-    tab.store(:local, "match", json.encode(score))
+    store(tab, score)
 
     // Only the table offers to take a card back.
     seen[game.round() - 1].push(on_show(tab).map(text => text.replace(" Take back", "")))
@@ -109,8 +107,7 @@ test "a branch that's followed in a replay is left at the next step" {
 }
 
 test "a replay has its own race's reckoning, at any moment" {
-  players: Players = [:person("Ann"), :person("Bo"), :person("Cy")]
-  tab = open_match(players, ["HHH", "HT 0>2:2 T", "HTH"].map(story => ("HHH HTT HTH", story)))
+  tab = open_match(three_friends, ["HHH", "HT 0>2:2 T", "HTH"].map(story => ("HHH HTT HTH", story)))
   for step in ["Replay round 2", "Last moment"] {
     tab.click(step)
     expect tab.texts(css(".ledger td")).chunks(7).map(row => row.join(" "))

@@ -1,6 +1,6 @@
 import random
-import ./helpers { drawn_move, field_of, play_of, run_round }
 import ./hand { Hand }
+import ./helpers { drawn_move, field_of, play_of, score_of, three_friends }
 
 // Many of the drawn moves are refused, and they stay in the score, as in a damaged save.
 test "each moment is the match as it stood then, and there are no others" (
@@ -22,22 +22,16 @@ test "each moment is the match as it stood then, and there are no others" (
 }
 
 test "a match continues another only if it has the same players, and all the same moves" {
-  var game = Game(usual_players)
-  moves = run_round(edit game, "HHH TTT HTT", "HH")
-  score = Score { moves }
+  score = score_of(usual_players, [("HHH TTT HTT", "HH")])
+  moves = score.moves
   expect score.continues(score) and Score { moves: moves + [Move.toss(:tails)] }.continues(score)
   expect not Score {}.continues(score)
   expect not Score { moves: moves[..4] + [Move.toss(:tails), :toss(:heads)] }.continues(score)
   expect not Score { players: usual_players.reversed(), moves }.continues(score)
 }
 
-const friends: Players = [:person("Ann"), :person("Bo"), :person("Cy")]
-
 // Three friends are in their first race, and these are its flips and cards.
-fn race_among_friends(story: Str) -> Score {
-  var game = Game(friends)
-  Score { players: friends, moves: run_round(edit game, "HHH TTT HTT", story) }
-}
+fn race_among_friends(story: Str) -> Score { score_of(three_friends, [("HHH TTT HTT", story)]) }
 
 test "taking back a card also returns the cards after it, and not those before" {
   // Cy turns over the symbol that Bo added, so her card couldn't stand without his.

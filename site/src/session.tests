@@ -1,6 +1,8 @@
-import json
 import test_tabs { css, open_tab }
-import ./page_helpers { RiggedCoin, Way, flip, open_match, read, ready_for, settle, two_friends }
+import ./helpers { two_friends }
+import ./page_helpers {
+  RiggedCoin, Way, flip, open_match, press_for, read, ready_for, saved, settle, store,
+}
 import ./pattern { spell }
 
 with test_tabs
@@ -31,9 +33,8 @@ test "through a match with rivals and cards, the flips are just the coin's tosse
     settle()
   }
 
-  saved = json.decode<Score>(tab.stored(:local, "match") else panic("nothing is saved"))
-  flips = saved.replay().finished.flat_map(race => race.flips)
-  expect saved.moves.any(move => move is :card(_))
+  flips = saved(tab).replay().finished.flat_map(race => race.flips)
+  expect saved(tab).moves.any(move => move is :card(_))
   expect flips == List.filled_by(Coin.tossed, i => Coin.falls[i % Coin.falls.size])
 }
 
@@ -72,23 +73,15 @@ test "a move of any kind counts just in the match that it was chosen in"
   mine = ready_for(way)
   theirs = Score { players: [:person("Cy"), :person("Di")], moves: mine.moves }
   tab = open_match(two_friends, [])
-  tab.store(:local, "match", json.encode(mine))
+  store(tab, mine)
   if way == :card { tab.click("Change, 1 left for Ann") }
-  if is_replaced {
-    tab.store(:local, "match", json.encode(theirs), is_heard: false)
-  }
+  if is_replaced { store(tab, theirs, is_heard: false) }
 
-  match way {
-    :pick | :toss | :next_round => tab.click(css("#main"))
-    :card => tab.click(css(".lane.seat-0 .target:last-child"))
-    :rivals_pick | :rivals_card => {}
-  }
-
+  press_for(tab, way)
   settle()
-  saved = json.decode<Score>(tab.stored(:local, "match") else panic("nothing is saved"))
   if is_replaced {
-    expect saved == theirs and read(tab, ".name") == "Cy | Di"
+    expect saved(tab) == theirs and read(tab, ".name") == "Cy | Di"
   } else {
-    expect saved.moves.size == mine.moves.size + 1
+    expect saved(tab).moves.size == mine.moves.size + 1
   }
 }

@@ -1,9 +1,7 @@
 import test_tabs { BrowserTab, css, open_tab, wait }
 import ./coin { Coin }
-import ./page_helpers {
-  RiggedCoin, Spot, flip, four_friends, middle_of, open_match, read, saved, settle, tap_at,
-  two_friends,
-}
+import ./helpers { four_friends, three_friends, two_friends }
+import ./page_helpers { RiggedCoin, Spot, flip, middle_of, open_match, read, saved, settle, tap_at }
 import ./players { Players }
 
 with test_tabs
@@ -58,7 +56,7 @@ test "a penny in the air doesn't land in the next match" with Coin = RiggedCoin(
 }
 
 test "a smaller table can follow a larger one, with a card in hand" {
-  tab = open_match([:person("Ann"), :person("Bo"), :person("Cy")], [("HHH TTT HTH", "H")])
+  tab = open_match(three_friends, [("HHH TTT HTH", "H")])
   tab.click("Change, 1 left for Cy")
   tab.click("New match")
   tab.click("Remove person 3")
