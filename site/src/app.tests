@@ -1,6 +1,8 @@
 import test_tabs { css, open_tab, role, wait }
 import ./helpers { pattern_of, score_of, three_friends, two_friends }
-import ./page_helpers { RiggedCoin, flip, open_match, read, settle, store, store_text }
+import ./page_helpers {
+  RiggedCoin, flip, flips_shown, lane_pattern, open_match, read, settle, store, store_text,
+}
 import ./players { Players, usual_players }
 import ./score { Score }
 
@@ -22,7 +24,7 @@ test "Mabel drafts every free pattern sooner or later" with test_tabs {
   for _ in 0..100 {
     store(tab, her_turn)
     settle()
-    taken.add(tab.texts(css(".lane.seat-0 .symbol")).join(""))
+    taken.add(lane_pattern(tab, 0))
     if taken.size == 7 { break }
   }
 
@@ -36,7 +38,7 @@ fn openings_at(players: Players) -> Text {
   for _ in 0..80 {
     store(tab, Score { players })
     wait(1500ms)
-    taken.add(tab.texts(css(".lane.seat-{players.size - 1} .symbol")).join(""))
+    taken.add(lane_pattern(tab, players.size - 1))
   }
 
   taken.keys().sorted().join(" ")
@@ -56,7 +58,7 @@ test "Wren answers HHH with THH" with test_tabs {
   tab = open_match([:rival(:wren), :person("You")], [])
   tab.click("Draft HHH")
   settle()
-  expect read(tab, ".lane.seat-0 .symbol") == "T | H | H"
+  expect lane_pattern(tab, 0) == "THH"
 }
 
 test "a second press while the penny is in the air tosses nothing"
@@ -66,7 +68,7 @@ test "a second press while the penny is in the air tosses nothing"
   tab.click(css("#main"))
   tab.double_click("Flip the penny")
   settle()
-  expect read(tab, ".flips li") == "H" and read(tab, ".pot") == "Pot 12d"
+  expect flips_shown(tab) == "H" and read(tab, ".pot") == "Pot 12d"
 }
 
 test "the penny spins toward the side that counts, and stays on it"
@@ -117,7 +119,7 @@ test "two friends draft, race and are paid" with test_tabs, Coin = RiggedCoin("H
   expect read(tab, ".seat-1 .pattern .lit") == "H" and read(tab, ".seat-0 .pattern .lit") == ""
   flip(tab, times: 3)
   expect read(tab, ".call h2") == "Ann won 48d with THH."
-  expect read(tab, ".flips li") == "H | T | H | H" and read(tab, ".flips .lit") == "T | H | H"
+  expect flips_shown(tab) == "HTHH" and read(tab, ".flips .lit") == "T | H | H"
   expect read(tab, ".purse") == "48d | 0d" and read(tab, ".fraction") == "won 48d | lost"
   tab.click("Next round")
   expect read(tab, ".call h2") == "Ann, draft your pattern." and tab.is_visible("Round 2 of 5")
@@ -136,7 +138,7 @@ test "a match goes on after a reload" with test_tabs, Coin = RiggedCoin("T") {
   tab = open_match(two_friends, [("HHH TTT", "HHH"), ("HHT THH", "H")])
   flip(tab)
   tab.reload()
-  expect read(tab, ".flips li") == "H | T" and read(tab, ".purse") == "36d | 0d"
+  expect flips_shown(tab) == "HT" and read(tab, ".purse") == "36d | 0d"
 }
 
 test "a saved match keeps its moves, even where a rival would have chosen others" with test_tabs {
@@ -152,13 +154,13 @@ test "a saved match keeps its moves, even where a rival would have chosen others
   tab.reload()
   settle()
   expect read(tab, ".call h2") == "The Colonel changed your pattern to THT."
-  expect read(tab, ".flips li") == "H | H | H | H" and read(tab, ".fraction") == "1 in 3 | 2 in 3"
+  expect flips_shown(tab) == "HHHH" and read(tab, ".fraction") == "1 in 3 | 2 in 3"
 }
 
 test "a saved match keeps a first pick that its rival would no longer make" with test_tabs {
   tab = open_match([:person("You"), :rival(:colonel)], [("THH HHH", "")])
   settle()
-  expect read(tab, ".lane.seat-1 .symbol") == "H | H | H" and tab.is_visible("Flip the penny")
+  expect lane_pattern(tab, 1) == "HHH" and tab.is_visible("Flip the penny")
 }
 
 test "two tabs share a match, and each rival picks once" with test_tabs {
@@ -179,7 +181,7 @@ test "a penny that's flipped in two tabs at once still waits for a rival's card"
   second.click("Flip the penny")
   settle()
   for tab in [first, second] {
-    expect read(tab, ".flips li") == "H | H | H"
+    expect flips_shown(tab) == "HHH"
     expect read(tab, ".call h2") == "The Colonel changed your pattern to THT."
   }
 }
@@ -262,7 +264,7 @@ test "the keys flip, take up a card and put it back, but not behind a dialog"
   tab.press("c")
   tab.press("f")
   settle()
-  expect read(tab, ".flips li") == "H" and tab.count(css(".target")) == 0
+  expect flips_shown(tab) == "H" and tab.count(css(".target")) == 0
   tab.press("c")
   expect tab.count(css(".target")) == 6
   tab.press("l")
@@ -273,7 +275,7 @@ test "the keys flip, take up a card and put it back, but not behind a dialog"
   tab.press("f")
   settle()
   tab.click("Back to the table")
-  expect read(tab, ".flips li") == "H"
+  expect flips_shown(tab) == "H"
 }
 
 test "a double click doesn't draft for the next person" with test_tabs {

@@ -1,7 +1,7 @@
 import test_tabs { css, role, wait }
 import ./coin { Coin }
 import ./helpers { friends, two_friends }
-import ./page_helpers { RiggedCoin, flip, open_match, read, settle }
+import ./page_helpers { RiggedCoin, flip, flips_shown, lane_pattern, open_match, read, settle }
 import ./players { Player }
 
 with test_tabs
@@ -41,7 +41,7 @@ test "only a rival's pattern can be lengthened, and only to five" with Coin = Ri
     flip(tab)
   }
 
-  expect read(tab, ".lane.seat-1 .symbol") == "T | T | T | T | T"
+  expect lane_pattern(tab, 1) == "TTTTT"
   expect tab.is_disabled(anns_lengthen) and tab.is_enabled("Change, 3 left for Ann")
 }
 
@@ -80,7 +80,7 @@ test "a rival plays before the penny can be flipped again" with Coin = RiggedCoi
   tab = open_match([:person("You"), :rival(:mabel)], [("THH HHH", "T")])
   tab.press_in("Flip the penny", "enter")
   settle()
-  expect read(tab, ".flips li") == "T" and read(tab, ".percent") == "50% | 50%"
+  expect flips_shown(tab) == "T" and read(tab, ".percent") == "50% | 50%"
   expect read(tab, ".call h2") == "Mabel changed your pattern to HHH."
   expect tab.is_visible(role(:img, "Change, 0 left for Mabel"))
 }

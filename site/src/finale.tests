@@ -1,7 +1,7 @@
 import test_tabs { BrowserTab, css }
 import ./coin { Coin }
 import ./helpers { four_friends, two_friends }
-import ./page_helpers { RiggedCoin, comeback, flip, open_match, read }
+import ./page_helpers { RiggedCoin, comeback, flip, open_match, read, read_replay, reckoning }
 import ./players { Players }
 
 with test_tabs
@@ -133,21 +133,11 @@ const lucky_loser = [
   ("HHH THH", "HTHH"),
 ]
 
-// All that a replay of the first round shows at each of its six moments.
-fn watch_first_round(tab: BrowserTab) -> List<Text> {
-  tab.click("Replay round 1")
-  List.filled_by(6, _ => {
-    shown = read(tab, "main")
-    tab.press("right")
-    shown
-  })
-}
-
 test "a race reads the same from the finale as it did when it had just ended" {
   set_time_limit(120s)
-  early = watch_first_round(open_match(two_friends, [comeback]))
+  early = read_replay(open_match(two_friends, [comeback]), "main", 6)
   tab = open_finale(lucky_loser)
-  expect watch_first_round(tab) == early and early[5].contains("Moment 6 of 6")
+  expect read_replay(tab, "main", 6) == early and early[5].contains("Moment 6 of 6")
 }
 
 test "a reversal opens its race just after the turning point, and closing returns to it" {
@@ -174,8 +164,7 @@ test "the finale adds up the five reckonings, and the luckiest needn't be the wi
   tab = open_finale(lucky_loser)
   expect read(tab, ".verdict h2") == "Bo won the match with 132d."
   expect read(tab, ".luckiest") == "Ann had the most luck, at +40d."
-  expect read(tab, ".ledger td")
-    == "Ann | 108d | −80d | +16d | 0d | +40d | 84d | Bo | 108d | +80d | 0d | −16d | −40d | 132d"
+  expect reckoning(tab) == ["Ann 108d −80d +16d 0d +40d 84d", "Bo 108d +80d 0d −16d −40d 132d"]
   expect read(tab, ".legend dt") == "Even share | Draft | Own cards | Others' cards | Luck | Won"
   expect read(tab, ".ledger th") == "Player | {read(tab, ".legend dt")}"
 }
@@ -183,8 +172,7 @@ test "the finale adds up the five reckonings, and the luckiest needn't be the wi
 test "if nobody had any luck, the penny favored nobody" {
   tab = open_finale(List.filled(5, level))
   expect read(tab, ".luckiest") == "The penny favored nobody."
-  expect read(tab, ".ledger td")
-    == "Ann | 90d | 0d | 0d | 0d | 0d | 90d | Bo | 90d | 0d | 0d | 0d | 0d | 90d"
+  expect reckoning(tab) == ["Ann 90d 0d 0d 0d 0d 90d", "Bo 90d 0d 0d 0d 0d 90d"]
 }
 
 test "all who tie for the most luck are named" {

@@ -1,17 +1,12 @@
 import test_tabs { BrowserTab }
 import ./helpers { two_friends }
-import ./page_helpers { comeback, open_match, read }
+import ./page_helpers { comeback, open_match, read, read_replay }
 
 with test_tabs
 
 // Everyone's best card at each moment of the first round.
 fn best_cards(tab: BrowserTab, moments: Int) -> List<Text> {
-  tab.click("Replay round 1")
-  List.filled_by(moments, _ => {
-    shown = read(tab, ".hindsight :is(dt, dd, p)")
-    tab.press("right")
-    shown
-  })
+  read_replay(tab, ".hindsight :is(dt, dd, p)", moments)
 }
 
 test "each moment names each person's best card, if one would have helped" {

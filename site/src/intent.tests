@@ -5,8 +5,8 @@ import ./coin { Coin }
 import ./game { Move }
 import ./helpers { drawn_move, four_friends, two_friends }
 import ./page_helpers {
-  RiggedCoin, click_at, comeback, flip, middle_of, open_match, open_score, read, saved, scrolled,
-  settle, store, tap_at,
+  RiggedCoin, click_at, comeback, flip, flips_shown, middle_of, notices, open_match, open_score,
+  patterns, read, reckoning, saved, scrolled, settle, store, tap_at,
 }
 import ./players { Player, Players }
 import ./score { Score }
@@ -18,22 +18,10 @@ const anns_line = "Ann took back a card."
 // The names in the lanes that offer to take a card back.
 fn offered(tab: BrowserTab) -> Text { read(tab, ".lane:has(.take-back) .name") }
 
-fn patterns(tab: BrowserTab) -> Text {
-  List
-    .filled_by(tab.count(css(".lane")), seat => {
-      tab.texts(css(".lane.seat-{seat} .symbol")).join("")
-    })
-    .join(" ")
-}
-
-// The lanes have the patterns, purses, hands and chances.
-fn on_show(tab: BrowserTab) -> List<Text> {
+// What taking back a card should restore. The lanes have the patterns, purses, hands and chances.
+fn all_but_headline(tab: BrowserTab) -> List<Text> {
   tab.texts(css(".lane, .lit, .flips, .pot, .diagram, .story"))
     + [tab.attribute(css(".line.seat-0 polyline"), "points") else panic("there's no chart")]
-}
-
-fn reckoning(tab: BrowserTab) -> List<Text> {
-  tab.texts(css(".ledger td")).chunks(7).map(row => row.join(" "))
 }
 
 // Ann has HHH and Bo has THH, and the penny has fallen T H.
@@ -46,7 +34,7 @@ fn change_bos_pattern(tab: BrowserTab) {
 
 test "a card that's taken back leaves the table as it was" {
   tab = open_after_two_flips()
-  before = on_show(tab)
+  before = all_but_headline(tab)
   expect offered(tab) == ""
   change_bos_pattern(tab)
   expect read(tab, ".seat-0 .percent") == "33%" and tab.is_visible("Change, 0 left for Ann")
@@ -55,8 +43,8 @@ test "a card that's taken back leaves the table as it was" {
   tab.click("Take back")
   expect patterns(tab) == "HHH THH" and read(tab, ".seat-0 .percent") == "0%"
   expect tab.is_enabled("Change, 1 left for Ann")
-  expect read(tab, ".flips li") == "T | H" and read(tab, ".pot") == "Pot 24d"
-  expect read(tab, ".story li") == "" and offered(tab) == "" and on_show(tab) == before
+  expect flips_shown(tab) == "TH" and read(tab, ".pot") == "Pot 24d"
+  expect read(tab, ".story li") == "" and offered(tab) == "" and all_but_headline(tab) == before
   expect read(tab, "[role=status] :is(h2, p)") == "{anns_line} | Flip again, or play a card first."
 }
 
@@ -229,7 +217,7 @@ test "only the tab that took a card back says so, until the next move in any tab
   anns.click("Take back")
   wait(1h)
   expect anns.is_visible(anns_line) and read(bos, ".call h2") == "Heads."
-  expect on_show(anns) == on_show(bos)
+  expect all_but_headline(anns) == all_but_headline(bos)
   if each(true, false) {
     anns.click("Flip the penny")
   } else {
@@ -256,8 +244,8 @@ test "a toss that's overtaken by another tab's taking back doesn't count, and is
   bos.click("Flip the penny")
   anns.click("Take back")
   settle()
-  expect read(bos, ".flips li") == "T | H" and patterns(bos) == "HHH THH"
-  expect read(bos, "[role=alert] p").starts_with("Your toss didn't count")
+  expect flips_shown(bos) == "TH" and patterns(bos) == "HHH THH"
+  expect notices(bos).starts_with("Your toss didn't count")
 }
 
 test "another tab's taking back doesn't close a replay" {
@@ -313,7 +301,7 @@ test "a card that's played far down a phone's page leaves it there, and a second
   wait(700ms)
   tap_at(tab, spot)
   settle()
-  expect read(tab, ".flips li") == "T | H" and patterns(tab) == "HHH HHH HTT TTH"
+  expect flips_shown(tab) == "TH" and patterns(tab) == "HHH HHH HTT TTH"
   expect offered(tab) == "Di"
 }
 
@@ -326,7 +314,7 @@ test "the key that played a card does nothing more, and F still flips" with Coin
     wait(2s)
   }
 
-  expect read(tab, ".flips li") == "T | H" and patterns(tab) == "HHH THT"
+  expect flips_shown(tab) == "TH" and patterns(tab) == "HHH THT"
   expect read(tab, ".seat-0 .percent") == "33%" and offered(tab) == "Ann"
   tab.press("f")
   expect tab.is_visible(role(:img, "The penny is in the air"))
@@ -425,7 +413,7 @@ test "a lane that its own card pushes out of the window is brought back" {
   for _ in 0..2 {
     tap_at(tab, spot)
     settle()
-    expect patterns(tab) == "HHH TTT TTHT" and read(tab, ".flips li") == "H"
+    expect patterns(tab) == "HHH TTT TTHT" and flips_shown(tab) == "H"
     expect tab.is_focused(css(".lane.seat-2")) and middle_of(tab, css(".lane.seat-2")).y < 360.0
   }
 }
@@ -443,7 +431,7 @@ test "a double click on any symbol plays the card, and doesn't take it back or f
     tab.click("{card}, 1 left for Ann")
     tab.double_click(css(symbol))
     settle()
-    expect offered(tab) == "Ann" and read(tab, ".flips li") == "T | H"
+    expect offered(tab) == "Ann" and flips_shown(tab) == "TH"
     tab.double_click("Take back")
     settle()
     expect patterns(tab) == "HHH THH" and tab.count(css(".target")) == 0

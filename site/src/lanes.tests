@@ -3,7 +3,7 @@ import test_tabs { BrowserTab, css }
 import ./draft { choices }
 import ./game { Move }
 import ./helpers { drawn_move, friends, two_friends }
-import ./page_helpers { open_match, read, store }
+import ./page_helpers { lane_pattern, open_match, read, store }
 import ./pattern { Pattern, Side }
 import ./players { Players }
 import ./score { Score }
@@ -41,9 +41,7 @@ test "each lane and the next flip's branches show the race as it is, all through
 
     expect read(tab, ".purse") == game.purses.map(purse => "{purse.with_commas()}d").join(" | ")
     expect tab.texts(css(".percent")) == chances(race).map(it => it.percent())
-    for seat, pattern in race.field {
-      expect tab.texts(css(".lane.seat-{seat} .symbol")).join("") == spell(pattern)
-    }
+    for seat, pattern in race.field { expect lane_pattern(tab, seat) == spell(pattern) }
 
     if race.is_over {
       results =
@@ -65,7 +63,7 @@ test "each lane and the next flip's branches show the race as it is, all through
 // HHH has at most an even chance, whatever Ann goes on to take.
 test "the first to draft isn't told that they're certain to win" with test_tabs {
   tab = open_match(two_friends, [])
-  expect read(tab, ".lane.seat-1 .symbol") == "H | H | H"
+  expect lane_pattern(tab, 1) == "HHH"
   expect read(tab, ".lane .odds") == "" and not tab.has_text(css(".diagram"), "100%")
 }
 

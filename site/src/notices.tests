@@ -1,12 +1,12 @@
 import json
 import random
-import test_tabs { BrowserTab, css, open_tab, wait }
+import test_tabs { css, open_tab, wait }
 import ./coin { Coin }
 import ./game { Game, Move }
 import ./helpers { moves_of, pattern_of, play_of, score_of, two_friends }
 import ./page_helpers {
-  RiggedCoin, Way, flip, open_match, open_score, open_text, press_for, read, ready_for, saved,
-  settle, store, store_text,
+  RiggedCoin, Way, flip, flips_shown, notices, open_match, open_score, open_text, press_for, read,
+  ready_for, saved, settle, store, store_text,
 }
 import ./players { Players }
 import ./score { Score }
@@ -16,9 +16,6 @@ with test_tabs
 const unreadable = "The saved match couldn't be read."
 const left_out = "Part of the saved match was left out."
 const lost_toss = "Your toss didn't count, because the match had changed in another tab."
-
-// Reading them by their role checks that a screen reader is told.
-fn notices(tab: BrowserTab) -> Text { read(tab, "[role=alert] p") }
 
 const cut_short = `{"players":[{"per`
 
@@ -48,7 +45,7 @@ test "a saved move that the rules refuse is left out, and owned up to" {
   stray: List<Move> = if is_damaged { [:next_round] } else { [] }
   tab = open_score(score_with([Move.toss(:heads)] + stray + [Move.toss(:tails)]))
   expect tab.is_visible("Round 1 of 5")
-  expect read(tab, ".flips li") == "H | T" and read(tab, ".pot") == "Pot 24d"
+  expect flips_shown(tab) == "HT" and read(tab, ".pot") == "Pot 24d"
   expect notices(tab) == if is_damaged { left_out } else { "" }
 }
 
@@ -174,7 +171,7 @@ test "a toss that another tab's card overtook is explained, in the tab that flip
   bos.click(css("[aria-label^=\"Make Bo's pattern HHH\"]"))
   settle()
   for tab in [anns, bos] {
-    expect read(tab, ".flips li") == "T | H | H" and read(tab, ".pot") == "Pot 36d"
+    expect flips_shown(tab) == "THH" and read(tab, ".pot") == "Pot 36d"
     expect read(tab, ".purse") == "36d | 0d"
   }
 
@@ -235,12 +232,12 @@ test "a toss that's dropped by a reload or by this tab's new match isn't explain
   }
 
   settle()
-  expect read(tab, ".flips li") == "" and notices(tab) == ""
+  expect flips_shown(tab) == "" and notices(tab) == ""
 }
 
 test "a toss that counts but can't be saved isn't called lost" with Coin = RiggedCoin("H") {
   tab = open_score(score_with([]))
   tab.set_storage_full(true)
   flip(tab, times: 2)
-  expect read(tab, ".flips li") == "H | H" and not tab.is_visible(lost_toss)
+  expect flips_shown(tab) == "HH" and not tab.is_visible(lost_toss)
 }

@@ -31,6 +31,38 @@ pub fn flip(tab: BrowserTab, times: Int = 1) {
 
 pub fn read(tab: BrowserTab, selector: Str) -> Text { tab.texts(css(selector)).join(" | ") }
 
+// Reads a row of symbols as letters, as in "HTH".
+fn letters(tab: BrowserTab, selector: Str) -> Text { tab.texts(css(selector)).join("") }
+
+pub fn flips_shown(tab: BrowserTab) -> Text { letters(tab, ".flips li") }
+
+pub fn lane_pattern(tab: BrowserTab, seat: Int) -> Text {
+  letters(tab, ".lane.seat-{seat} .symbol")
+}
+
+// Every lane's pattern, as in "HHT THH".
+pub fn patterns(tab: BrowserTab) -> Text {
+  List.filled_by(tab.count(css(".lane")), seat => lane_pattern(tab, seat)).join(" ")
+}
+
+// Each row of the reckoning, which is a name and six figures.
+pub fn reckoning(tab: BrowserTab) -> List<Text> {
+  tab.texts(css(".ledger td")).chunks(7).map(row => row.join(" "))
+}
+
+// Reading them by their role checks that a screen reader is told.
+pub fn notices(tab: BrowserTab) -> Text { read(tab, "[role=alert] p") }
+
+// Replays the first round, and reads this part of the page at each of its first moments.
+pub fn read_replay(tab: BrowserTab, selector: Str, moments: Int) -> List<Text> {
+  tab.click("Replay round 1")
+  List.filled_by(moments, _ => {
+    shown = read(tab, selector)
+    tab.press("right")
+    shown
+  })
+}
+
 // A point of the window, whatever comes to be there.
 pub data Spot { x: F64, y: F64 }
 

@@ -1,7 +1,9 @@
 import test_tabs { BrowserTab, css, open_tab }
 import ./coin { Coin }
 import ./helpers { moves_of, score_of, two_friends }
-import ./page_helpers { RiggedCoin, comeback, flip, open_match, read, saved, settle, store }
+import ./page_helpers {
+  RiggedCoin, comeback, flip, flips_shown, notices, open_match, read, saved, settle, store,
+}
 
 with test_tabs
 
@@ -21,7 +23,7 @@ test "the match goes on behind a replay, until a new one closes it" with Coin = 
   expect read(anns, "main") == shown and shown.contains("Moment 5 of 6")
 
   anns.click("Close replay")
-  expect read(anns, ".flips li") == "H | H | T" and read(anns, ".pot") == "Pot 36d"
+  expect flips_shown(anns) == "HHT" and read(anns, ".pot") == "Pot 36d"
   expect saved(anns).moves == before + moves_of("HT")
   expect read(anns, ".replays button") == "1"
 
@@ -75,7 +77,7 @@ test "a toss that's lost behind a replay is explained there" with Coin = RiggedC
   bos.click(css(".lane.seat-0 .target:last-child"))
   settle()
   anns.press("right")
-  expect read(anns, "[role=alert] p").starts_with("Your toss didn't count") and is_replaying(anns)
+  expect notices(anns).starts_with("Your toss didn't count") and is_replaying(anns)
 }
 
 // The table has a card in hand, and would take a flip or a card at any time.

@@ -2,7 +2,7 @@ import random
 import test_tabs { BrowserTab, css, role }
 import ./game { Game }
 import ./helpers { drawn_move, friends, three_friends, two_friends }
-import ./page_helpers { comeback, open_match, read, store }
+import ./page_helpers { comeback, flips_shown, open_match, read, reckoning, store }
 import ./score { Score }
 
 with test_tabs
@@ -21,7 +21,7 @@ test "a replay has a moment for the start, and for each flip and card" {
     ("Ann won 48d with HHH.", "flip 4 came up heads", "THHH", "100%", 48, 0, 48),
   ] {
     expect read(tab, "[role=status] :is(h2, p)") == "{headline} | Moment {at + 1} of 6: {what}."
-    expect tab.texts(css(".flips li")).join("") == flips and read(tab, ".pot") == "Pot {pot}d"
+    expect flips_shown(tab) == flips and read(tab, ".pot") == "Pot {pot}d"
     expect read(tab, ".seat-0 .percent") == chance and read(tab, ".purse") == "{purse}d | 0d"
     expect tab.is_visible(role(:img, "Change, {changes} left for Ann"))
     expect tab.is_visible(role(:img, if at < 3 { "THH" } else { "THT" }))
@@ -63,8 +63,8 @@ test "an arrow key that's held down goes on stepping" {
   expect moment_of(tab) == "Moment 3 of 6"
 }
 
-// The lanes have the patterns, purses, hands and chances.
-fn on_show(tab: BrowserTab) -> List<Text> {
+// What a replay and the table both show. The lanes have the patterns, purses, hands and chances.
+fn shared_with_table(tab: BrowserTab) -> List<Text> {
   tab.texts(css(".lane, .lit, .flips, .pot, .call h2, .diagram, .fork, .story li"))
 }
 
@@ -83,13 +83,14 @@ test "each moment of a replay reads as the table did then, all through a match" 
     store(tab, score)
 
     // Only the table offers to take a card back.
-    seen[game.round() - 1].push(on_show(tab).map(text => text.replace(" Take back", "")))
+    seen[game.round() - 1].push(shared_with_table(tab).map(text => text.replace(" Take back", "")))
   }
 
   for i, moments in seen {
     tab.click("Replay round {i + 1}")
     for at, shown in moments {
-      expect on_show(tab) == shown and moment_of(tab) == "Moment {at + 1} of {moments.size}"
+      expect shared_with_table(tab) == shown
+        and moment_of(tab) == "Moment {at + 1} of {moments.size}"
       tab.press("right")
     }
 
@@ -110,7 +111,7 @@ test "a replay has its own race's reckoning, at any moment" {
   tab = open_match(three_friends, ["HHH", "HT 0>2:2 T", "HTH"].map(story => ("HHH HTT HTH", story)))
   for step in ["Replay round 2", "Last moment"] {
     tab.click(step)
-    expect tab.texts(css(".ledger td")).chunks(7).map(row => row.join(" "))
+    expect reckoning(tab)
       == ["Ann 12d −3d +7d 0d −16d 0d", "Bo 12d +2d 0d −3d +7d 18d", "Cy 12d +1d 0d −4d +9d 18d"]
   }
 }

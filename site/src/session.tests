@@ -1,7 +1,7 @@
 import test_tabs { css, open_tab }
 import ./helpers { two_friends }
 import ./page_helpers {
-  RiggedCoin, Way, flip, open_match, press_for, read, ready_for, saved, settle, store,
+  RiggedCoin, Way, flip, flips_shown, open_match, press_for, read, ready_for, saved, settle, store,
 }
 import ./pattern { spell }
 
@@ -15,7 +15,7 @@ test "in every round, each flip is one toss of the coin"
   falls = copy Coin.falls
   for count in 1..=falls.size {
     flip(tab)
-    expect tab.texts(css(".flips li")).join("") == spell(falls[..count])
+    expect flips_shown(tab) == spell(falls[..count])
     expect Coin.toss.calls.size == count
   }
 
@@ -60,7 +60,7 @@ test "a penny in the air doesn't settle a race that another tab's card has chang
   settle()
   for tab in [first, second] {
     expect read(tab, ".call h2") == "Bo changed their own pattern to HHH."
-    expect read(tab, ".flips li") == "T | H | H" and read(tab, ".purse") == "0d | 0d"
+    expect flips_shown(tab) == "THH" and read(tab, ".purse") == "0d | 0d"
   }
 }
 

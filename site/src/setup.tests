@@ -1,7 +1,9 @@
 import test_tabs { BrowserTab, css, open_tab, wait }
 import ./coin { Coin }
 import ./helpers { four_friends, three_friends, two_friends }
-import ./page_helpers { RiggedCoin, Spot, flip, middle_of, open_match, read, saved, settle, tap_at }
+import ./page_helpers {
+  RiggedCoin, Spot, flip, flips_shown, middle_of, notices, open_match, read, saved, settle, tap_at,
+}
 import ./players { Players }
 
 with test_tabs
@@ -226,7 +228,7 @@ const two_anns: Players = [:person("Ann"), :person("Ann\u{200B}")]
 
 test "a match that was saved with such names can be played on" with Coin = RiggedCoin("H") {
   tab = open_match(two_anns, [("HHH TTT", "HH")])
-  expect read(tab, ".flips li") == "H | H" and read(tab, "[role=alert] p") == ""
+  expect flips_shown(tab) == "HH" and notices(tab) == ""
   flip(tab)
   expect read(tab, ".purse") == "36d | 0d" and saved(tab).players == two_anns
 }
