@@ -86,3 +86,19 @@ pub fn drawn_move(game: Game, edit rng: random.Rng) -> Move {
     :settled => :next_round
   }
 }
+
+// A move that the rules accepted, and the match and its score just after it.
+pub data Turn { move: Move, game: Game, score: Score }
+
+// A whole match of drawn moves. If it's damaged, the many that were refused stay in its score.
+pub fn drawn_match(players: Players, edit rng: random.Rng, is_damaged: Bool = false) -> List<Turn> {
+  var game = Game(players), score = Score { players }, turns = List<Turn>()
+  while not game.is_over() {
+    move = drawn_move(game, edit rng)
+    is_made = game.make(move)
+    if is_made or is_damaged { score.moves.push(move) }
+    if is_made { turns.push(Turn { move, game, score }) }
+  }
+
+  turns
+}

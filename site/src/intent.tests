@@ -3,7 +3,7 @@ import random
 import test_tabs { BrowserTab, css, open_tab, role, wait }
 import ./coin { Coin }
 import ./game { Move }
-import ./helpers { drawn_move, four_friends, two_friends }
+import ./helpers { drawn_match, four_friends, two_friends }
 import ./page_helpers {
   RiggedCoin, click_at, comeback, flip, flips_shown, middle_of, notices, open_match, open_score,
   patterns, read, reckoning, saved, scrolled, settle, store, tap_at,
@@ -332,15 +332,12 @@ test "the Flip button works straight after a card" {
 fn drawn_race(edit rng: random.Rng) -> Score {
   stem = ["A", "W".repeat(11)][rng.below(2)]
   players: Players = List.filled_by(2 + rng.below(3), seat => Player.person("{stem}{seat}"))
-  var game = Game(players), moves = List<Move>()
   least = rng.below(30)
-  while moves.size < least or not game.can_a_person_play() {
-    if game.is_over() { return drawn_race(edit rng) }
-    move = drawn_move(game, edit rng)
-    if game.make(move) { moves.push(move) }
-  }
+  found = drawn_match(players, edit rng).first_where(turn => {
+    turn.score.moves.size >= least and turn.game.can_a_person_play()
+  })
 
-  Score { players, moves }
+  found?.score else drawn_race(edit rng)
 }
 
 fn drawn_button(tab: BrowserTab, selector: Str, edit rng: random.Rng) -> Text {

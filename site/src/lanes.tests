@@ -1,12 +1,10 @@
 import random
 import test_tabs { BrowserTab, css }
 import ./draft { choices }
-import ./game { Move }
-import ./helpers { drawn_move, friends, two_friends }
+import ./helpers { Turn, drawn_match, friends, two_friends }
 import ./page_helpers { lane_pattern, open_match, read, store }
 import ./pattern { Pattern, Side }
 import ./players { Players }
-import ./score { Score }
 
 const names = ["Ann", "Bo", "Cy", "Di"]
 
@@ -31,13 +29,10 @@ test "each lane and the next flip's branches show the race as it is, all through
   seat_count = each(2..=4)
   players = friends(seat_count)
   tab = open_match(players, [])
-  var rng = random.new(seat_count), game = Game(players), moves = List<Move>()
-  while not game.is_over() {
-    move = drawn_move(game, edit rng)
-    if not game.make(move) { continue }
-    moves.push(move)
+  var rng = random.new(seat_count)
+  for Turn { game, score, .. } in drawn_match(players, edit rng) {
     race = game.race() else continue
-    store(tab, Score { players, moves })
+    store(tab, score)
 
     expect read(tab, ".purse") == game.purses.map(purse => "{purse.with_commas()}d").join(" | ")
     expect tab.texts(css(".percent")) == chances(race).map(it => it.percent())

@@ -1,6 +1,6 @@
 import random
 import ./game { Move }
-import ./helpers { drawn_move, race_of }
+import ./helpers { Turn, drawn_match, race_of }
 import ./odds { chances }
 import ./players { Players }
 
@@ -48,12 +48,10 @@ fn plain_stakes(shown: [Chance], pot: Int) -> List<Int> {
 }
 
 test "the reckoning agrees with one that's kept at the table" (players: Players, seed: u16) {
-  var rng = random.new(seed), game = Game(players)
+  var rng = random.new(seed)
   var books = List.filled(players.size, List.filled(5, 0))
   var seen = List<(Move, List<Chance>)>()
-  while not game.is_over() {
-    made = drawn_move(game, edit rng)
-    if not game.make(made) { continue }
+  for Turn { move: made, game, .. } in drawn_match(players, edit rng) {
     race = game.race() else continue
     seen.push((made, chances(race)))
     if not race.is_over { continue }

@@ -1,9 +1,7 @@
 import random
 import test_tabs { BrowserTab, css, role }
-import ./game { Game }
-import ./helpers { drawn_move, friends, three_friends, two_friends }
+import ./helpers { Turn, drawn_match, friends, three_friends, two_friends }
 import ./page_helpers { comeback, flips_shown, open_match, read, reckoning, store }
-import ./score { Score }
 
 with test_tabs
 
@@ -73,12 +71,8 @@ test "each moment of a replay reads as the table did then, all through a match" 
   seat_count = each(2..=4)
   players = friends(seat_count)
   tab = open_match(players, [])
-  var rng = random.new(seat_count), game = Game(players), score = Score { players }
-  var seen = List.filled(5, List<List<Text>>())
-  while not game.is_over() {
-    move = drawn_move(game, edit rng)
-    if not game.make(move) { continue }
-    score.moves.push(move)
+  var rng = random.new(seat_count), seen = List.filled(5, List<List<Text>>())
+  for Turn { game, score, .. } in drawn_match(players, edit rng) {
     if game.stage is :drafting(_) { continue }
     store(tab, score)
 

@@ -1,20 +1,18 @@
 import random
 import ./hand { Hand }
-import ./helpers { drawn_move, field_of, play_of, score_of, three_friends }
+import ./helpers { Turn, drawn_match, drawn_move, field_of, play_of, score_of, three_friends }
 
-// Many of the drawn moves are refused, and they stay in the score, as in a damaged save.
 test "each moment is the match as it stood then, and there are no others" (
   players: Players,
   seed: u16,
 ) {
-  var rng = random.new(seed), game = Game(players), score = Score { players }
-  var seen = List.filled(5, List<Game>())
-  while not game.is_over() {
-    move = drawn_move(game, edit rng)
-    score.moves.push(move)
-    if game.make(move) and game.stage is not :drafting(_) { seen[game.round() - 1].push(game) }
+  var rng = random.new(seed), seen = List.filled(5, List<Game>())
+  turns = drawn_match(players, edit rng, is_damaged: true)
+  for Turn { game, .. } in turns {
+    if game.stage is not :drafting(_) { seen[game.round() - 1].push(game) }
   }
 
+  score = turns[turns.size - 1].score
   for i, moments in seen {
     for at, stood in moments { expect score.moment(i + 1, at) == stood }
     expect score.moment(i + 1, moments.size) is none and score.moment(i + 1, -1) is none

@@ -1,11 +1,12 @@
 import random
-import ./helpers { drawn_move }
+import ./helpers { Turn, drawn_match }
 import ./pattern { Edit }
 import ./players { Players }
 import ./score { Score }
 
-// Tries every play that could be written down, in the ticket's order, and lets the score say which
-// it would take from a person.
+// Tries every play that could be written down, and keeps the first of equals. So it tries Change
+// first, then the earlier target, and then the earlier symbol, or heads. The score says whether it
+// would take that play from a person.
 fn plain_best_card(score: Score, game: Game, seat: Int) -> BestCard? {
   :racing(race) = game.stage else return none
   if game.players[seat] is :rival(_) { return none }
@@ -34,11 +35,8 @@ test "the best card agrees with trying every play, all through a match" (
   players: Players,
   seed: u16,
 ) {
-  var rng = random.new(seed), game = Game(players), score = Score { players }
-  while not game.is_over() {
-    move = drawn_move(game, edit rng)
-    if not game.make(move) { continue }
-    score.moves.push(move)
+  var rng = random.new(seed)
+  for Turn { game, score, .. } in drawn_match(players, edit rng) {
     for seat in game.seats() {
       expect best_card(game, seat) == plain_best_card(score, game, seat)
     }
