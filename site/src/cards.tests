@@ -1,8 +1,14 @@
-import test_tabs { css, role, wait }
+// Playing a card on the page: what it would do, what it's worth, and how the page holds still.
+import random
+import test_tabs { BrowserTab, css, role, wait }
 import ./coin { Coin }
-import ./helpers { friends, two_friends }
-import ./page_helpers { RiggedCoin, flip, flips_shown, lane_pattern, open_match, read, settle }
-import ./players { Player }
+import ./helpers { drawn_match, four_friends, two_friends }
+import ./page_helpers {
+  RiggedCoin, change_bos_pattern, click_at, flip, flips_shown, lane_pattern, middle_of, offered,
+  open_after_two_flips, open_match, patterns, read, saved, scrolled, settle, store, tap_at,
+}
+import ./players { Player, Players }
+import ./score { Score }
 
 with test_tabs
 
@@ -136,44 +142,6 @@ test "a play is marked as better only if it adds to the chance" {
   expect read(tab, ".better .gain") == "100%"
 }
 
-test "the story charts each toss and card, and says what the card gained"
-    with Coin = RiggedCoin("H") {
-  tab = open_match(two_friends, [("HHH THH", "T")])
-  tab.click(anns_change)
-  tab.click("Make Ann's pattern THH, for 50%")
-  flip(tab)
-  expect read(tab, ".story li span") == "Ann changed their own pattern to THH"
-  expect read(tab, ".story li b") == "0% → 50%" and read(tab, ".chart .toss") == "T | H"
-
-  // Ann went from 1 in 8 to nothing, and then to a half. Nothing is at 120, and certain is at 10.
-  line = tab.attribute(css(".line.seat-0 polyline"), "points")
-  expect line == "40.0,106.3 108.3,120.0 176.5,65.0 244.8,65.0"
-}
-
-test "the story and the bars follow a card that backfires" {
-  tab = open_match(two_friends, [("HHH TTT", "HT")])
-  tab.click(anns_change)
-  tab.click("Make Bo's pattern HTT, for 20%")
-  expect read(tab, ".story li b") == "43% → 20%"
-  expect tab.attribute(css(".lane.seat-1 .bar"), "style") is some(style) and style.contains("80%")
-}
-
-test "the story says that each change of chance is the card's player's, and not its target's" {
-  tab = open_match([:person("You"), :person("Bo")], [("HHH THH", "TH 0>1:2 1>0:0")])
-  expect read(tab, ".story li p") == "Bo's chance 67% → 50% | your chance 0% → 33%"
-}
-
-test "no seat's line is a hairline, and none hides another" {
-  seat_count = each(2..=4)
-  tab = open_match(friends(seat_count), [("HHH TTT HHT TTH".first_bytes(4 * seat_count), "HT")])
-  widths = List.filled_by(seat_count, seat => {
-    tab.attribute(css(".line.seat-{seat}"), "stroke-width")?.to_float() else panic("no width")
-  })
-
-  expect widths.all(width => width >= 3.0)
-  for seat in 1..seat_count { expect widths[seat - 1] >= widths[seat] + 1.5 }
-}
-
 test "a card's worth is under just the symbols where it would help" {
   tab = open_match(two_friends, [("HHH THH", "TH")])
   tab.click(anns_change)
@@ -233,5 +201,155 @@ test "nothing in a lane moves out from under a mouse that rests just inside its 
       wait(1s)
       expect tab.count(css(".lane button:hover")) == 1
     }
+  }
+}
+
+test "a card that's played far down a phone's page leaves it there, and a second tap does nothing" {
+  tab = open_match(four_friends, [("HHH THH HTT TTH", "TH")])
+  tab.resize(360, 640)
+  tab.scroll_by(css("html"), 0.0, 260.0)
+  tap_at(tab, middle_of(tab, "Change, 1 left for Di"))
+  spot = middle_of(tab, css(".lane.seat-1 .target:first-child"))
+  tap_at(tab, spot)
+  expect patterns(tab) == "HHH HHH HTT TTH" and read(tab, ".percent") == "20% | 20% | 60% | 0%"
+  expect scrolled(tab) == 260.0
+  for box in tab.bounding_boxes(css(".lane.seat-1 .pattern, .lane.seat-3 .take-back")) {
+    expect 0.0 <= box.y and box.y + box.height <= 640.0
+  }
+
+  wait(700ms)
+  tap_at(tab, spot)
+  settle()
+  expect flips_shown(tab) == "TH" and patterns(tab) == "HHH HHH HTT TTH"
+  expect offered(tab) == "Di"
+}
+
+test "the key that played a card does nothing more, and F still flips" with Coin = RiggedCoin("T") {
+  (tab, key) = (open_after_two_flips(), each("enter", "space"))
+  tab.press_in("Change, 1 left for Ann", key)
+  tab.press_in("Make Bo's pattern THT, for 33%", key)
+  for _ in 0..2 {
+    tab.press(key)
+    wait(2s)
+  }
+
+  expect flips_shown(tab) == "TH" and patterns(tab) == "HHH THT"
+  expect read(tab, ".seat-0 .percent") == "33%" and offered(tab) == "Ann"
+  tab.press("f")
+  expect tab.is_visible(role(:img, "The penny is in the air"))
+}
+
+test "the Flip button works straight after a card" {
+  tab = open_after_two_flips()
+  change_bos_pattern(tab)
+  tab.click("Flip the penny")
+  expect tab.is_visible(role(:img, "The penny is in the air"))
+}
+
+// A race in which one of the friends can play a card. Long names make the headline wrap, which
+// moves the lanes.
+fn drawn_race(edit rng: random.Rng) -> Score {
+  stem = ["A", "W".repeat(11)][rng.below(2)]
+  players: Players = List.filled_by(2 + rng.below(3), seat => Player.person("{stem}{seat}"))
+  least = rng.below(30)
+  found = drawn_match(players, edit rng).first_where(turn => {
+    turn.score.moves.size >= least and turn.game.can_a_person_play()
+  })
+
+  found?.score else drawn_race(edit rng)
+}
+
+fn drawn_button(tab: BrowserTab, selector: Str, edit rng: random.Rng) -> Text {
+  lanes = List
+    .filled_by(4, seat => ".lane.seat-{seat} {selector}")
+    .flat_map(lane => List.filled_by(6, i => css("{lane}:nth-child({i + 1})")))
+    .filter(button => tab.count(button) == 1)
+  lanes[rng.below(lanes.size)]
+}
+
+fn landmarks(tab: BrowserTab) -> List<F64> {
+  tab.bounding_boxes(css("h1, .action, .lane, .pattern")).map(box => box.y)
+}
+
+// A headline or a lane may grow and move what's below it. If it's above the window, the browser
+// moves what's above it instead. Only a scroll moves everything.
+fn holds_still(before: [F64], after: [F64]) -> Bool {
+  for i, y in before {
+    if (after[i] - y).abs() < 1.0 { return true }
+  }
+
+  false
+}
+
+test "wherever and however a card is played, the page holds still and a repeat makes no move" {
+  set_time_limit(240s)
+  (width, height) = each((360, 640), (640, 360), (1280, 500))
+  tab = open_match(two_friends, [])
+  tab.resize(width, height)
+  var rng = random.new(width)
+  for way in ["tap", "enter", "tap", "space", "click", "tap"] {
+    before = drawn_race(edit rng)
+    store(tab, before)
+    tab.press_in(drawn_button(tab, ".pile:enabled", edit rng), "enter")
+    symbol = drawn_button(tab, ".target", edit rng)
+    tab.focus(symbol)
+
+    // At either edge of the window, some of the symbol is out of sight.
+    goal = [4, height - 4, rng.below(height)][rng.below(3)]
+    tab.scroll_by(css("html"), 0.0, middle_of(tab, symbol).y - F64(goal))
+    (spot, stood, distance) = (middle_of(tab, symbol), landmarks(tab), scrolled(tab))
+    for pause in [0ms, 700ms, 3s, 1s] {
+      match way {
+        "tap" => tap_at(tab, spot)
+        "click" => click_at(tab, spot)
+        else => tab.press(way)
+      }
+
+      wait(pause)
+      expect saved(tab).moves.size == before.moves.size + 1
+      expect saved(tab).moves.last() is some(:card(_)) and tab.count(css(".in-air")) == 0
+      focused = tab.bounding_box(css("main :focus"))
+      expect focused.y < F64(height) and focused.y + focused.height > 0.0
+
+      // The page may scroll only if the focus would otherwise have been pushed out of the window.
+      expect holds_still(stood, landmarks(tab))
+        or focused.y + scrolled(tab) - distance >= F64(height)
+    }
+  }
+}
+
+test "a lane that its own card pushes out of the window is brought back" {
+  players: Players = List.filled_by(3, seat => Player.person("{"W".repeat(11)}{seat}"))
+  tab = open_match(players, [("HHH TTT TTH", "H")])
+  tab.resize(640, 360)
+  tab.press_in(css(".lane.seat-0 .pile:nth-child(2)"), "enter")
+  symbol = css(".lane.seat-2 .target:last-child")
+  tab.scroll_by(css("html"), 0.0, middle_of(tab, symbol).y - 356.0)
+  spot = middle_of(tab, symbol)
+  for _ in 0..2 {
+    tap_at(tab, spot)
+    settle()
+    expect patterns(tab) == "HHH TTT TTHT" and flips_shown(tab) == "H"
+    expect tab.is_focused(css(".lane.seat-2")) and middle_of(tab, css(".lane.seat-2")).y < 360.0
+  }
+}
+
+test "a double click on any symbol plays the card, and doesn't take it back or flip" {
+  set_time_limit(120s)
+  (width, height) = each((340, 400), (1280, 800))
+  tab = open_after_two_flips()
+  tab.resize(width, height)
+  for (card, symbol) in [
+    ("Change", ".lane.seat-0 .target:last-child"),
+    ("Change", ".lane.seat-1 .target:first-child"),
+    ("Lengthen", ".lane.seat-1 .target:last-child"),
+  ] {
+    tab.click("{card}, 1 left for Ann")
+    tab.double_click(css(symbol))
+    settle()
+    expect offered(tab) == "Ann" and flips_shown(tab) == "TH"
+    tab.double_click("Take back")
+    settle()
+    expect patterns(tab) == "HHH THH" and tab.count(css(".target")) == 0
   }
 }

@@ -45,6 +45,9 @@ pub fn patterns(tab: BrowserTab) -> Text {
   List.filled_by(tab.count(css(".lane")), seat => lane_pattern(tab, seat)).join(" ")
 }
 
+// The names in the lanes that offer to take a card back.
+pub fn offered(tab: BrowserTab) -> Text { read(tab, ".lane:has(.take-back) .name") }
+
 // Each row of the reckoning, which is a name and six figures.
 pub fn reckoning(tab: BrowserTab) -> List<Text> {
   tab.texts(css(".ledger td")).chunks(7).map(row => row.join(" "))
@@ -118,6 +121,14 @@ pub fn store_text(tab: BrowserTab, text: Str, is_heard: Bool = true) {
 
 pub fn saved(tab: BrowserTab) -> Score {
   json.decode<Score>(tab.stored(:local, "match") else panic("nothing is saved"))
+}
+
+// Ann has HHH and Bo has THH, and the penny has fallen T H.
+pub fn open_after_two_flips() -> BrowserTab { open_match(two_friends, [("HHH THH", "TH")]) }
+
+pub fn change_bos_pattern(tab: BrowserTab) {
+  tab.click("Change, 1 left for Ann")
+  tab.click("Make Bo's pattern THT, for 33%")
 }
 
 // Every way in which the page comes to make a move.
