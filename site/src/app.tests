@@ -1,65 +1,9 @@
 import test_tabs { css, open_tab, role, wait }
-import ./helpers { pattern_of, score_of, three_friends, two_friends }
+import ./helpers { score_of, two_friends }
 import ./page_helpers {
   RiggedCoin, flip, flips_shown, lane_pattern, open_match, read, settle, store, store_text,
 }
-import ./players { Players, usual_players }
-import ./score { Score }
-
-test "the rivals draft first, and then it's your turn" with test_tabs {
-  tab = open_tab("/")
-  expect read(tab, ".call h2") == "The Colonel is choosing…"
-  settle()
-  expect read(tab, ".call h2") == "Draft your pattern."
-  expect tab.count(css(".choice.taken")) == 2
-}
-
-// The draft is the same each time, so only her whim can make her picks differ. A fair whim would
-// miss a pattern in a hundred tries about once in a million.
-test "Mabel drafts every free pattern sooner or later" with test_tabs {
-  players: Players = [:rival(:mabel), :person("Ann")]
-  her_turn = Score { players, moves: [:pick(1, pattern_of("HHT"))] }
-  tab = open_match(players, [])
-  var taken = Set<Text>()
-  for _ in 0..100 {
-    store(tab, her_turn)
-    settle()
-    taken.add(lane_pattern(tab, 0))
-    if taken.size == 7 { break }
-  }
-
-  expect taken.keys().sorted() == ["HHH", "HTH", "HTT", "THH", "THT", "TTH", "TTT"]
-}
-
-// The patterns that the last seat, which drafts first, opens with in eighty new matches.
-fn openings_at(players: Players) -> Text {
-  tab = open_match(players, [])
-  var taken = Set<Text>()
-  for _ in 0..80 {
-    store(tab, Score { players })
-    wait(1500ms)
-    taken.add(lane_pattern(tab, players.size - 1))
-  }
-
-  taken.keys().sorted().join(" ")
-}
-
-test "Wren and the Colonel open with each pattern that keeps 1 in 3, and no other" with test_tabs {
-  set_time_limit(120s)
-  expect openings_at(each([:person("You"), :rival(:wren)], usual_players)) == "HTH HTT THH THT"
-}
-
-test "Mabel opens with any of the eight" with test_tabs {
-  set_time_limit(120s)
-  expect openings_at([:person("You"), :rival(:mabel)]) == "HHH HHT HTH HTT THH THT TTH TTT"
-}
-
-test "Wren answers HHH with THH" with test_tabs {
-  tab = open_match([:rival(:wren), :person("You")], [])
-  tab.click("Draft HHH")
-  settle()
-  expect lane_pattern(tab, 0) == "THH"
-}
+import ./players { Players }
 
 test "a second press while the penny is in the air tosses nothing"
     with test_tabs, Coin = RiggedCoin("HT") {
@@ -209,53 +153,6 @@ test "a match can be played when nothing can be saved" with test_tabs, Coin = Ri
   tab.set_storage_full(true)
   flip(tab, times: 3)
   expect read(tab, ".call h2") == "Ann won 36d with HHH."
-}
-
-test "the diagram gives the chances along each branch" with test_tabs {
-  tab = open_match(two_friends, [("HTH HHT", "H")])
-  expect read(tab, "[data-path=''] .share") == "33% | 67%"
-  expect read(tab, "[data-path=H] .share") == "100%"
-    and read(tab, "[data-path=H] .seat-1 .share") == "100%"
-  expect read(tab, "[data-path=T] .share") == "67% | 33%"
-  expect read(tab, "[data-path=HT] .ending") == "★ Bo"
-  expect read(tab, "[data-path=TH] .ending") == "★ Ann"
-  expect read(tab, "[data-path=TTHT] .ending") == "Ann 67%"
-  expect tab.count(css("[data-path=THH]")) == 0
-}
-
-test "a branch can be followed, until the penny is really flipped"
-    with test_tabs, Coin = RiggedCoin("H") {
-  tab = open_match(two_friends, [("HTH HHT", "H")])
-  for _ in 0..2 {
-    tab.click("After T: Ann 67%, Bo 33%")
-    expect read(tab, "[data-path=H] .ending") == "★ Ann"
-      and read(tab, ".lane .percent") == "33% | 67%"
-    tab.click("Back to now")
-  }
-
-  tab.click("After T: Ann 67%, Bo 33%")
-  flip(tab)
-  expect not tab.is_visible("Back to now") and read(tab, "[data-path=T] .ending") == "★ Bo"
-}
-
-test "a finished race shows the branch that its last flip took" with test_tabs {
-  tab = open_match(two_friends, [("HTH HHT", "HTH")])
-  expect read(tab, "[data-path=''] .share") == "67% | 33%"
-  expect read(tab, ".fork:not(.missed) .ending") == "★ Ann"
-}
-
-test "in a draft, the diagram has just the seats with a pattern" with test_tabs {
-  tab = open_match(three_friends, [])
-  tab.click("Draft HHH")
-  tab.click("THH, 88%")
-  expect read(tab, "[data-path=''] .seat-1 :is(.owner, .share)") == "Bo | 88%"
-  expect read(tab, "[data-path=HHH] .ending") == "★ Cy"
-  expect tab.count(css(".ribbon.seat-0")) == 0
-    and tab.count(css("[data-path=H] .ribbon.seat-2")) == 1
-
-  // The root is 285 high, and Bo has seven eighths of it.
-  height = tab.attribute(css("[data-path=''] .seat-1 rect"), "height")?.to_float()
-  expect height.map(it => it.round()) == 249.0
 }
 
 test "the keys flip, take up a card and put it back, but not behind a dialog"

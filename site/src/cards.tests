@@ -82,57 +82,6 @@ test "matching the flips by a card wins nothing, and a dead heat is shared"
   expect read(again, ".purse") == "18d | 18d"
 }
 
-test "a rival plays before the penny can be flipped again" with Coin = RiggedCoin("T") {
-  tab = open_match([:person("You"), :rival(:mabel)], [("THH HHH", "T")])
-  tab.press_in("Flip the penny", "enter")
-  settle()
-  expect flips_shown(tab) == "T" and read(tab, ".percent") == "50% | 50%"
-  expect read(tab, ".call h2") == "Mabel changed your pattern to HHH."
-  expect tab.is_visible(role(:img, "Change, 0 left for Mabel"))
-}
-
-test "neither the penny nor your cards can be picked up while a rival is about to play"
-    with Coin = RiggedCoin("T") {
-  tab = open_match([:person("You"), :rival(:mabel)], [("THH HHH", "T")])
-  tab.press("f")
-  tab.press("c")
-  tab.click(css(".toss .stage"))
-  expect tab.is_visible(role(:img, "The penny shows tails")) and tab.count(css(".target")) == 0
-  expect tab.is_disabled("Change, 1 left for You") and read(tab, ".call p") == "Wait for it…"
-  settle()
-  expect tab.is_enabled("Change, 1 left for You")
-  tab.click(css(".toss .stage"))
-  expect tab.is_visible(role(:img, "The penny is in the air"))
-}
-
-test "a rival who hasn't played may answer your card, and one who has may not" {
-  // Mabel is certain to win, until your card takes half of that.
-  tab = open_match([:person("You"), :rival(:mabel)], [("HHH THH", "TTTT")])
-  tab.click("Change, 1 left for You")
-  tab.click("Make your pattern THH, for 50%")
-  settle()
-  expect tab.count(css(".story li")) == 2 and read(tab, ".call h2").starts_with("Mabel ")
-
-  // Here she plays first, and has to put up with your undoing it, though she has another card.
-  again = open_match([:person("You"), :rival(:mabel)], [("THH HHH", "THH"), ("THH HHH", "T")])
-  settle()
-  again.click("Change, 2 left for You")
-  again.click("Make your pattern THH, for 100%")
-  settle()
-  expect read(again, ".call h2") == "You changed your own pattern to THH."
-  expect read(again, ".call p") == "Flip again."
-  expect again.is_visible(role(:img, "Change, 1 left for Mabel"))
-}
-
-test "a rival strikes at the flip that makes a card worth their price" with Coin = RiggedCoin("H") {
-  tab = open_match([:person("You"), :rival(:colonel)], [("HHT HTH", "")])
-  flip(tab, times: 2)
-  expect read(tab, ".fraction") == "certain | no chance"
-  flip(tab)
-  expect read(tab, ".call h2") == "The Colonel changed your pattern to THT."
-  expect read(tab, ".pot") == "Pot 36d" and read(tab, ".fraction") == "1 in 3 | 2 in 3"
-}
-
 test "a play is marked as better only if it adds to the chance" {
   // The Colonel's card leaves you 1 in 3, and so does every change but the one that undoes it.
   tab = open_match([:person("You"), :rival(:colonel)], [("HHT HTH", "HHH")])
@@ -154,15 +103,6 @@ test "a card that helps by less than a penny says so" {
   tab = open_match(two_friends, [("HHH HTT", "T")])
   tab.click(anns_change)
   expect read(tab, ".lane.seat-1 .target:first-child .effect span") == "43% | <1d"
-}
-
-test "each rival's lane gives their price, which drops for the last round" {
-  players = [Player.person("Ann"), :rival(:mabel), :rival(:wren), :rival(:colonel)]
-  tab = open_match(players, List.filled(4, ("HHH TTT HHT TTH", "HHH")))
-  expect read(tab, ".price") == "Price: 6d a card | Price: 12d a card | Price: 24d a card"
-  tab.click("Next round")
-  expect read(tab, ".price") == "Price: 1d a card | Price: 3d a card | Price: 6d a card"
-  expect read(tab, ".lane.seat-0 .price") == ""
 }
 
 test "a card's worth isn't cut off by the foot of its lane" {

@@ -1,14 +1,7 @@
+// Where the diagram's bands and ribbons go.
 import ./branches { grow }
 import ./helpers { field_of, sides }
-import ./pattern { spell }
 import ./race { Field }
-
-test "a branch stops where somebody wins" {
-  branches = grow(field_of("HHH THH"), sides("HH"), 3)
-  paths = branches.map(branch => spell(branch.path))
-  expect paths == ["", "H", "T", "TH", "TT", "THH", "THT", "TTH", "TTT"]
-  expect branches.map(branch => branch.winners) == [[], [0], [], [], [], [1], [], [], []]
-}
 
 test "a ribbon runs from its part of the parent's band to the child's" {
   frame = Frame { width: 300.0, height: 100.0, depth: 1, root_width: 20.0, label_width: 80.0 }

@@ -1,7 +1,14 @@
+// How rivals draft, and then how they play cards. Each is tested by itself, and then on the page.
 import random
+import test_tabs { css, open_tab, role, wait }
+import ./coin { Coin }
 import ./helpers { pattern_of, run_round }
+import ./page_helpers {
+  RiggedCoin, flip, flips_shown, lane_pattern, open_match, read, settle, store,
+}
 import ./pattern { spell }
-import ./players { Player, Players }
+import ./players { Player, Players, usual_players }
+import ./score { Score }
 
 fn duel(rival: Rival, patterns: Str, flips: Str) -> Game {
   var game = Game([:person("Ann"), :rival(rival)])
@@ -52,6 +59,61 @@ test "a pick's chance is its own against those before it, whatever the seats" (s
 
     expect draft.pick(seat, free[rng.below(free.size)])
   }
+}
+
+test "the rivals draft first, and then it's your turn" with test_tabs {
+  tab = open_tab("/")
+  expect read(tab, ".call h2") == "The Colonel is choosing…"
+  settle()
+  expect read(tab, ".call h2") == "Draft your pattern."
+  expect tab.count(css(".choice.taken")) == 2
+}
+
+// The draft is the same each time, so only her whim can make her picks differ. A fair whim would
+// miss a pattern in a hundred tries about once in a million.
+test "Mabel drafts every free pattern sooner or later" with test_tabs {
+  players: Players = [:rival(:mabel), :person("Ann")]
+  her_turn = Score { players, moves: [:pick(1, pattern_of("HHT"))] }
+  tab = open_match(players, [])
+  var taken = Set<Text>()
+  for _ in 0..100 {
+    store(tab, her_turn)
+    settle()
+    taken.add(lane_pattern(tab, 0))
+    if taken.size == 7 { break }
+  }
+
+  expect taken.keys().sorted() == ["HHH", "HTH", "HTT", "THH", "THT", "TTH", "TTT"]
+}
+
+// The patterns that the last seat, which drafts first, opens with in eighty new matches.
+fn openings_at(players: Players) -> Text {
+  tab = open_match(players, [])
+  var taken = Set<Text>()
+  for _ in 0..80 {
+    store(tab, Score { players })
+    wait(1500ms)
+    taken.add(lane_pattern(tab, players.size - 1))
+  }
+
+  taken.keys().sorted().join(" ")
+}
+
+test "Wren and the Colonel open with each pattern that keeps 1 in 3, and no other" with test_tabs {
+  set_time_limit(120s)
+  expect openings_at(each([:person("You"), :rival(:wren)], usual_players)) == "HTH HTT THH THT"
+}
+
+test "Mabel opens with any of the eight" with test_tabs {
+  set_time_limit(120s)
+  expect openings_at([:person("You"), :rival(:mabel)]) == "HHH HHT HTH HTT THH THT TTH TTT"
+}
+
+test "Wren answers HHH with THH" with test_tabs {
+  tab = open_match([:rival(:wren), :person("You")], [])
+  tab.click("Draft HHH")
+  settle()
+  expect lane_pattern(tab, 0) == "THH"
 }
 
 test "a rival plays the card that helps most" {
@@ -232,4 +294,65 @@ test "a rival plays just when their best card is worth their price, all through 
       :settled => :next_round
     })
   }
+}
+
+test "a rival plays before the penny can be flipped again" with test_tabs, Coin = RiggedCoin("T") {
+  tab = open_match([:person("You"), :rival(:mabel)], [("THH HHH", "T")])
+  tab.press_in("Flip the penny", "enter")
+  settle()
+  expect flips_shown(tab) == "T" and read(tab, ".percent") == "50% | 50%"
+  expect read(tab, ".call h2") == "Mabel changed your pattern to HHH."
+  expect tab.is_visible(role(:img, "Change, 0 left for Mabel"))
+}
+
+test "neither the penny nor your cards can be picked up while a rival is about to play"
+    with test_tabs, Coin = RiggedCoin("T") {
+  tab = open_match([:person("You"), :rival(:mabel)], [("THH HHH", "T")])
+  tab.press("f")
+  tab.press("c")
+  tab.click(css(".toss .stage"))
+  expect tab.is_visible(role(:img, "The penny shows tails")) and tab.count(css(".target")) == 0
+  expect tab.is_disabled("Change, 1 left for You") and read(tab, ".call p") == "Wait for it…"
+  settle()
+  expect tab.is_enabled("Change, 1 left for You")
+  tab.click(css(".toss .stage"))
+  expect tab.is_visible(role(:img, "The penny is in the air"))
+}
+
+test "a rival who hasn't played may answer your card, and one who has may not" with test_tabs {
+  // Mabel is certain to win, until your card takes half of that.
+  tab = open_match([:person("You"), :rival(:mabel)], [("HHH THH", "TTTT")])
+  tab.click("Change, 1 left for You")
+  tab.click("Make your pattern THH, for 50%")
+  settle()
+  expect tab.count(css(".story li")) == 2 and read(tab, ".call h2").starts_with("Mabel ")
+
+  // Here she plays first, and has to put up with your undoing it, though she has another card.
+  again = open_match([:person("You"), :rival(:mabel)], [("THH HHH", "THH"), ("THH HHH", "T")])
+  settle()
+  again.click("Change, 2 left for You")
+  again.click("Make your pattern THH, for 100%")
+  settle()
+  expect read(again, ".call h2") == "You changed your own pattern to THH."
+  expect read(again, ".call p") == "Flip again."
+  expect again.is_visible(role(:img, "Change, 1 left for Mabel"))
+}
+
+test "a rival strikes at the flip that makes a card worth their price"
+    with test_tabs, Coin = RiggedCoin("H") {
+  tab = open_match([:person("You"), :rival(:colonel)], [("HHT HTH", "")])
+  flip(tab, times: 2)
+  expect read(tab, ".fraction") == "certain | no chance"
+  flip(tab)
+  expect read(tab, ".call h2") == "The Colonel changed your pattern to THT."
+  expect read(tab, ".pot") == "Pot 36d" and read(tab, ".fraction") == "1 in 3 | 2 in 3"
+}
+
+test "each rival's lane gives their price, which drops for the last round" with test_tabs {
+  players = [Player.person("Ann"), :rival(:mabel), :rival(:wren), :rival(:colonel)]
+  tab = open_match(players, List.filled(4, ("HHH TTT HHT TTH", "HHH")))
+  expect read(tab, ".price") == "Price: 6d a card | Price: 12d a card | Price: 24d a card"
+  tab.click("Next round")
+  expect read(tab, ".price") == "Price: 1d a card | Price: 3d a card | Price: 6d a card"
+  expect read(tab, ".lane.seat-0 .price") == ""
 }
