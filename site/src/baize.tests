@@ -1,7 +1,8 @@
+// The strip of flips, and the main button.
 import test_tabs { BrowserTab, becomes_true, css }
 import ./coin { Coin }
 import ./helpers { two_friends }
-import ./page_helpers { RiggedCoin, flip, open_match }
+import ./page_helpers { RiggedCoin, flip, open_match, read }
 
 // The positions of the flips that are wholly in sight, and how many rows they're in.
 fn in_sight(tab: BrowserTab) -> (List<Int>, Int) {
@@ -26,4 +27,12 @@ test "the strip of flips stops at two rows, with the latest in sight and the fir
   expect becomes_true(5s, () => in_sight(tab).0.has(0))
   flip(tab)
   expect in_sight(tab).0.has(80) and in_sight(tab).1 == 2
+}
+
+test "a double click doesn't draft for the next person" with test_tabs {
+  tab = open_match(two_friends, [("HHH TTT", "HHH")])
+  tab.double_click("Next round")
+  expect read(tab, ".call h2") == "Ann, draft your pattern."
+  tab.double_click("Draft HHH")
+  expect read(tab, ".call h2") == "Bo, draft your pattern."
 }

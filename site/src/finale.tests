@@ -1,3 +1,4 @@
+// The end of a match: its winner, reversals and reckoning, and the replays that open from it.
 import test_tabs { BrowserTab, css }
 import ./coin { Coin }
 import ./helpers { four_friends, two_friends }

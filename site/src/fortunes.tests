@@ -1,3 +1,4 @@
+// Everyone's chances at each moment of a race.
 import ./helpers { race_of }
 
 test "a timeline has the chances after every toss and every card" {

@@ -1,3 +1,4 @@
+// The best card that a replay names at each moment.
 import test_tabs { BrowserTab }
 import ./helpers { two_friends }
 import ./page_helpers { comeback, open_match, read, read_replay }

@@ -1,3 +1,4 @@
+// Each lane's pattern, purse and chance, and that it fits the screen.
 import random
 import test_tabs { BrowserTab, css }
 import ./draft { choices }
@@ -107,5 +108,21 @@ test "Bartholomews fits his lane on a wide screen, beside the longest pattern" w
     tab.resize(width, 800)
     expect not tab.overflows_horizontally(css(".lane.seat-0 .name"))
     expect not tab.overflows_horizontally(css(".lane.seat-0"))
+  }
+}
+
+test "the fullest lanes fit, from a small phone up" with test_tabs {
+  set_time_limit(120s)
+  players: Players = [:person("Bartholomews"), :person("Bo"), :person("Cy"), :person("Di")]
+  tab = open_match(players, [("HHH TTT HHT TTH", "HTHTHTHTHTHTHTHTHT")])
+  tab.click("Lengthen, 1 left for Cy")
+  tab.click(css(".lane.seat-1 .target:last-child"))
+  tab.click("Lengthen, 1 left for Di")
+  for width in [340, 620, 1110] {
+    tab.resize(width, 800)
+    last_target = tab.bounding_box(css(".lane.seat-1 .target:last-child"))
+    cards = tab.bounding_box("Change, 1 left for Bo")
+    expect last_target.x + last_target.width < cards.x
+    expect not tab.overflows_horizontally(css("html"))
   }
 }

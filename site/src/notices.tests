@@ -1,3 +1,4 @@
+// The lines about a damaged save or a lost toss: when each comes, and how long it stays.
 import json
 import random
 import test_tabs { css, open_tab, wait }

@@ -1,3 +1,4 @@
+// The exact chances, against published odds and a plain model.
 import ./helpers { field_of, race_of, sides }
 import ./pattern { Pattern, spell }
 

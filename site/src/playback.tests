@@ -1,3 +1,4 @@
+// What goes on behind a replay, and what closes one.
 import test_tabs { BrowserTab, css, open_tab }
 import ./coin { Coin }
 import ./helpers { moves_of, score_of, two_friends }

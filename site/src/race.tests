@@ -1,3 +1,4 @@
+// One race: who wins, how the pot is shared, and which cards can be played.
 import ./helpers { field_of, play_of, race_of }
 
 test "the first pattern to match the latest flips takes the pot" {

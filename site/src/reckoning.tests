@@ -1,3 +1,4 @@
+// The reckoning's figures. replay.tests and finale.tests read them back from the page.
 import random
 import ./game { Move }
 import ./helpers { Turn, drawn_match, race_of }

@@ -1,3 +1,4 @@
+// What a replay shows at each moment, and stepping through it.
 import random
 import test_tabs { BrowserTab, css, role }
 import ./helpers { Turn, drawn_match, friends, three_friends, two_friends }

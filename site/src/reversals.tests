@@ -1,3 +1,4 @@
+// Which swings are the biggest, and their turning points.
 import random
 import ./draft { choices }
 import ./helpers { race_of }

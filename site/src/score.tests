@@ -1,3 +1,4 @@
+// A score's moments, whether it continues another, and taking back a card from it.
 import random
 import ./hand { Hand }
 import ./helpers { Turn, drawn_match, drawn_move, field_of, play_of, score_of, three_friends }

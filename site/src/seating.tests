@@ -1,3 +1,4 @@
+// Which names are blank, and which are the same.
 import random
 
 // Spaces of several widths, and then characters that have none: joiners, direction marks, a soft

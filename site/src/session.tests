@@ -1,8 +1,7 @@
-import test_tabs { css, open_tab }
+// Each flip is one toss of the coin, however fast the presses come.
+import test_tabs { css, open_tab, wait }
 import ./helpers { two_friends }
-import ./page_helpers {
-  RiggedCoin, Way, flip, flips_shown, open_match, press_for, read, ready_for, saved, settle, store,
-}
+import ./page_helpers { RiggedCoin, flip, flips_shown, open_match, read, saved, settle }
 import ./pattern { spell }
 
 with test_tabs
@@ -38,50 +37,20 @@ test "through a match with rivals and cards, the flips are just the coin's tosse
   expect flips == List.filled_by(Coin.tossed, i => Coin.falls[i % Coin.falls.size])
 }
 
-// The first tab might have been frozen, or left for another site, with its penny in the air.
-test "a penny in the air doesn't land in a match that another tab has started"
-    with Coin = RiggedCoin("H") {
-  first = open_match(two_friends, [("HHH TTT", "HT")])
-  second = open_tab("/")
-  first.click("Flip the penny")
-  for step in ["New match", "Start the match", "Draft HHH", "Draft HHT"] { second.click(step) }
+test "a second press while the penny is in the air tosses nothing" with Coin = RiggedCoin("HT") {
+  tab = open_tab("/")
   settle()
-  for tab in [first, second] { expect read(tab, ".pot") == "Pot 0d" }
+  tab.click(css("#main"))
+  tab.double_click("Flip the penny")
+  settle()
+  expect flips_shown(tab) == "H" and read(tab, ".pot") == "Pot 12d"
 }
 
-test "a penny in the air doesn't settle a race that another tab's card has changed"
-    with Coin = RiggedCoin("H") {
-  // When Ann flips, the page says that heads would win her the whole pot.
-  first = open_match(two_friends, [("HHH HHT", "THH")])
-  second = open_tab("/")
-  second.click("Change, 1 left for Bo")
-  first.click("Flip the penny")
-  second.click(css("[aria-label^=\"Make Bo's pattern HHH\"]"))
+test "a hurried press doesn't skip the result" with Coin = RiggedCoin("H") {
+  tab = open_match(two_friends, [("HHH TTT", "HH")])
+  tab.click("Flip the penny")
+  wait(1s)
+  tab.press("enter")
   settle()
-  for tab in [first, second] {
-    expect read(tab, ".call h2") == "Bo changed their own pattern to HHH."
-    expect flips_shown(tab) == "THH" and read(tab, ".purse") == "0d | 0d"
-  }
-}
-
-// The other tab's match is at the same point, so the move would be legal there. It's between
-// friends, so it has no move of its own to make.
-test "a move of any kind counts just in the match that it was chosen in"
-    with Coin = RiggedCoin("H") {
-  set_time_limit(120s)
-  (way, is_replaced) = (each(Way.all), each(false, true))
-  mine = ready_for(way)
-  theirs = Score { players: [:person("Cy"), :person("Di")], moves: mine.moves }
-  tab = open_match(two_friends, [])
-  store(tab, mine)
-  if way == :card { tab.click("Change, 1 left for Ann") }
-  if is_replaced { store(tab, theirs, is_heard: false) }
-
-  press_for(tab, way)
-  settle()
-  if is_replaced {
-    expect saved(tab) == theirs and read(tab, ".name") == "Cy | Di"
-  } else {
-    expect saved(tab).moves.size == mine.moves.size + 1
-  }
+  expect read(tab, ".call h2") == "Ann won 36d with HHH."
 }

@@ -1,3 +1,4 @@
+// Starting a match, by New match or Play again.
 import test_tabs { BrowserTab, css, open_tab, wait }
 import ./coin { Coin }
 import ./helpers { four_friends, three_friends, two_friends }

@@ -1,3 +1,4 @@
+// The best card, against a plain model. hindsight.tests reads it back from a replay.
 import random
 import ./helpers { Turn, drawn_match }
 import ./pattern { Edit }
