@@ -1,7 +1,7 @@
 // The page as a whole: playing from start to finish, and the masthead.
 import test_tabs { css }
-import ./helpers { two_friends }
-import ./page_helpers { RiggedCoin, flip, flips_shown, open_match, read, settle }
+import ./helpers { three_friends, two_friends }
+import ./page_helpers { RiggedCoin, flip, flips_shown, open_match, read, reckoning, settle }
 
 test "two friends draft, race and are paid" with test_tabs, Coin = RiggedCoin("HTHH") {
   tab = open_match(two_friends, [])
@@ -23,6 +23,25 @@ test "two friends draft, race and are paid" with test_tabs, Coin = RiggedCoin("H
   expect read(tab, ".purse") == "48d | 0d" and read(tab, ".fraction") == "won 48d | lost"
   tab.click("Next round")
   expect read(tab, ".call h2") == "Ann, draft your pattern." and tab.is_visible("Round 2 of 5")
+}
+
+test "three friends share a pot in a dead heat" with test_tabs, Coin = RiggedCoin("HHT") {
+  tab = open_match(three_friends, [("HHT HHH HTT", "H 1>1:2 2>2:1")])
+  flip(tab, times: 3)
+  expect read(tab, ".call h2") == "A dead heat! Ann, Bo and Cy took 16d each."
+  expect read(tab, ".call p")
+    == "Next round, the richest drafts first and everyone gets two more cards."
+  expect read(tab, ".diagram h2") == "The last flip"
+}
+
+test "a pot of over a thousand pence is written with a comma, and its race can be replayed"
+    with test_tabs {
+  set_time_limit(120s)
+  tab = open_match(two_friends, [("HHH TTT", "{"HT".repeat(41)}HHH")])
+  expect read(tab, ".call h2, .pot") == "Ann won 1,020d with HHH. | Pot 1,020d"
+  tab.click("Replay round 1")
+  expect read(tab, ".call p") == "Moment 1 of 86: the start."
+  expect reckoning(tab)[0] == "Ann 510d 0d 0d 0d +510d 1,020d"
 }
 
 test "the sound button stays beside New match, and on a phone so does the round" with test_tabs {

@@ -1,5 +1,5 @@
 // The branching diagram on the page. tooltips.tests has its tooltips.
-import test_tabs { BrowserTab, css }
+import test_tabs { BrowserTab, css, wait }
 import ./coin { Coin }
 import ./helpers { three_friends, two_friends }
 import ./page_helpers { RiggedCoin, flip, open_match, read }
@@ -32,6 +32,29 @@ test "a branch can be followed, until the penny is really flipped" with Coin = R
   tab.click("After T: Ann 67%, Bo 33%")
   flip(tab)
   expect not tab.is_visible("Back to now") and read(tab, "[data-path=T] .ending") == "★ Bo"
+}
+
+test "the heading says how far the diagram looks, and from where" {
+  tab = open_match(two_friends, [("HTH HHT", "H")])
+  root = "[data-path=''] .share"
+  for (width, heading) in [(360, "The next 3 flips"), (1280, "The next 4 flips")] {
+    tab.resize(width, 800)
+    expect read(tab, ".diagram h2") == heading
+  }
+
+  for _ in 0..2 {
+    tab.click(css("[data-path=T] .stripe:first-child rect"))
+    wait(1s)
+  }
+
+  expect read(tab, ".diagram h2").starts_with("Supposing")
+  expect read(tab, ".diagram h2 .symbol") == "T | T" and read(tab, root) == "33% | 67%"
+
+  for step in ["Back to now", "Lengthen, 1 left for Ann"] { tab.click(step) }
+  expect read(tab, ".call p")
+    == "Pick a symbol to add. Under each is Ann's new chance, and what any gain is worth."
+  tab.hover(css(".lane.seat-1 .target:last-child"))
+  expect read(tab, ".diagram h2") == "With that card" and read(tab, root) == "67% | 33%"
 }
 
 test "a finished race shows the branch that its last flip took" {

@@ -1,7 +1,7 @@
 // The end of a match: its winner, reversals and reckoning, and the replays that open from it.
 import test_tabs { BrowserTab, css }
 import ./coin { Coin }
-import ./helpers { four_friends, two_friends }
+import ./helpers { four_friends, three_friends, two_friends }
 import ./page_helpers { RiggedCoin, comeback, flip, open_match, read, read_replay, reckoning }
 import ./players { Players }
 
@@ -86,6 +86,19 @@ test "a shared pot is told as each winner's share" with Coin = RiggedCoin("H") {
     == "Round 5, for a pot of 36d | Round 1, for a pot of 36d | Round 2, for a pot of 36d"
   expect tab.texts(css(".tale"))[0]
     == "Ann had no chance at all after flip 1, and came away with 18d."
+}
+
+test "a collapse is told with the card that did the most to bring it about" {
+  stories = ["T 0>2+T H 0>1:2 HH", "THH", "THH", "THH", "THH"]
+  tab = open_match(three_friends, stories.map(story => ("HHH HHT THH", story)))
+  expect read(tab, ".call p") == "That was the last race of the match."
+  tab.click("See how it went")
+  expect read(tab, ".verdict h2") == "Cy won the match with 144d."
+  expect tab.texts(css(".reversals li:first-child :is(h3, .tale, .turn)")) == [
+    "Cy 100% → 0%",
+    "Cy had a chance of 100% after flip 1, and came away with nothing.",
+    "Ann lengthened Cy's pattern to THHT: 100% became 25%.",
+  ]
 }
 
 test "a reversal in thirds is told by its exact chances" {

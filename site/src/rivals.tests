@@ -232,7 +232,7 @@ fn allowed_plays(game: Game, seat: Int) -> List<(Play, Chance)> {
 }
 
 // The plays that no other beats, if they're worth the price. It's the sum that a player would do
-// from the fractions on the page.
+// from the fractions on the page. Of several, a rival plays the first.
 fn plays_due(game: Game, seat: Int, rival: Rival) -> List<Play> {
   :racing(race) = game.stage else return []
   (usual, last) = match rival {
@@ -280,9 +280,7 @@ test "a rival plays just when their best card is worth their price, all through 
   var game = Game([Player.person("Ann")] + rivals.map(rival => Player.rival(rival)))
   while not game.is_over() {
     for i, rival in rivals {
-      due = plays_due(game, i + 1, rival)
-      chosen = choose_card(game, i + 1, rival)
-      if chosen is some(play) { expect due.has(play) } else { expect due == [] }
+      expect choose_card(game, i + 1, rival) == plays_due(game, i + 1, rival).first()
     }
 
     plays = allowed_plays(game, rng.below(game.players.size))
@@ -346,6 +344,20 @@ test "a rival strikes at the flip that makes a card worth their price"
   flip(tab)
   expect read(tab, ".call h2") == "The Colonel changed your pattern to THT."
   expect read(tab, ".pot") == "Pot 36d" and read(tab, ".fraction") == "1 in 3 | 2 in 3"
+}
+
+test "Mabel may change her own pattern" with test_tabs, Coin = RiggedCoin("HT") {
+  tab = open_match([:person("Ann"), :rival(:mabel)], [("HHH HHT", "")])
+  flip(tab, times: 2)
+  expect read(tab, ".call h2") == "Mabel changed her own pattern to HTT."
+  expect read(tab, ".seat-1 .percent") == "80%"
+}
+
+test "the Colonel may change his own pattern" with test_tabs, Coin = RiggedCoin("HT") {
+  tab = open_match([:person("Ann"), :rival(:colonel)], [("HHT HHH", "")])
+  flip(tab, times: 4)
+  expect read(tab, ".call h2") == "The Colonel changed his own pattern to THH."
+  expect read(tab, ".seat-1 .percent") == "100%"
 }
 
 test "each rival's lane gives their price, which drops for the last round" with test_tabs {

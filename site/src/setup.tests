@@ -130,6 +130,19 @@ fn open_setup(players: Players) -> BrowserTab {
   tab
 }
 
+test "the last person can't be removed, and needs somebody to race" {
+  tab = open_setup(two_friends)
+  expect tab.count(css(".person button")) == 2
+  tab.click("Remove person 2")
+  expect typed_names(tab) == ["Ann"] and tab.count(css(".person button")) == 0
+  expect read(tab, ".notice") == "A race needs at least two players."
+  expect tab.is_disabled("Start the match")
+  tab.click("Wren")
+  expect read(tab, ".notice") == warning
+  tab.click("Start the match")
+  expect read(tab, ".name") == "Ann | Wren"
+}
+
 test "a double click removes one person" {
   tab = open_setup(four_friends)
   tab.double_click("Remove person 1")

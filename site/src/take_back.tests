@@ -2,7 +2,7 @@
 import test_tabs { BrowserTab, css, open_tab, role, wait }
 import ./coin { Coin }
 import ./game { Move }
-import ./helpers { two_friends }
+import ./helpers { field_of, score_of, three_friends, two_friends }
 import ./page_helpers {
   RiggedCoin, change_bos_pattern, comeback, flip, flips_shown, notices, offered,
   open_after_two_flips, open_match, open_score, patterns, read, reckoning, saved, settle, store,
@@ -119,6 +119,16 @@ test "a friend's later card goes back too, and an earlier one stands" {
   }
 }
 
+test "all the friends whose later cards go back are named" {
+  tab = open_match(three_friends, [("HHH TTT HTT", "H 0>2:0 1>0+T 2>0:3")])
+  expect patterns(tab) == "HHHH TTT TTT" and read(tab, ".percent") == "36% | 32% | 32%"
+  tab.click(css(".seat-0 .take-back"))
+  expect read(tab, ".call :is(h2, p)")
+    == "{anns_line} | Bo and Cy got back the cards played after it."
+  expect read(tab, ".percent") == "40% | 0% | 60%"
+  expect read(tab, ".count") == "×1 | ×1 | ×1 | ×1 | ×1 | ×1"
+}
+
 const ann_and_wren: Players = [:person("Ann"), :rival(:wren)]
 
 test "U takes back your card, and never a rival's that came before it"
@@ -223,6 +233,22 @@ test "a tab that's behind can't take back a card that a flip has followed" {
   store(tab, later, is_heard: false)
   tab.click("Take back")
   expect saved(tab) == later and patterns(tab) == "HHH THT" and not tab.is_visible(anns_line)
+}
+
+// In each of these Ann has a card that she could take back, but not in the match that she sees.
+test "a tab that's behind takes nothing back from a match that has changed, and catches up" {
+  (story, chance) =
+    each(("TH 0>1:2 1>0+T", "33%"), ("TH 0>0:0", "50%"), ("TH 0>1:2 H 0>1+T", "75%"))
+
+  tab = open_after_two_flips()
+  change_bos_pattern(tab)
+  later = score_of(two_friends, [("HHH THH", story)])
+  store(tab, later, is_heard: false)
+  expect patterns(tab) == "HHH THT"
+  tab.click("Take back")
+  expect saved(tab) == later and not tab.is_visible(anns_line)
+  expect read(tab, ".seat-0 .percent") == chance
+  expect later.replay().race()?.field == field_of(patterns(tab))
 }
 
 test "a toss that's overtaken by another tab's taking back doesn't count, and is explained"
