@@ -1,10 +1,10 @@
 // The middle of the table: the penny, the pot, the main button, and the draft or the flips so far.
 import ./draft { Draft, choices }
 import ./intent
+import ./options { chance_of_pick }
 import ./pattern { Pattern, Side, spell }
 import ./penny { Penny, Symbol, Symbols }
 import ./race { Race }
-import ./rivals { chance_of_pick }
 import ./session
 import ./words
 

@@ -4,11 +4,12 @@ import ./game { Game }
 import ./hand { Card }
 import ./intent { Held }
 import ./odds
+import ./options { chance_after }
 import ./pattern { Side }
 import ./penny { Symbol }
 import ./progress { progress }
 import ./race { Play, Race }
-import ./rivals { chance_after, price_in }
+import ./rivals { price_in }
 import ./session
 import ./words
 import ./worth { worth }
@@ -91,7 +92,7 @@ view Target(race: Race, play: Play, children: view()) {
   live now = odds.chances(race)[play.by]
 
   if chance_after(race, play) is some(chance) and race.field_after(play) is some(field) {
-    gained = worth(@now, chance, race.pot()).map(words.worth)
+    gained = worth(@now, chance, race.pot()).map(words.worth_in_pence)
     <button
       class="plain target"
       class.extra={play.how is :lengthen(_)}

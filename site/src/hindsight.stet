@@ -14,7 +14,7 @@ pub view Hindsight(game: Game, race: Race) {
         <dt class="seat-{seat}">{player.title()}</dt>
         if best_card(game, seat) is some(best) and race.field_after(best.play) is some(field) {
           <dd>
-            "{words.suggestion(game.players, best.play, field)}, worth {words.worth(best.pence)}"
+            "{words.suggestion(game.players, best.play, field)}, worth {words.worth_in_pence(best.pence)}"
           </dd>
         } else {
           <dd class="muted">"None"</dd>

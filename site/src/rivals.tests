@@ -3,10 +3,11 @@ import random
 import test_tabs { css, open_tab, role, wait }
 import ./coin { Coin }
 import ./helpers { pattern_of, run_round }
+import ./options { chance_after }
 import ./page_helpers {
   RiggedCoin, flip, flips_shown, lane_pattern, open_match, read, settle, store,
 }
-import ./pattern { spell }
+import ./pattern { Edit, Side, spell }
 import ./players { Player, Players, usual_players }
 import ./score { Score }
 

@@ -18,7 +18,7 @@ pub fn signed_pence(amount: Int) -> Text {
 }
 
 // What a card that helps is worth.
-pub fn worth(amount: Int) -> Text {
+pub fn worth_in_pence(amount: Int) -> Text {
   if amount == 0 { "<1d" } else { pence(amount) }
 }
 
@@ -32,7 +32,7 @@ pub fn names(players: [Player], seats: [Int]) -> Text {
   listed(seats.map(seat => players[seat].title()))
 }
 
-pub fn outcome(players: [Player], race: Race) -> Text {
+fn race_result(players: [Player], race: Race) -> Text {
   winners = race.winners()
   who = names(players, winners)
   if winners.size == 1 {
@@ -57,7 +57,7 @@ pub fn headline(game: Game) -> Text {
       some(:card(play)) => "{deed(game.players, play, race.field)}."
       none => "They're ready to run."
     }
-    :settled => game.race().map(race => outcome(game.players, race)) else ""
+    :settled => game.race().map(race => race_result(game.players, race)) else ""
   }
 }
 

@@ -2,8 +2,9 @@
 import ./chance { Chance }
 import ./game { Game }
 import ./odds { chances }
+import ./options { Option, options, outcome }
 import ./race { Play }
-import ./rivals { Option, choose_card, next_move, options, outcome }
+import ./rivals { choose_card, next_move }
 
 // The chance that a card adds, times the pot, in whole pence. It's none if the card doesn't help,
 // and 0 if it helps by less than a penny.
