@@ -1,7 +1,7 @@
 // The best card that each person could have played at a moment of a replay.
 import ./game { Game }
 import ./race { Race }
-import ./rivals { next_move }
+import ./rivals { next_card }
 import ./words
 import ./worth { best_card }
 
@@ -21,7 +21,7 @@ pub view Hindsight(game: Game, race: Race) {
         }
       }
     </dl>
-    if next_move(game, 0) is some(:card(play)) {
+    if next_card(game) is some(play) {
       <p>"{game.players[play.by].title()} had a card to play first."</p>
     }
   </section>

@@ -73,6 +73,24 @@ pub fn options(game: Game, race: Race, seat: Int) -> List<Option> {
   found
 }
 
+// The option with the best chance. Of equals it's the first, so a caller settles ties by the order
+// in which it lists them.
+pub fn first_best(listed: [Option]) -> Option? {
+  claim (result is none) == listed.is_empty()
+  claim if result is some(best) {
+    (every other in listed { not other.chance.exceeds(best.chance) }) and any at in 0..listed.size {
+      listed[at] == best and every earlier in 0..at { best.chance.exceeds(listed[earlier].chance) }
+    }
+  }
+
+  var best = try listed.first()
+  for option in listed {
+    if option.chance.exceeds(best.chance) { best = option }
+  }
+
+  best
+}
+
 // The chance that a play would give this seat, or none if it isn't theirs to make now.
 pub spec fn outcome(game: Game, race: Race, seat: Int, play: Play) -> Chance? {
   if play.by != seat or not game.can_play(seat, card_for(play.how)) { return none }

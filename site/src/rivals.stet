@@ -4,12 +4,13 @@ import ./chance { Chance }
 import ./draft { Draft, choices }
 import ./game { Game, Move, round_count }
 import ./odds { chances }
-import ./options { Option, chance_of_pick, options, outcome }
+import ./options { Option, chance_of_pick, first_best, options, outcome }
 import ./pattern { Pattern }
 import ./players { Rival }
 import ./race { Play, Race }
 
 // The option with the best chance, if what it adds to `now` is worth `price` pence of this pot.
+// Of equals, a rival takes the first that `options` lists.
 fn worthwhile(options: [Option], now: Chance, pot: Size, price: Size) -> Option? {
   claim if result is some(best) {
     options.has(best) and every other in options { not other.chance.exceeds(best.chance) }
@@ -22,11 +23,7 @@ fn worthwhile(options: [Option], now: Chance, pot: Size, price: Size) -> Option?
   // A rival never spends a card that leaves them no better off.
   claim if result is some(best) { best.chance.exceeds(now) }
 
-  var best = try options.first()
-  for option in options {
-    if option.chance.exceeds(best.chance) { best = option }
-  }
-
+  best = try first_best(options)
   gain = best.chance.distance(now)
   if not best.chance.exceeds(now) or gain.part * pot < price * gain.whole { return none }
   best
@@ -150,6 +147,42 @@ pub fn choose_pattern(draft: Draft, rival: Rival, whim: Size) -> Pattern {
   liked[whim % liked.size]
 }
 
+// The card that a rival is about to play, or none if no rival has one.
+pub fn next_card(game: Game) -> Play? {
+  claim if result is some(play) { game.allows(:card(play)) }
+
+  // Nobody is told to flip while a rival has a card to play.
+  claim if result is some(play) {
+    game.players[play.by] is :rival(rival) and choose_card(game, play.by, rival) == play
+  } else {
+    every seat, player in game.players {
+      if player is :rival(rival) { choose_card(game, seat, rival) is none }
+    }
+  }
+
+  // The rivals are asked in seat order, going round from one seat further on at each flip.
+  claim if game.stage is :racing(race) and result is some(play) {
+    every seat, player in game.players {
+      if player is :rival(rival) and choose_card(game, seat, rival) is not none {
+        spec (first, count) = (race.flips.size, game.players.size)
+        (play.by - first).floor_mod(count) <= (seat - first).floor_mod(count)
+      }
+    }
+  }
+
+  :racing(race) = game.stage else return none
+
+  // Playing last is an advantage, so the first to be asked changes with each flip.
+  for offset in 0..game.players.size {
+    seat = (race.flips.size + offset) % game.players.size
+    if game.players[seat] is :rival(rival) and choose_card(game, seat, rival) is some(play) {
+      return play
+    }
+  }
+
+  none
+}
+
 // The next move that a rival wants to make, or none if the table is waiting for a person.
 pub fn next_move(game: Game, whim: Size) -> Move? {
   claim if result is some(move) { game.allows(move) }
@@ -165,43 +198,23 @@ pub fn next_move(game: Game, whim: Size) -> Move? {
 
   claim if game.stage is :settled { result is none }
 
-  // In a race, nobody is told to flip while a rival has a card to play.
+  // In a race, the move is just the card that's next.
   claim if game.stage is :racing(_) {
-    if result is some(move) {
-      move is :card(play)
-        and game.players[play.by] is :rival(rival)
-        and choose_card(game, play.by, rival) == play
-    } else {
-      every seat, player in game.players {
-        if player is :rival(rival) { choose_card(game, seat, rival) is none }
-      }
-    }
+    if next_card(game) is some(play) { result == Move.card(play) } else { result is none }
   }
 
-  // The rivals are asked in seat order, going round from one seat further on at each flip.
-  claim if game.stage is :racing(race) and result is some(:card(play)) {
-    every seat, player in game.players {
-      if player is :rival(rival) and choose_card(game, seat, rival) is not none {
-        spec (first, count) = (race.flips.size, game.players.size)
-        (play.by - first).floor_mod(count) <= (seat - first).floor_mod(count)
-      }
-    }
+  :drafting(draft) = game.stage else return :card(try next_card(game))
+  seat = try draft.turn()
+  :rival(rival) = game.players[seat] else return none
+  :pick(seat, choose_pattern(draft, rival, whim))
+}
+
+// Whether the table is waiting for a rival to pick, or to play a card.
+pub fn is_due(game: Game) -> Bool {
+  claim every whim: Size {
+    if next_move(game, whim) returns move { result == (move is not none) }
   }
 
-  if game.stage is :drafting(draft) {
-    seat = try draft.turn()
-    :rival(rival) = game.players[seat] else return none
-    return :pick(seat, choose_pattern(draft, rival, whim))
-  }
-
-  // Playing last is an advantage, so the first to be asked changes with each flip.
-  first = (try game.race()).flips.size
-  for offset in 0..game.players.size {
-    seat = (first + offset) % game.players.size
-    if game.players[seat] is :rival(rival) and choose_card(game, seat, rival) is some(play) {
-      return :card(play)
-    }
-  }
-
-  none
+  :drafting(draft) = game.stage else return next_card(game) is not none
+  draft.turn() is some(seat) and game.players[seat] is :rival(_)
 }

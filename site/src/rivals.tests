@@ -125,25 +125,25 @@ test "a rival plays the card that helps most" {
 }
 
 test "the Colonel waits for a pot that Mabel doesn't" {
-  expect next_move(duel(:mabel, "THH HHH", "T"), 0) is some(:card(_))
-  expect next_move(duel(:colonel, "THH HHH", "T"), 0) is none
-  expect next_move(duel(:colonel, "THH HHH", "TTTT"), 0) is some(:card(_))
+  expect next_card(duel(:mabel, "THH HHH", "T")) is not none
+  expect next_card(duel(:colonel, "THH HHH", "T")) is none
+  expect next_card(duel(:colonel, "THH HHH", "TTTT")) is not none
 }
 
 test "the Colonel stops saving in the last round" {
   var game = duel(:colonel, "THH HHH", "THH")
   for _ in 0..3 { _ = run_round(edit game, "THH HHH", "THH") }
   _ = run_round(edit game, "THH HHH", "T")
-  expect next_move(game, 0) is some(:card(_))
+  expect next_card(game) is not none
 }
 
 test "a rival who is certain to win keeps their cards" {
-  expect next_move(duel(:mabel, "HHH THH", "TTTTTTTT"), 0) is none
+  expect next_card(duel(:mabel, "HHH THH", "TTTTTTTT")) is none
 }
 
 // The patterns that the rival's card leaves, and what it does to their chance.
 fn reply(game: Game) -> Text {
-  some(:card(play)) = next_move(game, 0) else return "no card"
+  play = next_card(game) else return "no card"
   var race = game.race() else panic("there's no race")
   before = chances(race)[1].in_words()
   if not race.play(play) { panic("the card was refused") }
@@ -182,8 +182,7 @@ fn first_to_play(flips: Str) -> Int? {
   var game = Game([:person("Ann"), :rival(:mabel), :rival(:wren)])
   _ = run_round(edit game, "THH HHH HHT", flips)
   if choose_card(game, 1, :mabel) is none or choose_card(game, 2, :wren) is none { return none }
-  some(:card(play)) = next_move(game, 0) else return none
-  play.by
+  next_card(game)?.by
 }
 
 // The asking starts from the second seat, then the third, and then from Ann's, which is passed

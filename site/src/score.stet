@@ -3,7 +3,7 @@
 import json { Json }
 import ./game { Game, Move }
 import ./players { Players, usual_players }
-import ./rivals { choose_card, next_move }
+import ./rivals { choose_card, next_card }
 
 pub data Score { players: Players = usual_players, moves: List<Move> = [] }
 pub Score is Json
@@ -90,8 +90,8 @@ pub fn Score.add(edit self, move: Move, seen: Game) -> Bool {
   // Nobody's move is made in a match, or at odds, other than those that they were looking at.
   claim if (old self).replay() returns game and game != seen { @moves == old @moves }
 
-  claim if (old self).replay() returns game and game == seen and next_move(game, 0) returns due {
-    spec is_in_turn = game.stage is not :racing(_) or due is none or due == move
+  claim if (old self).replay() returns game and game == seen and next_card(game) returns due {
+    spec is_in_turn = due is none or (move is :card(play) and due == play)
     @moves == if game.allows(move) and is_in_turn { old @moves + [move] } else { old @moves }
   }
 
@@ -104,7 +104,7 @@ pub fn Score.add(edit self, move: Move, seen: Game) -> Bool {
 
   var game = @replay()
   if game != seen { return false }
-  if game.stage is :racing(_) and next_move(game, 0) is some(due) and move != due { return false }
+  if next_card(game) is some(due) and move != :card(due) { return false }
   if not game.make(move) { return false }
   @moves.push(move)
   true

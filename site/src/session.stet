@@ -35,7 +35,7 @@ task report_damage {
 // While the penny is in the air, the side that it will land on.
 pub var falling: Side? = none
 
-live is_rivals_move = rivals.next_move(@game, 0) is not none
+live is_rivals_move = rivals.is_due(@game)
 
 // Rivals act first, so the odds that a person sees when they flip are the odds that they get.
 pub live is_busy = flip.running or @is_rivals_move

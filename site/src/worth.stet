@@ -2,9 +2,9 @@
 import ./chance { Chance }
 import ./game { Game }
 import ./odds { chances }
-import ./options { Option, options, outcome }
+import ./options { Option, first_best, options, outcome }
 import ./race { Play }
-import ./rivals { choose_card, next_move }
+import ./rivals { choose_card, next_card }
 
 // The chance that a card adds, times the pot, in whole pence. It's none if the card doesn't help,
 // and 0 if it helps by less than a penny.
@@ -50,8 +50,8 @@ pub fn best_card(game: Game, seat: Int) -> BestCard? {
   claim if result is some(named) { named.play.by == seat and game.allows(:card(named.play)) }
 
   :racing(race) = game.stage else return none
-  if game.players[seat] is :rival(_) or next_move(game, 0) is not none { return none }
-  best = try best_of(options(game, race, seat))
+  if game.players[seat] is :rival(_) or next_card(game) is not none { return none }
+  best = try best_by_precedence(options(game, race, seat))
   BestCard { play: best.play, pence: try worth(chances(race)[seat], best.chance, race.pot()) }
 }
 
@@ -73,7 +73,7 @@ spec fn comes_before(a: Play, b: Play) -> Bool {
   }
 }
 
-fn best_of(on_offer: [Option]) -> Option? {
+fn best_by_precedence(on_offer: [Option]) -> Option? {
   claim (result is none) == on_offer.is_empty()
   claim if result is some(top) {
     on_offer.has(top) and every other in on_offer {
@@ -82,18 +82,10 @@ fn best_of(on_offer: [Option]) -> Option? {
     }
   }
 
-  var best = try on_offer.first()
-  for option in on_offer {
-    if best.chance.exceeds(option.chance) { continue }
-    if option.chance.exceeds(best.chance) or precedence(option.play) < precedence(best.play) {
-      best = option
-    }
-  }
-
-  best
+  first_best(on_offer.sorted_by(option => precedence(option.play)))
 }
 
-// Rivals settle their ties another way, by the order in which `options` lists them.
+// The order in which the best card's ties are settled. A rival's aren't settled this way.
 fn precedence(play: Play) -> (Int, Int, Int) {
   match play.how {
     :change(at) => (0, play.target, at)
