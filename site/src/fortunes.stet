@@ -19,12 +19,12 @@ pub fn timeline(race: Race) -> List<Beat> {
 
   claim if race.is_over { is_paid(result[race.events.size].chances, race) }
 
-  var replay = Race(race.drafted)
-  var beats: List<Beat> = [beat_of(replay)]
+  var so_far = Race(race.drafted)
+  var beats: List<Beat> = [beat_of(so_far)]
   for at, event in race.events {
-    invariant replay.drafted == race.drafted and replay.events == race.events[..at]
+    invariant so_far.drafted == race.drafted and so_far.events == race.events[..at]
     invariant beats.size == at + 1
-    invariant if replay.is_over { is_paid(beats[at].chances, replay) }
+    invariant if so_far.is_over { is_paid(beats[at].chances, so_far) }
     invariant every moment: Race {
       if moment.is_moment_of(race) and moment.events.size <= at {
         is_beat_of(beats[moment.events.size], moment)
@@ -32,11 +32,11 @@ pub fn timeline(race: Race) -> List<Beat> {
     }
 
     match event {
-      :toss(side) => replay.toss(side)
-      :card(play) => if not replay.play(play) { panic("a race recorded a card that it refused") }
+      :toss(side) => so_far.toss(side)
+      :card(play) => if not so_far.play(play) { panic("a race recorded a card that it refused") }
     }
 
-    beats.push(beat_of(replay))
+    beats.push(beat_of(so_far))
   }
 
   beats

@@ -24,7 +24,7 @@ var loaded: Tape? = none
 // The id of the button that opened the replay, which gets the focus back.
 var opener = ""
 
-pub live tape = if @loaded is some(it) and session.record.continues(it.score) {
+pub live tape = if @loaded is some(it) and session.score.continues(it.score) {
   @loaded
 } else {
   none
@@ -39,7 +39,7 @@ task forget_old_match {
 
 pub fn open(round: Int, at: Int, opener_id: Str) {
   intent.put_down()
-  @loaded = Tape { score: session.record, round, race: session.game.finished[round - 1], at }
+  @loaded = Tape { score: session.score, round, race: session.game.finished[round - 1], at }
   @opener = opener_id
   Window.scroll("html", 0, 0)
 }

@@ -25,7 +25,7 @@ pub type Race {
 }
   claim @field.size == @drafted.size
   claim if @is_over { hit_count(@field, @flips) > 0 }
-  // The events tell the whole story, so a race can be replayed from them.
+  // The events tell the whole story, so a race can be rebuilt from them.
   claim @flips == flips_in(@events) and @field == patterns_after(@drafted, @events)
   claim @is_over == (@events.last() is some(:toss(_)) and hit_count(@field, @flips) > 0)
   claim every seat: Int {

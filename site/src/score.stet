@@ -29,7 +29,8 @@ spec fn is_at(stood: Game?, round: Int, at: Int) -> Bool {
     and race.events.size == at
 }
 
-pub fn Score.replay(self) -> Game {
+// The match as these moves leave it.
+pub fn Score.game(self) -> Game {
   claim result == match_after(@players, @moves)
 
   var game = Game(@players)
@@ -75,7 +76,7 @@ fn lasting_count(moves: [Move]) -> Int {
   from + (moves[from..].find_where(move => move is :card(_)) else moves.size - from)
 }
 
-// The moves that a replay leaves out. Only a damaged save has any.
+// The moves that the rules refuse, which `game` leaves out. Only a damaged save has any.
 pub fn Score.refused_moves(self) -> List<Move> {
   var game = Game(@players)
   @moves.filter(move => not game.make(move))
@@ -88,21 +89,21 @@ pub fn Score.add(edit self, move: Move, seen: Game) -> Bool {
   claim @moves == if result { old @moves + [move] } else { old @moves }
 
   // Nobody's move is made in a match, or at odds, other than those that they were looking at.
-  claim if (old self).replay() returns game and game != seen { @moves == old @moves }
+  claim if (old self).game() returns game and game != seen { @moves == old @moves }
 
-  claim if (old self).replay() returns game and game == seen and next_card(game) returns due {
+  claim if (old self).game() returns game and game == seen and next_card(game) returns due {
     spec is_in_turn = due is none or (move is :card(play) and due == play)
     @moves == if game.allows(move) and is_in_turn { old @moves + [move] } else { old @moves }
   }
 
   // No toss costs a rival a card that they wanted to play.
-  claim if (old self).replay() returns game and move is :toss(_) and @moves != old @moves {
+  claim if (old self).game() returns game and move is :toss(_) and @moves != old @moves {
     every seat, player in game.players {
       if player is :rival(rival) { choose_card(game, seat, rival) is none }
     }
   }
 
-  var game = @replay()
+  var game = @game()
   if game != seen { return false }
   if next_card(game) is some(due) and move != :card(due) { return false }
   if not game.make(move) { return false }
@@ -114,15 +115,13 @@ pub fn Score.add(edit self, move: Move, seen: Game) -> Bool {
 // chosen in answer to that one. As with `add`, nothing happens if the match is no longer `seen`.
 pub fn Score.take_back(edit self, seat: Int, seen: Game) -> Bool {
   claim @players == old @players
-  claim if (old self).replay() returns game {
-    result == (game == seen and game.can_take_back(seat))
-  }
+  claim if (old self).game() returns game { result == (game == seen and game.can_take_back(seat)) }
 
-  claim if result and @replay() returns after { after.is_before_card(seen, seat) }
+  claim if result and @game() returns after { after.is_before_card(seen, seat) }
   claim if not result { @moves == old @moves }
 
   // No flip is undone, nor anything that came before one, and no purse changes.
-  claim if result and @replay() returns after {
+  claim if result and @game() returns after {
     after.finished == seen.finished
       and after.purses == seen.purses
       and seen.stage is :racing(race)
@@ -134,7 +133,7 @@ pub fn Score.take_back(edit self, seat: Int, seen: Game) -> Bool {
       }
   }
 
-  if @replay() != seen or not seen.can_take_back(seat) { return false }
+  if @game() != seen or not seen.can_take_back(seat) { return false }
 
   // `kept` is the score that gives `stood`, which is the match before the seat's latest card.
   var game = Game(@players), stood = Game(@players), kept = List<Move>()

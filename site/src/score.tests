@@ -35,14 +35,14 @@ fn race_among_friends(story: Str) -> Score { score_of(three_friends, [("HHH TTT 
 test "taking back a card also returns the cards after it, and not those before" {
   // Cy turns over the symbol that Bo added, so her card couldn't stand without his.
   var score = race_among_friends("H 1>1:0 H 0>2:0 1>0+T 2>0:3")
-  expect score.replay().race()?.field == field_of("HHHH HTT TTT")
-  expect score.take_back(1, score.replay())
+  expect score.game().race()?.field == field_of("HHHH HTT TTT")
+  expect score.take_back(1, score.game())
   expect score == race_among_friends("H 1>1:0 H 0>2:0")
-  expect score.replay().hands
+  expect score.game().hands
     == [Hand { lengthens: 1 }, Hand { lengthens: 1 }, Hand { changes: 1, lengthens: 1 }]
 
   // Bo's other card came before a flip.
-  expect not score.take_back(1, score.replay()) and not score.take_back(2, score.replay())
+  expect not score.take_back(1, score.game()) and not score.take_back(2, score.game())
 }
 
 test "a match continues itself without the cards since its last flip, but not without any other" {
@@ -57,7 +57,7 @@ test "a match continues itself without the cards since its last flip, but not wi
 }
 
 test "no card is taken back in a match that has changed since it was seen" {
-  seen = race_among_friends("H 0>1:0").replay()
+  seen = race_among_friends("H 0>1:0").game()
   now = race_among_friends(each("H", "H 0>1:1", "H 0>1:0 1>0:0", "H 0>1:0 T", "H 0>1:0 T 0>1+H"))
   var score = copy now
   expect not score.take_back(0, seen) and score == now
@@ -68,9 +68,9 @@ test "a damaged save keeps its refused moves, unless taking back would make one 
   never_allowed = [Move.next_round, :card(play_of("0>0+H"))].list()
   var score = race_among_friends("H 0>1:0")
   score.moves = [second_card] + score.moves + [second_card] + never_allowed
-  expect score.take_back(0, score.replay())
+  expect score.take_back(0, score.game())
   expect score.moves == [second_card] + race_among_friends("H").moves + never_allowed
-  expect score.replay() == race_among_friends("H").replay()
+  expect score.game() == race_among_friends("H").game()
 }
 
 // The model remembers the match before each card, and forgets them all at any other move.
@@ -95,7 +95,7 @@ test "all through a match, just a person's card since the last flip can be taken
     if before_cards.find_where(it => it.0 == seat) is some(at) and players[seat] is :person(_) {
       game = copy before_cards[at].1
       before_cards.truncate(at)
-      expect is_taken_back and score.replay() == game and score.continues(earlier)
+      expect is_taken_back and score.game() == game and score.continues(earlier)
       expect is_damaged or score.refused_moves().is_empty()
     } else {
       expect not is_taken_back and score == earlier

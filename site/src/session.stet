@@ -16,16 +16,16 @@ const thinking_time = 1100ms
 // After a win the table pauses, so that a run of presses can't skip the result.
 const applause_time = 900ms
 
-live score = storage.slot("match", Score {})
-pub live record = @score.value
-pub live game = @score.value.replay()
-live refused_moves = @score.value.refused_moves()
+live slot = storage.slot("match", Score {})
+pub live score = @slot.value
+pub live game = @score.game()
+live refused_moves = @score.refused_moves()
 
 // Later moves don't change which were refused, so the same damage isn't told again at each.
 task report_damage {
-  restart on @score.is_unreadable, @refused_moves
+  restart on @slot.is_unreadable, @refused_moves
 
-  if @score.is_unreadable {
+  if @slot.is_unreadable {
     notices.show(:unreadable_save)
   } else if not @refused_moves.is_empty() {
     notices.show(:refused_moves)
@@ -42,7 +42,7 @@ pub live is_busy = flip.running or @is_rivals_move
 
 // `seen` is the match as it stood when the move was chosen, so take it before any wait.
 pub fn make(move: Move, seen: Game) {
-  is_added = @score.change(it => it.add(move, seen))
+  is_added = @slot.change(it => it.add(move, seen))
   if move is :toss(_) { sound.land() } else { sound.snap() }
 
   // This tab holds still while its penny is in the air, so only another can have overtaken it.
@@ -76,7 +76,7 @@ pub fn take_back(seat: Int) -> Bool {
   if not can_take_back(seat) { return false }
   notices.clear()
   seen = copy @game
-  if not @score.change(it => it.take_back(seat, seen)) { return false }
+  if not @slot.change(it => it.take_back(seat, seen)) { return false }
   others = seen.seats().filter(other => other != seat and @game.hands[other] != seen.hands[other])
   @retracted = Retraction { seat, others, left: @game }
   sound.snap()
@@ -90,7 +90,7 @@ pub fn start(players: Players) {
   flip.stop()
   @falling = none
   notices.clear()
-  @score.set(Score { players })
+  @slot.set(Score { players })
 }
 
 pub action flip() {

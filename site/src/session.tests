@@ -32,7 +32,7 @@ test "through a match with rivals and cards, the flips are just the coin's tosse
     settle()
   }
 
-  flips = saved(tab).replay().finished.flat_map(race => race.flips)
+  flips = saved(tab).game().finished.flat_map(race => race.flips)
   expect saved(tab).moves.any(move => move is :card(_))
   expect flips == List.filled_by(Coin.tossed, i => Coin.falls[i % Coin.falls.size])
 }

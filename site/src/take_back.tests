@@ -248,7 +248,7 @@ test "a tab that's behind takes nothing back from a match that has changed, and 
   tab.click("Take back")
   expect saved(tab) == later and not tab.is_visible(anns_line)
   expect read(tab, ".seat-0 .percent") == chance
-  expect later.replay().race()?.field == field_of(patterns(tab))
+  expect later.game().race()?.field == field_of(patterns(tab))
 }
 
 test "a toss that's overtaken by another tab's taking back doesn't count, and is explained"

@@ -58,7 +58,7 @@ test "through every kind of change to a match, an open tooltip is true or goes" 
   var rng = random.new(seat_count), score = Score { players }
   tab = open_match(players, [])
   for step in 0..40 {
-    before = score.replay()
+    before = score.game()
     if tab.count(css(".node")) > 0 {
       rest_on(tab, ["", "H", "T"][rng.below(3)])
       expect not tooltip(tab).is_empty()
@@ -66,7 +66,7 @@ test "through every kind of change to a match, an open tooltip is true or goes" 
 
     // Another match can have the same race under other names.
     if step % 8 == 7 { score.players[rng.below(seat_count)] = :person("Q{step}") }
-    while score.replay() == before {
+    while score.game() == before {
       if rng.below(3) == 0 {
         _ = score.take_back(rng.below(seat_count), before)
       } else {
