@@ -8,12 +8,15 @@ import ./rivals { choose_card, next_card }
 pub data Score { players: Players = usual_players, moves: List<Move> = [] }
 pub Score is Json
 
-// The match after these moves. The prover reads a call that doesn't return as none.
+// The match after these moves.
 spec fn match_after(players: Players, moves: [Move]) -> Game? {
   last = moves.last() else return begun(players)
   after_move(try match_after(players, moves[..moves.size - 1]), last)
 }
 
+// These two never give none. But a spec function has to have a value, and the prover can't show
+// that `Game.new` and `Game.make` always return. It reads a call that doesn't as none, so long as
+// the result is optional.
 fn begun(players: Players) -> Game? { Game(players) }
 
 fn after_move(before: Game, move: Move) -> Game? {
@@ -77,9 +80,11 @@ fn lasting_count(moves: [Move]) -> Int {
 }
 
 // The moves that the rules refuse, which `game` leaves out. Only a damaged save has any.
-pub fn Score.refused_moves(self) -> List<Move> {
-  var game = Game(@players)
-  @moves.filter(move => not game.make(move))
+pub fn Score.refused_moves(self) -> List<Move> { refused_among(@moves, Game(@players)) }
+
+// Those of the moves that are refused, when they're made in turn from this match.
+fn refused_among(moves: [Move], take game: Game) -> List<Move> {
+  moves.filter(move => not game.make(move))
 }
 
 // `seen` is the match in which the move was chosen. The move is left out if another tab has since
@@ -135,24 +140,39 @@ pub fn Score.take_back(edit self, seat: Int, seen: Game) -> Bool {
 
   if @game() != seen or not seen.can_take_back(seat) { return false }
 
-  // `kept` is the score that gives `stood`, which is the match before the seat's latest card.
-  var game = Game(@players), stood = Game(@players), kept = List<Move>()
-  for i, move in @moves {
-    invariant game == match_after(@players, @moves[..i])
-    invariant stood == match_after(@players, kept)
-    invariant if game.can_take_back(seat) { stood.is_before_card(game, seat) }
+  (at, before) = @latest_card(seat)
 
-    if move is :card(play) and play.by == seat and is_allowed(game, move) {
-      stood = game
-      kept = @moves[..i]
-    }
+  // A damaged save keeps its refused moves, apart from any that would now count.
+  var kept: List<Move> = @moves[..at]
+  for move in refused_among(@moves[at..], before) {
+    invariant before == match_after(@players, kept)
 
-    // A damaged save keeps its refused moves, apart from any that would now count.
-    if not game.make(move) and not is_allowed(stood, move) { kept.push(move) }
+    if not is_allowed(before, move) { kept.push(move) }
   }
 
   @moves = kept
   true
+}
+
+// Where this seat's latest card comes among the moves, and the match just before it. A seat that
+// has played none gets the start.
+fn Score.latest_card(self, seat: Int) -> (Int, Game) {
+  claim 0 <= result.0 <= @moves.size and result.1 == match_after(@players, @moves[..result.0])
+  claim if match_after(@players, @moves) is some(now) and now.can_take_back(seat) {
+    result.1.is_before_card(now, seat)
+  }
+
+  var game = Game(@players), found = (0, Game(@players))
+  for i, move in @moves {
+    invariant game == match_after(@players, @moves[..i])
+    invariant 0 <= found.0 <= i and found.1 == match_after(@players, @moves[..found.0])
+    invariant if game.can_take_back(seat) { found.1.is_before_card(game, seat) }
+
+    if move is :card(play) and play.by == seat and is_allowed(game, move) { found = (i, game) }
+    _ = game.make(move)
+  }
+
+  found
 }
 
 fn is_allowed(game: Game, move: Move) -> Bool {
