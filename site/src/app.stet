@@ -2,6 +2,7 @@ import icons { Icon }
 import widgets/shortcuts
 import widgets/tooltips
 import ./baize { Baize }
+import ./cards { TableCards }
 import ./coin { Coin, FairCoin }
 import ./diagram { Diagram }
 import ./duels { Duels }
@@ -59,7 +60,7 @@ view Page() {
     if playback.tape is some(tape) {
       <Replay tape={tape}/>
     } else if intent.is_reviewing {
-      <Finale game={session.game} on.rename={@overlay = :setup}/>
+      <Finale game={session.game} on.open_setup={@overlay = :setup}/>
     } else {
       <Board/>
     }
@@ -75,15 +76,16 @@ view Page() {
 // A tooltip keeps the words that it opened with, so a change of chances closes it. One that's about
 // to open is left to do so, since it will read the new ones.
 view Tooltips() {
-  var closings = 0
+  // A new key replaces the widget with a fresh one, which has no tooltip open.
+  var widget_key = 0
 
   task close_stale {
     restart on session.game, intent.scene
 
-    if not Window.find("[role=tooltip]", "").is_empty() { @closings += 1 }
+    if not Window.find("[role=tooltip]", "").is_empty() { @widget_key += 1 }
   }
 
-  <tooltips.Tooltips key={@closings}/>
+  <tooltips.Tooltips key={@widget_key}/>
 }
 
 view Masthead() {
@@ -110,17 +112,21 @@ view Masthead() {
   </header>
 }
 
+// The match that's on the table. Replay gives many of the same views a moment of its past, so a
+// view that's given a match or a race draws only that one, and never `session.game`.
 view Board() {
   <main class="board">
     <div class="side">
       <Baize/>
-      <Lanes game={session.game} scene={intent.scene} is_live={true}/>
-      <Replays/>
+      <Lanes game={session.game} scene={intent.scene} held={intent.held}>
+        view hand(seat) { <TableCards game={session.game} seat={seat}/> }
+      </Lanes>
+      <Replays game={session.game}/>
     </div>
     <div class="side">
       <Diagram game={session.game} scene={intent.scene}/>
       if session.game.race() is some(race) {
-        <Story race={race}/>
+        <Story players={session.game.players} race={race}/>
       } else if intent.choice is some(pattern) and session.game.stage is :drafting(draft) {
         <Duels pattern={pattern} seat={draft.turn() else 0}/>
       }

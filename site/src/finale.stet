@@ -14,13 +14,13 @@ import ./standings { Standings }
 import ./tale
 import ./words
 
-pub view Finale(game: Game, on.rename) {
+pub view Finale(game: Game, on.open_setup) {
   live reversals = biggest_reversals(game.finished)
 
-  // An old save may have names that a new match can't.
+  // An old save may have names that a new match can't, so New match opens to ask for others.
   fn play_again() {
     players = copy game.players
-    if has_namesakes(players) { return on.rename() }
+    if has_namesakes(players) { return on.open_setup() }
     session.start(players)
     Window.focus("main")
   }
@@ -35,7 +35,7 @@ pub view Finale(game: Game, on.rename) {
     </section>
     <div class="side">
       <Standings game={game}/>
-      <Replays/>
+      <Replays game={game}/>
     </div>
     <section class="reversals">
       <h2>"The biggest reversals of fortune"</h2>

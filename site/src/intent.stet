@@ -9,6 +9,9 @@ import ./session
 
 pub data Held { seat: Int, card: Card }
 
+// The id of the button that takes it up.
+pub fn Held.pile_id(self) -> HtmlName { "pile-{@seat}-{@card.name}" }
+
 var marked: Pattern? = none
 var taken_up: Held? = none
 var pointed: Play? = none
@@ -103,7 +106,7 @@ pub fn take_back(seat: Int) {
   if not session.take_back(seat) { return }
   for card in Card.all {
     if session.game.hands[seat].count(card) > before.count(card) {
-      Window.focus("pile-{seat}-{card.name}")
+      Window.focus(Held { seat, card }.pile_id())
     }
   }
 }

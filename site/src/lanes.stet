@@ -1,46 +1,41 @@
 // A lane for each player, with their purse, their pattern and their chance.
-import ./cards { Cards, Targets }
+import ./cards { Targets }
 import ./chance { Chance, percent }
 import ./game { Game }
-import ./intent { Scene }
+import ./intent { Held, Scene }
 import ./odds { chances }
 import ./pattern { Pattern, drafted_size, spell }
 import ./penny { Symbol }
 import ./progress { progress }
-import ./race { Race }
 import ./words { pence }
 
 // `lit` is how many of the pattern's first symbols are matched by the latest flips.
-data Runner { pattern: Pattern, lit: Int, chance: Chance, has_won: Bool }
+data Runner { seat: Int, pattern: Pattern, lit: Int, chance: Chance, has_won: Bool }
 
-fn runners(race: Race) -> List<Runner> {
+// A seat that has yet to draft has no runner.
+fn runners(scene: Scene) -> List<Runner> {
+  race = scene.race
   odds = chances(race)
-  race.seats().map(seat => {
-    (pattern, has_won) = (race.field[seat], race.has_won(seat))
+  List.filled_by(race.field.size, at => {
+    (pattern, has_won) = (race.field[at], race.has_won(at))
     lit = if has_won { pattern.size } else { progress([pattern], race.flips).size }
-    Runner { pattern, lit, chance: odds[seat], has_won }
+    Runner { seat: scene.seats[at], pattern, lit, chance: odds[at], has_won }
   })
 }
 
-// Cards can be taken up only if the match is live, and not a moment of its past.
-pub view Lanes(game: Game, scene: Scene?, is_live: Bool) {
-  live entered = scene.map(it => runners(it.race)) else []
+// `hand` draws a seat's cards. While one is `held`, the patterns offer the places for it.
+pub view Lanes(game: Game, scene: Scene?, held: Held? = none, hand: view(Int)) {
+  live entered = scene.map(runners) else []
 
   <ul class="lanes" aria-label="Players">
     for seat in 0..game.players.size {
-      position = scene?.seats.find(seat)
-      <Lane
-        game={game}
-        scene={scene}
-        is_live={is_live}
-        seat={seat}
-        runner={@entered.get(position else -1)}
-      />
+      runner: read Runner? = @entered.first_where(it => it.seat == seat)
+      <Lane game={game} scene={scene} held={held} seat={seat} runner={runner}>hand(seat)</Lane>
     }
   </ul>
 }
 
-view Lane(game: Game, scene: Scene?, is_live: Bool, seat: Int, runner: Runner?) {
+view Lane(game: Game, scene: Scene?, held: Held?, seat: Int, runner: Runner?, children: view()) {
   live result: Text? = if game.race() is some(race) and race.is_over {
     if race.has_won(seat) { "won {pence(race.payouts()[seat])}" } else { "lost" }
   } else {
@@ -62,8 +57,10 @@ view Lane(game: Game, scene: Scene?, is_live: Bool, seat: Int, runner: Runner?) 
       <b class="name">{game.players[seat].title()}</b>
       <span class="purse">{pence(game.purses[seat])}</span>
     </div>
-    if is_live and intent.held is some(held) and game.race() is some(race) {
-      <div class="pattern"><Targets race={race} held={held} target={seat}/></div>
+    if held is some(card) and game.race() is some(race) {
+      <div class="pattern">
+        <Targets players={game.players} race={race} held={card} target={seat}/>
+      </div>
     } else if runner is some(entry) {
       <div class="pattern" role="img" aria-label={spell(entry.pattern)}>
         for at, side in entry.pattern key at { <Symbol side={side} is_lit={at < entry.lit}/> }
@@ -73,7 +70,7 @@ view Lane(game: Game, scene: Scene?, is_live: Bool, seat: Int, runner: Runner?) 
         for _ in 0..drafted_size { <span class="blank"></span> }
       </div>
     }
-    <Cards game={game} seat={seat} is_live={is_live}/>
+    children()
     if runner?.chance is some(chance) and scene is some(shown) and shown.has_odds() {
       <div class="odds">
         <b class="percent">{percent(chance.millionths())}</b>

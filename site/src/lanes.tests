@@ -5,6 +5,7 @@ import ./draft { choices }
 import ./helpers { Turn, drawn_match, friends, two_friends }
 import ./page_helpers { lane_pattern, open_match, read, store }
 import ./pattern { Pattern, Side }
+import ./race { Race }
 import ./players { Players }
 
 const names = ["Ann", "Bo", "Cy", "Di"]

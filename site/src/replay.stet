@@ -1,22 +1,23 @@
 // A finished race, a moment at a time, and the buttons that open one.
 import icons { Icon }
 import ./baize { Flips }
+import ./cards { Cards }
 import ./diagram { Diagram }
+import ./game { Game }
 import ./hindsight { Hindsight }
 import ./intent { Scene }
 import ./lanes { Lanes }
 import ./ledger { Ledger }
 import ./playback { Step, Tape }
 import ./reckoning { reckon }
-import ./session
 import ./story { Story }
 import ./words
 
-pub view Replays() {
-  if not session.game.finished.is_empty() {
+pub view Replays(game: Game) {
+  if not game.finished.is_empty() {
     <div class="replays" role="group" aria-label="Replays">
       <span>"Replay round"</span>
-      for round in 1..=session.game.finished.size {
+      for round in 1..=game.finished.size {
         <button
           id="replay-{round}"
           aria-label="Replay round {round}"
@@ -47,12 +48,14 @@ pub view Replay(tape: Tape) {
       </section>
       <Controls tape={tape}/>
       <div><Flips race={@race}/></div>
-      <Lanes game={@then} scene={@scene} is_live={false}/>
+      <Lanes game={@then} scene={@scene}>
+        view hand(seat) { <Cards game={@then} seat={seat}/> }
+      </Lanes>
       <Hindsight game={@then} race={@race}/>
     </div>
     <div class="side">
       <Diagram key={tape.at} game={@then} scene={@scene}/>
-      <Story race={@whole} marked={tape.at}/>
+      <Story players={tape.score.players} race={@whole} marked={tape.at}/>
       <section class="reckoning panel">
         <h2>"The reckoning for the whole race"</h2>
         <Ledger players={tape.score.players} rows={@rows} label="The race's reckoning"/>

@@ -1,13 +1,13 @@
 // The race so far: a chart of everyone's chances, and what each card did.
 import ./chart { Chart }
 import ./fortunes { timeline }
+import ./players { Player }
 import ./race { Race }
 import ./screen
-import ./session
 import ./words
 
 // A replay marks its moment on the chart, and lists only the cards that had been played by then.
-pub view Story(race: Race, marked: Int? = none) {
+pub view Story(players: [Player], race: Race, marked: Int? = none) {
   live beats = timeline(race)
 
   <section class="story panel">
@@ -26,9 +26,9 @@ pub view Story(race: Race, marked: Int? = none) {
         if beat.event is some(:card(play)) {
           (before, after) = (@beats[i - 1].chances[play.by], beat.chances[play.by])
           <li class="seat-{play.by}">
-            <span>{words.deed(session.game.players, play, beat.field)}</span>
+            <span>{words.deed(players, play, beat.field)}</span>
             <p>
-              "{words.possessive(session.game.players[play.by])} chance "
+              "{words.possessive(players[play.by])} chance "
               <b>"{before.percent()} → {after.percent()}"</b>
             </p>
           </li>
