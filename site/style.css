@@ -51,6 +51,20 @@ h1 { margin: 0 1rem 0 0; color: var(--heads); font-size: 1.7rem; font-style: ita
 .board { display: grid; grid-template-columns: minmax(38rem, 5fr) minmax(0, 6fr); align-items: start; gap: 1.5rem; }
 .side { display: grid; grid-template-columns: minmax(0, 1fr); gap: 0.9rem; }
 .panel { margin: 0; padding: 0.75rem 1rem 1rem; border-radius: var(--radius); background: var(--panel); }
+.panel h2 { font-size: 1.2rem; }
+
+/* The headline and the pot, at the table and in a replay. */
+.call h2 { margin: 0 0 0.2rem; font-size: 1.65rem; line-height: 1.15; overflow-wrap: anywhere; }
+.call p, .pot { margin: 0; color: var(--muted-foreground); }
+.pot { white-space: nowrap; }
+.pot b { color: var(--heads); font: 700 2.1rem / 1 var(--font-heading); }
+
+/* A data table whose columns take only the room that they need, so that seven fit even a phone.
+   The widget sets its widths inline, which only !important can override. */
+.snug { min-width: 0; }
+.snug table { width: 100%; min-width: 0 !important; table-layout: auto; }
+.snug :is(col, th) { width: auto !important; }
+.snug :is(tr, th, td) { --row-background: var(--panel); background: var(--panel); }
 
 @media (max-width: 1100px) {
   .app { max-width: 46rem; }
@@ -64,6 +78,8 @@ h1 { margin: 0 1rem 0 0; color: var(--heads); font-size: 1.7rem; font-style: ita
   h1 { width: 100%; font-size: 1.45rem; }
   .round { font-size: 0.9rem; }
   .tools button:not(.icon) { padding-inline: 0.3rem; }
+  .call h2 { font-size: 1.25rem; }
+  .call p, .pot { font-size: 0.9rem; }
 }
 
 @media (prefers-reduced-motion: reduce) {

@@ -6,13 +6,10 @@
 
 .toss { grid-area: toss; align-self: center; }
 .call { grid-area: call; min-height: 7.25rem; align-content: center; }
-h2 { margin: 0 0 0.2rem; font-size: 1.65rem; line-height: 1.15; overflow-wrap: anywhere; }
-p { margin: 0; color: var(--muted-foreground); }
 
 .action { grid-area: action; display: flex; align-items: center; justify-content: space-between; gap: 0.75rem; }
 #main { min-width: 11rem; min-height: 3rem; font-size: 1.1rem; font-weight: 700; }
-.pot { white-space: nowrap; }
-.pot b { display: inline-block; color: var(--heads); font: 700 2.1rem / 1 var(--font-heading); animation: swell 400ms; }
+.pot b { display: inline-block; animation: swell 400ms; }
 
 .choices, .flips { grid-area: below; margin-top: 0.5rem; }
 .choices { --symbol: 1.6rem; display: grid; grid-template-columns: repeat(4, minmax(0, 1fr)); gap: 0.5rem; }
@@ -36,7 +33,7 @@ p { margin: 0; color: var(--muted-foreground); }
 .taken .note { color: var(--seat); font-weight: 400; }
 
 .flips { --symbol: 1.9rem; min-height: 3.4rem; align-content: center; padding: 0.15rem 0.45rem; border-radius: var(--radius); box-shadow: inset 0 0 0 1px var(--line); }
-.flips p { padding: 0.45rem; }
+.flips p { margin: 0; padding: 0.45rem; color: var(--muted-foreground); }
 ol { display: flex; flex-wrap: wrap; gap: 0.55rem; margin: 0; padding: 0.45rem; list-style: none; }
 
 /* The last two rows show, and the earlier ones scroll. */
@@ -55,9 +52,8 @@ li { display: flex; margin: 0; animation: swell 350ms; }
 
 @media (max-width: 600px) {
   .baize { grid-template: "toss call" "action action" "below below" / 6rem 1fr; gap: 0.5rem 1rem; }
-  h2 { font-size: 1.25rem; }
-  p { font-size: 0.9rem; }
   .choices { --symbol: 1.35rem; gap: 0.35rem; }
   .note { font-size: 0.8rem; }
   .flips { --symbol: 1.6rem; min-height: 2.9rem; }
+  .flips p { font-size: 0.9rem; }
 }

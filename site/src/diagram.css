@@ -1,5 +1,5 @@
 header { --symbol: 1.4rem; display: flex; flex-wrap: wrap; align-items: center; justify-content: space-between; gap: 0 1rem; min-height: 2.1rem; margin-bottom: 0.3rem; }
-h2 { display: flex; flex-wrap: wrap; align-items: center; gap: 0.4rem; margin: 0; font-size: 1.2rem; outline: none; }
+h2 { display: flex; flex-wrap: wrap; align-items: center; gap: 0.4rem; margin: 0; outline: none; }
 h2 :global(.symbols) { flex-wrap: wrap; }
 p { margin: 0; color: var(--muted-foreground); font-size: 0.85rem; }
 .waiting { display: grid; place-items: center; aspect-ratio: 640 / 470; font-size: 1rem; text-align: center; }

@@ -1,5 +1,5 @@
 header { display: flex; flex-wrap: wrap; align-items: baseline; justify-content: space-between; gap: 0 1rem; }
-h2 { margin: 0; font-size: 1.2rem; }
+h2 { margin: 0; }
 p { margin: 0; color: var(--muted-foreground); font-size: 0.85rem; }
 ul { --symbol: 1.3rem; display: grid; grid-template-columns: repeat(auto-fit, minmax(4.25rem, 1fr)); gap: 0.6rem 0.25rem; margin: 0.6rem 0 0; padding: 0; list-style: none; }
 li { display: grid; justify-items: center; gap: 0.3rem; margin: 0; color: var(--seat); }

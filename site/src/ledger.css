@@ -1,10 +1,6 @@
-.ledger { min-width: 0; }
 b { color: var(--seat); font: 700 1rem var(--font-heading); }
 
 .ledger > :global(div) { margin-inline: 0; padding-inline: 0; }
-.ledger :global(table) { width: 100%; min-width: 0 !important; table-layout: auto; }
-.ledger :global(:is(col, th)) { width: auto !important; }
-.ledger :global(:is(tr, th, td)) { --row-background: var(--panel); background: var(--panel); }
 .ledger :global(:is(th, td)) { padding-inline: 0.3rem; }
 .ledger :global(:is(th, th *)) { white-space: normal; }
 .ledger :global(td:last-child) { font-weight: 700; }

@@ -36,7 +36,7 @@ pub view Ledger(players: [Player], rows: [Figures], label: Str) {
 
   live table = data_table.table(@lines, line => "{line.seat}", @columns, is_paged: false)
 
-  <div class="ledger">
+  <div class="ledger snug">
     <data_table.Table table={@table} label={label} cards={false}>
       view cell(line, field) {
         if Heading.from_name(field) is some(heading) {

@@ -4,11 +4,7 @@
 
 /* This is as tall as its longest words, so that the controls hold still from moment to moment. */
 .moment { display: flex; align-items: center; justify-content: space-between; gap: 1rem; min-height: 6rem; outline: none; }
-.moment h2 { margin: 0 0 0.2rem; font-size: 1.65rem; line-height: 1.15; overflow-wrap: anywhere; }
-p { margin: 0; color: var(--muted-foreground); }
-.pot { white-space: nowrap; }
-.pot b { color: var(--heads); font: 700 2.1rem / 1 var(--font-heading); }
-.reckoning h2 { margin: 0 0 0.3rem; font-size: 1.2rem; }
+.reckoning h2 { margin: 0 0 0.3rem; }
 
 .controls { display: flex; gap: 0.4rem; }
 .controls button { flex: 1; min-height: 3rem; padding-inline: 0; font-size: 1.3rem; }
@@ -19,9 +15,4 @@ p { margin: 0; color: var(--muted-foreground); }
 @media (max-width: 1100px) {
   .replay { padding-bottom: 4rem; }
   .controls { position: fixed; inset: auto 0 0; z-index: 1; padding: 0.5rem max(0.75rem, 50% - 21.5rem); background: var(--popover); }
-}
-
-@media (max-width: 600px) {
-  .moment h2 { font-size: 1.25rem; }
-  .moment p { font-size: 0.9rem; }
 }

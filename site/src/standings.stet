@@ -21,7 +21,7 @@ pub view Standings(game: Game) {
 
   live table = data_table.table(@rows, row => "{row.seat}", @columns, is_paged: false)
 
-  <div class="standings panel">
+  <div class="standings panel snug">
     <data_table.Table table={@table} label="Winnings by round" cards={false}>
       view cell(row, field) {
         if field.to_int() is some(round) {
