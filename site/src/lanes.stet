@@ -10,27 +10,28 @@ import ./progress { progress }
 import ./words { pence }
 
 // `lit` is how many of the pattern's first symbols are matched by the latest flips.
-data Runner { seat: Int, pattern: Pattern, lit: Int, chance: Chance, has_won: Bool }
+data Runner { pattern: Pattern, lit: Int, chance: Chance, has_won: Bool }
 
-// A seat that has yet to draft has no runner.
-fn runners(scene: Scene) -> List<Runner> {
+// Each runner, by its seat at the table. A seat that has yet to draft has none.
+fn runners(scene: Scene) -> Map<Int, Runner> {
   race = scene.race
   odds = chances(race)
-  List.filled_by(race.field.size, at => {
+  Map.of(race.seats(), at => {
     (pattern, has_won) = (race.field[at], race.has_won(at))
     lit = if has_won { pattern.size } else { progress([pattern], race.flips).size }
-    Runner { seat: scene.seats[at], pattern, lit, chance: odds[at], has_won }
+    (scene.seats[at], Runner { pattern, lit, chance: odds[at], has_won })
   })
 }
 
 // `hand` draws a seat's cards. While one is `held`, the patterns offer the places for it.
 pub view Lanes(game: Game, scene: Scene?, held: Held? = none, hand: view(Int)) {
-  live entered = scene.map(runners) else []
+  live entered = scene.map(runners) else Map()
 
   <ul class="lanes" aria-label="Players">
     for seat in 0..game.players.size {
-      runner: read Runner? = @entered.first_where(it => it.seat == seat)
-      <Lane game={game} scene={scene} held={held} seat={seat} runner={runner}>hand(seat)</Lane>
+      <Lane game={game} scene={scene} held={held} seat={seat} runner={@entered.get(seat)}>
+        hand(seat)
+      </Lane>
     }
   </ul>
 }
