@@ -1,4 +1,5 @@
 // How rivals draft, and then how they play cards. Each is tested by itself, and then on the page.
+// options.tests checks that Wren and the Colonel take the best pick at any table.
 import random
 import test_tabs { css, open_tab, role, wait }
 import ./coin { Coin }
@@ -40,26 +41,6 @@ test "a first pick by the odds is each of the soundest four equally often, at an
   draft = Draft(List.filled_by(seat_count, _ => rng.below(3)))
   taken = List.filled_by(40, i => spell(choose_pattern(draft, rival, Int(seed) + i)))
   for letters in ["HTH", "HTT", "THH", "THT"] { expect taken.count(it => it == letters) == 10 }
-}
-
-// The plain sum leaves the seats out of it, and races the patterns in the order they were picked.
-test "a pick's chance is its own against those before it, whatever the seats" (seed: u16) {
-  var rng = random.new(seed)
-  var draft = Draft(List.filled_by(4, _ => rng.below(3)))
-  while draft.turn() is some(seat) {
-    free = choices.filter(pattern => not draft.picks.has(pattern))
-    plain = free.map(pattern => chances(Race(copy draft.picks + [pattern]))[draft.picks.size])
-    for i, pattern in free {
-      expect chance_of_pick(draft, pattern)?.in_words() == plain[i].in_words()
-    }
-
-    for rival in [Rival.wren, :colonel] {
-      at = free.find(choose_pattern(draft, rival, rng.below(840))) else panic("it wasn't free")
-      expect not plain.any(other => other.exceeds(plain[at]))
-    }
-
-    expect draft.pick(seat, free[rng.below(free.size)])
-  }
 }
 
 test "the rivals draft first, and then it's your turn" with test_tabs {
