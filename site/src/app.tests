@@ -1,7 +1,9 @@
 // The page as a whole: playing from start to finish, and the masthead.
-import test_tabs { css }
+import test_tabs { css, open_tab }
 import ./helpers { three_friends, two_friends }
-import ./page_helpers { RiggedCoin, flip, flips_shown, open_match, read, reckoning, settle }
+import ./page_helpers {
+  RiggedCoin, flip, flips_shown, open_match, patterns, read, reckoning, settle,
+}
 
 test "two friends draft, race and are paid" with test_tabs, Coin = RiggedCoin("HTHH") {
   tab = open_match(two_friends, [])
@@ -23,6 +25,24 @@ test "two friends draft, race and are paid" with test_tabs, Coin = RiggedCoin("H
   expect read(tab, ".purse") == "48d | 0d" and read(tab, ".fraction") == "won 48d | lost"
   tab.click("Next round")
   expect read(tab, ".call h2") == "Ann, draft your pattern." and tab.is_visible("Round 2 of 5")
+}
+
+test "the README's example goes as it says, however the penny falls"
+    with test_tabs, Coin = RiggedCoin(each("THH", "HHHTHH", "HTTHTHH")) {
+  set_time_limit(120s)
+  tab = open_tab("/")
+  for step in ["New match", "Mabel", "The Colonel", "Add a friend"] { tab.click(step) }
+  tab.type("Name 1", "Ann")
+  tab.type("Name 2", "Bo")
+  for step in ["Start the match", "Draft HHH", "THH, 88%", "Draft THH"] { tab.click(step) }
+  expect patterns(tab) == "THH HHH" and read(tab, ".fraction") == "7 in 8 | 1 in 8"
+  flip(tab)
+  expect read(tab, ".seat-0 .percent") == if Coin.falls[0] == :heads { "75%" } else { "100%" }
+  tab.click("Change, 1 left for Bo")
+  tab.click(css(".lane.seat-1 .target:first-child"))
+  expect patterns(tab) == "THH THH" and read(tab, ".percent") == "50% | 50%"
+  flip(tab, times: Coin.falls.size - 1)
+  expect read(tab, ".call h2") == "A dead heat! Ann and Bo took {6 * Coin.falls.size}d each."
 }
 
 test "three friends share a pot in a dead heat" with test_tabs, Coin = RiggedCoin("HHT") {
